@@ -1,0 +1,83 @@
+// These tests run the real main on a simulated disk, network and clock.
+import server/scenarios { checkpoint, run_command, send_sigterm, write_bytes }
+
+with scenarios
+
+const small_day = """
+  # Three buyers line up at 100. Then the first grows, and the second shrinks and trades.
+  09:30:00 add 1 buy 100 10
+  09:30:01 add 2 buy 100 20
+  09:30:02 add 3 buy 100 30
+  09:30:02 add 4 sell 102 5
+  09:30:02 add 5 buy 99 7
+
+  09:31:00 change 1 100 15
+  09:32:00 change 2 100 12
+  09:33:00 trade 2 2
+  09:34:00 change 3 99 30
+  09:35:00 trade 4 5
+  09:36:00 cancel 2
+  """
+
+fn with_server(log: Str, scenario: fn()) {
+  scenarios.run(
+    main,
+    settings: ["serve", "--log", "day.log", "--listen", "127.0.0.1:8090"],
+    files: [("day.log", log.bytes)],
+    scenario,
+  )
+}
+
+// Sends text on the named connection, which stays open, and returns what arrives within a second.
+fn send(connection: Str, text: Str) -> Text {
+  write_bytes(connection, text, 1s).bytes().utf8_lossy()
+}
+
+// Expects the server to exit with this message, and never to listen.
+fn expect_refusal(log: Str, message: Str) {
+  scenarios.run(main, autostart: false, files: [("day.log", log.bytes)], () => {
+    outcome = run_command("serve --log day.log --listen 127.0.0.1:8090")
+    expect outcome.exit_code == 1 and outcome.stdout == ""
+    expect outcome.stderr.contains(message)
+  })
+}
+
+test "status says how many events the log has" {
+  with_server(small_day, () => { expect send("ann", "s status\n") == "s status events 11\n" })
+}
+
+test "a log with a line that isn't an event is refused" {
+  expect_refusal("# a comment\n09:30:00 add 1 buy 100\n", "line 2 of the log: it isn't an event")
+}
+
+test "a log whose time goes backward is refused" {
+  expect_refusal(
+    "09:30:01 add 1 buy 100 5\n09:30:00 cancel 1\n",
+    "line 2 of the log: it's earlier than the event before it",
+  )
+}
+
+test "a line that isn't a request closes the connection" {
+  with_server(small_day, () => {
+    reply = write_bytes("ann", each("hello\n", "q dance\n", "q\x1b status\n") + "s status\n", 1s)
+    expect reply.bytes() == "bye not a request\n" and reply.is_closed()
+  })
+}
+
+test "a line that's too long closes the connection" {
+  with_server(small_day, () => {
+    reply = write_bytes("ann", "x".repeat(300), 1s)
+    expect reply.bytes() == "bye line too long\n" and reply.is_closed()
+  })
+}
+
+test "a shutdown doesn't wait for an idle client" {
+  with_server(small_day, () => {
+    _ = send("ann", "s status\n")
+    since = checkpoint()
+    send_sigterm()
+    expect since.exit_codes() == [0]
+    expect checkpoint().at - since.at < 1000
+    expect send("ann", "") == "bye shutting down\n"
+  })
+}
