@@ -17,6 +17,8 @@ pub data Place { order: Order, ahead: Total }
 
 pub fn Book.new() -> Book { Book {} }
 
+pub fn Book.size(self) -> Size { @orders.size }
+
 // Applies the day's next event. If that's impossible, it fails and the book is as it was.
 pub fn Book.apply(edit self, next: Event) {
   before = @orders.get(next.id)

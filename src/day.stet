@@ -1,14 +1,47 @@
-// A day's events, which are known to be in order of time.
+// A day's events, which are known to be possible and in order, and checkpoints of its book.
+// A position in the day is a number of events from its start.
+import ./book { Book }
 import ./event { Event }
+import ./instant { Instant }
 
-pub type Day { pub readonly events: List<Event> = [] }
+pub type Spacing = Int where it >= 1
+
+pub type Day {
+  spacing: Spacing,  // The fewest events between two checkpoints.
+  pub readonly events: List<Event> = [],
+  pub readonly checkpoints: List<Book> = [Book.new()],
+  closing_book: Book = Book.new(),
+}
 
 pub data OutOfOrder {}
 
-pub fn Day.new() -> Day { Day {} }
+pub fn Day.new(spacing: Spacing) -> Day { Day { spacing } }
 
 // Adds the day's next event. If it fails, the day is as it was.
 pub fn Day.record(edit self, next: Event) {
   if @events.last() is some(last) and next.time < last.time { fail OutOfOrder {} }
+  @closing_book.apply(next)
   @events.push(next)
+
+  // A large book waits for as many events as it has orders. Then all the checkpoints together hold
+  // no more orders than the log has events, where an even spacing could take the square of that.
+  since_checkpoint = @events.size - @checkpoints[@checkpoints.size - 1].position
+  if since_checkpoint >= max(@spacing, @closing_book.size()) { @checkpoints.push(@closing_book) }
+}
+
+// Returns the position that follows every event at or before `time`.
+pub fn Day.position_at(self, time: Instant) -> Size {
+  @events.partition_point(past => past.time <= time)
+}
+
+// Returns the last checkpoint that isn't past `position`.
+pub fn Day.checkpoint_for(self, position: Size) -> read Book {
+  @checkpoints[@checkpoints.partition_point(saved => saved.position <= position) - 1]
+}
+
+// Moves one of this day's books forward to `position`.
+pub fn Day.replay(self, edit book: Book, position: Size) {
+  for next in @events[book.position..position] {
+    book.apply(next) catch _ { panic("the event was possible when it was recorded") }
+  }
 }

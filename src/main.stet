@@ -1,9 +1,10 @@
-// lookback serve --log FILE --listen HOST:PORT
+// lookback serve --log FILE --listen HOST:PORT [--checkpoint-every EVENTS]
 
 import cli
 import net
 import tasks
 import server/listener
+import ./day { Spacing }
 import ./log_file
 import ./talk
 
@@ -14,19 +15,20 @@ type Command =
 Command is cli.Cli
 
 data ServeOptions {
-  log: cli.File,        // the day's events
-  listen: net.Address,  // where clients connect
+  log: cli.File,                       // the day's events
+  listen: net.Address,                 // where clients connect
+  checkpoint_every: Spacing = 50_000,  // the fewest events between two checkpoints
 }
 
 // The exit code is 2 for a bad option, and 1 for any other failure.
 fn main() {
   match cli.read<Command>("lookback") {
-    :serve(options) => serve(options.log.path(), options.listen)
+    :serve(options) => serve(options.log.path(), options.listen, options.checkpoint_every)
   }
 }
 
-fn serve(log: Path, address: net.Address) {
-  day = log_file.load(log)
+fn serve(log: Path, address: net.Address, spacing: Spacing) {
+  day = log_file.load(log, spacing)
   has_listened = listener.serve(
     address.host,
     address.port,

@@ -22,7 +22,7 @@ const small_day = """
 fn with_server(log: Str, scenario: fn()) {
   scenarios.run(
     main,
-    settings: ["serve", "--log", "day.log", "--listen", "127.0.0.1:8090"],
+    settings: ["serve", "--log", "day.log", "--listen", "127.0.0.1:8090", "--checkpoint-every=3"],
     files: [("day.log", log.bytes)],
     scenario,
   )
@@ -42,8 +42,10 @@ fn expect_refusal(log: Str, message: Str) {
   })
 }
 
-test "status says how many events the log has" {
-  with_server(small_day, () => { expect send("ann", "s status\n") == "s status events 11\n" })
+test "status says how many events and checkpoints the day has" {
+  with_server(small_day, () => {
+    expect send("ann", "s status\n") == "s status events 11 checkpoints 4\n"
+  })
 }
 
 test "a log with a line that isn't an event is refused" {
@@ -55,6 +57,15 @@ test "a log whose time goes backward is refused" {
     "09:30:01 add 1 buy 100 5\n09:30:00 cancel 1\n",
     "line 2 of the log: it's earlier than the event before it",
   )
+}
+
+test "a log with an event that can't have happened is refused" {
+  (line, problem) = each(
+    ("add 1 sell 101 5", "an order with that id is already waiting"),
+    ("cancel 2", "no order with that id is waiting"),
+    ("trade 1 6", "the trade is for more than the order has left"),
+  )
+  expect_refusal("09:30:00 add 1 buy 100 5\n09:30:00 {line}\n", "line 2 of the log: {problem}")
 }
 
 test "a line that isn't a request closes the connection" {

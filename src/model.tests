@@ -1,4 +1,5 @@
 // A slow, obvious order book, written from the spec's words. It shares only types with the code.
+import ./day { Day }
 import ./event { Action, Event, Side }
 import ./ladder { Level, Total }
 
@@ -72,4 +73,26 @@ pub fn Draft.event(self, time: Int) -> Event {
   }
 
   Event { time, id: @id, action }
+}
+
+pub type FewEvents = Int where 1 <= it <= 6
+
+// Makes a day from the drafts that are possible. Draft n happens at time 1 + n / 2, so some tie.
+pub fn day_of(drafts: [Draft], spacing: FewEvents) -> Day {
+  var day = Day.new(spacing)
+  for at, draft in drafts {
+    day.record(draft.event(1 + at / 2)) catch _ {}
+  }
+
+  day
+}
+
+// Replays from the start of the day, through every event at or before `time`.
+pub fn replay(events: [Event], time: Int) -> Model {
+  var model = Model {}
+  for next in events {
+    if next.time <= time { expect model.apply(next) }
+  }
+
+  model
 }

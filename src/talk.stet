@@ -19,7 +19,10 @@ pub fn handle_connection(edit connection: listener.Connection, day: Day) {
     // This closes the connection, since the client may be speaking some other protocol.
     request = protocol.parse(line) else return connection.send("bye not a request\n")
     match request.command {
-      :status => connection.send("{request.tag} status events {day.events.size}\n")
+      :status => {
+        sizes = "events {day.events.size} checkpoints {day.checkpoints.size}"
+        connection.send("{request.tag} status {sizes}\n")
+      }
     }
   }
 }
