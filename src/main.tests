@@ -48,6 +48,55 @@ test "status says how many events and checkpoints the day has" {
   })
 }
 
+test "levels are listed best first, as price, quantity and number of orders" {
+  with_server(small_day, () => {
+    expect send("ann", "q levels 09:30:30 5\n") == "q levels buy 100:60:3 99:7:1 sell 102:5:1\n"
+    expect send("ann", "q levels 09:30:30 1\r\n") == "q levels buy 100:60:3 sell 102:5:1\n"
+    expect send("ann", "q levels 23:59:59 5\n") == "q levels buy 100:15:1 99:37:2 sell\n"
+  })
+}
+
+test "an instant includes every event at it, and none after it" {
+  with_server(small_day, () => {
+    expect send("ann", "q levels 09:29:59.999999999 5\n") == "q levels buy sell\n"
+    expect send("ann", "q levels 09:30:01.999999999 5\n") == "q levels buy 100:30:2 sell\n"
+    expect send("ann", "q levels 09:30:02 5\n") == "q levels buy 100:60:3 99:7:1 sell 102:5:1\n"
+  })
+}
+
+test "an order's place in line follows the day's changes" {
+  (asked, told) = each(
+    ("09:29:00 1", "absent"),
+    ("09:30:30 1", "place buy price 100 quantity 10 orders-ahead 0 quantity-ahead 0"),
+    ("09:31:00 1", "place buy price 100 quantity 15 orders-ahead 2 quantity-ahead 50"),
+    ("09:33:00 2", "place buy price 100 quantity 10 orders-ahead 0 quantity-ahead 0"),
+    ("09:34:00 3", "place buy price 99 quantity 30 orders-ahead 1 quantity-ahead 7"),
+    ("09:34:00 4", "place sell price 102 quantity 5 orders-ahead 0 quantity-ahead 0"),
+    ("09:35:00 4", "absent"),
+  )
+  with_server(small_day, () => { expect send("ann", "q place {asked}\n") == "q {told}\n" })
+}
+
+test "a day with no events has an empty book" {
+  with_server("", () => {
+    expect send("ann", "q levels 12:00:00 1\n") == "q levels buy sell\n"
+  })
+}
+
+test "a mistake in a request is explained, and the connection carries on" {
+  (asked, advice) = each(
+    ("levels 09:30:00", "levels takes a time and a depth from 1 to 10000"),
+    ("levels 09:30:00 0", "levels takes a time and a depth from 1 to 10000"),
+    ("levels 09:30:00 10001", "levels takes a time and a depth from 1 to 10000"),
+    ("levels 24:00:00 1", "a time is like 09:30:00 or 09:30:00.125"),
+    ("place 09:30:00 -1", "place takes a time and an order's id"),
+    ("status please", "status takes nothing"),
+  )
+  with_server(small_day, () => {
+    expect send("ann", "a {asked}\nb place 09:30:00 9\n") == "a error {advice}\nb absent\n"
+  })
+}
+
 test "a log with a line that isn't an event is refused" {
   expect_refusal("# a comment\n09:30:00 add 1 buy 100\n", "line 2 of the log: it isn't an event")
 }

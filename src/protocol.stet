@@ -1,10 +1,14 @@
 // What a client and the server say to each other. Each request is one line that begins with a tag
 // of the client's choosing, and its reply is one line that begins with the same tag.
+import ./event
+import ./instant
+import ./ladder { Level }
+import ./question { Answer, Depth, Question, Subject, max_depth }
 
 pub const max_line_size = 256
 
 pub data Request { tag: Text, command: Command }
-pub type Command = status
+pub type Command = ask(Question) | status | mistake(advice: Text)
 
 // Returns none if the line isn't in this protocol at all.
 pub fn parse(line: [u8]) -> Request? {
@@ -12,9 +16,42 @@ pub fn parse(line: [u8]) -> Request? {
   [tag, verb, ..] = words else return none
   if not tag.bytes.all(byte => byte is '!'..='~') { return none }
   command: Command = match (verb, words[2..]) {
+    ("levels", [time, depth]) if parse_depth(depth) is some(n) => ask_at(time, :levels(n))
+    ("levels", _) => :mistake("levels takes a time and a depth from 1 to {max_depth}")
+    ("place", [time, id]) if event.parse_id(id) is some(n) => ask_at(time, :place(n))
+    ("place", _) => :mistake("place takes a time and an order's id")
     ("status", []) => :status
+    ("status", _) => :mistake("status takes nothing")
     else => return none
   }
 
   Request { tag, command }
+}
+
+fn parse_depth(text: Str) -> Depth? { Depth.of(try text.parse_digits(10)) }
+
+fn ask_at(time_text: Str, subject: Subject) -> Command {
+  time = instant.parse(time_text) else return :mistake("a time is like 09:30:00 or 09:30:00.125")
+  :ask(Question { time, subject })
+}
+
+pub fn answer_line(tag: Str, answer: Answer) -> Text {
+  match answer {
+    :levels(bids, asks) => "{tag} levels buy{levels_text(bids)} sell{levels_text(asks)}\n"
+    :place(place) => {
+      order = "{place.order.side.name} price {place.order.price} quantity {place.order.quantity}"
+      ahead = "orders-ahead {place.ahead.orders} quantity-ahead {place.ahead.quantity}"
+      "{tag} place {order} {ahead}\n"
+    }
+    :absent => "{tag} absent\n"
+  }
+}
+
+fn levels_text(levels: [Level]) -> Text {
+  var text = ""
+  for level in levels {
+    text.add(" {level.price}:{level.total.quantity}:{level.total.orders}")
+  }
+
+  text
 }

@@ -1,14 +1,13 @@
 // Handles one connection: it reads each request and sends the reply.
 import net
-import tasks
 import server/listener
 import ./day { Day }
 import ./protocol
+import ./question
 
 pub const options: listener.Options = listener.Options {
   files_per_connection: 0,
   shutdown_timeout: 4s,
-  limits: tasks.Limits { cpu: :per_slice(10s), memory: 1 << 20 },
 }
 
 pub fn handle_connection(edit connection: listener.Connection, day: Day) {
@@ -19,6 +18,13 @@ pub fn handle_connection(edit connection: listener.Connection, day: Day) {
     // This closes the connection, since the client may be speaking some other protocol.
     request = protocol.parse(line) else return connection.send("bye not a request\n")
     match request.command {
+      :ask(asked) => {
+        position = day.position_at(asked.time)
+        var book = copy day.checkpoint_for(position)
+        day.replay(edit book, position)
+        connection.send(protocol.answer_line(request.tag, question.answer(book, asked.subject)))
+      }
+      :mistake(advice) => connection.send("{request.tag} error {advice}\n")
       :status => {
         sizes = "events {day.events.size} checkpoints {day.checkpoints.size}"
         connection.send("{request.tag} status {sizes}\n")
