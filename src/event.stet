@@ -32,6 +32,16 @@ pub fn parse(line: Str) -> Event? {
   Event { time: try instant.parse(time), id: try parse_id(id), action }
 }
 
+pub fn format(event: Event) -> Text {
+  time = instant.format(event.time)
+  match event.action {
+    :add(side, price, quantity) => "{time} add {event.id} {side.name} {price} {quantity}"
+    :change(price, quantity) => "{time} change {event.id} {price} {quantity}"
+    :cancel => "{time} cancel {event.id}"
+    :trade(quantity) => "{time} trade {event.id} {quantity}"
+  }
+}
+
 pub fn parse_id(text: Str) -> OrderId? { OrderId.of(try text.parse_digits(10)) }
 
 fn parse_quantity(text: Str) -> Quantity? { Quantity.of(try text.parse_digits(10)) }

@@ -22,3 +22,5 @@ test "a line that isn't an event is refused" {
   )
   expect parse(line) is none
 }
+
+test "an event reads back as it was written" (event: Event) { expect parse(format(event)) == event }

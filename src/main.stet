@@ -1,16 +1,21 @@
 // lookback serve --log FILE --listen HOST:PORT [--checkpoint-every EVENTS]
+// lookback make-day --out FILE [--events N] [--orders N] [--seed N]
 
 import cli
+import io
 import net
 import tasks
 import server/listener
 import ./day { Spacing }
+import ./event
 import ./log_file
+import ./market { EventCount }
 import ./talk
 
 // Tells analysts which orders were waiting at any instant of a market's day.
 type Command =
-  | serve(ServeOptions)  // answer questions about a log
+  | serve(ServeOptions)       // answer questions about a log
+  | make_day(MakeDayOptions)  // write a made-up log
 
 Command is cli.Cli
 
@@ -20,10 +25,18 @@ data ServeOptions {
   checkpoint_every: Spacing = 50_000,  // the fewest events between two checkpoints
 }
 
+data MakeDayOptions {
+  out: cli.File,                   // where to write the log
+  events: EventCount = 1_000_000,  // how many events the day has
+  orders: Size = 20_000,           // roughly how many orders wait at once
+  seed: Int = 1,                   // the same seed gives the same day
+}
+
 // The exit code is 2 for a bad option, and 1 for any other failure.
 fn main() {
   match cli.read<Command>("lookback") {
     :serve(options) => serve(options.log.path(), options.listen, options.checkpoint_every)
+    :make_day(options) => make_day(options.out.path(), options.seed, options.events, options.orders)
   }
 }
 
@@ -38,4 +51,10 @@ fn serve(log: Path, address: net.Address, spacing: Spacing) {
     talk.send_goodbye,
   )
   if not has_listened { tasks.quit(1) }
+}
+
+fn make_day(out: Path, seed: Int, events: EventCount, orders: Size) {
+  io.save_with(out, add => {
+    market.make_day(seed, events, orders, next => add("{event.format(next)}\n"))
+  })
 }

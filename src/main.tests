@@ -97,6 +97,15 @@ test "a mistake in a request is explained, and the connection carries on" {
   })
 }
 
+test "a made-up day can be served" {
+  scenarios.run(main, autostart: false, () => {
+    expect run_command("make-day --out day.log --events 200").exit_code == 0
+    _ = scenarios.start_command("serve --log day.log --listen 127.0.0.1:8090")
+    scenarios.wait(1s)
+    expect send("ann", "s status\n").starts_with("s status events 200 ")
+  })
+}
+
 test "a log with a line that isn't an event is refused" {
   expect_refusal("# a comment\n09:30:00 add 1 buy 100\n", "line 2 of the log: it isn't an event")
 }
