@@ -1,5 +1,5 @@
 // A slow, obvious order book, written from the spec's words. It shares only types with the code.
-import ./day { Day }
+import ./day { Day, Spacing }
 import ./event { Action, Event, Side }
 import ./ladder { Level, Total }
 
@@ -95,4 +95,19 @@ pub fn replay(events: [Event], time: Int) -> Model {
   }
 
   model
+}
+
+// A day in which event n happens at time n + 1, so that a time is also a position. Its book has one
+// order, whose quantity is the time.
+pub fn counting_day(events: Size, spacing: Spacing) -> Day {
+  var day = Day.new(spacing)
+  for time in 1..=events {
+    day.record(Event {
+      time,
+      id: 1,
+      action: if time == 1 { :add(:buy, 100, 1) } else { :change(100, time) },
+    })
+  }
+
+  day
 }

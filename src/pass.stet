@@ -1,0 +1,71 @@
+// One book that moves forward through the day, and answers the questions riding on it as it reaches
+// each one's time.
+import ./book { Book }
+import ./day { Day }
+import ./question { Answer, Question }
+
+pub type Positive = Int where it >= 1
+
+// A question, with the connection that it came from and that client's tag for it.
+pub data Ticket { client: Int, tag: Text, question: Question }
+pub data Reply { ticket: Ticket, answer: Answer }
+
+data Rider { ticket: Ticket, stop: Size }
+
+pub type Pass {
+  // How many more questions may join. A seat isn't freed when its rider leaves, because newer
+  // questions could then keep a pass from ever reaching a late time, or from making way for
+  // another.
+  seats: Size,
+  book: Book = Book.new(),
+  riders: List<Rider> = [],  // The last is the next to be answered.
+}
+
+// What one turn did.
+pub data Turn { replayed: Size, reply: Reply? }
+
+// A new pass is at the start of the day, so any question can join it until its first turn.
+pub fn Pass.new(seats: Size) -> Pass { Pass { seats } }
+
+pub fn Pass.is_empty(self) -> Bool { @riders.is_empty() }
+
+pub fn Pass.can_take(self, stop: Size) -> Bool { @seats > 0 and @book.position <= stop }
+
+// Whether the pass will replay events just after the checkpoint for `stop` in any case.
+pub fn Pass.comes_near(self, day: Day, stop: Size) -> Bool {
+  start = day.checkpoint_for(stop).position
+  if @book.position > start { return true }
+  riders_after_start = @riders.partition_point(rider => rider.stop >= start)
+  nearest = @riders[..riders_after_start].last() else return false
+  day.checkpoint_for(nearest.stop).position == start
+}
+
+// Adds a question that's to be answered at position `stop`, after any others for that position.
+pub fn Pass.board(edit self, take ticket: Ticket, stop: Size) {
+  require @can_take(stop)
+
+  @seats -= 1
+  @riders.insert(@riders.partition_point(rider => rider.stop > stop), Rider { ticket, stop })
+}
+
+pub fn Pass.drop_client(edit self, client: Int) {
+  @riders.retain(rider => rider.ticket.client != client)
+}
+
+// Moves toward the next rider's stop, and answers that rider if it gets there. It skips to a
+// checkpoint if one is on the way, and then replays at most `stride` events.
+pub fn Pass.take_turn(edit self, day: Day, stride: Positive) -> Turn {
+  require not @is_empty()
+
+  stop = @riders[@riders.size - 1].stop
+  checkpoint = day.checkpoint_for(stop)
+  if checkpoint.position > @book.position { @book = checkpoint }
+
+  replayed = min(stop - @book.position, stride)
+  day.replay(edit @book, @book.position + replayed)
+  if @book.position < stop { return Turn { replayed, reply: none } }
+
+  Rider { ticket, .. } = @riders.remove(@riders.size - 1)
+  answer = question.answer(@book, ticket.question.subject)
+  Turn { replayed, reply: Reply { ticket, answer } }
+}

@@ -1,0 +1,58 @@
+import ./model { counting_day }
+
+fn Pass.ask(edit self, client: Int, time: Int) {
+  @board(Ticket { client, tag: "", question: Question { time, subject: :place(1) } }, time)
+}
+
+// Runs the pass to its end. Returns each reply's client and quantity, and the events replayed.
+fn Pass.finish(edit self, day: Day) -> (List<(Int, Int)>, Int) {
+  var told = List<(Int, Int)>(), replayed = 0
+  while not @is_empty() {
+    turn = @take_turn(day, 10)
+    replayed += turn.replayed
+    if turn.reply is some(reply) and reply.answer is :place(place) {
+      told.push((reply.ticket.client, place.order.quantity))
+    }
+  }
+
+  (told, replayed)
+}
+
+test "riders share one replay, and are answered by time and then in the order that they came" {
+  var pass = Pass.new(9)
+  for client, time in [90, 30, 60, 30] { pass.ask(client, time) }
+  expect pass.finish(counting_day(100, 1000)) == ([(1, 30), (3, 30), (2, 60), (0, 90)], 90)
+}
+
+test "a pass skips to a checkpoint, but never past a rider" {
+  var pass = Pass.new(9)
+  for client, time in [95, 19, 20] { pass.ask(client, time) }
+  expect pass.finish(counting_day(100, 20)) == ([(1, 19), (2, 20), (0, 95)], 19 + 0 + 15)
+}
+
+test "a question can join a moving pass until its time has gone by" {
+  day = counting_day(100, 1000)
+  var pass = Pass.new(9)
+  pass.ask(0, 90)
+  expect pass.take_turn(day, 40) == Turn { replayed: 40, reply: none }
+  expect pass.can_take(40) and not pass.can_take(39)
+
+  pass.ask(1, 40)
+  expect pass.finish(day) == ([(1, 40), (0, 90)], 50)
+}
+
+test "a seat isn't freed by an answer, or by a client that leaves" {
+  var pass = Pass.new(3)
+  for client, time in [1, 50, 60] { pass.ask(client, time) }
+  expect pass.take_turn(counting_day(100, 1000), 10).reply is not none
+  pass.drop_client(1)
+  expect pass.riders.size == 1 and not pass.can_take(100)
+}
+
+test "a pass comes near the times that share a checkpoint with one of its riders" {
+  day = counting_day(100, 20)
+  var pass = Pass.new(9)
+  for time in [25, 70] { pass.ask(0, time) }
+  near = [19, 20, 39, 40, 59, 60, 79, 80].filter(stop => pass.comes_near(day, stop))
+  expect near == [20, 39, 60, 79]
+}
