@@ -1,0 +1,64 @@
+// Decides which pass each question rides on, and which passes run.
+//
+// Nothing starves, because a question stays on its pass, a pass takes a limited number of turns
+// whoever joins it, and passes run in the order that they were made.
+import ./day { Day }
+import ./pass { Pass, Positive, Reply, Ticket }
+
+pub data Limits {
+  lanes: Positive = 4,       // How many passes run at once. Each of those holds a copy of a book.
+  seats: Positive = 10_000,  // How many questions one pass ever takes.
+  stride: Positive = 4096,   // How many events a pass replays in a turn.
+}
+
+// Counts of the work done so far.
+pub data Tally { passes: Int = 0, answered: Int = 0, replayed: Int = 0 }
+
+pub type Scheduler {
+  day: read Day,
+  limits: Limits,
+  passes: List<Pass> = [],  // Oldest first. The first `lanes` of them are running.
+  pub readonly tally: Tally = Tally {},
+}
+
+pub fn Scheduler.new(day: Day, limits: Limits) -> Scheduler { Scheduler { day, limits } }
+
+pub fn Scheduler.is_idle(self) -> Bool { @passes.is_empty() }
+
+pub fn Scheduler.ask(edit self, take ticket: Ticket) {
+  stop = @day.position_at(ticket.question.time)
+  if @pass_to_join(stop) is some(at) { return @passes[at].board(ticket, stop) }
+
+  var fresh = Pass.new(@limits.seats)
+  fresh.board(ticket, stop)
+  @passes.push(fresh)
+  @tally.passes += 1
+}
+
+// Returns none if the question should have a new pass. It prefers a pass whose work it can share,
+// then a new one that can start at once, and then any that hasn't gone by.
+fn Scheduler.pass_to_join(self, stop: Size) -> Size? {
+  sharing = @passes.find_where(pass => pass.can_take(stop) and pass.comes_near(@day, stop))
+  if sharing is not none or @passes.size < @limits.lanes { return sharing }
+  @passes.find_where(pass => pass.can_take(stop))
+}
+
+// Forgets the questions of a client that has gone.
+pub fn Scheduler.drop_client(edit self, client: Int) {
+  for edit pass in @passes { pass.drop_client(client) }
+  @passes.retain(pass => not pass.is_empty())
+}
+
+// Gives each running pass one turn, and returns the answers that they reached.
+pub fn Scheduler.run_round(edit self) -> List<Reply> {
+  var replies = List<Reply>()
+  for at in 0..min(@passes.size, @limits.lanes) {
+    turn = @passes[at].take_turn(@day, @limits.stride)
+    @tally.replayed += turn.replayed
+    if turn.reply is some(reply) { replies.push(reply) }
+  }
+
+  @passes.retain(pass => not pass.is_empty())
+  @tally.answered += replies.size
+  replies
+}

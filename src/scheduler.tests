@@ -1,0 +1,131 @@
+import ./model { Draft, FewEvents, FewIds, counting_day, day_of }
+import ./question { Question, Subject }
+
+fn ticket_at(time: Int, tag: Str = "") -> Ticket {
+  Ticket { client: 0, tag, question: Question { time, subject: :place(1) } }
+}
+
+fn Scheduler.finish(edit self) -> List<Reply> {
+  var replies = List<Reply>()
+  while not @is_idle() { replies.append(@run_round()) }
+  replies
+}
+
+fn expect_true_to_replay(day: Day, reply: Reply) {
+  plain = model.replay(day.events, reply.ticket.question.time)
+  match (reply.ticket.question.subject, reply.answer) {
+    (:levels(depth), answer) =>
+      expect answer == :levels(plain.levels(:buy, depth), plain.levels(:sell, depth))
+    (:place(id), :place(place)) => {
+      (order, ahead) = plain.place(id) else panic("the order isn't waiting")
+      expect (place.order.side, place.order.price) == (order.side, order.price)
+      expect place.order.quantity == order.quantity and place.ahead == ahead
+    }
+    (:place(id), answer) => expect answer == :absent and plain.place(id) is none
+  }
+}
+
+type Few = Int where 1 <= it <= 3
+type Percent = Int where 0 <= it <= 100
+
+type Step =
+  | levels(client: Few, when: Percent, depth: Few)
+  | place(client: Few, when: Percent, id: FewIds)
+  | round
+  | leave(client: Few)
+
+test "whatever the order of arrivals, turns and departures, each question gets its replay's answer once" (
+  drafts: List<Draft>,
+  spacing: FewEvents,
+  lanes: Few,
+  seats: FewEvents,
+  stride: Few,
+  steps: List<Step>,
+) {
+  day = day_of(drafts, spacing)
+  var scheduler = Scheduler.new(day, Limits { lanes, seats, stride })
+  var unanswered = List<Ticket>()
+  for number, step in steps + List.filled(steps.size * (drafts.size + 1), Step.round) {
+    match step {
+      :levels(client, when, _) | :place(client, when, _) => {
+        subject: Subject = match step {
+          :levels(_, _, depth) => :levels(depth)
+          :place(_, _, id) => :place(id)
+          else => panic("not a question")
+        }
+
+        time = (drafts.size / 2 + 2) * when / 100
+        ticket = Ticket { client, tag: "{number}", question: Question { time, subject } }
+        unanswered.push(ticket)
+        scheduler.ask(ticket)
+      }
+      :leave(client) => {
+        scheduler.drop_client(client)
+        unanswered.retain(ticket => ticket.client != client)
+      }
+      :round => for reply in scheduler.run_round() {
+        _ = unanswered.remove(unanswered.find(reply.ticket) else panic("it wasn't waiting"))
+        expect_true_to_replay(day, reply)
+      }
+    }
+  }
+
+  expect unanswered.is_empty() and scheduler.is_idle()
+}
+
+test "hundreds of questions in any order replay no event twice" {
+  day = counting_day(1000, 100)
+  var scheduler = Scheduler.new(day, Limits { stride: 7 })
+  for n in 0..500 { scheduler.ask(ticket_at(n * 617 % 1000)) }
+  expect scheduler.finish().size == 500
+  expect scheduler.tally.passes == 4 and scheduler.tally.replayed < 1000
+}
+
+test "a question joins a pass that hasn't reached its time, and gets a new one if it has" {
+  day = counting_day(100, 1000)
+  var scheduler = Scheduler.new(day, Limits { stride: 10 })
+  scheduler.ask(ticket_at(90, "first"))
+  for _ in 0..5 { expect scheduler.run_round().is_empty() }
+
+  scheduler.ask(ticket_at(60, "ahead"))
+  expect scheduler.tally.passes == 1
+  scheduler.ask(ticket_at(20, "behind"))
+  expect scheduler.tally.passes == 2
+
+  expect scheduler.finish().map(reply => reply.ticket.tag) == ["ahead", "behind", "first"]
+  expect scheduler.tally == Tally { passes: 2, answered: 3, replayed: 90 + 20 }
+}
+
+test "passes that wait for a lane run in the order that they were made" {
+  day = counting_day(100, 1000)
+  var scheduler = Scheduler.new(day, Limits { lanes: 1, seats: 1, stride: 10 })
+  for tag in ["a", "b", "c"] {
+    scheduler.ask(ticket_at(if tag == "c" { 1 } else { 90 }, tag))
+  }
+
+  expect scheduler.finish().map(reply => reply.ticket.tag) == ["a", "b", "c"]
+}
+
+// Where a flood of newer questions is aimed, given how far the late question's pass has come.
+type Flood = at_the_start | just_ahead | same_time | even_later
+
+test "a late question is answered while newer ones arrive faster than they can be" {
+  day = counting_day(1000, each(100, 5000))
+  limits = Limits { lanes: each(1, 3), seats: 20, stride: 10 }
+  flood = each(Flood.all)
+  var scheduler = Scheduler.new(day, limits), rounds = 0
+  scheduler.ask(ticket_at(990, "late"))
+  while not scheduler.run_round().any(reply => reply.ticket.tag == "late") {
+    rounds += 1
+    expect rounds < 990 / limits.stride + limits.seats
+
+    time = match flood {
+      :at_the_start => 1
+      :just_ahead => scheduler.tally.replayed + 1
+      :same_time => 990
+      :even_later => 1000
+    }
+
+    for _ in 0..10 { scheduler.ask(ticket_at(time)) }
+  }
+}
