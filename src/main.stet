@@ -7,9 +7,11 @@ import net
 import tasks
 import server/listener
 import ./day { Spacing }
+import ./desk { Desk }
 import ./event
 import ./log_file
 import ./market { EventCount }
+import ./runner
 import ./talk
 
 // Tells analysts which orders were waiting at any instant of a market's day.
@@ -42,15 +44,18 @@ fn main() {
 
 fn serve(log: Path, address: net.Address, spacing: Spacing) {
   day = log_file.load(log, spacing)
-  has_listened = listener.serve(
-    address.host,
-    address.port,
-    talk.options,
-    port => Console.line("listening on {address.line_with_port(port)}"),
-    connection => talk.handle_connection(edit connection, day),
-    talk.send_goodbye,
-  )
-  if not has_listened { tasks.quit(1) }
+  with Desk = desk.new() {
+    has_listened = listener.serve(
+      address.host,
+      address.port,
+      talk.options,
+      port => Console.line("listening on {address.line_with_port(port)}"),
+      connection => talk.handle_connection(edit connection, day),
+      talk.send_goodbye,
+      background: () => runner.run_passes(day),
+    )
+    if not has_listened { tasks.quit(1) }
+  }
 }
 
 fn make_day(out: Path, seed: Int, events: EventCount, orders: Size) {

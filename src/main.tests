@@ -44,7 +44,8 @@ fn expect_refusal(log: Str, message: Str) {
 
 test "status says how many events and checkpoints the day has" {
   with_server(small_day, () => {
-    expect send("ann", "s status\n") == "s status events 11 checkpoints 4\n"
+    expect send("ann", "s status\n")
+      == "s status events 11 checkpoints 4 answered 0 passes 0 replayed 0\n"
   })
 }
 
@@ -94,6 +95,15 @@ test "a mistake in a request is explained, and the connection carries on" {
   )
   with_server(small_day, () => {
     expect send("ann", "a {asked}\nb place 09:30:00 9\n") == "a error {advice}\nb absent\n"
+  })
+}
+
+test "questions that are sent together share a pass, and are answered as it reaches each time" {
+  with_server(small_day, () => {
+    replies = send("ann", "late levels 09:32:00 1\nearly levels 09:31:00 1\n")
+    expect replies
+      == "early levels buy 100:65:3 sell 102:5:1\nlate levels buy 100:57:3 sell 102:5:1\n"
+    expect send("ann", "s status\n").ends_with(" answered 2 passes 1 replayed 4\n")
   })
 }
 

@@ -1,9 +1,11 @@
 // What a client and the server say to each other. Each request is one line that begins with a tag
 // of the client's choosing, and its reply is one line that begins with the same tag.
+import ./day { Day }
 import ./event
 import ./instant
 import ./ladder { Level }
 import ./question { Answer, Depth, Question, Subject, max_depth }
+import ./scheduler { Tally }
 
 pub const max_line_size = 256
 
@@ -33,6 +35,12 @@ fn parse_depth(text: Str) -> Depth? { Depth.of(try text.parse_digits(10)) }
 fn ask_at(time_text: Str, subject: Subject) -> Command {
   time = instant.parse(time_text) else return :mistake("a time is like 09:30:00 or 09:30:00.125")
   :ask(Question { time, subject })
+}
+
+pub fn status_line(tag: Str, day: Day, tally: Tally) -> Text {
+  sizes = "events {day.events.size} checkpoints {day.checkpoints.size}"
+  work = "answered {tally.answered} passes {tally.passes} replayed {tally.replayed}"
+  "{tag} status {sizes} {work}\n"
 }
 
 pub fn answer_line(tag: Str, answer: Answer) -> Text {
