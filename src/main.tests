@@ -1,5 +1,8 @@
 // These tests run the real main on a simulated disk, network and clock.
-import server/scenarios { checkpoint, run_command, send_sigterm, write_bytes }
+import tasks
+import server/scenarios {
+  checkpoint, close, run_command, send_sigterm, write_bytes, write_bytes_until,
+}
 
 with scenarios
 
@@ -104,6 +107,120 @@ test "questions that are sent together share a pass, and are answered as it reac
     expect replies
       == "early levels buy 100:65:3 sell 102:5:1\nlate levels buy 100:57:3 sell 102:5:1\n"
     expect send("ann", "s status\n").ends_with(" answered 2 passes 1 replayed 4\n")
+  })
+}
+
+// The best level on each side of the small day, at some times.
+const best_levels: List<(Text, Text)> = [
+  ("09:36:00", "buy 100:15:1 sell"),
+  ("09:29:00", "buy sell"),
+  ("09:33:00", "buy 100:55:3 sell 102:5:1"),
+  ("09:30:01", "buy 100:30:2 sell"),
+  ("09:34:00", "buy 100:25:2 sell 102:5:1"),
+]
+
+// Sends `count` questions at once, and expects the right reply to each and nothing else. With a
+// different `shift`, the same tags ask about different times.
+fn expect_answers(connection: Str, count: Size, shift: Size) {
+  var requests = "", expected = List<Text>()
+  for tag in 0..count {
+    (time, levels) = best_levels[(tag + shift) % best_levels.size]
+    requests.add("{tag} levels {time} 1\n")
+    expected.push("{tag} levels {levels}")
+  }
+
+  reply = write_bytes_until(
+    connection,
+    requests,
+    30s,
+    so_far => so_far.bytes().count(b => b == '\n') >= count,
+  )
+  expect reply.bytes().utf8_lossy().lines().sorted().join("\n") == expected.sorted().join("\n")
+}
+
+test "clients that ask at once with the same tags each get their own answers" {
+  with_server(small_day, () => {
+    simulate(only: [], () => tasks.each_index(3, i => expect_answers("client-{i}", 5, i)))
+  })
+}
+
+test "a client may send more questions than the server takes in at once" {
+  with_server(small_day, () => expect_answers("ann", 1500, 0))
+}
+
+test "a client that leaves doesn't disturb the others, or pass its answers on to the next" {
+  with_server(small_day, () => {
+    simulate(only: [], () => {
+      tasks.all(
+        () => {
+          _ = write_bytes("ann", "0 place 09:36:00 1\n1 place 09:31:00 1\n", 0s)
+          close("ann")
+          expect_answers("ann", 2, 0)
+        },
+        () => expect_answers("bob", 5, 1),
+      )
+    })
+  })
+}
+
+// Has the client ask for about 400 KB of replies, and read none of them.
+fn clog(connection: Str) {
+  _ = write_bytes(connection, "q levels 12:00:00 100\n".repeat(600), 0s)
+}
+
+fn deep_day() -> Text {
+  List.filled_by(100, n => "09:30:00 add {n} buy {n} 1\n").join("")
+}
+
+test "a client that doesn't read holds up only itself, and loses nothing" {
+  with_server(deep_day(), () => {
+    clog("ann")
+    scenarios.wait(5s)
+    expect send("bob", "q levels 12:00:00 1\n") == "q levels buy 99:1:1 sell\n"
+
+    // The server has stopped taking in Ann's questions, so their replies don't pile up.
+    [_, _, _, _, _, _, "answered", answered, ..] =
+      send("bob", "s status\n").words().list() else panic("no status")
+    expect answered.to_int() is some(count) and count <= 501
+
+    replies = write_bytes_until("ann", "", 10s, _ => false).bytes().utf8_lossy().lines().size
+    expect replies == 600
+  })
+}
+
+test "five of the deepest questions fill a connection, so the next waits for one of their replies" {
+  (deep_count, first_tag) = each((4, "early"), (5, "deep"))
+  with_server(small_day, () => {
+    requests = "deep levels 09:32:00 10000\n".repeat(deep_count) + "early place 09:31:00 1\n"
+    replies = send("ann", requests).lines()
+    expect replies.size == deep_count + 1 and replies[0].starts_with(first_tag)
+  })
+}
+
+test "questions that came before a line that ends the connection are still answered" {
+  (line, goodbye) = each(("hello", "not a request"), ("x".repeat(300), "line too long"))
+  with_server(small_day, () => {
+    reply = write_bytes("ann", "q place 09:29:00 1\n{line}\n", 1s)
+    expect reply.bytes() == "q absent\nbye {goodbye}\n" and reply.is_closed()
+  })
+}
+
+test "a shutdown answers the questions that have arrived" {
+  with_server(small_day, () => {
+    _ = send("ann", "s status\n")
+    simulate(only: [], () => {
+      early = write_bytes("ann", "q place 09:29:00 1\n", 0s).bytes()
+      send_sigterm()
+      expect early.utf8_lossy() + send("ann", "") == "q absent\nbye shutting down\n"
+    })
+  })
+}
+
+test "a silent client is told why it's disconnected" {
+  with_server(small_day, () => {
+    expect send("ann", "q place 09:29:00 1\n") == "q absent\n"
+    scenarios.wait(61s)
+    expect send("ann", "") == "bye idle\n"
   })
 }
 
