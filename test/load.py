@@ -1,0 +1,186 @@
+#!/usr/bin/env python3
+"""Runs the built server on a made-up day of a million events, with real sockets.
+
+Its answers are compared with a replay from the start of the day that's written here, and shares
+nothing with the server.
+"""
+import os
+import random
+import signal
+import socket
+import subprocess
+import threading
+from concurrent.futures import ThreadPoolExecutor
+
+PROGRAM = os.environ["PROGRAM"]
+PORT = int(os.environ["PORT"])
+ANALYSTS = 8
+QUESTIONS_EACH = 500
+
+
+def make_questions(events):
+    """Returns (time, verb, number) for each question. Times are those of events, give or take."""
+    rng = random.Random(1)
+    questions = []
+    for _ in range(ANALYSTS * QUESTIONS_EACH):
+        at = rng.randrange(len(events))
+        time = events[at].split()[0]
+        if rng.random() < 0.5:
+            time = time[:8] + ".000000000"
+        if rng.random() < 0.5:
+            questions.append((time, "levels", rng.choice([1, 5, 20, 10000])))
+        else:
+            recent = events[max(0, at - rng.randrange(5000))]
+            questions.append((time, "place", int(recent.split()[2])))
+    return questions
+
+
+class Book:
+    def __init__(self):
+        self.lines = {"buy": {}, "sell": {}}  # side -> price -> id -> quantity, in order of arrival
+        self.where = {}
+
+    def join(self, order, side, price, quantity):
+        self.where[order] = (side, price)
+        self.lines[side].setdefault(price, {})[order] = quantity
+
+    def leave(self, order):
+        side, price = self.where.pop(order)
+        del self.lines[side][price][order]
+        if not self.lines[side][price]:
+            del self.lines[side][price]
+
+    def apply(self, verb, order, *rest):
+        order = int(order)
+        if verb == "add":
+            return self.join(order, rest[0], int(rest[1]), int(rest[2]))
+        side, price = self.where[order]
+        line = self.lines[side][price]
+        if verb == "change" and (int(rest[0]) != price or int(rest[1]) > line[order]):
+            self.leave(order)
+            self.join(order, side, int(rest[0]), int(rest[1]))
+        elif verb == "change":
+            line[order] = int(rest[1])
+        elif verb == "trade" and int(rest[0]) < line[order]:
+            line[order] -= int(rest[0])
+        else:
+            self.leave(order)
+
+    def levels(self, depth):
+        words = ["levels"]
+        for side, lines in self.lines.items():
+            words.append(side)
+            for price in sorted(lines, reverse=side == "buy")[:depth]:
+                words.append(f"{price}:{sum(lines[price].values())}:{len(lines[price])}")
+        return " ".join(words)
+
+    def place(self, order):
+        if order not in self.where:
+            return "absent"
+        side, price = self.where[order]
+        line = self.lines[side][price]
+        ahead = list(line.values())[: list(line).index(order)]
+        return (
+            f"place {side} price {price} quantity {line[order]}"
+            f" orders-ahead {len(ahead)} quantity-ahead {sum(ahead)}"
+        )
+
+
+def replay(events, questions):
+    book, answers, done = Book(), {}, 0
+    for time, verb, number in sorted(questions):
+        while done < len(events) and events[done][: len(time)] <= time:
+            book.apply(*events[done].split()[1:])
+            done += 1
+        answers[time, verb, number] = getattr(book, verb)(number)
+    return answers
+
+
+def connect():
+    return socket.create_connection(("127.0.0.1", PORT), timeout=120)
+
+
+def request_lines(questions):
+    return "".join(f"{n} {verb} {time} {k}\n" for n, (time, verb, k) in enumerate(questions)).encode()
+
+
+def exchange(requests):
+    """Sends everything, closes the sending side, and returns every reply."""
+    with connect() as connection:
+        connection.sendall(requests)
+        connection.shutdown(socket.SHUT_WR)
+        return connection.makefile().read().splitlines()
+
+
+def expect_answers(questions, answers):
+    expected = [f"{tag} {answers[question]}" for tag, question in enumerate(questions)]
+    assert sorted(exchange(request_lines(questions))) == sorted(expected), "wrong answers"
+
+
+def status():
+    words = exchange(b"s status\n")[0].split()[2:]
+    return dict(zip(words[::2], map(int, words[1::2])))
+
+
+def check_sharing(questions, answers):
+    # From its own checkpoint, each question would replay 25,000 events on average.
+    shallow = [question for question in questions if question[1:] != ("levels", 10000)][:500]
+    expect_answers(shallow, answers)
+    replayed = status()["replayed"]
+    print(f"500 questions replayed {replayed} events")
+    assert replayed < 500 * 25_000 // 4, "the questions didn't share their passes"
+
+
+def check_many_analysts(questions, answers):
+    with connect() as stalled, connect() as quitter, ThreadPoolExecutor(ANALYSTS) as pool:
+        stalled.sendall(b"q levels 15:00:00 10000\n" * 2000)
+        quitter.sendall(request_lines(questions[:500]))
+        quitter.close()
+        shares = [questions[n::ANALYSTS] for n in range(ANALYSTS)]
+        list(pool.map(lambda share: expect_answers(share, answers), shares))
+
+
+def check_late_question(questions, answers):
+    """A late question is answered while another client keeps the server full of early ones."""
+    started, answered = threading.Event(), threading.Event()
+
+    def flood():
+        with connect() as connection:
+            replies = connection.makefile()
+            connection.sendall(b"q place 09:45:00 1\n" * 1000)
+            while not answered.is_set():
+                assert replies.readline() == "q absent\n"
+                connection.sendall(b"q place 09:45:00 1\n")
+                started.set()
+
+    with ThreadPoolExecutor(1) as pool:
+        flooding = pool.submit(flood)
+        try:
+            assert started.wait(120)
+            expect_answers([max(questions)], answers)
+        finally:
+            answered.set()
+        flooding.result()
+
+
+def main():
+    subprocess.run([PROGRAM, "make-day", "--out", "day.log"], check=True)
+    with open("day.log") as log:
+        events = log.readlines()
+    questions = make_questions(events)
+    answers = replay(events, questions)
+
+    command = [PROGRAM, "serve", "--log", "day.log", "--listen", f"127.0.0.1:{PORT}"]
+    server = subprocess.Popen(command, stdout=subprocess.PIPE)
+    try:
+        assert server.stdout.readline().startswith(b"listening on"), "the server didn't start"
+        check_sharing(questions, answers)
+        check_many_analysts(questions, answers)
+        check_late_question(questions, answers)
+        server.send_signal(signal.SIGTERM)
+        assert server.wait(10) == 0, "the server didn't stop cleanly"
+    finally:
+        server.kill()
+
+
+main()
