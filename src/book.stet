@@ -1,7 +1,8 @@
 // The orders that are waiting after some of a day's events.
-import ./event { Event, OrderId, Side }
+import ./event { Event, OrderId, Price, Side }
 import ./ladder { Ladder, Level, Total }
 import ./order { Order }
+import ./replay { orders_at, quantity_at, waiting_after }
 
 // The lines themselves aren't stored, since a replay applies far more events than it answers
 // questions. So an event is cheap however long its line is, and `place` looks at every order.
@@ -10,6 +11,18 @@ pub type Book {
   orders: Map<OrderId, Order> = Map(),
   bids: Ladder = Ladder.new(:buy),
   asks: Ladder = Ladder.new(:sell),
+  pub readonly history: ProofOnly<List<Event>> = proof_only([]),  // The events that were applied.
+}
+  claim @position == @history.size
+  claim identical(SpecMap.of(@orders), waiting_after(@history))
+  claim @bids.side is :buy and @asks.side is :sell
+  claim sums_up(@bids, SpecMap.of(@orders)) and sums_up(@asks, SpecMap.of(@orders))
+
+spec fn sums_up(totals: Ladder, waiting: SpecMap<OrderId, Order>) -> Bool {
+  every price: Price {
+    totals.at(price).orders == orders_at(waiting, totals.side, price)
+      and totals.at(price).quantity == quantity_at(waiting, totals.side, price)
+  }
 }
 
 // An order, and the total of those in front of it in its line.
@@ -21,6 +34,9 @@ pub fn Book.size(self) -> Size { @orders.size }
 
 // Applies the day's next event. If that's impossible, it fails and the book is as it was.
 pub fn Book.apply(edit self, next: Event) {
+  claim succeeds == replay.is_possible(waiting_after(old @history).get(next.id), next.action)
+  claim if succeeds { @history == old @history + [next] } else { identical(self, old self) }
+
   before = @orders.get(next.id)
   after = order.after(before, next.action, @position)
   if before is some(leaving) {
@@ -28,15 +44,41 @@ pub fn Book.apply(edit self, next: Event) {
     totals.remove(leaving.price, leaving.quantity)
   }
 
+  spec others = SpecMap.of(@orders).without(next.id)
+  proof totals_without(SpecMap.of(@orders), next.id)
+  prove sums_up(@bids, others)
+  prove sums_up(@asks, others)
   if after is some(waiting) {
+    proof totals_with(SpecMap.of(@orders), next.id, waiting)
     edit totals = if waiting.side is :buy { @bids } else { @asks }
     totals.add(waiting.price, waiting.quantity)
+    prove sums_up(@bids, SpecMap.of(@orders).with_entry(next.id, waiting))
+    prove sums_up(@asks, SpecMap.of(@orders).with_entry(next.id, waiting))
     @orders[next.id] = waiting
   } else {
     @orders.swap_remove(next.id)
   }
 
   @position += 1
+  @history = proof_only(@history + [next])
+  prove @history[..@history.size - 1] == old @history
+  prove after
+    == replay.outcome(waiting_after(old @history).get(next.id), next.action, old @position)
+  prove if after is some(waiting) {
+    identical(waiting_after(@history), waiting_after(old @history).with_entry(next.id, waiting))
+  }
+
+  prove if after is none {
+    identical(waiting_after(@history), waiting_after(old @history).without(next.id))
+  }
+
+  prove if after is some(waiting) {
+    identical(SpecMap.of(@orders), SpecMap.of(old @orders).with_entry(next.id, waiting))
+  }
+
+  prove if after is none {
+    identical(SpecMap.of(@orders), SpecMap.of(old @orders).without(next.id))
+  }
 }
 
 // Returns up to `depth` of a side's price levels, best first.
@@ -56,4 +98,35 @@ pub fn Book.place(self, id: OrderId) -> Place? {
   }
 
   Place { order: wanted, ahead }
+}
+
+proof fn totals_without(waiting: SpecMap<OrderId, Order>, id: OrderId) {
+  claim every side: Side, price: Price {
+    if waiting.get(id) is some(gone) and gone.side == side and gone.price == price {
+      orders_at(waiting.without(id), side, price) == orders_at(waiting, side, price) - 1
+        and quantity_at(waiting.without(id), side, price)
+          == quantity_at(waiting, side, price) - gone.quantity
+        and (orders_at(waiting.without(id), side, price) > 0
+          or quantity_at(waiting.without(id), side, price) == 0)
+    } else {
+      orders_at(waiting.without(id), side, price) == orders_at(waiting, side, price)
+        and quantity_at(waiting.without(id), side, price) == quantity_at(waiting, side, price)
+    }
+  }
+}
+
+proof fn totals_with(waiting: SpecMap<OrderId, Order>, id: OrderId, added: Order) {
+  claim every side: Side, price: Price {
+    if added.side == side and added.price == price {
+      orders_at(waiting.with_entry(id, added), side, price)
+          == orders_at(waiting.without(id), side, price) + 1
+        and quantity_at(waiting.with_entry(id, added), side, price)
+          == quantity_at(waiting.without(id), side, price) + added.quantity
+    } else {
+      orders_at(waiting.with_entry(id, added), side, price)
+          == orders_at(waiting.without(id), side, price)
+        and quantity_at(waiting.with_entry(id, added), side, price)
+          == quantity_at(waiting.without(id), side, price)
+    }
+  }
 }

@@ -1,5 +1,6 @@
 // A waiting order, and what each kind of event does to it.
 import ./event { Action, Price, Quantity, Side }
+import ./replay
 
 // Orders on the same side at the same price form a line, in order of `in_line_since`. That's a
 // position in the log and not a time, so events at the same instant don't tie.
@@ -18,6 +19,9 @@ pub fn Order.is_ahead_of(self, other: Order) -> Bool {
 
 // Returns what the event at `position` in the log leaves of an order, or none if it's gone.
 pub fn after(before: Order?, action: Action, position: Size) -> Order? {
+  claim succeeds == replay.is_possible(before, action)
+  claim if succeeds { result == replay.outcome(before, action, position) }
+
   match (before, action) {
     (none, :add(side, price, quantity)) => Order { side, price, quantity, in_line_since: position }
     (none, _) => fail Impossible.not_waiting
