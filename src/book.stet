@@ -83,14 +83,22 @@ pub fn Book.apply(edit self, next: Event) {
 
 // Returns up to `depth` of a side's price levels, best first.
 pub fn Book.levels(self, side: Side, depth: Size) -> List<Level> {
+  claim replay.are_best_levels(result, waiting_after(@history), side, depth)
+
   if side is :buy { @bids.best(depth) } else { @asks.best(depth) }
 }
 
 // Returns none if no order with this id is waiting.
 pub fn Book.place(self, id: OrderId) -> Place? {
+  claim (result is not none) == waiting_after(@history).has(id)
+  claim if result is some(place) { replay.is_place_of(place, waiting_after(@history), id) }
+
   wanted = try @orders.get(id)
   var ahead = Total { orders: 0, quantity: 0 }
-  for _, other in @orders {
+  for at in 0..@orders.size {
+    invariant replay.is_total_ahead(ahead, @orders.entry_list()[..at], wanted)
+
+    other = @orders.value_at(at)
     if other.is_ahead_of(wanted) {
       ahead.orders += 1
       ahead.quantity += other.quantity

@@ -1,10 +1,17 @@
 // What a replay from the start of the day gives. The claims in other modules are stated in these
 // terms, so this is the file to check against the spec. None of it is built into the program.
+import ./book { Place }
 import ./event { Action, Event, OrderId, Price, Side }
+import ./ladder { Level, Total }
 import ./order { Order }
+import ./question { Answer, Subject }
 
 // Returns the orders that are waiting after these events, by id.
 pub spec fn waiting_after(events: [Event]) -> SpecMap<OrderId, Order> {
+  claim every id: OrderId {
+    if result.get(id) is some(order) { order.in_line_since < events.size }
+  }
+
   last = events.last() else return SpecMap<OrderId, Order>()
   position = Size.of(events.size - 1) else return SpecMap<OrderId, Order>()  // No log is that long.
   before = waiting_after(events[..events.size - 1])
@@ -59,4 +66,95 @@ pub spec fn quantity_at(waiting: SpecMap<OrderId, Order>, side: Side, price: Pri
 
 pub spec fn is_better(side: Side, price: Price, other: Price) -> Bool {
   if side is :buy { price > other } else { price < other }
+}
+
+// Whether these are a side's best `depth` levels, or all of them if it has fewer.
+pub spec fn are_best_levels(
+  levels: [Level],
+  waiting: SpecMap<OrderId, Order>,
+  side: Side,
+  depth: Int,
+) -> Bool {
+  are_true = every level in levels {
+    level.total.orders > 0
+      and level.total.orders == orders_at(waiting, side, level.price)
+      and level.total.quantity == quantity_at(waiting, side, level.price)
+  }
+
+  are_in_order = every i in 1..levels.size { is_better(side, levels[i - 1].price, levels[i].price) }
+  none_is_missed = every price: Price {
+    if orders_at(waiting, side, price) > 0 and not levels.any(level => level.price == price) {
+      levels.size == depth and every level in levels { is_better(side, level.price, price) }
+    }
+  }
+
+  levels.size <= depth and are_true and are_in_order and none_is_missed
+}
+
+pub spec fn is_ahead(first: Order, second: Order) -> Bool {
+  first.side == second.side
+    and first.price == second.price
+    and first.in_line_since < second.in_line_since
+}
+
+pub spec fn is_total_ahead(
+  total: Total,
+  entries: [MapEntry<OrderId, Order>],
+  order: Order,
+) -> Bool {
+  total.orders == entries.count(each => is_ahead(each.value, order))
+    and total.quantity
+      == entries.sum(each => if is_ahead(each.value, order) { each.value.quantity } else { 0 })
+}
+
+pub spec fn is_place_of(place: Place, waiting: SpecMap<OrderId, Order>, id: OrderId) -> Bool {
+  waiting.get(id) == place.order and is_total_ahead(place.ahead, waiting.entry_list(), place.order)
+}
+
+pub spec fn is_answer(answer: Answer, subject: Subject, waiting: SpecMap<OrderId, Order>) -> Bool {
+  match subject {
+    :levels(depth) => answer is :levels(bids, asks)
+      and are_best_levels(bids, waiting, :buy, depth)
+      and are_best_levels(asks, waiting, :sell, depth)
+    :place(id) if waiting.has(id) => answer is :place(place) and is_place_of(place, waiting, id)
+    :place(_) => answer is :absent
+  }
+}
+
+// The rules of the line, in a trader's words. They follow from `outcome`, and so are a check on it.
+
+spec fn grows_or_moves(order: Order, action: Action) -> Bool {
+  action is :change(price, quantity) and (quantity > order.quantity or price != order.price)
+}
+
+// An order that's new, grows or changes price is behind every other order in its line.
+pub proof fn goes_to_the_back(events: [Event], next: Event, other_id: OrderId) {
+  require events.size <= Size.max_items(), other_id != next.id
+
+  spec before = waiting_after(events).get(next.id)
+  spec after = waiting_after(events + [next])
+  claim if next.action is :add(_, _, _)
+      or (before is some(order) and grows_or_moves(order, next.action)) {
+    after.get(next.id) is some(moved)
+      and if after.get(other_id) is some(other)
+          and other.side == moved.side
+          and other.price == moved.price {
+            is_ahead(other, moved)
+          }
+  }
+}
+
+// Nobody gets ahead of an order unless that order itself grows or changes price.
+pub proof fn is_never_overtaken(events: [Event], next: Event, id: OrderId, other_id: OrderId) {
+  require events.size <= Size.max_items(),
+    is_possible(waiting_after(events).get(next.id), next.action)
+
+  spec before = waiting_after(events)
+  spec after = waiting_after(events + [next])
+  claim if before.get(id) is some(was)
+      and not (next.id == id and grows_or_moves(was, next.action)) {
+    if after.get(id) is some(now) and after.get(other_id) is some(other) and is_ahead(other, now) {
+      before.get(other_id) is some(other_was) and is_ahead(other_was, was)
+    }
+  }
 }
