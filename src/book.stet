@@ -28,7 +28,11 @@ spec fn sums_up(totals: Ladder, waiting: SpecMap<OrderId, Order>) -> Bool {
 // An order, and the total of those in front of it in its line.
 pub data Place { order: Order, ahead: Total }
 
-pub fn Book.new() -> Book { Book {} }
+pub fn Book.new() -> Book {
+  claim result.position == 0
+
+  Book {}
+}
 
 pub fn Book.size(self) -> Size { @orders.size }
 

@@ -3,6 +3,7 @@
 import ./book { Book }
 import ./event { Event }
 import ./instant { Instant }
+import ./replay { is_possible, waiting_after }
 
 pub type Spacing = Int where it >= 1
 
@@ -12,13 +13,34 @@ pub type Day {
   pub readonly checkpoints: List<Book> = [Book.new()],
   closing_book: Book = Book.new(),
 }
+  claim every i in 0..@events.size, j in i..@events.size { @events[i].time <= @events[j].time }
+  claim @closing_book.history == @events
+  claim @checkpoints.size > 0 and @checkpoints[0].position == 0
+  claim every saved in @checkpoints { saved.history.is_prefix_of(@events) }
+
+// Whether `book` is this day's, at some position.
+pub spec fn Day.owns(self, book: Book) -> Bool { book.history.is_prefix_of(@events) }
+
+// Whether the events before `position` are just those at or before `time`.
+pub spec fn Day.is_position_at(self, position: Int, time: Instant) -> Bool {
+  0 <= position <= @events.size and @events[..position] == @events.filter(past => past.time <= time)
+}
 
 pub data OutOfOrder {}
 
-pub fn Day.new(spacing: Spacing) -> Day { Day { spacing } }
+pub fn Day.new(spacing: Spacing) -> Day {
+  claim result.events.is_empty()
+
+  Day { spacing }
+}
 
 // Adds the day's next event. If it fails, the day is as it was.
 pub fn Day.record(edit self, next: Event) {
+  claim succeeds
+    == ((old @events).all(past => past.time <= next.time)
+      and is_possible(waiting_after(old @events).get(next.id), next.action))
+  claim if succeeds { @events == old @events + [next] } else { identical(self, old self) }
+
   if @events.last() is some(last) and next.time < last.time { fail OutOfOrder {} }
   @closing_book.apply(next)
   @events.push(next)
@@ -31,16 +53,23 @@ pub fn Day.record(edit self, next: Event) {
 
 // Returns the position that follows every event at or before `time`.
 pub fn Day.position_at(self, time: Instant) -> Size {
+  claim @is_position_at(result, time)
+
   @events.partition_point(past => past.time <= time)
 }
 
 // Returns the last checkpoint that isn't past `position`.
 pub fn Day.checkpoint_for(self, position: Size) -> read Book {
+  claim @owns(result) and result.position <= position
+
   @checkpoints[@checkpoints.partition_point(saved => saved.position <= position) - 1]
 }
 
 // Moves one of this day's books forward to `position`.
 pub fn Day.replay(self, edit book: Book, position: Size) {
+  proved require @owns(book) and book.position <= position <= @events.size
+  claim @owns(book) and book.position == position
+
   for next in @events[book.position..position] {
     book.apply(next) catch _ { panic("the event was possible when it was recorded") }
   }

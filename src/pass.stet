@@ -3,6 +3,7 @@
 import ./book { Book }
 import ./day { Day }
 import ./question { Answer, Question }
+import ./replay
 
 pub type Positive = Int where it >= 1
 
@@ -19,6 +20,14 @@ pub type Pass {
   seats: Size,
   book: Book = Book.new(),
   riders: List<Rider> = [],  // The last is the next to be answered.
+}
+  claim every rider in @riders { @book.position <= rider.stop }
+  claim every i in 0..@riders.size, j in i..@riders.size { @riders[i].stop >= @riders[j].stop }
+
+// Whether the book is this day's, and each rider's stop is at its question's time in this day.
+pub spec fn Pass.is_through(self, day: Day) -> Bool {
+  day.owns(@book)
+    and every rider in @riders { day.is_position_at(rider.stop, rider.ticket.question.time) }
 }
 
 // What one turn did.
@@ -49,6 +58,10 @@ pub fn Pass.board(edit self, take ticket: Ticket, stop: Size) {
 }
 
 pub fn Pass.drop_client(edit self, client: Int) {
+  claim every day: Day {
+    if (old self).is_through(day) { @is_through(day) }
+  }
+
   @riders.retain(rider => rider.ticket.client != client)
 }
 
@@ -56,6 +69,11 @@ pub fn Pass.drop_client(edit self, client: Int) {
 // checkpoint if one is on the way, and then replays at most `stride` events.
 pub fn Pass.take_turn(edit self, day: Day, stride: Positive) -> Turn {
   require not @is_empty()
+  proved require @is_through(day)
+  claim @is_through(day)
+  claim if result.reply is some(reply) {
+    replay.is_right(reply.answer, reply.ticket.question, day.events)
+  }
 
   stop = @riders[@riders.size - 1].stop
   checkpoint = day.checkpoint_for(stop)

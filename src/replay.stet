@@ -4,7 +4,7 @@ import ./book { Place }
 import ./event { Action, Event, OrderId, Price, Side }
 import ./ladder { Level, Total }
 import ./order { Order }
-import ./question { Answer, Subject }
+import ./question { Answer, Question, Subject }
 
 // Returns the orders that are waiting after these events, by id.
 pub spec fn waiting_after(events: [Event]) -> SpecMap<OrderId, Order> {
@@ -119,6 +119,12 @@ pub spec fn is_answer(answer: Answer, subject: Subject, waiting: SpecMap<OrderId
     :place(id) if waiting.has(id) => answer is :place(place) and is_place_of(place, waiting, id)
     :place(_) => answer is :absent
   }
+}
+
+// Whether a replay of `events` from the start, up to the question's time, gives this answer.
+pub spec fn is_right(answer: Answer, asked: Question, events: [Event]) -> Bool {
+  opaque
+  is_answer(answer, asked.subject, waiting_after(events.filter(past => past.time <= asked.time)))
 }
 
 // The rules of the line, in a trader's words. They follow from `outcome`, and so are a check on it.

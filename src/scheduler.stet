@@ -4,6 +4,7 @@
 // whoever joins it, and passes run in the order that they were made.
 import ./day { Day }
 import ./pass { Pass, Positive, Reply, Ticket }
+import ./replay
 
 pub data Limits {
   lanes: Positive = 4,       // How many passes run at once. Each of those holds a copy of a book.
@@ -20,8 +21,14 @@ pub type Scheduler {
   passes: List<Pass> = [],  // Oldest first. The first `lanes` of them are running.
   pub readonly tally: Tally = Tally {},
 }
+  claim every pass in @passes { pass.is_through(@day) and not pass.is_empty() }
+  claim every method { identical(@day, old @day) and @limits == old @limits }
 
-pub fn Scheduler.new(day: Day, limits: Limits) -> Scheduler { Scheduler { day, limits } }
+pub fn Scheduler.new(day: Day, limits: Limits) -> Scheduler {
+  claim identical(result.day, day) and result.is_idle()
+
+  Scheduler { day, limits }
+}
 
 pub fn Scheduler.is_idle(self) -> Bool { @passes.is_empty() }
 
@@ -45,14 +52,28 @@ fn Scheduler.pass_to_join(self, stop: Size) -> Size? {
 
 // Forgets the questions of a client that has gone.
 pub fn Scheduler.drop_client(edit self, client: Int) {
-  for edit pass in @passes { pass.drop_client(client) }
+  for at in 0..@passes.size {
+    invariant @passes.size == (old @passes).size and every pass in @passes { pass.is_through(@day) }
+
+    @passes[at].drop_client(client)
+  }
+
   @passes.retain(pass => not pass.is_empty())
 }
 
 // Gives each running pass one turn, and returns the answers that they reached.
 pub fn Scheduler.run_round(edit self) -> List<Reply> {
+  claim every reply in result {
+    replay.is_right(reply.answer, reply.ticket.question, @day.events)
+  }
+
   var replies = List<Reply>()
   for at in 0..min(@passes.size, @limits.lanes) {
+    invariant every pass in @passes { pass.is_through(@day) }
+    invariant every reply in replies {
+      replay.is_right(reply.answer, reply.ticket.question, @day.events)
+    }
+
     turn = @passes[at].take_turn(@day, @limits.stride)
     @tally.replayed += turn.replayed
     if turn.reply is some(reply) { replies.push(reply) }
