@@ -30,11 +30,20 @@ pub spec fn Pass.is_through(self, day: Day) -> Bool {
     and every rider in @riders { day.is_position_at(rider.stop, rider.ticket.question.time) }
 }
 
+// How many times this ticket is on board. A client may repeat a tag and a question.
+pub spec fn Pass.carries(self, ticket: Ticket) -> Int {
+  @riders.count(rider => rider.ticket == ticket)
+}
+
 // What one turn did.
 pub data Turn { replayed: Size, reply: Reply? }
 
 // A new pass is at the start of the day, so any question can join it until its first turn.
-pub fn Pass.new(seats: Size) -> Pass { Pass { seats } }
+pub fn Pass.new(seats: Size) -> Pass {
+  claim result.is_empty()
+
+  Pass { seats }
+}
 
 pub fn Pass.is_empty(self) -> Bool { @riders.is_empty() }
 
@@ -52,12 +61,19 @@ pub fn Pass.comes_near(self, day: Day, stop: Size) -> Bool {
 // Adds a question that's to be answered at position `stop`, after any others for that position.
 pub fn Pass.board(edit self, take ticket: Ticket, stop: Size) {
   require @can_take(stop)
+  claim every other: Ticket {
+    @carries(other) == (old self).carries(other) + Int(other == old ticket)
+  }
 
   @seats -= 1
   @riders.insert(@riders.partition_point(rider => rider.stop > stop), Rider { ticket, stop })
 }
 
 pub fn Pass.drop_client(edit self, client: Int) {
+  claim every ticket: Ticket {
+    @carries(ticket) == if ticket.client == client { 0 } else { (old self).carries(ticket) }
+  }
+
   claim every day: Day {
     if (old self).is_through(day) { @is_through(day) }
   }
@@ -71,6 +87,11 @@ pub fn Pass.take_turn(edit self, day: Day, stride: Positive) -> Turn {
   require not @is_empty()
   proved require @is_through(day)
   claim @is_through(day)
+  claim every ticket: Ticket {
+    @carries(ticket)
+      == (old self).carries(ticket) - Int(result.reply is some(reply) and reply.ticket == ticket)
+  }
+
   claim if result.reply is some(reply) {
     replay.is_right(reply.answer, reply.ticket.question, day.events)
   }

@@ -24,6 +24,10 @@ pub type Scheduler {
   claim every pass in @passes { pass.is_through(@day) and not pass.is_empty() }
   claim every method { identical(@day, old @day) and @limits == old @limits }
 
+pub spec fn unanswered(passes: [Pass], ticket: Ticket) -> Int {
+  passes.sum(pass => pass.carries(ticket))
+}
+
 pub fn Scheduler.new(day: Day, limits: Limits) -> Scheduler {
   claim identical(result.day, day) and result.is_idle()
 
@@ -33,6 +37,10 @@ pub fn Scheduler.new(day: Day, limits: Limits) -> Scheduler {
 pub fn Scheduler.is_idle(self) -> Bool { @passes.is_empty() }
 
 pub fn Scheduler.ask(edit self, take ticket: Ticket) {
+  claim every other: Ticket {
+    unanswered(@passes, other) == unanswered(old @passes, other) + Int(other == old ticket)
+  }
+
   stop = @day.position_at(ticket.question.time)
   if @pass_to_join(stop) is some(at) { return @passes[at].board(ticket, stop) }
 
@@ -52,8 +60,23 @@ fn Scheduler.pass_to_join(self, stop: Size) -> Size? {
 
 // Forgets the questions of a client that has gone.
 pub fn Scheduler.drop_client(edit self, client: Int) {
+  claim every ticket: Ticket {
+    unanswered(@passes, ticket)
+      == if ticket.client == client { 0 } else { unanswered(old @passes, ticket) }
+  }
+
   for at in 0..@passes.size {
     invariant @passes.size == (old @passes).size and every pass in @passes { pass.is_through(@day) }
+
+    invariant every ticket: Ticket {
+      ticket.client == client or unanswered(@passes, ticket) == unanswered(old @passes, ticket)
+    }
+
+    invariant every ticket: Ticket {
+      if ticket.client == client {
+        every i in 0..at { @passes[i].carries(ticket) == 0 }
+      }
+    }
 
     @passes[at].drop_client(client)
   }
@@ -63,6 +86,11 @@ pub fn Scheduler.drop_client(edit self, client: Int) {
 
 // Gives each running pass one turn, and returns the answers that they reached.
 pub fn Scheduler.run_round(edit self) -> List<Reply> {
+  claim every ticket: Ticket {
+    unanswered(@passes, ticket)
+      == unanswered(old @passes, ticket) - result.count(reply => reply.ticket == ticket)
+  }
+
   claim every reply in result {
     replay.is_right(reply.answer, reply.ticket.question, @day.events)
   }
@@ -72,6 +100,11 @@ pub fn Scheduler.run_round(edit self) -> List<Reply> {
     invariant every pass in @passes { pass.is_through(@day) }
     invariant every reply in replies {
       replay.is_right(reply.answer, reply.ticket.question, @day.events)
+    }
+
+    invariant every ticket: Ticket {
+      unanswered(@passes, ticket)
+        == unanswered(old @passes, ticket) - replies.count(reply => reply.ticket == ticket)
     }
 
     turn = @passes[at].take_turn(@day, @limits.stride)
