@@ -14,6 +14,7 @@ pub data Reply { ticket: Ticket, answer: Answer }
 data Rider { ticket: Ticket, stop: Size }
 
 pub type Pass {
+  pub readonly number: ProofOnly<Int>,  // Passes are numbered in the order that they're made.
   // How many more questions may join. A seat isn't freed when its rider leaves, because newer
   // questions could then keep a pass from ever reaching a late time, or from making way for
   // another.
@@ -23,6 +24,7 @@ pub type Pass {
 }
   claim every rider in @riders { @book.position <= rider.stop }
   claim every i in 0..@riders.size, j in i..@riders.size { @riders[i].stop >= @riders[j].stop }
+  claim every method { @number == old @number }
 
 // Whether the book is this day's, and each rider's stop is at its question's time in this day.
 pub spec fn Pass.is_through(self, day: Day) -> Bool {
@@ -35,14 +37,20 @@ pub spec fn Pass.carries(self, ticket: Ticket) -> Int {
   @riders.count(rider => rider.ticket == ticket)
 }
 
+// The most turns that the pass can still take, whoever joins it. Each turn either answers a rider
+// or moves on by a whole stride.
+pub spec fn Pass.turns_left(self, events: Int, stride: Positive) -> Int {
+  max(events - @book.position, 0) / stride + @riders.size + @seats
+}
+
 // What one turn did.
 pub data Turn { replayed: Size, reply: Reply? }
 
 // A new pass is at the start of the day, so any question can join it until its first turn.
-pub fn Pass.new(seats: Size) -> Pass {
-  claim result.is_empty()
+pub fn Pass.new(number: ProofOnly<Int>, seats: Size) -> Pass {
+  claim result.is_empty() and result.number == number
 
-  Pass { seats }
+  Pass { number, seats }
 }
 
 pub fn Pass.is_empty(self) -> Bool { @riders.is_empty() }
@@ -87,6 +95,7 @@ pub fn Pass.take_turn(edit self, day: Day, stride: Positive) -> Turn {
   require not @is_empty()
   proved require @is_through(day)
   claim @is_through(day)
+  claim @turns_left(day.events.size, stride) < (old self).turns_left(day.events.size, stride)
   claim every ticket: Ticket {
     @carries(ticket)
       == (old self).carries(ticket) - Int(result.reply is some(reply) and reply.ticket == ticket)

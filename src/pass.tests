@@ -19,20 +19,20 @@ fn Pass.finish(edit self, day: Day) -> (List<(Int, Int)>, Int) {
 }
 
 test "riders share one replay, and are answered by time and then in the order that they came" {
-  var pass = Pass.new(9)
+  var pass = Pass.new(proof_only(1), 9)
   for client, time in [90, 30, 60, 30] { pass.ask(client, time) }
   expect pass.finish(counting_day(100, 1000)) == ([(1, 30), (3, 30), (2, 60), (0, 90)], 90)
 }
 
 test "a pass skips to a checkpoint, but never past a rider" {
-  var pass = Pass.new(9)
+  var pass = Pass.new(proof_only(1), 9)
   for client, time in [95, 19, 20] { pass.ask(client, time) }
   expect pass.finish(counting_day(100, 20)) == ([(1, 19), (2, 20), (0, 95)], 19 + 0 + 15)
 }
 
 test "a question can join a moving pass until its time has gone by" {
   day = counting_day(100, 1000)
-  var pass = Pass.new(9)
+  var pass = Pass.new(proof_only(1), 9)
   pass.ask(0, 90)
   expect pass.take_turn(day, 40) == Turn { replayed: 40, reply: none }
   expect pass.can_take(40) and not pass.can_take(39)
@@ -42,7 +42,7 @@ test "a question can join a moving pass until its time has gone by" {
 }
 
 test "a seat isn't freed by an answer, or by a client that leaves" {
-  var pass = Pass.new(3)
+  var pass = Pass.new(proof_only(1), 3)
   for client, time in [1, 50, 60] { pass.ask(client, time) }
   expect pass.take_turn(counting_day(100, 1000), 10).reply is not none
   pass.drop_client(1)
@@ -51,7 +51,7 @@ test "a seat isn't freed by an answer, or by a client that leaves" {
 
 test "a pass comes near the times that share a checkpoint with one of its riders" {
   day = counting_day(100, 20)
-  var pass = Pass.new(9)
+  var pass = Pass.new(proof_only(1), 9)
   for time in [25, 70] { pass.ask(0, time) }
   near = [19, 20, 39, 40, 59, 60, 79, 80].filter(stop => pass.comes_near(day, stop))
   expect near == [20, 39, 60, 79]
