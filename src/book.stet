@@ -1,4 +1,6 @@
 // The orders that are waiting after some of a day's events.
+part proofs/book
+
 import ./event { Event, OrderId, Price, Side }
 import ./ladder { Ladder, Level, Total }
 import ./order { Order }
@@ -18,6 +20,7 @@ pub type Book {
   claim @bids.side is :buy and @asks.side is :sell
   claim sums_up(@bids, SpecMap.of(@orders)) and sums_up(@asks, SpecMap.of(@orders))
 
+// Whether the ladder has the true totals of its side's waiting orders.
 spec fn sums_up(totals: Ladder, waiting: SpecMap<OrderId, Order>) -> Bool {
   every price: Price {
     totals.at(price).orders == orders_at(waiting, totals.side, price)
@@ -48,41 +51,26 @@ pub fn Book.apply(edit self, next: Event) {
     totals.remove(leaving.price, leaving.quantity)
   }
 
-  spec others = SpecMap.of(@orders).without(next.id)
+  // Now the totals are those of all the other orders.
   proof totals_without(SpecMap.of(@orders), next.id)
-  prove sums_up(@bids, others)
-  prove sums_up(@asks, others)
+  prove sums_up(@bids, SpecMap.of(@orders).without(next.id))
+  prove sums_up(@asks, SpecMap.of(@orders).without(next.id))
+
   if after is some(waiting) {
-    proof totals_with(SpecMap.of(@orders), next.id, waiting)
     edit totals = if waiting.side is :buy { @bids } else { @asks }
     totals.add(waiting.price, waiting.quantity)
-    prove sums_up(@bids, SpecMap.of(@orders).with_entry(next.id, waiting))
-    prove sums_up(@asks, SpecMap.of(@orders).with_entry(next.id, waiting))
     @orders[next.id] = waiting
+    proof totals_with(SpecMap.of(old @orders), next.id, waiting)
+    prove identical(SpecMap.of(@orders), SpecMap.of(old @orders).with_entry(next.id, waiting))
+    prove sums_up(@bids, SpecMap.of(@orders))
   } else {
     @orders.swap_remove(next.id)
+    prove identical(SpecMap.of(@orders), SpecMap.of(old @orders).without(next.id))
   }
 
+  proof one_more_event(@history, next, @position)
   @position += 1
   @history = proof_only(@history + [next])
-  prove @history[..@history.size - 1] == old @history
-  prove after
-    == replay.outcome(waiting_after(old @history).get(next.id), next.action, old @position)
-  prove if after is some(waiting) {
-    identical(waiting_after(@history), waiting_after(old @history).with_entry(next.id, waiting))
-  }
-
-  prove if after is none {
-    identical(waiting_after(@history), waiting_after(old @history).without(next.id))
-  }
-
-  prove if after is some(waiting) {
-    identical(SpecMap.of(@orders), SpecMap.of(old @orders).with_entry(next.id, waiting))
-  }
-
-  prove if after is none {
-    identical(SpecMap.of(@orders), SpecMap.of(old @orders).without(next.id))
-  }
 }
 
 // Returns up to `depth` of a side's price levels, best first.
@@ -110,35 +98,4 @@ pub fn Book.place(self, id: OrderId) -> Place? {
   }
 
   Place { order: wanted, ahead }
-}
-
-proof fn totals_without(waiting: SpecMap<OrderId, Order>, id: OrderId) {
-  claim every side: Side, price: Price {
-    if waiting.get(id) is some(gone) and gone.side == side and gone.price == price {
-      orders_at(waiting.without(id), side, price) == orders_at(waiting, side, price) - 1
-        and quantity_at(waiting.without(id), side, price)
-          == quantity_at(waiting, side, price) - gone.quantity
-        and (orders_at(waiting.without(id), side, price) > 0
-          or quantity_at(waiting.without(id), side, price) == 0)
-    } else {
-      orders_at(waiting.without(id), side, price) == orders_at(waiting, side, price)
-        and quantity_at(waiting.without(id), side, price) == quantity_at(waiting, side, price)
-    }
-  }
-}
-
-proof fn totals_with(waiting: SpecMap<OrderId, Order>, id: OrderId, added: Order) {
-  claim every side: Side, price: Price {
-    if added.side == side and added.price == price {
-      orders_at(waiting.with_entry(id, added), side, price)
-          == orders_at(waiting.without(id), side, price) + 1
-        and quantity_at(waiting.with_entry(id, added), side, price)
-          == quantity_at(waiting.without(id), side, price) + added.quantity
-    } else {
-      orders_at(waiting.with_entry(id, added), side, price)
-          == orders_at(waiting.without(id), side, price)
-        and quantity_at(waiting.with_entry(id, added), side, price)
-          == quantity_at(waiting.without(id), side, price)
-    }
-  }
 }

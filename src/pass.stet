@@ -15,9 +15,9 @@ data Rider { ticket: Ticket, stop: Size }
 
 pub type Pass {
   pub readonly number: ProofOnly<Int>,  // Passes are numbered in the order that they're made.
-  // How many more questions may join. A seat isn't freed when its rider leaves, because newer
-  // questions could then keep a pass from ever reaching a late time, or from making way for
-  // another.
+
+  // How many more questions may join. A seat isn't freed when its rider leaves, or newer questions
+  // could keep a pass from ever reaching a late time, and from making way for another.
   seats: Size,
   book: Book = Book.new(),
   riders: List<Rider> = [],  // The last is the next to be answered.
@@ -39,8 +39,8 @@ pub spec fn Pass.carries(self, ticket: Ticket) -> Int {
 
 // The most turns that the pass can still take, whoever joins it. Each turn either answers a rider
 // or moves on by a whole stride.
-pub spec fn Pass.turns_left(self, events: Int, stride: Positive) -> Int {
-  max(events - @book.position, 0) / stride + @riders.size + @seats
+pub spec fn Pass.turns_left(self, day: Day, stride: Positive) -> Int {
+  max(day.events.size - @book.position, 0) / stride + @riders.size + @seats
 }
 
 // What one turn did.
@@ -95,7 +95,7 @@ pub fn Pass.take_turn(edit self, day: Day, stride: Positive) -> Turn {
   require not @is_empty()
   proved require @is_through(day)
   claim @is_through(day)
-  claim @turns_left(day.events.size, stride) < (old self).turns_left(day.events.size, stride)
+  claim @turns_left(day, stride) < (old self).turns_left(day, stride)
   claim every ticket: Ticket {
     @carries(ticket)
       == (old self).carries(ticket) - Int(result.reply is some(reply) and reply.ticket == ticket)

@@ -2,6 +2,8 @@
 //
 // Nothing starves, because a question stays on its pass, a pass takes a limited number of turns
 // whoever joins it, and passes run in the order that they were made.
+part proofs/scheduler
+
 import ./day { Day }
 import ./pass { Pass, Positive, Reply, Ticket }
 import ./replay
@@ -25,27 +27,23 @@ pub type Scheduler {
   claim every i in 0..@passes.size, j in i..@passes.size { @passes[i].number <= @passes[j].number }
   claim every pass in @passes { pass.number <= @tally.passes }
   claim every pass in @passes {
-    pass.turns_left(@day.events.size, @limits.stride)
-      <= @day.events.size / @limits.stride + @limits.seats
+    pass.turns_left(@day, @limits.stride) <= @day.events.size / @limits.stride + @limits.seats
   }
   claim every method { identical(@day, old @day) and @limits == old @limits }
 
+// How many times this ticket is waiting for an answer.
 pub spec fn unanswered(passes: [Pass], ticket: Ticket) -> Int {
   passes.sum(pass => pass.carries(ticket))
 }
 
-// The most rounds that it can take to finish every pass up to number `last`.
-spec fn rounds_left(passes: [Pass], last: Int, events: Int, stride: Positive) -> Int {
-  passes.sum(pass => if pass.number <= last { pass.turns_left(events, stride) } else { 0 })
-}
-
-// How many times this ticket is on the passes after number `last`.
+// The same, but only on passes that are newer than number `last`.
 spec fn unanswered_after(passes: [Pass], last: Int, ticket: Ticket) -> Int {
   passes.sum(pass => if pass.number > last { pass.carries(ticket) } else { 0 })
 }
 
+// The most rounds that it can take to finish every pass up to number `last`.
 pub spec fn Scheduler.rounds_to_finish(self, last: Int) -> Int {
-  rounds_left(@passes, last, @day.events.size, @limits.stride)
+  @passes.sum(pass => if pass.number <= last { pass.turns_left(@day, @limits.stride) } else { 0 })
 }
 
 pub fn Scheduler.new(day: Day, limits: Limits) -> Scheduler {
@@ -57,6 +55,7 @@ pub fn Scheduler.new(day: Day, limits: Limits) -> Scheduler {
 pub fn Scheduler.is_idle(self) -> Bool { @passes.is_empty() }
 
 pub fn Scheduler.ask(edit self, take ticket: Ticket) {
+  // A new question doesn't put off the passes that were already there, or move anyone off them.
   claim every last: Int {
     if last <= old @tally.passes { @rounds_to_finish(last) <= (old self).rounds_to_finish(last) }
   }
@@ -66,18 +65,13 @@ pub fn Scheduler.ask(edit self, take ticket: Ticket) {
       <= unanswered_after(old @passes, last, other) + Int(other == old ticket)
   }
 
+  // It's now waiting, and so is every question that was.
   claim every other: Ticket {
     unanswered(@passes, other) == unanswered(old @passes, other) + Int(other == old ticket)
   }
 
   stop = @day.position_at(ticket.question.time)
-  if @pass_to_join(stop) is some(at) {
-    @passes[at].board(ticket, stop)
-    prove @passes[at].turns_left(@day.events.size, @limits.stride)
-      == (old @passes)[at].turns_left(@day.events.size, @limits.stride)
-    prove every last: Int { @rounds_to_finish(last) == (old self).rounds_to_finish(last) }
-    return
-  }
+  if @pass_to_join(stop) is some(at) { return @passes[at].board(ticket, stop) }
 
   @tally.passes += 1
   var fresh = Pass.new(proof_only(@tally.passes), @limits.seats)
@@ -100,14 +94,14 @@ pub fn Scheduler.drop_client(edit self, client: Int) {
     unanswered_after(@passes, last, ticket) <= unanswered_after(old @passes, last, ticket)
   }
 
+  // Nobody else's question is lost.
   claim every ticket: Ticket {
     unanswered(@passes, ticket)
       == if ticket.client == client { 0 } else { unanswered(old @passes, ticket) }
   }
 
   for at in 0..@passes.size {
-    invariant @passes.size == (old @passes).size and every pass in @passes { pass.is_through(@day) }
-
+    invariant have_lost_no_ground(@passes, old @passes, @day, @limits.stride)
     invariant every ticket: Ticket {
       ticket.client == client or unanswered(@passes, ticket) == unanswered(old @passes, ticket)
     }
@@ -118,10 +112,6 @@ pub fn Scheduler.drop_client(edit self, client: Int) {
       }
     }
 
-    invariant every i in 0..@passes.size {
-      is_no_further_behind(@passes[i], (old @passes)[i], @day.events.size, @limits.stride)
-    }
-
     @passes[at].drop_client(client)
   }
 
@@ -130,6 +120,7 @@ pub fn Scheduler.drop_client(edit self, client: Int) {
 
 // Gives each running pass one turn, and returns the answers that they reached.
 pub fn Scheduler.run_round(edit self) -> List<Reply> {
+  // Every question comes a round closer to its answer, and none moves to a newer pass.
   claim every last: Int {
     @rounds_to_finish(last) <= max((old self).rounds_to_finish(last) - 1, 0)
   }
@@ -138,6 +129,7 @@ pub fn Scheduler.run_round(edit self) -> List<Reply> {
     unanswered_after(@passes, last, ticket) <= unanswered_after(old @passes, last, ticket)
   }
 
+  // A question stops waiting just when it's answered.
   claim every ticket: Ticket {
     unanswered(@passes, ticket)
       == unanswered(old @passes, ticket) - result.count(reply => reply.ticket == ticket)
@@ -149,7 +141,10 @@ pub fn Scheduler.run_round(edit self) -> List<Reply> {
 
   var replies = List<Reply>()
   for at in 0..min(@passes.size, @limits.lanes) {
-    invariant every pass in @passes { pass.is_through(@day) }
+    invariant have_lost_no_ground(@passes, old @passes, @day, @limits.stride)
+    invariant at == 0
+      or @passes[0].turns_left(@day, @limits.stride)
+        < (old @passes)[0].turns_left(@day, @limits.stride)
     invariant every reply in replies {
       replay.is_right(reply.answer, reply.ticket.question, @day.events)
     }
@@ -159,15 +154,6 @@ pub fn Scheduler.run_round(edit self) -> List<Reply> {
         == unanswered(old @passes, ticket) - replies.count(reply => reply.ticket == ticket)
     }
 
-    invariant @passes.size == (old @passes).size and @tally.passes == old @tally.passes
-    invariant every i in 0..@passes.size {
-      is_no_further_behind(@passes[i], (old @passes)[i], @day.events.size, @limits.stride)
-    }
-
-    invariant at == 0
-      or @passes[0].turns_left(@day.events.size, @limits.stride)
-        < (old @passes)[0].turns_left(@day.events.size, @limits.stride)
-
     turn = @passes[at].take_turn(@day, @limits.stride)
     @tally.replayed += turn.replayed
     if turn.reply is some(reply) { replies.push(reply) }
@@ -176,12 +162,6 @@ pub fn Scheduler.run_round(edit self) -> List<Reply> {
   @passes.retain(pass => not pass.is_empty())
   @tally.answered += replies.size
   replies
-}
-
-spec fn is_no_further_behind(pass: Pass, was: Pass, events: Int, stride: Positive) -> Bool {
-  pass.number == was.number
-    and pass.turns_left(events, stride) <= was.turns_left(events, stride)
-    and every ticket: Ticket { pass.carries(ticket) <= was.carries(ticket) }
 }
 
 // Take `last` to be the newest pass just after a question is asked. The question is on a pass up to
