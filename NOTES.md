@@ -13,6 +13,23 @@
 1. My answer is what a replay from the start of the day would give, whichever pass supplied it.
 2. An order that grows or changes price goes to the back of its line. Nothing else costs it its place.
 3. However many questions come after mine, they can only delay it by a limited amount.
-4. Each question that I ask is answered once, and nobody else gets my answer.
+4. While I stay connected, each question that I ask is answered once, and nobody else gets my answer.
 5. A client that is slow, rude or gone doesn't hold up my answers.
 6. A log that can't have happened is refused, and never half used.
+
+## Other rules that a user would notice
+- A time before the first event has an empty book, and one after the last has the closing book.
+- An order has grown if its new quantity is above what it had left, even if it began with more.
+- An id may be used again once its order has gone, and it's then a new order.
+- A bad log stops the server before it listens, with the line's number and exit code 1. A log's lines
+  may be up to 4,096 bytes.
+- A checkpoint waits for at least as many events as the book has orders, so a book that only grows
+  gets almost none, and its questions are slower.
+- A tag is any printable ASCII without spaces. Tags may repeat, and each use gets its own reply.
+- A request ends with LF or CR LF, and may be up to 256 bytes. One that's left unfinished is ignored.
+- A connection ends after a line that's too long or isn't a request (even a blank one), after 60 s of
+  silence, or when the client closes its sending side. Its earlier questions are answered first.
+- The server takes in 1,000 unanswered questions from a connection, and reads the rest as it replies.
+  A `levels` question counts once for every 50 of its depth. So a client that sends many thousands
+  should read as it sends. One that reads nothing for 60 s while replies wait is disconnected.
+- At SIGTERM, the questions that have arrived get 2 s to be answered.

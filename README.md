@@ -1,4 +1,81 @@
 # Order Book Lookback
 
-A TCP server that tells analysts which orders were waiting at any instant of a market's day.
-SPEC.md describes it, and NOTES.md has its rules.
+A TCP server that tells analysts which orders were waiting at any instant of a market's day. Send it
+hundreds of questions at once, and they share forward passes through the day's events.
+
+## Running it
+Build it with `stet build`, make up a day, and serve it:
+
+    tmp/main make-day --out day.log
+    tmp/main serve --log day.log --listen 127.0.0.1:7000
+
+`make-day` also takes `--events` (1,000,000), `--orders` (roughly how many wait at once, 20,000) and
+`--seed` (1). `serve` also takes `--checkpoint-every` (50,000 events). There's no sign-in, so listen
+only where every caller may see the log.
+
+## Asking
+A request is a line that begins with a tag of your choosing, and its reply begins with the same tag.
+Replies come as their instants are reached, which may not be the order that you asked in. In bash:
+
+    exec 3<>/dev/tcp/127.0.0.1/7000
+    printf 'a levels 15:00:00 2\nb place 10:00:00.5 39000\n' >&3
+    head -2 <&3
+
+For the day above, that prints:
+
+    b place buy price 9985 quantity 40 orders-ahead 77 quantity-ahead 22960
+    a levels buy 10155:850:3 10154:1640:8 sell 10156:3900:13 10157:36380:142
+
+| Request | Reply |
+|-|-|
+| `TAG levels TIME DEPTH` | Up to DEPTH (1 to 10,000) levels a side, best first, each as `PRICE:QUANTITY:ORDERS` |
+| `TAG place TIME ID` | The order and what's ahead of it at its price, or `TAG absent` if it wasn't waiting |
+| `TAG status` | `TAG status events N checkpoints N answered N passes N replayed N`, counted since startup |
+
+A time is `HH:MM:SS`, with up to nine decimal places. A wrong argument gets `TAG error ADVICE`. When
+the server ends a connection, its last line is `bye REASON`. NOTES.md has the limits.
+
+## The log
+Each line is an event, in order of time. Blank lines, and those that begin with `#`, are skipped.
+
+| Line | Meaning |
+|-|-|
+| `TIME add ID buy\|sell PRICE QUANTITY` | A new order joins the back of the line at its price |
+| `TIME change ID PRICE QUANTITY` | Its price, and all that it has left. If it grows or moves, it goes to the back |
+| `TIME cancel ID` | It leaves |
+| `TIME trade ID QUANTITY` | That much of it trades, and it leaves if that was all |
+
+A price is a whole number of ticks, and a quantity is from 1 to 1,000,000,000.
+
+## How it works
+The log is replayed once at startup, to check it and to save checkpoints of the book (src/day.stet).
+A pass is a book that only moves forward, and skips to a checkpoint when no question needs the events
+before it (src/pass.stet). A question joins a pass that hasn't gone by its time, or else gets a new
+one. The four oldest passes take turns, and each only ever takes 10,000 questions, so newer ones
+can't keep it going (src/scheduler.stet). Connections (src/talk.stet) and the task that runs the
+passes (src/runner.stet) meet at src/desk.stet.
+
+It uses one core, and holds the day in memory. On the development machine, a day of ten million
+events took 4 s and 640 MB to load. One question then took under 10 ms, and 500 took 0.7 s.
+
+## What's proved
+src/replay.stet defines a replay from the start of the day, and the proofs are against that.
+- Every answer that the scheduler gives is what that replay gives, whichever pass or checkpoint it
+  came from.
+- An order that's new, grows or changes price is behind all the others in its line. Otherwise nobody
+  overtakes it.
+- The scheduler answers no question twice, and drops one only when told that its client has gone.
+- A question is answered within a number of the scheduler's rounds that's fixed when it's asked, and
+  that later questions can't raise. That's at most 10,000 plus one for every 4,096 events in the day,
+  for each pass that's unfinished then. It's a count of rounds, and not a time.
+- A day accepts an event just when it's in order and possible, and a refused one changes nothing.
+
+These cover calls that return. Overflow, indexes and the like are checked at run time.
+
+## What's only tested
+- Reading the log's lines and the requests, and writing the replies.
+- That rounds keep running, and that each reply reaches the connection that asked and no other.
+- That slow, rude and departed clients don't hold up the rest, and what happens at shutdown.
+- That passes really share work, that checkpoints stay small, and that made-up days are plausible.
+
+test/load.py also compares the built server's answers with its own replay of a million events.
