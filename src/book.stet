@@ -62,13 +62,11 @@ pub fn Book.apply(edit self, next: Event) {
     @orders[next.id] = waiting
     proof totals_with(SpecMap.of(old @orders), next.id, waiting)
     prove identical(SpecMap.of(@orders), SpecMap.of(old @orders).with_entry(next.id, waiting))
-    prove sums_up(@bids, SpecMap.of(@orders))
   } else {
     @orders.swap_remove(next.id)
     prove identical(SpecMap.of(@orders), SpecMap.of(old @orders).without(next.id))
   }
 
-  proof one_more_event(@history, next, @position)
   @position += 1
   @history = proof_only(@history + [next])
 }

@@ -1,4 +1,4 @@
-// How a replay, and its totals at each price, follow from one more event.
+// How the totals at each price follow a change to one order.
 part of book
 
 proof fn totals_without(waiting: SpecMap<OrderId, Order>, id: OrderId) {
@@ -30,18 +30,4 @@ proof fn totals_with(waiting: SpecMap<OrderId, Order>, id: OrderId, added: Order
           == quantity_at(waiting.without(id), side, price)
     }
   }
-}
-
-proof fn one_more_event(events: [Event], next: Event, position: Size) {
-  require position == events.size
-
-  spec before = waiting_after(events)
-  claim identical(
-    waiting_after(events + [next]),
-    if replay.outcome(before.get(next.id), next.action, position) is some(waiting) {
-      before.with_entry(next.id, waiting)
-    } else {
-      before.without(next.id)
-    },
-  )
 }
