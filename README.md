@@ -51,8 +51,8 @@ A price is a whole number of ticks, and a quantity is from 1 to 1,000,000,000.
 The log is replayed once at startup, to check it and to save checkpoints of the book (src/day.stet).
 A pass is a book that only moves forward, and skips to a checkpoint when no question needs the events
 before it (src/pass.stet). A question joins a pass that hasn't gone by its time, or else gets a new
-one. The four oldest passes take turns, and each only ever takes 10,000 questions, so newer ones
-can't keep it going (src/scheduler.stet). Connections (src/talk.stet) and the task that runs the
+one. The four oldest passes take turns, and each only ever takes 10,000 questions, or fewer if
+they're slow to answer, so newer ones can't keep it going (src/scheduler.stet). Connections (src/talk.stet) and the task that runs the
 passes (src/runner.stet) meet at src/desk.stet.
 
 It uses one core, and holds the day in memory. On the development machine, a day of ten million

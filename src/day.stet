@@ -11,6 +11,7 @@ pub type Day {
   spacing: Spacing,  // The fewest events between two checkpoints.
   pub readonly events: List<Event> = [],
   pub readonly checkpoints: List<Book> = [Book.new()],
+  pub readonly most_orders: Size = 0,  // The most that ever wait at once.
   closing_book: Book = Book.new(),
 }
   claim every i in 0..@events.size, j in i..@events.size { @events[i].time <= @events[j].time }
@@ -44,6 +45,7 @@ pub fn Day.record(edit self, next: Event) {
   if @events.last() is some(last) and next.time < last.time { fail OutOfOrder {} }
   @closing_book.apply(next)
   @events.push(next)
+  @most_orders = max(@most_orders, @closing_book.size())
 
   // A large book waits for as many events as it has orders. Then all the checkpoints together hold
   // no more orders than the log has events, where an even spacing could take the square of that.

@@ -45,3 +45,12 @@ test "an event that's refused leaves the day as it was" {
   expect day.record(addition(6, 1)) fails :already_waiting
   expect day.events == [addition(5, 1)] and day.closing_book.position == 1
 }
+
+test "a day knows the most orders that ever waited at once" (drafts: List<Draft>) {
+  day = day_of(drafts, 3)
+  sizes = List.filled_by(
+    day.events.size + 1,
+    n => model.replay(day.events[..n], drafts.size).waiting.size,
+  )
+  expect sizes.max() == day.most_orders
+}

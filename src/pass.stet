@@ -115,5 +115,10 @@ pub fn Pass.take_turn(edit self, day: Day, stride: Positive) -> Turn {
 
   Rider { ticket, .. } = @riders.remove(@riders.size - 1)
   answer = question.answer(@book, ticket.question.subject)
+
+  // A client that replaces each question as it's answered keeps the pass here until the seats run
+  // out. A slow answer uses up more of them, so that takes about as long whatever it asks.
+  extra_seats = question.effort(ticket.question.subject, day.most_orders) - 1
+  @seats = max(@seats - extra_seats, 0)
   Turn { replayed, reply: Reply { ticket, answer } }
 }

@@ -49,6 +49,18 @@ test "a seat isn't freed by an answer, or by a client that leaves" {
   expect pass.riders.size == 1 and not pass.can_take(100)
 }
 
+test "a slow question uses up a seat for each unit of its effort, but only once it's answered" {
+  var pass = Pass.new(proof_only(1), 9)
+  slow = Ticket { client: 0, tag: "", question: Question { time: 1, subject: :levels(500) } }
+  for _ in 0..3 { pass.board(slow, 1) }
+  expect pass.seats == 6
+
+  for seats in [2, 0, 0] {
+    expect pass.take_turn(counting_day(100, 1000), 10).reply is not none
+    expect pass.seats == seats
+  }
+}
+
 test "a pass comes near the times that share a checkpoint with one of its riders" {
   day = counting_day(100, 20)
   var pass = Pass.new(proof_only(1), 9)

@@ -7,7 +7,12 @@ import ./replay
 
 pub const max_depth = 10_000
 
+// Each of these takes some tens of microseconds.
+const orders_per_effort = 25_000
+const levels_per_effort = 100
+
 pub type Depth = Int where 1 <= it <= max_depth
+pub type Effort = Int where it >= 1
 pub type Subject = levels(depth: Depth) | place(id: OrderId)
 pub data Question { time: Instant, subject: Subject }
 
@@ -19,5 +24,13 @@ pub fn answer(book: Book, subject: Subject) -> Answer {
   match subject {
     :levels(depth) => :levels(book.levels(:buy, depth), book.levels(:sell, depth))
     :place(id) => if book.place(id) is some(place) { :place(place) } else { :absent }
+  }
+}
+
+// Estimates the work of `answer` on a book of this many orders. Finding a place looks at them all.
+pub fn effort(subject: Subject, orders: Size) -> Effort {
+  match subject {
+    :levels(depth) => depth.ceil_div(levels_per_effort)
+    :place(_) => max(orders.ceil_div(orders_per_effort), 1)
   }
 }

@@ -10,7 +10,7 @@ import ./replay
 
 pub data Limits {
   lanes: Positive = 4,       // How many passes run at once. Each of those holds a copy of a book.
-  seats: Positive = 10_000,  // How many questions one pass ever takes.
+  seats: Positive = 10_000,  // The most questions that one pass ever takes.
   stride: Positive = 4096,   // How many events a pass replays in a turn.
 }
 

@@ -1,5 +1,5 @@
 import ./model { Draft, FewEvents, FewIds, counting_day, day_of }
-import ./question { Question, Subject }
+import ./question { Question, Subject, max_depth }
 
 fn ticket_at(time: Int, tag: Str = "") -> Ticket {
   Ticket { client: 0, tag, question: Question { time, subject: :place(1) } }
@@ -127,5 +127,20 @@ test "a late question is answered while newer ones arrive faster than they can b
     }
 
     for _ in 0..10 { scheduler.ask(ticket_at(time)) }
+  }
+}
+
+test "few slow questions can cut in ahead of one that's just after them" {
+  day = counting_day(1000, 5000)
+  creep = each(0, 1)  // How far the flood moves on in each round.
+  var scheduler = Scheduler.new(day, Limits {}), rounds = 0
+  scheduler.ask(ticket_at(500))
+  scheduler.ask(ticket_at(990, "late"))
+  while not scheduler.run_round().any(reply => reply.ticket.tag == "late") {
+    rounds += 1
+    expect rounds <= 1 + 100  // The question at 500, and a hundredth of what a pass could take.
+
+    slow = Question { time: 500 + rounds * creep, subject: :levels(max_depth) }
+    scheduler.ask(Ticket { client: 1, tag: "", question: slow })
   }
 }

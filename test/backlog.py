@@ -1,0 +1,63 @@
+#!/usr/bin/env python3
+"""Runs the built server on a book of 300,000 orders, where each place in line is slow to find."""
+import os
+import select
+import socket
+import subprocess
+
+PROGRAM = os.environ["PROGRAM"]
+PORT = int(os.environ["PORT"])
+ORDERS = 300_000
+
+
+def write_log():
+    """The orders wait all day, 1,000 at each price. Then the last shrinks each millisecond of noon."""
+    with open("day.log", "w") as log:
+        for order in range(ORDERS):
+            log.write(f"09:30:00 add {order} buy {order // 1000} 1000\n")
+        for ms in range(1000):
+            log.write(f"12:00:00.{ms:03} change {ORDERS - 1} 299 {1000 - ms}\n")
+
+
+def connect():
+    return socket.create_connection(("127.0.0.1", PORT), timeout=120)
+
+
+def check_question_after_flood(time_of):
+    """One client keeps 200 questions open, and another asks about a time just after theirs.
+
+    The delay is counted in the flood's replies, so it doesn't depend on the machine's speed.
+    """
+    with connect() as flooder, connect() as analyst:
+        replies = flooder.makefile()
+        flooder.sendall(b"q place 12:00:00 1\n" * 200)
+        ahead = 0
+        while not select.select([analyst], [], [], 0)[0]:
+            flooder.sendall(f"q place {time_of(ahead)} 1\n".encode())
+            reply = replies.readline()
+            assert reply == "q place buy price 0 quantity 1000 orders-ahead 1 quantity-ahead 1000\n"
+            if ahead == 0:
+                analyst.sendall(b"late levels 12:00:01 1\n")
+            ahead += 1
+            assert ahead < 1500, "newer questions held up the late one"
+        assert analyst.makefile().readline() == "late levels buy 299:999001:1000 sell\n"
+        print(f"the late question waited for {ahead} others")
+
+        # The next check begins with an idle server.
+        flooder.shutdown(socket.SHUT_WR)
+        assert len(replies.readlines()) == 200
+
+
+def main():
+    write_log()
+    command = [PROGRAM, "serve", "--log", "day.log", "--listen", f"127.0.0.1:{PORT}"]
+    server = subprocess.Popen(command, stdout=subprocess.PIPE)
+    try:
+        assert server.stdout.readline().startswith(b"listening on"), "the server didn't start"
+        check_question_after_flood(lambda _: "12:00:00")
+        check_question_after_flood(lambda sent: f"12:00:00.{sent // 10:03}")
+    finally:
+        server.kill()
+
+
+main()
