@@ -1,6 +1,7 @@
 // Where connections leave questions for the task that runs the passes, and collect its replies.
 // Neither side ever waits for the other to be ready.
-import shared_state { Queue, SharedState, Table, Visitor }
+must only panic explicitly  // A panic in the middle of a change would end the server.
+
 import tasks
 import ./pass { Reply, Ticket }
 import ./scheduler { Tally }
@@ -8,89 +9,150 @@ import ./scheduler { Tally }
 pub const notice_posted = tasks.Notify.new()
 const reply_delivered = tasks.Notify.new()
 
-pub shared port Desk = SharedState<State>
-
 pub type Notice = asked(List<Ticket>) | left(client: Int)
 
+pub port Desk {
+  // A connection's side
+  join() -> Int
+  leave(client: Int)
+  ask(take tickets: List<Ticket>)
+  has_reply(client: Int) readonly -> Bool
+
+  next_reply(client: Int) -> Reply?
+    // Nobody is ever handed another client's reply.
+    claim if result is some(reply) { reply.ticket.client == client }
+
+  tally() readonly -> Tally
+
+  // The passes' side
+  has_notice() readonly -> Bool
+  take_notices() -> List<Notice>
+  deliver(replies: [Reply], tally: Tally)
+}
+
 // The queues are bounded by what talk.stet lets each connection have unanswered.
-pub type State {
+pub shared type State {
   last_client: Int = 0,
-  notices: Queue<Notice> = Queue(),
-  outboxes: Table<Int, Outbox> = Table(),
-  tally: Tally = Tally {},
+  notices: List<Notice> = [],
+  outboxes: Map<Int, Deque<Reply>> = Map(),
+  latest_tally: Tally = Tally {},
+}
+  claim every client, outbox in @outboxes {
+    client <= @last_client and every reply in outbox.items() { reply.ticket.client == client }
+  }
+  claim every method { @last_client >= old @last_client }
+
+  // Notices and replies only come and go by these methods, whose own claims say how.
+  claim every method except [leave, ask, take_notices] { @notices == old @notices }
+  claim every method except [join, leave, next_reply, deliver] {
+    identical(@outboxes, old @outboxes)
+  }
+
+// The replies that are waiting for a client, or none if it isn't connected.
+spec fn State.waiting_for(self, client: Int) -> [Reply]? {
+  if @outboxes.get(client) is some(outbox) { outbox.items() } else { none }
 }
 
-type Outbox { replies: Queue<Reply> = Queue() }
+pub fn State.new() -> State { State {} }
 
-fn State.visit_tables(edit self, edit visitor: Visitor) {
-  @notices.visit(edit visitor)
-  @outboxes.visit_with_rows(edit visitor, Outbox.visit_tables)
+pub State is Desk {
+  fn join(edit self) -> Int {
+    // An id is never used again, so a reply that's on its way can't reach a later connection.
+    claim result > old @last_client and @waiting_for(result) == some([])
+    claim every other: Int {
+      other == result or @waiting_for(other) == (old self).waiting_for(other)
+    }
+
+    @last_client += 1
+    @outboxes[@last_client] = Deque()
+    @last_client
+  }
+
+  fn leave(edit self, client: Int) {
+    claim @notices == old @notices + [:left(client)] and @waiting_for(client) is none
+    claim every other: Int {
+      other == client or @waiting_for(other) == (old self).waiting_for(other)
+    }
+
+    @outboxes.swap_remove(client)
+    @notices.push(:left(client))
+    notice_posted.wake_all()
+  }
+
+  fn ask(edit self, take tickets: List<Ticket>) {
+    claim @notices == old @notices + [:asked(old tickets)]
+
+    @notices.push(:asked(tickets))
+    notice_posted.wake_all()
+  }
+
+  fn has_reply(self, client: Int) -> Bool {
+    claim result == (@waiting_for(client) is some(waiting) and waiting.size > 0)
+
+    @outboxes.get(client) is some(outbox) and not outbox.is_empty()
+  }
+
+  fn next_reply(edit self, client: Int) -> Reply? {
+    // Each reply is handed out once, in the order that they were delivered.
+    claim if (old self).waiting_for(client) is some(waiting) {
+      result == waiting.first() and @waiting_for(client) == waiting[min(waiting.size, 1)..]
+    } else {
+      result is none and @waiting_for(client) is none
+    }
+
+    claim every other: Int {
+      other == client or @waiting_for(other) == (old self).waiting_for(other)
+    }
+
+    edit outbox = @outboxes.get(client) else return none
+    outbox.pop_front()
+  }
+
+  fn tally(self) -> Tally { @latest_tally }
+
+  fn has_notice(self) -> Bool {
+    claim result == (@notices.size > 0)
+
+    not @notices.is_empty()
+  }
+
+  fn take_notices(edit self) -> List<Notice> {
+    claim result == old @notices and @notices.is_empty()
+
+    replace(edit @notices, [])
+  }
+
+  fn deliver(edit self, replies: [Reply], tally: Tally) {
+    // Each client that's still connected gets just its own replies, once each.
+    claim every client: Int {
+      has_gained(@waiting_for(client), (old self).waiting_for(client), replies, client)
+    }
+
+    @latest_tally = tally
+    for reply in replies {
+      edit outbox = @outboxes.get(reply.ticket.client) else continue  // It has left.
+      outbox.push_back(reply)
+      reply_delivered.derive(reply.ticket.client).wake_all()
+    }
+  }
 }
 
-fn Outbox.visit_tables(edit self, edit visitor: Visitor) { @replies.visit(edit visitor) }
-
-pub fn new() -> SharedState<State> { shared_state.new(State {}, State.visit_tables) }
-
-pub fn tally() -> Tally { shared_state.read(Desk, state => state.tally) }
-
-// A connection's side
-
-// However a connection ends, its Client is dropped, and that withdraws its questions. An id is
-// never used again, so a reply that's already on its way can't reach a later connection.
-pub unique type Client { pub readonly id: Int } cleanup leave(id)
-
-pub fn Client.new() -> Client {
-  id = shared_state.change(Desk, (state, _) => {
-    state.last_client += 1
-    state.outboxes.put(state.last_client, Outbox {})
-    state.last_client
-  })
-
-  Client { id }
+spec fn has_gained(now: [Reply]?, before: [Reply]?, replies: [Reply], client: Int) -> Bool {
+  if before is some(waiting) {
+    now == waiting + replies.filter(reply => reply.ticket.client == client)
+  } else {
+    now is none
+  }
 }
 
-fn leave(client: Int) {
-  shared_state.change(Desk, (state, _) => state.outboxes.remove(client))
-  post(:left(client))
-}
+// However a connection ends, its Client is dropped, and that withdraws its questions.
+pub unique type Client { pub readonly id: Int } cleanup Desk.leave(id)
 
-pub fn ask(take tickets: List<Ticket>) { post(:asked(tickets)) }
-
-fn post(notice: Notice) {
-  shared_state.change(Desk, (state, tx) => {
-    state.notices.push_back(notice)
-    tx.wake_all(notice_posted)
-  })
-}
+pub fn Client.new() -> Client { Client { id: Desk.join() } }
 
 // This is woken when the client gets a reply.
 pub fn Client.bell(self) -> tasks.Notify { reply_delivered.derive(@id) }
 
-pub fn Client.has_reply(self) -> Bool {
-  shared_state.read(Desk, state => not state.outboxes.at(@id).replies.is_empty())
-}
+pub fn Client.has_reply(self) -> Bool { Desk.has_reply(@id) }
 
-pub fn Client.next_reply(self) -> Reply? {
-  shared_state.change(Desk, (state, _) => state.outboxes.at_to_edit(@id).replies.pop_front())
-}
-
-// The passes' side
-
-pub fn has_notice() -> Bool {
-  shared_state.read(Desk, state => not state.notices.is_empty())
-}
-
-pub fn next_notice() -> Notice? {
-  shared_state.change(Desk, (state, _) => state.notices.pop_front())
-}
-
-pub fn deliver(replies: [Reply], tally: Tally) {
-  shared_state.change(Desk, (state, tx) => {
-    state.tally = tally
-    for reply in replies {
-      edit outbox = state.outboxes.get_to_edit(reply.ticket.client) else continue  // It has left.
-      outbox.replies.push_back(reply)
-      tx.wake_all(reply_delivered.derive(reply.ticket.client))
-    }
-  })
-}
+pub fn Client.next_reply(self) -> Reply? { Desk.next_reply(@id) }

@@ -44,7 +44,7 @@ fn main() {
 
 fn serve(log: Path, address: net.Address, spacing: Spacing) {
   day = log_file.load(log, spacing)
-  with Desk = desk.new() {
+  with Desk = desk.State.new() {
     has_listened = listener.serve(
       address.host,
       address.port,

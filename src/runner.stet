@@ -1,7 +1,7 @@
 // The background task that runs the passes.
 import tasks
 import ./day { Day }
-import ./desk
+import ./desk { Desk }
 import ./scheduler { Limits, Scheduler }
 
 // Runs until it's canceled. Connections get to run between rounds, so their questions can join the
@@ -9,12 +9,11 @@ import ./scheduler { Limits, Scheduler }
 pub fn run_passes(day: Day) {
   var scheduler = Scheduler.new(day, Limits {})
   while tasks.yield_now() {
-    if scheduler.is_idle() and not desk.notice_posted.wait_until(forever, desk.has_notice) {
+    if scheduler.is_idle() and not desk.notice_posted.wait_until(forever, () => Desk.has_notice()) {
       return
     }
 
-    // This loop never waits, so nobody can add to the notices and keep the round from starting.
-    while desk.next_notice() is some(notice) {
+    for notice in Desk.take_notices() {
       match notice {
         :asked(tickets) => for ticket in tickets { scheduler.ask(ticket) }
         :left(client) => scheduler.drop_client(client)
@@ -22,6 +21,6 @@ pub fn run_passes(day: Day) {
     }
 
     replies = scheduler.run_round()
-    desk.deliver(replies, scheduler.tally)
+    Desk.deliver(replies, scheduler.tally)
   }
 }

@@ -4,7 +4,7 @@ import net
 import tasks
 import server/listener { Connection }
 import ./day { Day }
-import ./desk { Client }
+import ./desk { Client, Desk }
 import ./pass { Ticket }
 import ./protocol
 import ./question { Question }
@@ -63,7 +63,7 @@ fn Session.serve_requests(edit self, edit connection: Connection, day: Day) {
         @load += weight(asked)
         @burst.push(Ticket { client: @client.id, tag: request.tag, question: asked })
       }
-      :status => connection.send(protocol.status_line(request.tag, day, desk.tally()))
+      :status => connection.send(protocol.status_line(request.tag, day, Desk.tally()))
       :mistake(advice) => connection.send("{request.tag} error {advice}\n")
     }
   }
@@ -81,7 +81,7 @@ fn Session.read_line_unless_reply(edit self, edit connection: Connection) -> Lis
 // Questions that arrive together are handed over together. Otherwise a pass could set off with the
 // first alone, and go by the times of the rest.
 fn Session.post_burst(edit self) {
-  if not @burst.is_empty() { desk.ask(replace(edit @burst, [])) }
+  if not @burst.is_empty() { Desk.ask(replace(edit @burst, [])) }
 }
 
 fn Session.send_ready_replies(edit self, edit connection: Connection) {
