@@ -5,11 +5,24 @@ import ./day { Day }
 import ./question { Answer, Question }
 import ./replay
 
+const events_per_effort = 256  // A replay of this many takes about as long as a unit of effort.
+
 pub type Positive = Int where it >= 1
 
 // A question, with the connection that it came from and that client's tag for it.
 pub data Ticket { client: Int, tag: Text, question: Question }
 pub data Reply { ticket: Ticket, answer: Answer }
+
+pub spec fn replies_to(ticket: Ticket, replies: [Reply]) -> Int {
+  replies.count(reply => reply.ticket == ticket)
+}
+
+// Whether each answer is what a replay from the start of the day gives.
+pub spec fn are_right(replies: [Reply], day: Day) -> Bool {
+  every reply in replies {
+    replay.is_right(reply.answer, reply.ticket.question, day.events)
+  }
+}
 
 data Rider { ticket: Ticket, stop: Size }
 
@@ -87,6 +100,46 @@ pub fn Pass.drop_client(edit self, client: Int) {
   }
 
   @riders.retain(rider => rider.ticket.client != client)
+}
+
+// Takes turns until it has done a stride's worth of work, and returns how many events it replayed.
+// Most answers are far quicker than a stride. With one turn each, a crowded pass would crawl while
+// the others replayed the day again and again for a few riders.
+pub fn Pass.take_turns(edit self, day: Day, stride: Positive, edit replies: List<Reply>) -> Int {
+  require not @is_empty()
+  proved require @is_through(day)
+  claim @is_through(day)
+  claim @turns_left(day, stride) < (old self).turns_left(day, stride)
+  claim every ticket: Ticket { @carries(ticket) <= (old self).carries(ticket) }
+  claim every ticket: Ticket {
+    @carries(ticket) + replies_to(ticket, replies)
+      == (old self).carries(ticket) + replies_to(ticket, old replies)
+  }
+
+  claim if are_right(old replies, day) { are_right(replies, day) }
+
+  var replayed = 0, effort = 0
+  while not @is_empty() and replayed + effort * events_per_effort < stride {
+    invariant @is_through(day)
+    invariant @turns_left(day, stride) < (old self).turns_left(day, stride)
+      or (identical(self, old self) and replayed == 0 and effort == 0)
+    invariant every ticket: Ticket { @carries(ticket) <= (old self).carries(ticket) }
+    invariant every ticket: Ticket {
+      @carries(ticket) + replies_to(ticket, replies)
+        == (old self).carries(ticket) + replies_to(ticket, old replies)
+    }
+
+    invariant if are_right(old replies, day) { are_right(replies, day) }
+
+    turn = @take_turn(day, stride)
+    replayed += turn.replayed
+    if turn.reply is some(reply) {
+      effort += question.effort(reply.ticket.question.subject, day.most_orders)
+      replies.push(reply)
+    }
+  }
+
+  replayed
 }
 
 // Moves toward the next rider's stop, and answers that rider if it gets there. It skips to a

@@ -68,3 +68,12 @@ test "a pass comes near the times that share a checkpoint with one of its riders
   near = [19, 20, 39, 40, 59, 60, 79, 80].filter(stop => pass.comes_near(day, stop))
   expect near == [20, 39, 60, 79]
 }
+
+test "a stride's worth of work is many quick answers, or one slow one" {
+  (depth, stride, answered) = each((1, 4096, 16), (1, 1, 1), (400, 4096, 4), (10_000, 4096, 1))
+  var pass = Pass.new(proof_only(1), 20), replies = List<Reply>()
+  ticket = Ticket { client: 0, tag: "", question: Question { time: 1, subject: :levels(depth) } }
+  for _ in 0..20 { pass.board(ticket, 1) }
+  expect pass.take_turns(counting_day(100, 1000), stride, edit replies) == 1
+  expect replies.size == answered
+}

@@ -5,8 +5,7 @@
 part proofs/scheduler
 
 import ./day { Day }
-import ./pass { Pass, Positive, Reply, Ticket }
-import ./replay
+import ./pass { Pass, Positive, Reply, Ticket, are_right, replies_to }
 
 pub data Limits {
   lanes: Positive = 4,       // How many passes run at once. Each of those holds a copy of a book.
@@ -118,7 +117,8 @@ pub fn Scheduler.drop_client(edit self, client: Int) {
   @passes.retain(pass => not pass.is_empty())
 }
 
-// Gives each running pass one turn, and returns the answers that they reached.
+// Has each running pass do about a stride's worth of work, and returns the answers that they
+// reached.
 pub fn Scheduler.run_round(edit self) -> List<Reply> {
   // Every question comes a round closer to its answer, and none moves to a newer pass.
   claim every last: Int {
@@ -131,13 +131,10 @@ pub fn Scheduler.run_round(edit self) -> List<Reply> {
 
   // A question stops waiting just when it's answered.
   claim every ticket: Ticket {
-    unanswered(@passes, ticket)
-      == unanswered(old @passes, ticket) - result.count(reply => reply.ticket == ticket)
+    unanswered(@passes, ticket) == unanswered(old @passes, ticket) - replies_to(ticket, result)
   }
 
-  claim every reply in result {
-    replay.is_right(reply.answer, reply.ticket.question, @day.events)
-  }
+  claim are_right(result, @day)
 
   var replies = List<Reply>()
   for at in 0..min(@passes.size, @limits.lanes) {
@@ -145,18 +142,12 @@ pub fn Scheduler.run_round(edit self) -> List<Reply> {
     invariant at == 0
       or @passes[0].turns_left(@day, @limits.stride)
         < (old @passes)[0].turns_left(@day, @limits.stride)
-    invariant every reply in replies {
-      replay.is_right(reply.answer, reply.ticket.question, @day.events)
-    }
-
+    invariant are_right(replies, @day)
     invariant every ticket: Ticket {
-      unanswered(@passes, ticket)
-        == unanswered(old @passes, ticket) - replies.count(reply => reply.ticket == ticket)
+      unanswered(@passes, ticket) == unanswered(old @passes, ticket) - replies_to(ticket, replies)
     }
 
-    turn = @passes[at].take_turn(@day, @limits.stride)
-    @tally.replayed += turn.replayed
-    if turn.reply is some(reply) { replies.push(reply) }
+    @tally.replayed += @passes[at].take_turns(@day, @limits.stride, edit replies)
   }
 
   @passes.retain(pass => not pass.is_empty())

@@ -130,17 +130,19 @@ test "a late question is answered while newer ones arrive faster than they can b
   }
 }
 
+fn slow_ticket_at(time: Int) -> Ticket {
+  Ticket { client: 1, tag: "", question: Question { time, subject: :levels(max_depth) } }
+}
+
 test "few slow questions can cut in ahead of one that's just after them" {
   day = counting_day(1000, 5000)
   creep = each(0, 1)  // How far the flood moves on in each round.
   var scheduler = Scheduler.new(day, Limits {}), rounds = 0
-  scheduler.ask(ticket_at(500))
+  scheduler.ask(slow_ticket_at(500))
   scheduler.ask(ticket_at(990, "late"))
   while not scheduler.run_round().any(reply => reply.ticket.tag == "late") {
     rounds += 1
-    expect rounds <= 1 + 100  // The question at 500, and a hundredth of what a pass could take.
-
-    slow = Question { time: 500 + rounds * creep, subject: :levels(max_depth) }
-    scheduler.ask(Ticket { client: 1, tag: "", question: slow })
+    expect rounds <= 1 + 100  // The first question, and a hundredth of what a pass could take.
+    scheduler.ask(slow_ticket_at(500 + rounds * creep))
   }
 }

@@ -106,10 +106,11 @@ def request_lines(questions):
 
 def exchange(requests):
     """Sends everything, closes the sending side, and returns every reply."""
-    with connect() as connection:
+    with connect() as connection, ThreadPoolExecutor(1) as pool:
+        reading = pool.submit(connection.makefile().read)
         connection.sendall(requests)
         connection.shutdown(socket.SHUT_WR)
-        return connection.makefile().read().splitlines()
+        return reading.result().splitlines()
 
 
 def expect_answers(questions, answers):
@@ -129,6 +130,37 @@ def check_sharing(questions, answers):
     replayed = status()["replayed"]
     print(f"500 questions replayed {replayed} events")
     assert replayed < 500 * 25_000 // 4, "the questions didn't share their passes"
+
+
+def count_replayed(work):
+    before = status()["replayed"]
+    work()
+    return status()["replayed"] - before
+
+
+def make_stream(questions):
+    cheap = [question for question in questions if question[1] == "place" or question[2] <= 5]
+    return random.Random(2).choices(cheap, k=20_000)
+
+
+def check_sharing_in_a_stream(questions, answers):
+    """A client keeps 1,000 questions open, and asks another as each is answered."""
+    stream = make_stream(questions)
+    lines = request_lines(stream).splitlines(keepends=True)
+
+    def ask():
+        with connect() as connection:
+            replies, unanswered = connection.makefile(), dict(enumerate(stream))
+            connection.sendall(b"".join(lines[:1000]))
+            for next_line in lines[1000:] + [b""] * 1000:
+                tag, answer = replies.readline().rstrip().split(" ", 1)
+                assert answer == answers[unanswered.pop(int(tag))], "a wrong answer"
+                connection.sendall(next_line)
+
+    # In 20 batches they would replay the day 20 times, and one at a time, 500 times.
+    replayed = count_replayed(ask)
+    print(f"a stream of {len(stream)} questions replayed {replayed} events")
+    assert replayed < 30 * 1_000_000, "the stream didn't share its passes"
 
 
 def check_many_analysts(questions, answers):
@@ -175,6 +207,7 @@ def main():
     try:
         assert server.stdout.readline().startswith(b"listening on"), "the server didn't start"
         check_sharing(questions, answers)
+        check_sharing_in_a_stream(questions, answers)
         check_many_analysts(questions, answers)
         check_late_question(questions, answers)
         server.send_signal(signal.SIGTERM)
