@@ -32,6 +32,8 @@
 - A connection ends after a line that's too long or isn't a request (even a blank one), after 60 s of
   silence, or when the client closes its sending side. Its earlier questions are answered first.
 - The server takes in 1,000 unanswered questions from a connection, and reads the rest as it replies.
-  A `levels` question counts once for every 50 of its depth. So a client that sends many thousands
-  should read as it sends. One that reads nothing for 60 s while replies wait is disconnected.
+  One connection at a time may have 10,000. They may also weigh only 10,000 in all, where `levels`
+  weighs 1 for every 5 of its depth, and `place` 1 for every 25,000 orders, up to 10. So a client that
+  sends many thousands should read as it sends. One that reads nothing for 60 s while replies wait is
+  disconnected.
 - At SIGTERM, the questions that have arrived get 2 s to be answered.

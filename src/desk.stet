@@ -22,6 +22,8 @@ pub port Desk {
     // Nobody is ever handed another client's reply.
     claim if result is some(reply) { reply.ticket.client == client }
 
+  borrow_spare_room(client: Int) -> Bool
+  return_spare_room(client: Int)
   tally() readonly -> Tally
 
   // The passes' side
@@ -35,6 +37,7 @@ pub shared type State {
   last_client: Int = 0,
   notices: List<Notice> = [],
   outboxes: Map<Int, Deque<Reply>> = Map(),
+  borrower: Int? = none,  // The one client that may have more than its usual share of questions.
   latest_tally: Tally = Tally {},
 }
   claim every client, outbox in @outboxes {
@@ -75,6 +78,7 @@ pub State is Desk {
     }
 
     @outboxes.swap_remove(client)
+    @return_spare_room(client)
     @notices.push(:left(client))
     notice_posted.wake_all()
   }
@@ -106,6 +110,15 @@ pub State is Desk {
 
     edit outbox = @outboxes.get(client) else return none
     outbox.pop_front()
+  }
+
+  fn borrow_spare_room(edit self, client: Int) -> Bool {
+    if @borrower is none { @borrower = client }
+    @borrower == client
+  }
+
+  fn return_spare_room(edit self, client: Int) {
+    if @borrower == client { @borrower = none }
   }
 
   fn tally(self) -> Tally { @latest_tally }

@@ -145,7 +145,15 @@ test "clients that ask at once with the same tags each get their own answers" {
 }
 
 test "a client may send more questions than the server takes in at once" {
-  with_server(small_day, () => expect_answers("ann", 1500, 0))
+  // At a depth of 50, that's 1,000 of them.
+  with_server(small_day, () => {
+    reply = write_bytes_until("ann", "q levels 09:30:01 50\n".repeat(1500), 5s, _ => false)
+    expect reply.bytes() == "q levels buy 100:30:2 sell\n".repeat(1500)
+  })
+}
+
+test "clients that want the spare room at once each get all their answers" {
+  with_server(small_day, () => tasks.each_index(2, i => expect_answers("client-{i}", 1500, i)))
 }
 
 test "a client that leaves doesn't disturb the others, or pass its answers on to the next" {

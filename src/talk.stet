@@ -10,9 +10,15 @@ import ./protocol
 import ./question { Question }
 
 // A connection isn't read while its unanswered questions weigh this much. That limits the memory
-// that a client can tie up by not reading its replies.
-const max_load = 1000
-const levels_per_weight = 50
+// that a client can tie up by not reading its replies, and the work that it can put ahead of
+// others.
+const max_load = 10_000
+const levels_per_weight = 5
+
+// Nor is it read while it has this many, unless it can borrow the desk's spare room. The more that
+// the server takes in, the more of them share a pass. But if every connection could have ten times
+// as many, a newcomer to a busy server would wait ten times as long.
+const usual_share = 1000
 
 pub const options: listener.Options = listener.Options {
   files_per_connection: 0,
@@ -23,19 +29,32 @@ pub const options: listener.Options = listener.Options {
 
 type Session {
   client: Client,
+  most_orders: Size,         // The size of the day's largest book.
   burst: List<Ticket> = [],  // Questions that have been read, but aren't at the desk yet.
-  load: Size = 0,            // The weight of every question that has been read and not replied to.
+  open: Size = 0,            // How many questions have been read and not replied to.
+  load: Size = 0,            // What those weigh.
 }
 
-fn weight(asked: Question) -> Int {
+fn weight(asked: Question, orders: Size) -> Int {
   match asked.subject {
     :levels(depth) => depth.ceil_div(levels_per_weight)
-    :place(_) => 1
+    // However slow they are, the usual share has to fit, or hundreds couldn't share a pass.
+    :place(_) => min(question.effort(asked.subject, orders), max_load / usual_share)
   }
 }
 
+fn Session.has_room(self) -> Bool {
+  @load < max_load and (@open < usual_share or Desk.borrow_spare_room(@client.id))
+}
+
+fn Session.accept(edit self, tag: Str, asked: Question) {
+  @open += 1
+  @load += weight(asked, @most_orders)
+  @burst.push(Ticket { client: @client.id, tag, question: asked })
+}
+
 pub fn handle_connection(edit connection: Connection, day: Day) {
-  var session = Session { client: Client.new() }
+  var session = Session { client: Client.new(), most_orders: day.most_orders }
   session.serve_requests(edit connection, day) catch reason {
     // The client may still be reading, as one is that has only closed its sending side.
     if reason is :closed | :idle | :too_long | :draining {
@@ -53,16 +72,13 @@ pub fn handle_connection(edit connection: Connection, day: Day) {
 fn Session.serve_requests(edit self, edit connection: Connection, day: Day) {
   loop {
     @send_ready_replies(edit connection)
-    while @load >= max_load { @send_next_replies(edit connection) }
-    if @load == 0 { connection.mark_idle() }  // Otherwise a shutdown waits for the replies.
+    while not @has_room() { @send_next_replies(edit connection) }
+    if @open == 0 { connection.mark_idle() }  // Otherwise a shutdown waits for the replies.
 
     line = @read_line_unless_reply(edit connection) else continue
     request = protocol.parse(line) else return
     match request.command {
-      :ask(asked) => {
-        @load += weight(asked)
-        @burst.push(Ticket { client: @client.id, tag: request.tag, question: asked })
-      }
+      :ask(asked) => @accept(request.tag, asked)
       :status => connection.send(protocol.status_line(request.tag, day, Desk.tally()))
       :mistake(advice) => connection.send("{request.tag} error {advice}\n")
     }
@@ -86,7 +102,9 @@ fn Session.post_burst(edit self) {
 
 fn Session.send_ready_replies(edit self, edit connection: Connection) {
   while @client.next_reply() is some(reply) {
-    @load -= weight(reply.ticket.question)
+    @open -= 1
+    @load -= weight(reply.ticket.question, @most_orders)
+    if @open == 0 { Desk.return_spare_room(@client.id) }
     connection.send(protocol.answer_line(reply.ticket.tag, reply.answer))
   }
 }
@@ -99,7 +117,7 @@ fn Session.send_next_replies(edit self, edit connection: Connection) {
 }
 
 fn Session.send_all_replies(edit self, edit connection: Connection) {
-  while @load > 0 { @send_next_replies(edit connection) }
+  while @open > 0 { @send_next_replies(edit connection) }
   connection.flush()
   connection.mark_idle()
 }

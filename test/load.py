@@ -163,6 +163,20 @@ def check_sharing_in_a_stream(questions, answers):
     assert replayed < 30 * 1_000_000, "the stream didn't share its passes"
 
 
+def check_sharing_in_a_large_batch(questions, answers):
+    """A client sends 20,000 questions at once, after another has finished with the spare room."""
+    stream = make_stream(questions)
+    with connect() as earlier:
+        earlier.sendall(request_lines(stream[:3000]))
+        replies = earlier.makefile()
+        assert all(replies.readline() for _ in range(3000))
+        replayed = count_replayed(lambda: expect_answers(stream, answers))
+
+    # Taken in 1,000 at a time, they would replay the day about 20 times.
+    print(f"a batch of {len(stream)} questions replayed {replayed} events")
+    assert replayed < 10 * 1_000_000, "the batch didn't share its passes"
+
+
 def check_many_analysts(questions, answers):
     with connect() as stalled, connect() as quitter, ThreadPoolExecutor(ANALYSTS) as pool:
         stalled.sendall(b"q levels 15:00:00 10000\n" * 2000)
@@ -208,6 +222,7 @@ def main():
         assert server.stdout.readline().startswith(b"listening on"), "the server didn't start"
         check_sharing(questions, answers)
         check_sharing_in_a_stream(questions, answers)
+        check_sharing_in_a_large_batch(questions, answers)
         check_many_analysts(questions, answers)
         check_late_question(questions, answers)
         server.send_signal(signal.SIGTERM)

@@ -1,0 +1,38 @@
+import ./question { Subject }
+
+with Desk = desk.State.new()
+
+fn new_session(most_orders: Size = 100) -> Session { Session { client: Client.new(), most_orders } }
+
+// Accepts questions until there's no room for more, and returns how many are then open.
+fn Session.fill(edit self, subject: Subject) -> Int {
+  while @has_room() { @accept("q", Question { time: 0, subject }) }
+  @open
+}
+
+test "a connection has room for fewer questions if they're deep or slow" {
+  (subject, most_orders, room) = each(
+    (Subject.levels(5), 300_000, 10_000),
+    (Subject.levels(50), 100, 1000),
+    (Subject.levels(10_000), 100, 5),
+    (Subject.place(1), 25_000, 10_000),
+    (Subject.place(1), 100_000, 2500),
+    (Subject.place(1), 3_000_000, 1000),
+  )
+  var session = new_session(most_orders)
+  expect session.fill(subject) == room
+}
+
+test "one connection at a time gets the spare room, until it leaves" {
+  var bob = new_session()
+  {
+    var ann = new_session()
+    expect ann.fill(:place(1)) == 10_000
+    expect bob.fill(:place(1)) == 1000
+
+    _ = new_session()  // Someone else comes and goes.
+    expect not bob.has_room() and ann.open == 10_000
+  }
+
+  expect bob.fill(:place(1)) == 10_000
+}
