@@ -7,6 +7,8 @@
 - **Does an instant include the events at that instant?** I took it that it includes all of them.
 - **Should the server check the exchange's matching?** I took the log as a record of what happened, so
   a trade may be with any waiting order, and a bid may be above an ask.
+- **Should a shutdown wait for the whole backlog?** That can take minutes, so I kept its 2 s, and the
+  rest of the questions are refused one by one. Rule 4 now says so.
 - **Who may ask?** The spec has no accounts, so anyone who can reach the port may.
 
 ## Rules that must always hold
@@ -14,6 +16,7 @@
 2. An order that grows or changes price goes to the back of its line. Nothing else costs it its place.
 3. However many questions come after mine, they can only delay it by a limited amount.
 4. While I stay connected, each question that I ask is answered once, and nobody else gets my answer.
+   If a shutdown has no time for a question, its one reply says so.
 5. A client that is slow, rude or gone doesn't hold up my answers.
 6. A log that can't have happened is refused, and never half used.
 
@@ -36,4 +39,6 @@
   weighs 1 for every 5 of its depth, and `place` 1 for every 25,000 orders, up to 10. So a client that
   sends many thousands should read as it sends. One that reads nothing for 60 s while replies wait is
   disconnected.
-- At SIGTERM, the questions that have arrived get 2 s to be answered.
+- At SIGTERM, questions are answered for 2 more seconds. After that, each that's left gets
+  `TAG error the server is shutting down`. After 3.4 s the server reads no more, even from a client
+  that's still sending, and one that hasn't taken its replies is cut off with no `bye`.

@@ -29,6 +29,8 @@ pub port Desk {
   // The passes' side
   has_notice() readonly -> Bool
   take_notices() -> List<Notice>
+  run_out_of_time()
+  is_out_of_time() readonly -> Bool
   deliver(replies: [Reply], tally: Tally)
 }
 
@@ -39,6 +41,7 @@ pub shared type State {
   outboxes: Map<Int, Deque<Reply>> = Map(),
   borrower: Int? = none,  // The one client that may have more than its usual share of questions.
   latest_tally: Tally = Tally {},
+  has_time: Bool = true,  // Until a shutdown's grace is over.
 }
   claim every client, outbox in @outboxes {
     client <= @last_client and every reply in outbox.items() { reply.ticket.client == client }
@@ -134,6 +137,10 @@ pub State is Desk {
 
     replace(edit @notices, [])
   }
+
+  fn run_out_of_time(edit self) { @has_time = false }
+
+  fn is_out_of_time(self) -> Bool { not @has_time }
 
   fn deliver(edit self, replies: [Reply], tally: Tally) {
     // Each client that's still connected gets just its own replies, once each.

@@ -52,7 +52,7 @@ fn serve(log: Path, address: net.Address, spacing: Spacing) {
       port => Console.line("listening on {address.line_with_port(port)}"),
       connection => talk.handle_connection(edit connection, day),
       talk.send_goodbye,
-      background: () => runner.run_passes(day),
+      background: () => runner.run(day),
     )
     if not has_listened { tasks.quit(1) }
   }

@@ -224,6 +224,37 @@ test "a shutdown answers the questions that have arrived" {
   })
 }
 
+test "a shutdown refuses each question that it has no time for, and loses none" {
+  with_server(deep_day(), () => {
+    // Ann doesn't read until the 2 s are over, so the server has only taken in some of hers.
+    _ = write_bytes("ann", "q levels 12:00:00 100\n".repeat(800), 0s)
+    scenarios.wait(1s)
+    tasks.all(send_sigterm, () => {
+      _ = tasks.sleep(2.5s)
+      lines = Text(
+        write_bytes_until("ann", "", 5s, so_far => so_far.is_closed()).bytes().utf8_lossy()
+      ).lines()
+      answered = lines.count(line => line.starts_with("q levels buy 99:1:1 98:1:1 "))
+      refused = lines.count(line => line == "q error the server is shutting down")
+      expect answered > 0 and refused > 0 and answered + refused == 800
+      expect lines.size == 801 and lines[800] == "bye shutting down"
+    })
+  })
+}
+
+test "a shutdown cuts off a client that doesn't read, and sends it no goodbye" {
+  with_server(deep_day(), () => {
+    clog("ann")
+    scenarios.wait(1s)
+    since = checkpoint()
+    send_sigterm()
+    expect since.exit_codes() == [0] and 3400 <= checkpoint().at - since.at <= 4000
+
+    rest = write_bytes_until("ann", "", 5s, so_far => so_far.is_closed())
+    expect rest.is_closed() and not rest.bytes().contains("bye")
+  })
+}
+
 test "a silent client is told why it's disconnected" {
   with_server(small_day, () => {
     expect send("ann", "q place 09:29:00 1\n") == "q absent\n"

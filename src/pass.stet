@@ -102,6 +102,14 @@ pub fn Pass.drop_client(edit self, client: Int) {
   @riders.retain(rider => rider.ticket.client != client)
 }
 
+// Returns a refusal for each rider.
+pub fn Pass.refusals(self) -> List<Reply> {
+  claim every ticket: Ticket { replies_to(ticket, result) == @carries(ticket) }
+  claim every reply in result { reply.answer is :refused }
+
+  @riders.map(rider => Reply { ticket: rider.ticket, answer: :refused })
+}
+
 // Takes turns until it has done a stride's worth of work, and returns how many events it replayed.
 // Most answers are far quicker than a stride. With one turn each, a crowded pass would crawl while
 // the others replayed the day again and again for a few riders.

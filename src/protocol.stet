@@ -52,6 +52,7 @@ pub fn answer_line(tag: Str, answer: Answer) -> Text {
       "{tag} place {order} {ahead}\n"
     }
     :absent => "{tag} absent\n"
+    :refused => "{tag} error the server is shutting down\n"
   }
 }
 

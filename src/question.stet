@@ -16,7 +16,11 @@ pub type Effort = Int where it >= 1
 pub type Subject = levels(depth: Depth) | place(id: OrderId)
 pub data Question { time: Instant, subject: Subject }
 
-pub type Answer = levels(bids: List<Level>, asks: List<Level>) | place(Place) | absent
+pub type Answer =
+  | levels(bids: List<Level>, asks: List<Level>)
+  | place(Place)
+  | absent
+  | refused  // The server is shutting down, and ran out of time for the question.
 
 pub fn answer(book: Book, subject: Subject) -> Answer {
   claim replay.is_answer(result, subject, replay.waiting_after(book.history))

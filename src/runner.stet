@@ -1,12 +1,23 @@
 // The background task that runs the passes.
+import net { Signal }
 import tasks
 import ./day { Day }
 import ./desk { Desk }
 import ./scheduler { Limits, Scheduler }
 
-// Runs until it's canceled. Connections get to run between rounds, so their questions can join the
-// passes that are under way.
-pub fn run_passes(day: Day) {
+// After SIGTERM, questions are answered for this long and then refused. The listener's
+// shutdown_timeout has to leave time to send the refusals.
+const grace = 2s
+
+// Runs until it's canceled.
+pub fn run(day: Day) { tasks.all(() => run_passes(day), time_the_grace) }
+
+fn time_the_grace() {
+  if Signal.wait_for_term() is :stop and tasks.sleep(grace) is :woke { Desk.run_out_of_time() }
+}
+
+// Connections get to run between rounds, so their questions can join the passes that are under way.
+fn run_passes(day: Day) {
   var scheduler = Scheduler.new(day, Limits {})
   while tasks.yield_now() {
     if scheduler.is_idle() and not desk.notice_posted.wait_until(forever, () => Desk.has_notice()) {
@@ -20,7 +31,7 @@ pub fn run_passes(day: Day) {
       }
     }
 
-    replies = scheduler.run_round()
+    replies = if Desk.is_out_of_time() { scheduler.refuse_all() } else { scheduler.run_round() }
     Desk.deliver(replies, scheduler.tally)
   }
 }

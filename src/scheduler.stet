@@ -155,6 +155,30 @@ pub fn Scheduler.run_round(edit self) -> List<Reply> {
   replies
 }
 
+// Gives up on every question that's waiting, and returns a refusal for each.
+pub fn Scheduler.refuse_all(edit self) -> List<Reply> {
+  claim @is_idle()
+  claim every ticket: Ticket {
+    replies_to(ticket, result) == unanswered(old @passes, ticket)
+  }
+
+  claim every reply in result { reply.answer is :refused }
+
+  var refusals = List<Reply>()
+  for at, pass in @passes {
+    invariant every ticket: Ticket {
+      replies_to(ticket, refusals) == unanswered(@passes[..at], ticket)
+    }
+
+    invariant every reply in refusals { reply.answer is :refused }
+
+    refusals.append(pass.refusals())
+  }
+
+  @passes.clear()
+  refusals
+}
+
 // Take `last` to be the newest pass just after a question is asked. The question is on a pass up to
 // `last`, and the first claim limits the rounds that those need. The claims on `ask`, `drop_client`
 // and `run_round` say that nothing raises that number or moves the question, and that each round

@@ -2,7 +2,7 @@
 // ready.
 import net
 import tasks
-import server/listener { Connection }
+import server/listener { Connection, EndReason }
 import ./day { Day }
 import ./desk { Client, Desk }
 import ./pass { Ticket }
@@ -57,9 +57,7 @@ pub fn handle_connection(edit connection: Connection, day: Day) {
   var session = Session { client: Client.new(), most_orders: day.most_orders }
   session.serve_requests(edit connection, day) catch reason {
     // The client may still be reading, as one is that has only closed its sending side.
-    if reason is :closed | :idle | :too_long | :draining {
-      session.send_all_replies(edit connection)
-    }
+    if reason is not :aborted { session.send_all_replies(edit connection) }
 
     fail reason
   }
@@ -116,14 +114,18 @@ fn Session.send_next_replies(edit self, edit connection: Connection) {
   @send_ready_replies(edit connection)
 }
 
+// If it can't, the connection is reset, since a goodbye would tell the client that it has them all.
 fn Session.send_all_replies(edit self, edit connection: Connection) {
-  while @open > 0 { @send_next_replies(edit connection) }
+  while @open > 0 {
+    @send_next_replies(edit connection) catch _ { fail EndReason.aborted }
+  }
+
   connection.flush()
   connection.mark_idle()
 }
 
 // The listener calls this whenever a connection ends, unless handle_connection returned normally.
-pub fn send_goodbye(socket: net.Conn, reason: listener.EndReason) {
+pub fn send_goodbye(socket: net.Conn, reason: EndReason) {
   goodbye = match reason {
     :full => "bye server full\n"
     :draining => "bye shutting down\n"

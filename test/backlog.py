@@ -2,12 +2,17 @@
 """Runs the built server on a book of 300,000 orders, where each place in line is slow to find."""
 import os
 import select
+import signal
 import socket
 import subprocess
+import time
+from concurrent.futures import ThreadPoolExecutor
 
 PROGRAM = os.environ["PROGRAM"]
 PORT = int(os.environ["PORT"])
 ORDERS = 300_000
+PLACE = "place buy price 0 quantity 1000 orders-ahead 1 quantity-ahead 1000"  # Order 1's.
+REFUSAL = "error the server is shutting down"
 
 
 def write_log():
@@ -34,8 +39,7 @@ def check_question_after_flood(time_of):
         ahead = 0
         while not select.select([analyst], [], [], 0)[0]:
             flooder.sendall(f"q place {time_of(ahead)} 1\n".encode())
-            reply = replies.readline()
-            assert reply == "q place buy price 0 quantity 1000 orders-ahead 1 quantity-ahead 1000\n"
+            assert replies.readline() == f"q {PLACE}\n"
             if ahead == 0:
                 analyst.sendall(b"late levels 12:00:01 1\n")
             ahead += 1
@@ -48,6 +52,30 @@ def check_question_after_flood(time_of):
         assert len(replies.readlines()) == 200
 
 
+def check_shutdown_with_a_backlog(server):
+    """Two clients have sent far more than there's time for. Each question still gets one reply."""
+    count = 20_000
+    requests = "".join(f"{tag} place 12:00:00 1\n" for tag in range(count)).encode()
+    with connect() as first, connect() as second, ThreadPoolExecutor(4) as pool:
+        clients = [first, second]
+        files = [client.makefile() for client in clients]
+        sending = [pool.submit(client.sendall, requests) for client in clients]
+        heads = [file.readline() for file in files]
+        server.send_signal(signal.SIGTERM)
+        signaled = time.monotonic()
+        for head, rest in zip(heads, pool.map(lambda file: file.read(), files)):
+            *replies, goodbye = (head + rest).splitlines()
+            assert goodbye == "bye shutting down"
+            tags, answers = zip(*(reply.split(" ", 1) for reply in replies))
+            assert sorted(map(int, tags)) == list(range(count)), "a reply was lost or repeated"
+            assert set(answers) == {PLACE, REFUSAL}
+            print(f"{answers.count(PLACE)} of {count} were answered before the shutdown")
+        assert time.monotonic() - signaled >= 2, "questions were refused too soon"
+        for sent in sending:
+            sent.result()
+    assert server.wait(10) == 0, "the server didn't stop cleanly"
+
+
 def main():
     write_log()
     command = [PROGRAM, "serve", "--log", "day.log", "--listen", f"127.0.0.1:{PORT}"]
@@ -56,6 +84,7 @@ def main():
         assert server.stdout.readline().startswith(b"listening on"), "the server didn't start"
         check_question_after_flood(lambda _: "12:00:00")
         check_question_after_flood(lambda sent: f"12:00:00.{sent // 10:03}")
+        check_shutdown_with_a_backlog(server)
     finally:
         server.kill()
 
