@@ -2,7 +2,8 @@
 import net { Signal }
 import tasks
 import ./day { Day }
-import ./desk { Desk }
+import ./desk { Desk, Notice }
+import ./pass { Ticket, are_right, replies_to }
 import ./scheduler { Limits, Scheduler }
 
 // After SIGTERM, questions are answered for this long and then refused. The listener's
@@ -18,20 +19,102 @@ fn time_the_grace() {
 
 // Connections get to run between rounds, so their questions can join the passes that are under way.
 fn run_passes(day: Day) {
+  // Every answer is what a replay gives, and nothing is refused until the grace is over.
+  claim before Desk.deliver(replies, _) {
+    are_right(replies, day)
+      or (Desk.is_out_of_time returned true and every reply in replies { reply.answer is :refused })
+  }
+
+  // No question gets more replies than the times that it was asked.
+  claim before Desk.deliver(replies, _) {
+    every ticket: Ticket {
+      times_delivered(ticket) + replies_to(ticket, replies) <= times_taken(ticket)
+    }
+  }
+
+  // The task only sleeps once every question has had its reply, unless its client has left.
+  claim before wait_for_notice {
+    every ticket: Ticket {
+      has_left(ticket.client) or times_delivered(ticket) == times_taken(ticket)
+    }
+  }
+
+  // However fast questions come, there's a round between one batch of them and the next.
+  claim before Desk.take_notices {
+    Desk.is_out_of_time returned true
+      or Desk.take_notices.calls.size == Scheduler.run_round.calls.size
+  }
+
   var scheduler = Scheduler.new(day, Limits {})
   while tasks.yield_now() {
-    if scheduler.is_idle() and not desk.notice_posted.wait_until(forever, () => Desk.has_notice()) {
-      return
+    invariant identical(scheduler.day, day)
+    invariant Desk.is_out_of_time returned true
+      or Desk.take_notices.calls.size == Scheduler.run_round.calls.size
+    invariant every ticket: Ticket {
+      times_delivered(ticket) + scheduler.owes(ticket) <= times_taken(ticket)
     }
 
-    for notice in Desk.take_notices() {
-      match notice {
-        :asked(tickets) => for ticket in tickets { scheduler.ask(ticket) }
-        :left(client) => scheduler.drop_client(client)
-      }
+    invariant every ticket: Ticket {
+      has_left(ticket.client)
+        or times_delivered(ticket) + scheduler.owes(ticket) == times_taken(ticket)
     }
 
+    if scheduler.is_idle() and not wait_for_notice() { return }
+
+    take_in(edit scheduler, Desk.take_notices())
     replies = if Desk.is_out_of_time() { scheduler.refuse_all() } else { scheduler.run_round() }
     Desk.deliver(replies, scheduler.tally)
   }
+}
+
+// Returns false if the task is canceled first.
+fn wait_for_notice() -> Bool {
+  desk.notice_posted.wait_until(forever, () => Desk.has_notice())
+}
+
+fn take_in(edit scheduler: Scheduler, notices: [Notice]) {
+  claim identical(scheduler.day, old scheduler.day)
+  claim every ticket: Ticket {
+    is_taken_in(ticket, notices, scheduler.owes(ticket) - (old scheduler).owes(ticket))
+  }
+
+  for at, notice in notices {
+    invariant identical(scheduler.day, old scheduler.day)
+    invariant every ticket: Ticket {
+      is_taken_in(ticket, notices[..at], scheduler.owes(ticket) - (old scheduler).owes(ticket))
+    }
+
+    match notice {
+      :asked(tickets) => scheduler.ask_all(tickets)
+      :left(client) => scheduler.drop_client(client)
+    }
+  }
+}
+
+// Whether the notices account for a gain in the replies that are owed to a ticket.
+spec fn is_taken_in(ticket: Ticket, notices: [Notice], gain: Int) -> Bool {
+  gain <= times_asked(ticket, notices)
+    and (notices.has(:left(ticket.client)) or gain == times_asked(ticket, notices))
+}
+
+spec fn times_asked(ticket: Ticket, notices: [Notice]) -> Int {
+  notices.sum(notice => if notice is :asked(tickets) { tickets.count_of(ticket) } else { 0 })
+}
+
+// These are about the task's dealings with the desk so far.
+
+spec fn times_taken(ticket: Ticket) -> Int {
+  Desk.take_notices.calls.sum(call => if call.result is some(notices) {
+    times_asked(ticket, notices)
+  } else {
+    0
+  })
+}
+
+spec fn times_delivered(ticket: Ticket) -> Int {
+  Desk.deliver.calls.sum(call => replies_to(ticket, call.args.replies))
+}
+
+spec fn has_left(client: Int) -> Bool {
+  any Desk.take_notices returned notices { notices.has(:left(client)) }
 }

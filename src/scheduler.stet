@@ -17,7 +17,7 @@ pub data Limits {
 pub data Tally { passes: Int = 0, answered: Int = 0, replayed: Int = 0 }
 
 pub type Scheduler {
-  day: read Day,
+  pub readonly day: read Day,
   limits: Limits,
   passes: List<Pass> = [],  // Oldest first. The first `lanes` of them are running.
   pub readonly tally: Tally = Tally {},
@@ -34,6 +34,8 @@ pub type Scheduler {
 pub spec fn unanswered(passes: [Pass], ticket: Ticket) -> Int {
   passes.sum(pass => pass.carries(ticket))
 }
+
+pub spec fn Scheduler.owes(self, ticket: Ticket) -> Int { unanswered(@passes, ticket) }
 
 // The same, but only on passes that are newer than number `last`.
 spec fn unanswered_after(passes: [Pass], last: Int, ticket: Ticket) -> Int {
@@ -76,6 +78,14 @@ pub fn Scheduler.ask(edit self, take ticket: Ticket) {
   var fresh = Pass.new(proof_only(@tally.passes), @limits.seats)
   fresh.board(ticket, stop)
   @passes.push(fresh)
+}
+
+pub fn Scheduler.ask_all(edit self, tickets: [Ticket]) {
+  claim every ticket: Ticket {
+    @owes(ticket) == (old self).owes(ticket) + tickets.count_of(ticket)
+  }
+
+  for ticket in tickets { @ask(ticket) }
 }
 
 // Returns none if the question should have a new pass. It prefers a pass whose work it can share,
