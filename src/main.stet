@@ -14,6 +14,13 @@ import ./market { EventCount }
 import ./runner
 import ./talk
 
+// Only the two functions whose claims account for them move questions and replies.
+claim never uses Desk except [talk.handle_connection, runner.run]
+claim never uses Desk.take_notices except [runner.run_passes]
+claim never uses Desk.deliver except [runner.run_passes]
+claim never uses Desk.next_reply except [talk.handle_connection]
+claim never uses Desk.ask except [talk.handle_connection]
+
 // Tells analysts which orders were waiting at any instant of a market's day.
 type Command =
   | serve(ServeOptions)       // answer questions about a log

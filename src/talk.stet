@@ -5,7 +5,7 @@ import tasks
 import server/listener { Connection, EndReason }
 import ./day { Day }
 import ./desk { Client, Desk }
-import ./pass { Ticket }
+import ./pass { Reply, Ticket }
 import ./protocol
 import ./question { Question }
 
@@ -54,6 +54,37 @@ fn Session.accept(edit self, tag: Str, asked: Question) {
 }
 
 pub fn handle_connection(edit connection: Connection, day: Day) {
+  // It only asks and collects under the id that it was given.
+  claim Desk.join.calls.size <= 1
+  claim before Desk.ask(tickets) {
+    last Desk.join returned id and every ticket in tickets { ticket.client == id }
+  }
+
+  claim before Desk.next_reply(client) { last Desk.join returned id and client == id }
+
+  // Each line that's read is parsed, once.
+  claim before protocol.parse(line) {
+    last Session.read_line_unless_reply returned some(latest)
+      and latest == line
+      and lines_read() == protocol.parse.calls.size + 1
+  }
+
+  claim lines_read() == protocol.parse.calls.size
+
+  // Whenever it waits, the desk has had just the questions on those lines, once each and in order.
+  claim before Connection.read_line_or { questions_posted() == questions_read() }
+  claim before Connection.wait_for { questions_posted() == questions_read() }
+
+  // Each reply that it collects is sent, once.
+  claim before send_reply(_, reply) {
+    last Desk.next_reply returned some(latest)
+      and latest == reply
+      and replies_collected() == replies_sent() + 1
+  }
+
+  // Unless the connection is broken off, it has sent as many replies as it read questions.
+  claim fails :aborted or replies_sent() == questions_read().size
+
   var session = Session { client: Client.new(), most_orders: day.most_orders }
   session.serve_requests(edit connection, day) catch reason {
     // The client may still be reading, as one is that has only closed its sending side.
@@ -68,9 +99,21 @@ pub fn handle_connection(edit connection: Connection, day: Day) {
 
 // Returns at a line that isn't a request, since the client may be speaking some other protocol.
 fn Session.serve_requests(edit self, edit connection: Connection, day: Day) {
+  proved require @burst.is_empty() and @open == 0
+  claim questions_posted() + questions_on(@burst) == questions_read()
+  claim fails :aborted or @open == questions_read().size - replies_sent()
+  claim fails :aborted or replies_collected() == replies_sent()
+
   loop {
+    invariant @is_accounted_for()
+
     @send_ready_replies(edit connection)
-    while not @has_room() { @send_next_replies(edit connection) }
+    while not @has_room() {
+      invariant @is_accounted_for()
+
+      @send_next_replies(edit connection)
+    }
+
     if @open == 0 { connection.mark_idle() }  // Otherwise a shutdown waits for the replies.
 
     line = @read_line_unless_reply(edit connection) else continue
@@ -85,6 +128,14 @@ fn Session.serve_requests(edit self, edit connection: Connection, day: Day) {
 
 // Returns none if a reply is ready first.
 fn Session.read_line_unless_reply(edit self, edit connection: Connection) -> List<u8>? {
+  // It takes just that line from the connection, so none is skipped.
+  claim if succeeds and result is some(line) {
+    connection.consumed
+      == old connection.consumed + line + listener.line_ending(connection.had_crlf)
+  } else {
+    connection.consumed == old connection.consumed
+  }
+
   // Between a burst's lines, read_line_or would let the passes run for a whole time slice.
   if connection.buffered().has('\n') { return connection.read_line(protocol.max_line_size) }
 
@@ -95,15 +146,38 @@ fn Session.read_line_unless_reply(edit self, edit connection: Connection) -> Lis
 // Questions that arrive together are handed over together. Otherwise a pass could set off with the
 // first alone, and go by the times of the rest.
 fn Session.post_burst(edit self) {
+  claim questions_posted() == questions_on(old @burst) and @burst.is_empty()
+
   if not @burst.is_empty() { Desk.ask(replace(edit @burst, [])) }
 }
 
 fn Session.send_ready_replies(edit self, edit connection: Connection) {
+  claim if succeeds {
+    replies_sent() == old @open - @open and replies_collected() == replies_sent()
+  } else {
+    fails :aborted
+  }
+
   while @client.next_reply() is some(reply) {
+    invariant replies_sent() == old @open - @open and replies_collected() == replies_sent()
+
     @open -= 1
     @load -= weight(reply.ticket.question, @most_orders)
     if @open == 0 { Desk.return_spare_room(@client.id) }
-    connection.send(protocol.answer_line(reply.ticket.tag, reply.answer))
+    send_reply(edit connection, reply)
+  }
+}
+
+fn send_reply(edit connection: Connection, reply: Reply) {
+  claim before Connection.send(_, bytes) {
+    bytes == protocol.answer_line(reply.ticket.tag, reply.answer).bytes
+  }
+
+  claim Connection.send.calls.size <= 1
+  claim if succeeds { Connection.send returned _ } else { fails :aborted }
+
+  connection.send(protocol.answer_line(reply.ticket.tag, reply.answer)) catch _ {
+    fail EndReason.aborted
   }
 }
 
@@ -116,13 +190,54 @@ fn Session.send_next_replies(edit self, edit connection: Connection) {
 
 // If it can't, the connection is reset, since a goodbye would tell the client that it has them all.
 fn Session.send_all_replies(edit self, edit connection: Connection) {
+  claim if succeeds { replies_sent() == old @open } else { fails :aborted }
+
   while @open > 0 {
+    invariant replies_sent() == old @open - @open and replies_collected() == replies_sent()
+    invariant questions_posted() + questions_on(@burst) == questions_on(old @burst)
+
     @send_next_replies(edit connection) catch _ { fail EndReason.aborted }
   }
 
   connection.flush()
   connection.mark_idle()
 }
+
+// These are about what one connection has done so far.
+
+spec fn Session.is_accounted_for(self) -> Bool {
+  questions_posted() + questions_on(@burst) == questions_read()
+    and @open == questions_read().size - replies_sent()
+    and replies_collected() == replies_sent()
+}
+
+spec fn lines_read() -> Int {
+  Session.read_line_unless_reply.calls.count(call => call.result is some(some(_)))
+}
+
+spec fn questions_read() -> [(Text, Question)] {
+  protocol.parse.calls.filter_map(call => {
+    if call.result is some(some(request)) and request.command is :ask(asked) {
+      (request.tag, asked)
+    } else {
+      none
+    }
+  })
+}
+
+spec fn questions_posted() -> [(Text, Question)] {
+  Desk.ask.calls.flat_map(call => questions_on(call.args.tickets))
+}
+
+spec fn questions_on(tickets: [Ticket]) -> [(Text, Question)] {
+  tickets.map(ticket => (ticket.tag, ticket.question))
+}
+
+spec fn replies_collected() -> Int {
+  Desk.next_reply.calls.count(call => call.result is some(some(_)))
+}
+
+spec fn replies_sent() -> Int { send_reply.calls.count(call => call.result is not none) }
 
 // The listener calls this whenever a connection ends, unless handle_connection returned normally.
 pub fn send_goodbye(socket: net.Conn, reason: EndReason) {
