@@ -1,5 +1,6 @@
 // The events of a market's day, and how each is written as a line of the log.
 import ./instant { Instant }
+import ./grammar { says }
 
 pub const max_quantity = 1_000_000_000  // Small enough that no book's total can overflow.
 
@@ -18,6 +19,12 @@ pub type Action =
 pub data Event { time: Instant, id: OrderId, action: Action }
 
 pub fn parse(line: Str) -> Event? {
+  // It reads just what the line says, and refuses no line that says an event.
+  claim if result is some(read_event) { says(line, read_event) }
+  claim every written: Event {
+    if says(line, written) { result == written }
+  }
+
   words = line.words().list()
   [time, verb, id, ..] = words else return none
   action: Action = match (verb, words[3..]) {

@@ -1,4 +1,5 @@
 // Times of day. The standard ones stop at milliseconds, and an exchange's log needs nanoseconds.
+import ./grammar { number_in, time_in }
 
 pub const second = 1_000_000_000
 pub const minute = 60 * second
@@ -9,6 +10,8 @@ pub type Instant = Int where 0 <= it < 24 * hour
 
 // Reads HH:MM:SS, which may end with a point and one to nine more digits.
 pub fn parse(text: Str) -> Instant? {
+  claim result == time_in(text)
+
   (clock, fraction) = text.cut('.')
   if clock.size != 8 or clock[2] != ':' or clock[5] != ':' { return none }
   hours = try number_below(24, clock.bytes[0..2])
@@ -32,6 +35,8 @@ fn parse_fraction(digits: Str) -> Int? {
 }
 
 fn number_below(limit: Int, digits: [u8]) -> Int? {
+  claim result == if number_in(digits) is some(n) and n < limit { some(n) } else { none }
+
   number = try digits.parse_digits(10)
   if number < limit { Int(number) } else { none }
 }

@@ -2,6 +2,7 @@
 // of the client's choosing, and its reply is one line that begins with the same tag.
 import ./day { Day }
 import ./event
+import ./grammar { asks }
 import ./instant
 import ./ladder { Level }
 import ./question { Answer, Depth, Question, Subject, max_depth }
@@ -14,6 +15,15 @@ pub type Command = ask(Question) | status | mistake(advice: Text)
 
 // Returns none if the line isn't in this protocol at all.
 pub fn parse(line: [u8]) -> Request? {
+  // It reads just what the line asks, and takes no question for anything else.
+  claim if result is some(request) and request.command is :ask(asked) {
+    asks(line, request.tag, asked)
+  }
+
+  claim every tag: Text, asked: Question {
+    if is_utf8(line) and asks(line, tag, asked) { result == Request { tag, command: :ask(asked) } }
+  }
+
   words = (try line.utf8()).words().list()
   [tag, verb, ..] = words else return none
   if not tag.bytes.all(byte => byte is '!'..='~') { return none }
@@ -44,6 +54,8 @@ pub fn status_line(tag: Str, day: Day, tally: Tally) -> Text {
 }
 
 pub fn answer_line(tag: Str, answer: Answer) -> Text {
+  claim result.starts_with("{tag} ") and result.ends_with("\n")
+
   match answer {
     :levels(bids, asks) => "{tag} levels buy{levels_text(bids)} sell{levels_text(asks)}\n"
     :place(place) => {

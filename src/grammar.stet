@@ -1,0 +1,61 @@
+// What the text of a log or a request says, as README.md describes it. The readers' claims are
+// stated in these terms. None of it is built into the program.
+import ./event { Event }
+import ./question { Question }
+
+// The value of one or more digits.
+pub spec fn number_in(text: [u8]) -> Int? {
+  if text.size > 0 and every byte in text { '0' <= byte <= '9' } {
+    value_of_digits(text, 10)
+  } else {
+    none
+  }
+}
+
+// The nanoseconds since midnight in HH:MM:SS, which may end with a point and up to nine digits.
+pub spec fn time_in(text: [u8]) -> Int? {
+  if text.size < 8 or text[2] != ':' or text[5] != ':' { return none }
+  hours = number_in(text[0..2]) else return none
+  minutes = number_in(text[3..5]) else return none
+  seconds = number_in(text[6..8]) else return none
+  if hours > 23 or minutes > 59 or seconds > 59 { return none }
+
+  whole = ((hours * 60 + minutes) * 60 + seconds) * 1_000_000_000
+  if text.size == 8 { return whole }
+  if text[8] != '.' or text.size > 18 { return none }
+  fraction = number_in(text[9..]) else return none
+  whole + fraction * 10.power(18 - text.size)
+}
+
+// Whether the line is a way to write this event.
+pub spec fn says(line: [u8], event: Event) -> Bool {
+  words = line.word_list()
+  if words.size < 3 or time_in(words[0]) != event.time or number_in(words[2]) != event.id {
+    return false
+  }
+
+  match event.action {
+    :add(side, price, quantity) => words.size == 6
+      and words[1] == "add"
+      and words[3] == (if side is :buy { "buy" } else { "sell" })
+      and parsed_int(words[4]) == price
+      and number_in(words[5]) == quantity
+    :change(price, quantity) => words.size == 5
+      and words[1] == "change"
+      and parsed_int(words[3]) == price
+      and number_in(words[4]) == quantity
+    :cancel => words.size == 3 and words[1] == "cancel"
+    :trade(quantity) => words.size == 4 and words[1] == "trade" and number_in(words[3]) == quantity
+  }
+}
+
+// Whether the line is a way to ask this question with this tag.
+pub spec fn asks(line: [u8], tag: [u8], asked: Question) -> Bool {
+  words = line.word_list()
+  if words.size != 4 or words[0] != tag or time_in(words[2]) != asked.time { return false }
+  if any byte in tag { not '!' <= byte <= '~' } { return false }
+  match asked.subject {
+    :levels(depth) => words[1] == "levels" and number_in(words[3]) == depth
+    :place(id) => words[1] == "place" and number_in(words[3]) == id
+  }
+}
