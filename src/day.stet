@@ -15,6 +15,9 @@ pub type Day {
   closing_book: Book = Book.new(),
 }
   claim every i in 0..@events.size, j in i..@events.size { @events[i].time <= @events[j].time }
+  claim every i in 0..@events.size {
+    is_possible(waiting_after(@events[..i]).get(@events[i].id), @events[i].action)
+  }
   claim @closing_book.history == @events
   claim @checkpoints.size > 0 and @checkpoints[0].position == 0
   claim every saved in @checkpoints { saved.history.is_prefix_of(@events) }

@@ -49,6 +49,21 @@ pub spec fn says(line: [u8], event: Event) -> Bool {
   }
 }
 
+// Whether the events are all of those in a log, in order.
+pub spec fn is_log_of(contents: [u8], events: [Event]) -> Bool {
+  text = if contents.starts_with("\u{feff}") { contents[3..] } else { contents }
+  say_in_turn(event_lines(text), events)
+}
+
+// The lines that aren't blank or comments.
+pub spec fn event_lines(text: [u8]) -> [List<u8>] {
+  text.parts('\n').filter(line => line.trim().size > 0 and line.trim()[0] != '#')
+}
+
+pub spec fn say_in_turn(lines: [List<u8>], events: [Event]) -> Bool {
+  lines.size == events.size and every i in 0..lines.size { says(lines[i], events[i]) }
+}
+
 // Whether the line is a way to ask this question with this tag.
 pub spec fn asks(line: [u8], tag: [u8], asked: Question) -> Bool {
   words = line.word_list()

@@ -50,6 +50,12 @@ fn main() {
 }
 
 fn serve(log: Path, address: net.Address, spacing: Spacing) {
+  // It only listens once the whole log has been accepted, and it answers from that day.
+  claim before listener.serve { log_file.load returned _ }
+  claim before runner.run(served) {
+    any log_file.load(path, _) returned loaded { path == log and identical(served, loaded) }
+  }
+
   day = log_file.load(log, spacing)
   with Desk = desk.State.new() {
     has_listened = listener.serve(

@@ -1,0 +1,58 @@
+import system { FakeDisk }
+import ./model { Draft, day_of }
+
+with Fs, Disk, FileInfo, FileControl = FakeDisk.new()
+
+fn events_in(contents: [u8]) -> List<Event> {
+  Fs.files["day.log"] = copy contents
+  load("day.log", 3).events
+}
+
+// What comes before an event's line. A long comment moves it to the edge of one of the reads.
+type Filler = nothing | blank_line | spaces | comment | long_comment(size: NearLimit)
+type NearLimit = Int where 4000 <= it <= 4094
+
+test "a possible day is read in full, however its log is laid out" (
+  drafts: List<(Draft, Filler)>,
+  has_mark: Bool,
+  is_crlf: Bool,
+  has_last_ending: Bool,
+) {
+  events = day_of(drafts.map(draft => draft.0), 3).events
+  ending = if is_crlf { "\r\n" } else { "\n" }
+  var log = if has_mark { "\u{feff}" } else { "" }
+  for at, next in events {
+    log.add(match drafts[at].1 {
+      :nothing => ""
+      :blank_line => " \t{ending}"
+      :spaces => " \t"
+      :comment => " # {event.format(next)}{ending}"
+      :long_comment(size) => "#".repeat(size) + ending
+    })
+
+    log.add(event.format(next))
+    if has_last_ending or at < events.size - 1 { log.add(ending) }
+  }
+
+  expect events_in(log) == events
+}
+
+test "a line may have 4,096 bytes, with its ending" {
+  ending = each("", "\n", "\r\n")
+  longest = "09:30:00 add 1 buy 100 5".pad_end(4096 - ending.size) + ending
+  expect events_in("\n{longest}").size == 1
+  expect events_in("\n {longest}") fails BadLine { number: 2, .. }
+}
+
+test "only a comment may have bytes that aren't text" {
+  expect events_in(concat(["# ", [u8(0xff)], "\n"])).is_empty()
+  expect events_in(concat(["09:30:00 add 1 buy 100 5", [u8(0xff)]])) fails BadLine { number: 1, .. }
+}
+
+test "a read that fails never leaves part of a day" {
+  log = List.filled_by(300, id => "09:30:00 add {id} buy 100 5\n").join("")
+  simulate(() => {
+    events = events_in(log) catch io.Error(_) { return }
+    expect events.size == 300
+  })
+}
