@@ -50,9 +50,9 @@ test "only a comment may have bytes that aren't text" {
 }
 
 test "a read that fails never leaves part of a day" {
-  log = List.filled_by(300, id => "09:30:00 add {id} buy 100 5\n").join("")
+  log = List.filled_by(4, id => "{"#".repeat(3000)}\n09:30:00 add {id} buy 100 5\n").join("")
   simulate(() => {
     events = events_in(log) catch io.Error(_) { return }
-    expect events.size == 300
+    expect events.size == 4
   })
 }

@@ -3,6 +3,10 @@ import tasks
 import server/scenarios {
   checkpoint, close, run_command, send_sigterm, write_bytes, write_bytes_until,
 }
+import ./event { Event }
+import ./instant
+import ./ladder { Level }
+import ./model { Draft, FewIds, FewSizes }
 
 with scenarios
 
@@ -141,6 +145,77 @@ fn expect_answers(connection: Str, count: Size, shift: Size) {
 test "clients that ask at once with the same tags each get their own answers" {
   with_server(small_day, () => {
     simulate(only: [], () => tasks.each_index(3, i => expect_answers("client-{i}", 5, i)))
+  })
+}
+
+type EarlyTime = Int where 0 <= it <= 12
+
+type Request =
+  | levels(time: EarlyTime, depth: FewSizes)
+  | place(time: EarlyTime, id: FewIds)
+  | mistake
+
+// A request is written in two parts, and the second goes with whatever the client sends next.
+type Percent = Int where 0 <= it <= 100
+type Action = send(Request, sent_now: Percent) | pause | reconnect
+type Actions = List<Action> where it.size <= 8
+type Drafts = List<Draft> where it.size <= 24
+
+// Returns a request's line without its tag, and the reply that the model gives it.
+fn exchange_for(request: Request, events: [Event]) -> (Text, Text) {
+  match request {
+    :levels(time, depth) => {
+      plain = model.replay(events, time)
+      (bids, asks) = (written(plain.levels(:buy, depth)), written(plain.levels(:sell, depth)))
+      ("levels {instant.format(time)} {depth}", "levels buy{bids} sell{asks}")
+    }
+    :place(time, id) => {
+      line = "place {instant.format(time)} {id}"
+      (order, ahead) = model.replay(events, time).place(id) else return (line, "absent")
+      own = "{order.side.name} price {order.price} quantity {order.quantity}"
+      (line, "place {own} orders-ahead {ahead.orders} quantity-ahead {ahead.quantity}")
+    }
+    :mistake => ("status now", "error status takes nothing")
+  }
+}
+
+fn written(levels: [Level]) -> Text {
+  levels.map(level => " {level.price}:{level.total.quantity}:{level.total.orders}").join("")
+}
+
+// Takes the actions, and expects one right reply to each request on its last connection.
+fn play_client(name: Str, actions: [Action], events: [Event]) {
+  var unsent = "", received = List<u8>(), expected = List<Text>()
+  for at, action in actions {
+    match action {
+      :send(request, sent_now) => {
+        (asked, told) = exchange_for(request, events)
+        expected.push("{at % 3} {told}")
+        line = "{at % 3} {asked}\n"
+        cut = line.size * sent_now / 100
+        received.extend(write_bytes(name, unsent + line[..cut], 0s).bytes())
+        unsent = line[cut..]
+      }
+      :pause => _ = tasks.sleep(1ms)
+      :reconnect => {
+        _ = write_bytes(name, "", 0s)  // This opens the connection, if nothing has yet.
+        close(name)
+        (unsent, received, expected) = ("", [], [])
+      }
+    }
+  }
+
+  received.extend(write_bytes_until(name, unsent, 2s, _ => false).bytes())
+  expect received.utf8_lossy().lines().sorted().join("\n") == expected.sorted().join("\n")
+}
+
+test "whatever three clients send at once, each gets the model's replies and no others" (
+  drafts: Drafts,
+  clients: [Actions; 3],
+) {
+  events = model.day_of(drafts, 3).events
+  with_server(events.map(next => "{event.format(next)}\n").join(""), () => {
+    tasks.each_index(3, i => play_client("client-{i}", clients[i], events))
   })
 }
 
