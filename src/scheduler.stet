@@ -30,6 +30,14 @@ pub type Scheduler {
   }
   claim every method { identical(@day, old @day) and @limits == old @limits }
 
+  // Nothing puts off the passes that are already there, including any method that's added later.
+  claim every method {
+    every last: Int {
+      if last <= old @tally.passes { @rounds_to_finish(last) <= (old self).rounds_to_finish(last) }
+    }
+  }
+  claim every method { @tally.passes >= old @tally.passes }
+
 // How many times this ticket is waiting for an answer.
 pub spec fn unanswered(passes: [Pass], ticket: Ticket) -> Int {
   passes.sum(pass => pass.carries(ticket))
@@ -56,11 +64,7 @@ pub fn Scheduler.new(day: Day, limits: Limits) -> Scheduler {
 pub fn Scheduler.is_idle(self) -> Bool { @passes.is_empty() }
 
 pub fn Scheduler.ask(edit self, take ticket: Ticket) {
-  // A new question doesn't put off the passes that were already there, or move anyone off them.
-  claim every last: Int {
-    if last <= old @tally.passes { @rounds_to_finish(last) <= (old self).rounds_to_finish(last) }
-  }
-
+  // A new question doesn't move anyone to a newer pass.
   claim every last: Int, other: Ticket {
     unanswered_after(@passes, last, other)
       <= unanswered_after(old @passes, last, other) + Int(other == old ticket)
@@ -81,6 +85,11 @@ pub fn Scheduler.ask(edit self, take ticket: Ticket) {
 }
 
 pub fn Scheduler.ask_all(edit self, tickets: [Ticket]) {
+  claim every last: Int, ticket: Ticket {
+    unanswered_after(@passes, last, ticket)
+      <= unanswered_after(old @passes, last, ticket) + tickets.count_of(ticket)
+  }
+
   claim every ticket: Ticket {
     @owes(ticket) == (old self).owes(ticket) + tickets.count_of(ticket)
   }
@@ -190,9 +199,9 @@ pub fn Scheduler.refuse_all(edit self) -> List<Reply> {
 }
 
 // Take `last` to be the newest pass just after a question is asked. The question is on a pass up to
-// `last`, and the first claim limits the rounds that those need. The claims on `ask`, `drop_client`
-// and `run_round` say that nothing raises that number or moves the question, and that each round
-// lowers it. The last claim says that the question is no longer waiting once it reaches 0.
+// `last`, and the first claim limits the rounds that those need. The claims on Scheduler and its
+// methods say that nothing raises that number or moves the question, and that each round lowers it.
+// The last claim says that the question is no longer waiting once it reaches 0.
 pub proof fn nothing_starves(scheduler: Scheduler, last: Int, ticket: Ticket) {
   spec limits = scheduler.limits
   claim scheduler.rounds_to_finish(last)
