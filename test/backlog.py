@@ -34,7 +34,10 @@ def check_question_after_flood(time_of):
     The delay is counted in the flood's replies, so it doesn't depend on the machine's speed.
     """
     with connect() as flooder, connect() as analyst:
-        replies = flooder.makefile()
+        replies, told = flooder.makefile(), analyst.makefile()
+        analyst.sendall(b"s status\n")
+        assert told.readline().startswith("s status"), "the analyst wasn't let in"
+
         flooder.sendall(b"q place 12:00:00 1\n" * 200)
         ahead = 0
         while not select.select([analyst], [], [], 0)[0]:
@@ -44,7 +47,7 @@ def check_question_after_flood(time_of):
                 analyst.sendall(b"late levels 12:00:01 1\n")
             ahead += 1
             assert ahead < 1500, "newer questions held up the late one"
-        assert analyst.makefile().readline() == "late levels buy 299:999001:1000 sell\n"
+        assert told.readline() == "late levels buy 299:999001:1000 sell\n"
         print(f"the late question waited for {ahead} others")
 
         # The next check begins with an idle server.
@@ -61,9 +64,13 @@ def check_shutdown_with_a_backlog(server):
         files = [client.makefile() for client in clients]
         sending = [pool.submit(client.sendall, requests) for client in clients]
         heads = [file.readline() for file in files]
-        server.send_signal(signal.SIGTERM)
+        rests = pool.map(lambda file: file.read(), files)
+        for sent in sending:
+            sent.result()
+
         signaled = time.monotonic()
-        for head, rest in zip(heads, pool.map(lambda file: file.read(), files)):
+        server.send_signal(signal.SIGTERM)
+        for head, rest in zip(heads, rests):
             *replies, goodbye = (head + rest).splitlines()
             assert goodbye == "bye shutting down"
             tags, answers = zip(*(reply.split(" ", 1) for reply in replies))
@@ -71,8 +78,6 @@ def check_shutdown_with_a_backlog(server):
             assert set(answers) == {PLACE, REFUSAL}
             print(f"{answers.count(PLACE)} of {count} were answered before the shutdown")
         assert time.monotonic() - signaled >= 2, "questions were refused too soon"
-        for sent in sending:
-            sent.result()
     assert server.wait(10) == 0, "the server didn't stop cleanly"
 
 
