@@ -75,7 +75,11 @@ pub fn Day.replay(self, edit book: Book, position: Size) {
   proved require @owns(book) and book.position <= position <= @events.size
   claim @owns(book) and book.position == position
 
-  for next in @events[book.position..position] {
+  spec start = book.position
+  for done, next in @events[book.position..position] {
+    // The book has had just the events so far.
+    invariant book.history == @events[..start + done]
+
     book.apply(next) catch _ { panic("the event was possible when it was recorded") }
   }
 }

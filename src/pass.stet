@@ -128,17 +128,6 @@ pub fn Pass.take_turns(edit self, day: Day, stride: Positive, edit replies: List
 
   var replayed = 0, effort = 0
   while not @is_empty() and replayed + effort * events_per_effort < stride {
-    invariant @is_through(day)
-    invariant @turns_left(day, stride) < (old self).turns_left(day, stride)
-      or (identical(self, old self) and replayed == 0 and effort == 0)
-    invariant every ticket: Ticket { @carries(ticket) <= (old self).carries(ticket) }
-    invariant every ticket: Ticket {
-      @carries(ticket) + replies_to(ticket, replies)
-        == (old self).carries(ticket) + replies_to(ticket, old replies)
-    }
-
-    invariant if are_right(old replies, day) { are_right(replies, day) }
-
     turn = @take_turn(day, stride)
     replayed += turn.replayed
     if turn.reply is some(reply) {

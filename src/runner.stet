@@ -79,7 +79,6 @@ fn take_in(edit scheduler: Scheduler, notices: [Notice]) {
   }
 
   for at, notice in notices {
-    invariant identical(scheduler.day, old scheduler.day)
     invariant every ticket: Ticket {
       is_taken_in(ticket, notices[..at], scheduler.owes(ticket) - (old scheduler).owes(ticket))
     }

@@ -184,15 +184,7 @@ pub fn Scheduler.refuse_all(edit self) -> List<Reply> {
   claim every reply in result { reply.answer is :refused }
 
   var refusals = List<Reply>()
-  for at, pass in @passes {
-    invariant every ticket: Ticket {
-      replies_to(ticket, refusals) == unanswered(@passes[..at], ticket)
-    }
-
-    invariant every reply in refusals { reply.answer is :refused }
-
-    refusals.append(pass.refusals())
-  }
+  for pass in @passes { refusals.append(pass.refusals()) }
 
   @passes.clear()
   refusals

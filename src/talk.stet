@@ -34,6 +34,7 @@ type Session {
   open: Size = 0,            // How many questions have been read and not replied to.
   load: Size = 0,            // What those weigh.
 }
+  claim every ticket in @burst { ticket.client == @client.id }
 
 fn weight(asked: Question, orders: Size) -> Int {
   match asked.subject {
