@@ -7,8 +7,10 @@
 - **Does an instant include the events at that instant?** I took it that it includes all of them.
 - **Should the server check the exchange's matching?** I took the log as a record of what happened, so
   a trade may be with any waiting order, and a bid may be above an ask.
-- **Should a shutdown wait for the whole backlog?** That can take minutes, so I kept its 2 s, and the
-  rest of the questions are refused one by one. Rule 4 now says so.
+- **Should a shutdown wait for the whole backlog?** That can take minutes, so it gets 2 s, and the
+  rest of the questions are refused one by one, as rule 4 says.
+- **Is a log whose last line has no ending cut short?** I took it as whole, so one that was cut in the
+  middle of its last number is served with the shorter number.
 - **Who may ask?** The spec has no accounts, so anyone who can reach the port may.
 
 ## Rules that must always hold
@@ -25,7 +27,7 @@
 - An order has grown if its new quantity is above what it had left, even if it began with more.
 - An id may be used again once its order has gone, and it's then a new order.
 - A bad log stops the server before it listens, with the line's number and exit code 1. A log's lines
-  may be up to 4,096 bytes.
+  may be up to 4,096 bytes, with their endings.
 - A checkpoint waits for at least as many events as the book has orders, so a book that only grows
   gets almost none, and its questions are slower.
 - A pass has 10,000 seats, and a question takes one. Once answered, it has used a seat for every 100

@@ -32,8 +32,9 @@ For the day above, that prints:
 | `TAG place TIME ID` | The order and what's ahead of it at its price, or `TAG absent` if it wasn't waiting |
 | `TAG status` | `TAG status events N checkpoints N answered N passes N replayed N`, counted since startup |
 
-A time is `HH:MM:SS`, with up to nine decimal places. A wrong argument gets `TAG error ADVICE`. When
-the server ends a connection, its last line is `bye REASON`. NOTES.md has the limits.
+A time is `HH:MM:SS`, with up to nine decimal places. A wrong argument gets `TAG error ADVICE`, and
+so does a question that a shutdown has no time for. When the server ends a connection, its last line is
+`bye REASON`, unless it had to break it off. NOTES.md has the limits.
 
 ## The log
 Each line is an event, in order of time. Blank lines, and those that begin with `#`, are skipped.
@@ -51,31 +52,60 @@ A price is a whole number of ticks, and a quantity is from 1 to 1,000,000,000.
 The log is replayed once at startup, to check it and to save checkpoints of the book (src/day.stet).
 A pass is a book that only moves forward, and skips to a checkpoint when no question needs the events
 before it (src/pass.stet). A question joins a pass that hasn't gone by its time, or else gets a new
-one. The four oldest passes take turns, and each only ever takes 10,000 questions, or fewer if
-they're slow to answer, so newer ones can't keep it going (src/scheduler.stet). Connections (src/talk.stet) and the task that runs the
-passes (src/runner.stet) meet at src/desk.stet.
+one. In each round, the four oldest passes do about the same work. Each only ever takes 10,000
+questions, or fewer if they're slow to answer, so newer ones can't keep it going (src/scheduler.stet).
+Connections (src/talk.stet) and the task that runs the passes (src/runner.stet) meet at src/desk.stet.
 
 It uses one core, and holds the day in memory. On the development machine, a day of ten million
-events took 4 s and 640 MB to load. One question then took under 10 ms, and 500 took 0.7 s.
+events took 2 to 4 s and 640 MB to load. One question then took under 10 ms, 500 took 0.6 s, and
+10,000 on one connection took 1 s. On a book of 300,000 orders, a question just after one client's
+flood of 200 at a time took 1 s.
 
 ## What's proved
-src/replay.stet defines a replay from the start of the day, and the proofs are against that.
-- Every answer that the scheduler gives is what that replay gives, whichever pass or checkpoint it
-  came from.
+src/replay.stet defines a replay from the start of the day, and src/grammar.stet what a line says.
+The proofs are against those.
+
+**The log**
+- The day that's served has all of the log's events, as written and in order, and no others. That
+  assumes that the file doesn't change while it's read.
+- Its events are possible and in order of time, and the server doesn't listen until it has them all.
+- A day accepts an event just when it's in order and possible, and a refused one changes nothing.
+
+**Answers**
+- Every answer is what a replay gives, whichever pass or checkpoint it came from. A question is only
+  refused once the desk has been told that a shutdown's time is up.
 - An order that's new, grows or changes price is behind all the others in its line. Otherwise nobody
   overtakes it.
-- The scheduler answers no question twice, and drops one only when told that its client has gone.
-- A question is answered within a number of the scheduler's rounds that's fixed when it's asked, and
-  that later questions can't raise. That's at most 10,000 plus one for every 4,096 events in the day,
-  for each pass that's unfinished then. It's a count of rounds, and not a time.
-- A day accepts an event just when it's in order and possible, and a refused one changes nothing.
+
+**From a question to its reply.** Each of these is proved by itself. No one claim joins them up.
+- A connection takes each line that it reads just as written. It hands the desk each question once,
+  under its own id, before it waits for another line or a reply (src/talk.stet).
+- The desk passes on every question in order. It hands each reply out once, to the client that asked
+  and no other, and never uses an id twice (src/desk.stet).
+- The passes' task replies to no question twice, and doesn't sleep while it owes a reply to a client
+  that's still there (src/runner.stet).
+- A connection sends each reply that it collects once, with its question's tag. Unless it's broken
+  off, it ends having sent as many of those as it read questions (src/talk.stet).
+
+**Waiting**
+- A question is answered within a number of rounds that's fixed when the scheduler gets it, and that
+  later questions can't raise. That's at most 10,000 plus one for every 4,096 events in the day, for
+  each pass that's unfinished then. It's a count of rounds, and not a time.
+- Until a shutdown's time is up, a round runs between one batch of new questions and the next.
 
 These cover calls that return. Overflow, indexes and the like are checked at run time.
 
 ## What's only tested
-- Reading the log's lines and the requests, and writing the replies.
-- That rounds keep running, and that each reply reaches the connection that asked and no other.
-- That slow, rude and departed clients don't hold up the rest, and what happens at shutdown.
-- That passes really share work, that checkpoints stay small, and that made-up days are plausible.
+- That a good log is accepted as a whole, and the message for a bad one.
+- The text of a reply after its tag, and the replies to `status` and to mistakes.
+- That a waiting task is woken, that a connection goes on reading, and that it isn't broken off
+  without cause.
+- How long a question waits. test/backlog.py counts the replies that get ahead of one that's just
+  after a flood. A question behind many clients' older questions can still wait for all of them.
+- That slow, rude and departed clients don't hold up the rest, and how much is taken in from each.
+- The timing of a shutdown, and that questions which had arrived but weren't yet read get replies.
+- That passes really share work, in a batch or a stream, that checkpoints stay small, and that
+  made-up days are plausible.
 
-test/load.py also compares the built server's answers with its own replay of a million events.
+src/main.tests compares three clients' generated requests with a plain model, and test/load.py compares
+the built server's answers with its own replay of a million events.
