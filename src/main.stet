@@ -52,7 +52,7 @@ fn main() {
 fn serve(log: Path, address: net.Address, spacing: Spacing) {
   // It only listens once the whole log has been accepted, and it answers from that day.
   claim before listener.serve { log_file.load returned _ }
-  claim before runner.run(served) {
+  claim before runner.run_passes(served) {
     any log_file.load(path, _) returned loaded { path == log and identical(served, loaded) }
   }
 
