@@ -114,6 +114,14 @@ test "questions that are sent together share a pass, and are answered as it reac
   })
 }
 
+test "a hundred questions about the whole book share a pass" {
+  with_server(small_day, () => {
+    expect send("ann", "q levels 09:32:00 10000\n".repeat(100))
+      == "q levels buy 100:57:3 99:7:1 sell 102:5:1\n".repeat(100)
+    expect send("ann", "s status\n").ends_with(" answered 100 passes 1 replayed 1\n")
+  })
+}
+
 // The best level on each side of the small day, at some times.
 const best_levels: List<(Text, Text)> = [
   ("09:36:00", "buy 100:15:1 sell"),
