@@ -7,6 +7,7 @@ import ./event { Event }
 import ./instant
 import ./ladder { Level }
 import ./model { Draft, FewIds, FewSizes }
+import ./question { Subject }
 
 with scenarios
 
@@ -191,6 +192,8 @@ fn written(levels: [Level]) -> Text {
   levels.map(level => " {level.price}:{level.total.quantity}:{level.total.orders}").join("")
 }
 
+fn log_of(events: [Event]) -> Text { events.map(next => "{event.format(next)}\n").join("") }
+
 // Takes the actions, and expects one right reply to each request on its last connection.
 fn play_client(name: Str, actions: [Action], events: [Event]) {
   var unsent = "", received = List<u8>(), expected = List<Text>()
@@ -222,8 +225,29 @@ test "whatever three clients send at once, each gets the model's replies and no 
   clients: [Actions; 3],
 ) {
   events = model.day_of(drafts, 3).events
-  with_server(events.map(next => "{event.format(next)}\n").join(""), () => {
+  with_server(log_of(events), () => {
     tasks.each_index(3, i => play_client("client-{i}", clients[i], events))
+  })
+}
+
+type Subjects = List<(EarlyTime, Subject)> where 1 <= it.size <= 8
+
+test "whatever fifty questions ask of a small book, they replay no event twice" (
+  drafts: Drafts,
+  subjects: Subjects,
+) {
+  events = model.day_of(drafts, 3).events
+
+  // Fifty fit in one read. Any that came in a later one could miss the pass.
+  requests = List.filled_by(50, n => match subjects[n % subjects.size] {
+    (time, :levels(depth)) => "q levels {instant.format(time)} {depth}\n"
+    (time, :place(id)) => "q place {instant.format(time)} {id}\n"
+  })
+
+  with_server(log_of(events), () => {
+    expect send("ann", requests.join("")).lines().size == 50
+    replayed = send("ann", "s status\n").words().last()?.to_int()
+    expect replayed is some(count) and count <= events.size
   })
 }
 
