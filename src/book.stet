@@ -31,6 +31,13 @@ spec fn sums_up(totals: Ladder, waiting: SpecMap<OrderId, Order>) -> Bool {
 // An order, and the total of those in front of it in its line.
 pub data Place { order: Order, ahead: Total }
 
+// How large a book is: its orders, and the levels on whichever side has more.
+pub data Extent { orders: Size = 0, depth: Size = 0 }
+
+pub fn Extent.max(self, other: Extent) -> Extent {
+  Extent { orders: max(@orders, other.orders), depth: max(@depth, other.depth) }
+}
+
 pub fn Book.new() -> Book {
   claim result.position == 0
 
@@ -38,6 +45,10 @@ pub fn Book.new() -> Book {
 }
 
 pub fn Book.size(self) -> Size { @orders.size }
+
+pub fn Book.extent(self) -> Extent {
+  Extent { orders: @size(), depth: max(@bids.level_count(), @asks.level_count()) }
+}
 
 // Applies the day's next event. If that's impossible, it fails and the book is as it was.
 pub fn Book.apply(edit self, next: Event) {

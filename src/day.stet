@@ -1,6 +1,6 @@
 // A day's events, which are known to be possible and in order, and checkpoints of its book.
 // A position in the day is a number of events from its start.
-import ./book { Book }
+import ./book { Book, Extent }
 import ./event { Event }
 import ./instant { Instant }
 import ./replay { is_possible, waiting_after }
@@ -11,7 +11,7 @@ pub type Day {
   spacing: Spacing,  // The fewest events between two checkpoints.
   pub readonly events: List<Event> = [],
   pub readonly checkpoints: List<Book> = [Book.new()],
-  pub readonly most_orders: Size = 0,  // The most that ever wait at once.
+  pub readonly largest: Extent = Extent {},  // The most orders and levels that the book ever has.
   closing_book: Book = Book.new(),
 }
   claim every i in 0..@events.size, j in i..@events.size { @events[i].time <= @events[j].time }
@@ -48,7 +48,7 @@ pub fn Day.record(edit self, next: Event) {
   if @events.last() is some(last) and next.time < last.time { fail OutOfOrder {} }
   @closing_book.apply(next)
   @events.push(next)
-  @most_orders = max(@most_orders, @closing_book.size())
+  @largest = @largest.max(@closing_book.extent())
 
   // A large book waits for as many events as it has orders. Then all the checkpoints together hold
   // no more orders than the log has events, where an even spacing could take the square of that.

@@ -46,11 +46,11 @@ test "an event that's refused leaves the day as it was" {
   expect day.events == [addition(5, 1)] and day.closing_book.position == 1
 }
 
-test "a day knows the most orders that ever waited at once" (drafts: List<Draft>) {
+test "a day knows the most orders and levels that its book ever had" (drafts: List<Draft>) {
   day = day_of(drafts, 3)
-  sizes = List.filled_by(
-    day.events.size + 1,
-    n => model.replay(day.events[..n], drafts.size).waiting.size,
-  )
-  expect sizes.max() == day.most_orders
+  books = List.filled_by(day.events.size + 1, n => model.replay(day.events[..n], drafts.size))
+  expect books.map(plain => plain.waiting.size).max() == day.largest.orders
+
+  depths = books.flat_map(plain => Side.all.map(side => plain.levels(side, drafts.size).size))
+  expect depths.max() == day.largest.depth
 }

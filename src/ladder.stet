@@ -24,6 +24,8 @@ pub fn Ladder.new(side: Side) -> Ladder {
   Ladder { side }
 }
 
+pub fn Ladder.level_count(self) -> Size { @totals.size }
+
 pub fn Ladder.add(edit self, price: Price, quantity: Quantity) {
   claim @side == old @side
   claim @at(price).orders == (old self).at(price).orders + 1

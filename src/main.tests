@@ -119,7 +119,7 @@ test "a hundred questions about the whole book share a pass" {
   with_server(small_day, () => {
     expect send("ann", "q levels 09:32:00 10000\n".repeat(100))
       == "q levels buy 100:57:3 99:7:1 sell 102:5:1\n".repeat(100)
-    expect send("ann", "s status\n").ends_with(" answered 100 passes 1 replayed 1\n")
+    expect send("ann", "s status\n").ends_with(" answered 100 passes 1 replayed 4\n")
   })
 }
 
@@ -251,9 +251,14 @@ test "whatever fifty questions ask of a small book, they replay no event twice" 
   })
 }
 
+// Lines that make the small day's book this deep, after everything else in it.
+fn late_sellers(count: Size) -> Text {
+  List.filled_by(count, n => "\n16:00:00 add {100 + n} sell {200 + n} 1").join("")
+}
+
 test "a client may send more questions than the server takes in at once" {
   // At a depth of 50, that's 1,000 of them.
-  with_server(small_day, () => {
+  with_server(small_day + late_sellers(50), () => {
     reply = write_bytes_until("ann", "q levels 09:30:01 50\n".repeat(1500), 5s, _ => false)
     expect reply.bytes() == "q levels buy 100:30:2 sell\n".repeat(1500)
   })
@@ -305,7 +310,7 @@ test "a client that doesn't read holds up only itself, and loses nothing" {
 
 test "five of the deepest questions fill a connection, so the next waits for one of their replies" {
   (deep_count, first_tag) = each((4, "early"), (5, "deep"))
-  with_server(small_day, () => {
+  with_server(small_day + late_sellers(10_000), () => {
     requests = "deep levels 09:32:00 10000\n".repeat(deep_count) + "early place 09:31:00 1\n"
     replies = send("ann", requests).lines()
     expect replies.size == deep_count + 1 and replies[0].starts_with(first_tag)

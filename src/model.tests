@@ -111,3 +111,13 @@ pub fn counting_day(events: Size, spacing: Spacing) -> Day {
 
   day
 }
+
+// The same, but each event adds a level, so that deep questions are slow to answer.
+pub fn deepening_day(events: Size, spacing: Spacing) -> Day {
+  var day = Day.new(spacing)
+  for time in 1..=events {
+    day.record(Event { time, id: time, action: :add(:buy, time, 1) })
+  }
+
+  day
+}

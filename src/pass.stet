@@ -131,7 +131,7 @@ pub fn Pass.take_turns(edit self, day: Day, stride: Positive, edit replies: List
     turn = @take_turn(day, stride)
     replayed += turn.replayed
     if turn.reply is some(reply) {
-      effort += question.effort(reply.ticket.question.subject, day.most_orders)
+      effort += question.effort(reply.ticket.question.subject, day.largest)
       replies.push(reply)
     }
   }
@@ -168,7 +168,7 @@ pub fn Pass.take_turn(edit self, day: Day, stride: Positive) -> Turn {
 
   // A client that replaces each question as it's answered keeps the pass here until the seats run
   // out. A slow answer uses up more of them, so that takes about as long whatever it asks.
-  extra_seats = question.effort(ticket.question.subject, day.most_orders) - 1
+  extra_seats = question.effort(ticket.question.subject, day.largest) - 1
   @seats = max(@seats - extra_seats, 0)
   Turn { replayed, reply: Reply { ticket, answer } }
 }

@@ -1,4 +1,4 @@
-import ./model { counting_day }
+import ./model { counting_day, deepening_day }
 
 fn Pass.ask(edit self, client: Int, time: Int) {
   @board(Ticket { client, tag: "", question: Question { time, subject: :place(1) } }, time)
@@ -56,7 +56,7 @@ test "a slow question uses up a seat for each unit of its effort, but only once 
   expect pass.seats == 6
 
   for seats in [2, 0, 0] {
-    expect pass.take_turn(counting_day(100, 1000), 10).reply is not none
+    expect pass.take_turn(deepening_day(500, 1000), 10).reply is not none
     expect pass.seats == seats
   }
 }
@@ -74,6 +74,6 @@ test "a stride's worth of work is many quick answers, or one slow one" {
   var pass = Pass.new(proof_only(1), 20), replies = List<Reply>()
   ticket = Ticket { client: 0, tag: "", question: Question { time: 1, subject: :levels(depth) } }
   for _ in 0..20 { pass.board(ticket, 1) }
-  expect pass.take_turns(counting_day(100, 1000), stride, edit replies) == 1
+  expect pass.take_turns(deepening_day(2000, 5000), stride, edit replies) == 1
   expect replies.size == answered
 }

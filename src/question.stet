@@ -1,5 +1,5 @@
 // What an analyst can ask about an instant, and what they're told.
-import ./book { Book, Place }
+import ./book { Book, Extent, Place }
 import ./event { OrderId }
 import ./instant { Instant }
 import ./ladder { Level }
@@ -31,10 +31,14 @@ pub fn answer(book: Book, subject: Subject) -> Answer {
   }
 }
 
-// Estimates the work of `answer` on a book of this many orders. Finding a place looks at them all.
-pub fn effort(subject: Subject, orders: Size) -> Effort {
+// The most levels a side that an answer can list, but at least one. To get the whole book, an
+// analyst asks for far more than it has.
+pub fn levels_listed(depth: Depth, largest: Extent) -> Depth { max(min(depth, largest.depth), 1) }
+
+// Estimates the work of `answer` on a book of this extent. Finding a place looks at every order.
+pub fn effort(subject: Subject, largest: Extent) -> Effort {
   match subject {
-    :levels(depth) => depth.ceil_div(levels_per_effort)
-    :place(_) => max(orders.ceil_div(orders_per_effort), 1)
+    :levels(depth) => levels_listed(depth, largest).ceil_div(levels_per_effort)
+    :place(_) => max(largest.orders.ceil_div(orders_per_effort), 1)
   }
 }

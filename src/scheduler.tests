@@ -1,4 +1,4 @@
-import ./model { Draft, FewEvents, FewIds, counting_day, day_of }
+import ./model { Draft, FewEvents, FewIds, counting_day, day_of, deepening_day }
 import ./question { Question, Subject, max_depth }
 
 fn ticket_at(time: Int, tag: Str = "") -> Ticket {
@@ -135,7 +135,7 @@ fn slow_ticket_at(time: Int) -> Ticket {
 }
 
 test "few slow questions can cut in ahead of one that's just after them" {
-  day = counting_day(1000, 5000)
+  day = deepening_day(max_depth, 50_000)
   creep = each(0, 1)  // How far the flood moves on in each round.
   var scheduler = Scheduler.new(day, Limits {}), rounds = 0
   scheduler.ask(slow_ticket_at(500))

@@ -3,6 +3,7 @@
 import net
 import tasks
 import server/listener { Connection, EndReason }
+import ./book { Extent }
 import ./day { Day }
 import ./desk { Client, Desk }
 import ./pass { Reply, Ticket }
@@ -29,18 +30,18 @@ pub const options: listener.Options = listener.Options {
 
 type Session {
   client: Client,
-  most_orders: Size,         // The size of the day's largest book.
+  largest: Extent,           // The most that the day's book ever holds.
   burst: List<Ticket> = [],  // Questions that have been read, but aren't at the desk yet.
   open: Size = 0,            // How many questions have been read and not replied to.
   load: Size = 0,            // What those weigh.
 }
   claim every ticket in @burst { ticket.client == @client.id }
 
-fn weight(asked: Question, orders: Size) -> Int {
+fn weight(asked: Question, largest: Extent) -> Int {
   match asked.subject {
-    :levels(depth) => depth.ceil_div(levels_per_weight)
+    :levels(depth) => question.levels_listed(depth, largest).ceil_div(levels_per_weight)
     // However slow they are, the usual share has to fit, or hundreds couldn't share a pass.
-    :place(_) => min(question.effort(asked.subject, orders), max_load / usual_share)
+    :place(_) => min(question.effort(asked.subject, largest), max_load / usual_share)
   }
 }
 
@@ -50,7 +51,7 @@ fn Session.has_room(self) -> Bool {
 
 fn Session.accept(edit self, tag: Str, asked: Question) {
   @open += 1
-  @load += weight(asked, @most_orders)
+  @load += weight(asked, @largest)
   @burst.push(Ticket { client: @client.id, tag, question: asked })
 }
 
@@ -86,7 +87,7 @@ pub fn handle_connection(edit connection: Connection, day: Day) {
   // Unless the connection is broken off, it has sent as many replies as it read questions.
   claim fails :aborted or replies_sent() == questions_read().size
 
-  var session = Session { client: Client.new(), most_orders: day.most_orders }
+  var session = Session { client: Client.new(), largest: day.largest }
   session.serve_requests(edit connection, day) catch reason {
     // The client may still be reading, as one is that has only closed its sending side.
     if reason is not :aborted { session.send_all_replies(edit connection) }
@@ -163,7 +164,7 @@ fn Session.send_ready_replies(edit self, edit connection: Connection) {
     invariant replies_sent() == old @open - @open and replies_collected() == replies_sent()
 
     @open -= 1
-    @load -= weight(reply.ticket.question, @most_orders)
+    @load -= weight(reply.ticket.question, @largest)
     if @open == 0 { Desk.return_spare_room(@client.id) }
     send_reply(edit connection, reply)
   }

@@ -2,7 +2,7 @@ import ./question { Subject }
 
 with Desk = desk.State.new()
 
-fn new_session(most_orders: Size = 100) -> Session { Session { client: Client.new(), most_orders } }
+fn new_session(largest: Extent = Extent {}) -> Session { Session { client: Client.new(), largest } }
 
 // Accepts questions until there's no room for more, and returns how many are then open.
 fn Session.fill(edit self, subject: Subject) -> Int {
@@ -11,15 +11,17 @@ fn Session.fill(edit self, subject: Subject) -> Int {
 }
 
 test "a connection has room for fewer questions if they're deep or slow" {
-  (subject, most_orders, room) = each(
-    (Subject.levels(5), 300_000, 10_000),
-    (Subject.levels(50), 100, 1000),
-    (Subject.levels(10_000), 100, 5),
-    (Subject.place(1), 25_000, 10_000),
-    (Subject.place(1), 100_000, 2500),
-    (Subject.place(1), 3_000_000, 1000),
+  (subject, orders, depth, room) = each(
+    (Subject.levels(5), 300_000, 100, 10_000),
+    (Subject.levels(50), 100, 100, 1000),
+    (Subject.levels(10_000), 20_000, 20_000, 5),
+    (Subject.levels(10_000), 20_000, 250, 200),
+    (Subject.levels(10_000), 0, 0, 10_000),
+    (Subject.place(1), 25_000, 100, 10_000),
+    (Subject.place(1), 100_000, 100, 2500),
+    (Subject.place(1), 3_000_000, 100, 1000),
   )
-  var session = new_session(most_orders)
+  var session = new_session(Extent { orders, depth })
   expect session.fill(subject) == room
 }
 
