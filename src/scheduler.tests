@@ -146,3 +146,12 @@ test "few slow questions can cut in ahead of one that's just after them" {
     scheduler.ask(slow_ticket_at(500 + rounds * creep))
   }
 }
+
+test "few slow questions can cut in ahead of a late one, even if they all arrive at once" {
+  day = deepening_day(max_depth, 50_000)
+  var scheduler = Scheduler.new(day, Limits {})
+  scheduler.ask(ticket_at(990, "late"))
+  scheduler.ask_all(List.filled(1000, slow_ticket_at(5)))
+  ahead = scheduler.finish().find_where(reply => reply.ticket.tag == "late") else panic("no reply")
+  expect ahead <= 4 * 100  // A hundredth of what each running pass could take.
+}
