@@ -2,7 +2,7 @@
 // each one's time.
 import ./book { Book }
 import ./day { Day }
-import ./question { Answer, Question }
+import ./question { Answer, Effort, Question }
 import ./replay
 
 const events_per_effort = 256  // A replay of this many takes about as long as a unit of effort.
@@ -12,6 +12,10 @@ pub type Positive = Int where it >= 1
 // A question, with the connection that it came from and that client's tag for it.
 pub data Ticket { client: Int, tag: Text, question: Question }
 pub data Reply { ticket: Ticket, answer: Answer }
+
+pub fn effort_of(ticket: Ticket, day: Day) -> Effort {
+  question.effort(ticket.question.subject, day.largest)
+}
 
 pub spec fn replies_to(ticket: Ticket, replies: [Reply]) -> Int {
   replies.count(reply => reply.ticket == ticket)
@@ -37,7 +41,7 @@ pub type Pass {
 }
   claim every rider in @riders { @book.position <= rider.stop }
   claim every i in 0..@riders.size, j in i..@riders.size { @riders[i].stop >= @riders[j].stop }
-  claim every method { @number == old @number }
+  claim every method { @number == old @number and @seats <= old @seats }
 
 // Whether the book is this day's, and each rider's stop is at its question's time in this day.
 pub spec fn Pass.is_through(self, day: Day) -> Bool {
@@ -50,10 +54,12 @@ pub spec fn Pass.carries(self, ticket: Ticket) -> Int {
   @riders.count(rider => rider.ticket == ticket)
 }
 
-// The most turns that the pass can still take, whoever joins it. Each turn either answers a rider
-// or moves on by a whole stride.
-pub spec fn Pass.turns_left(self, day: Day, stride: Positive) -> Int {
-  max(day.events.size - @book.position, 0) / stride + @riders.size + @seats
+// The most work that the pass can still do, whoever joins it. A stride counts as 1, and an answer
+// as its effort. Each turn either answers a rider or moves on by a whole stride.
+pub spec fn Pass.work_left(self, day: Day, stride: Positive) -> Int {
+  max(day.events.size - @book.position, 0) / stride
+    + @riders.sum(rider => effort_of(rider.ticket, day))
+    + @seats
 }
 
 // What one turn did.
@@ -117,7 +123,7 @@ pub fn Pass.take_turns(edit self, day: Day, stride: Positive, edit replies: List
   require not @is_empty()
   proved require @is_through(day)
   claim @is_through(day)
-  claim @turns_left(day, stride) < (old self).turns_left(day, stride)
+  claim @work_left(day, stride) < (old self).work_left(day, stride)
   claim every ticket: Ticket { @carries(ticket) <= (old self).carries(ticket) }
   claim every ticket: Ticket {
     @carries(ticket) + replies_to(ticket, replies)
@@ -131,7 +137,7 @@ pub fn Pass.take_turns(edit self, day: Day, stride: Positive, edit replies: List
     turn = @take_turn(day, stride)
     replayed += turn.replayed
     if turn.reply is some(reply) {
-      effort += question.effort(reply.ticket.question.subject, day.largest)
+      effort += effort_of(reply.ticket, day)
       replies.push(reply)
     }
   }
@@ -145,7 +151,7 @@ pub fn Pass.take_turn(edit self, day: Day, stride: Positive) -> Turn {
   require not @is_empty()
   proved require @is_through(day)
   claim @is_through(day)
-  claim @turns_left(day, stride) < (old self).turns_left(day, stride)
+  claim @work_left(day, stride) < (old self).work_left(day, stride)
   claim every ticket: Ticket {
     @carries(ticket)
       == (old self).carries(ticket) - Int(result.reply is some(reply) and reply.ticket == ticket)
@@ -168,7 +174,7 @@ pub fn Pass.take_turn(edit self, day: Day, stride: Positive) -> Turn {
 
   // A client that replaces each question as it's answered keeps the pass here until the seats run
   // out. A slow answer uses up more of them, so that takes about as long whatever it asks.
-  extra_seats = question.effort(ticket.question.subject, day.largest) - 1
+  extra_seats = effort_of(ticket, day) - 1
   @seats = max(@seats - extra_seats, 0)
   Turn { replayed, reply: Reply { ticket, answer } }
 }

@@ -42,3 +42,8 @@ pub fn effort(subject: Subject, largest: Extent) -> Effort {
     :place(_) => max(largest.orders.ceil_div(orders_per_effort), 1)
   }
 }
+
+// The effort of the slowest question that could be asked.
+pub spec fn most_effort(largest: Extent) -> Int {
+  max(effort(:levels(max_depth), largest), effort(:place(0), largest))
+}

@@ -1,11 +1,12 @@
 // Decides which pass each question rides on, and which passes run.
 //
-// Nothing starves, because a question stays on its pass, a pass takes a limited number of turns
+// Nothing starves, because a question stays on its pass, a pass does a limited amount of work
 // whoever joins it, and passes run in the order that they were made.
 part proofs/scheduler
 
 import ./day { Day }
 import ./pass { Pass, Positive, Reply, Ticket, are_right, replies_to }
+import ./question
 
 pub data Limits {
   lanes: Positive = 4,       // How many passes run at once. Each of those holds a copy of a book.
@@ -26,17 +27,22 @@ pub type Scheduler {
   claim every i in 0..@passes.size, j in i..@passes.size { @passes[i].number <= @passes[j].number }
   claim every pass in @passes { pass.number <= @tally.passes }
   claim every pass in @passes {
-    pass.turns_left(@day, @limits.stride) <= @day.events.size / @limits.stride + @limits.seats
+    pass.work_left(@day, @limits.stride) <= most_work(@day, @limits)
   }
   claim every method { identical(@day, old @day) and @limits == old @limits }
 
   // Nothing puts off the passes that are already there, including any method that's added later.
   claim every method {
     every last: Int {
-      if last <= old @tally.passes { @rounds_to_finish(last) <= (old self).rounds_to_finish(last) }
+      if last <= old @tally.passes { @work_to_finish(last) <= (old self).work_to_finish(last) }
     }
   }
   claim every method { @tally.passes >= old @tally.passes }
+
+// The most work that one pass ever does.
+spec fn most_work(day: Day, limits: Limits) -> Int {
+  day.events.size / limits.stride + max(limits.seats, question.most_effort(day.largest))
+}
 
 // How many times this ticket is waiting for an answer.
 pub spec fn unanswered(passes: [Pass], ticket: Ticket) -> Int {
@@ -50,9 +56,9 @@ spec fn unanswered_after(passes: [Pass], last: Int, ticket: Ticket) -> Int {
   passes.sum(pass => if pass.number > last { pass.carries(ticket) } else { 0 })
 }
 
-// The most rounds that it can take to finish every pass up to number `last`.
-pub spec fn Scheduler.rounds_to_finish(self, last: Int) -> Int {
-  @passes.sum(pass => if pass.number <= last { pass.turns_left(@day, @limits.stride) } else { 0 })
+// The most work, and so the most rounds, that it can take to finish every pass up to number `last`.
+pub spec fn Scheduler.work_to_finish(self, last: Int) -> Int {
+  @passes.sum(pass => if pass.number <= last { pass.work_left(@day, @limits.stride) } else { 0 })
 }
 
 pub fn Scheduler.new(day: Day, limits: Limits) -> Scheduler {
@@ -107,7 +113,7 @@ fn Scheduler.pass_to_join(self, stop: Size) -> Size? {
 
 // Forgets the questions of a client that has gone.
 pub fn Scheduler.drop_client(edit self, client: Int) {
-  claim every last: Int { @rounds_to_finish(last) <= (old self).rounds_to_finish(last) }
+  claim every last: Int { @work_to_finish(last) <= (old self).work_to_finish(last) }
   claim every last: Int, ticket: Ticket {
     unanswered_after(@passes, last, ticket) <= unanswered_after(old @passes, last, ticket)
   }
@@ -141,7 +147,7 @@ pub fn Scheduler.drop_client(edit self, client: Int) {
 pub fn Scheduler.run_round(edit self) -> List<Reply> {
   // Every question comes a round closer to its answer, and none moves to a newer pass.
   claim every last: Int {
-    @rounds_to_finish(last) <= max((old self).rounds_to_finish(last) - 1, 0)
+    @work_to_finish(last) <= max((old self).work_to_finish(last) - 1, 0)
   }
 
   claim every last: Int, ticket: Ticket {
@@ -159,8 +165,8 @@ pub fn Scheduler.run_round(edit self) -> List<Reply> {
   for at in 0..min(@passes.size, @limits.lanes) {
     invariant have_lost_no_ground(@passes, old @passes, @day, @limits.stride)
     invariant at == 0
-      or @passes[0].turns_left(@day, @limits.stride)
-        < (old @passes)[0].turns_left(@day, @limits.stride)
+      or @passes[0].work_left(@day, @limits.stride)
+        < (old @passes)[0].work_left(@day, @limits.stride)
     invariant are_right(replies, @day)
     invariant every ticket: Ticket {
       unanswered(@passes, ticket) == unanswered(old @passes, ticket) - replies_to(ticket, replies)
@@ -191,15 +197,14 @@ pub fn Scheduler.refuse_all(edit self) -> List<Reply> {
 }
 
 // Take `last` to be the newest pass just after a question is asked. The question is on a pass up to
-// `last`, and the first claim limits the rounds that those need. The claims on Scheduler and its
+// `last`, and the first claim limits the work that those need. The claims on Scheduler and its
 // methods say that nothing raises that number or moves the question, and that each round lowers it.
 // The last claim says that the question is no longer waiting once it reaches 0.
 pub proof fn nothing_starves(scheduler: Scheduler, last: Int, ticket: Ticket) {
-  spec limits = scheduler.limits
-  claim scheduler.rounds_to_finish(last)
-    <= scheduler.passes.size * (scheduler.day.events.size / limits.stride + limits.seats)
+  claim scheduler.work_to_finish(last)
+    <= scheduler.passes.size * most_work(scheduler.day, scheduler.limits)
   claim unanswered_after(scheduler.passes, scheduler.tally.passes, ticket) == 0
-  claim if scheduler.rounds_to_finish(last) == 0 {
+  claim if scheduler.work_to_finish(last) == 0 {
     unanswered(scheduler.passes, ticket) == unanswered_after(scheduler.passes, last, ticket)
   }
 }
