@@ -33,8 +33,8 @@ data Rider { ticket: Ticket, stop: Size }
 pub type Pass {
   pub readonly number: ProofOnly<Int>,  // Passes are numbered in the order that they're made.
 
-  // How many more questions may join. A seat isn't freed when its rider leaves, or newer questions
-  // could keep a pass from ever reaching a late time, and from making way for another.
+  // A question takes a seat for each unit of its effort. It doesn't free them when it leaves, or
+  // newer ones could keep a pass from ever reaching a late time, and from making way for another.
   seats: Size,
   book: Book = Book.new(),
   riders: List<Rider> = [],  // The last is the next to be answered.
@@ -74,7 +74,9 @@ pub fn Pass.new(number: ProofOnly<Int>, seats: Size) -> Pass {
 
 pub fn Pass.is_empty(self) -> Bool { @riders.is_empty() }
 
-pub fn Pass.can_take(self, stop: Size) -> Bool { @seats > 0 and @book.position <= stop }
+pub fn Pass.can_take(self, stop: Size, effort: Effort) -> Bool {
+  @seats >= effort and @book.position <= stop
+}
 
 // Whether the pass will replay events just after the checkpoint for `stop` in any case.
 pub fn Pass.comes_near(self, day: Day, stop: Size) -> Bool {
@@ -86,13 +88,13 @@ pub fn Pass.comes_near(self, day: Day, stop: Size) -> Bool {
 }
 
 // Adds a question that's to be answered at position `stop`, after any others for that position.
-pub fn Pass.board(edit self, take ticket: Ticket, stop: Size) {
-  require @can_take(stop)
+pub fn Pass.board(edit self, take ticket: Ticket, stop: Size, effort: Effort) {
+  require @can_take(stop, effort)
   claim every other: Ticket {
     @carries(other) == (old self).carries(other) + Int(other == old ticket)
   }
 
-  @seats -= 1
+  @seats -= effort
   @riders.insert(@riders.partition_point(rider => rider.stop > stop), Rider { ticket, stop })
 }
 
@@ -171,10 +173,5 @@ pub fn Pass.take_turn(edit self, day: Day, stride: Positive) -> Turn {
 
   Rider { ticket, .. } = @riders.remove(@riders.size - 1)
   answer = question.answer(@book, ticket.question.subject)
-
-  // A client that replaces each question as it's answered keeps the pass here until the seats run
-  // out. A slow answer uses up more of them, so that takes about as long whatever it asks.
-  extra_seats = effort_of(ticket, day) - 1
-  @seats = max(@seats - extra_seats, 0)
   Turn { replayed, reply: Reply { ticket, answer } }
 }

@@ -1,7 +1,7 @@
 import ./model { counting_day, deepening_day }
 
 fn Pass.ask(edit self, client: Int, time: Int) {
-  @board(Ticket { client, tag: "", question: Question { time, subject: :place(1) } }, time)
+  @board(Ticket { client, tag: "", question: Question { time, subject: :place(1) } }, time, 1)
 }
 
 // Runs the pass to its end. Returns each reply's client and quantity, and the events replayed.
@@ -35,7 +35,7 @@ test "a question can join a moving pass until its time has gone by" {
   var pass = Pass.new(proof_only(1), 9)
   pass.ask(0, 90)
   expect pass.take_turn(day, 40) == Turn { replayed: 40, reply: none }
-  expect pass.can_take(40) and not pass.can_take(39)
+  expect pass.can_take(40, 1) and not pass.can_take(39, 1)
 
   pass.ask(1, 40)
   expect pass.finish(day) == ([(1, 40), (0, 90)], 50)
@@ -46,19 +46,16 @@ test "a seat isn't freed by an answer, or by a client that leaves" {
   for client, time in [1, 50, 60] { pass.ask(client, time) }
   expect pass.take_turn(counting_day(100, 1000), 10).reply is not none
   pass.drop_client(1)
-  expect pass.riders.size == 1 and not pass.can_take(100)
+  expect pass.riders.size == 1 and not pass.can_take(100, 1)
 }
 
-test "a slow question uses up a seat for each unit of its effort, but only once it's answered" {
+test "a slow question takes a seat for each unit of its effort, as soon as it joins" {
+  day = deepening_day(500, 1000)
   var pass = Pass.new(proof_only(1), 9)
   slow = Ticket { client: 0, tag: "", question: Question { time: 1, subject: :levels(500) } }
-  for _ in 0..3 { pass.board(slow, 1) }
-  expect pass.seats == 6
-
-  for seats in [2, 0, 0] {
-    expect pass.take_turn(deepening_day(500, 1000), 10).reply is not none
-    expect pass.seats == seats
-  }
+  pass.board(slow, 1, effort_of(slow, day))
+  expect pass.can_take(1, 4) and not pass.can_take(1, 5)
+  expect pass.take_turn(day, 10).reply is not none and pass.seats == 4
 }
 
 test "a pass comes near the times that share a checkpoint with one of its riders" {
@@ -71,9 +68,10 @@ test "a pass comes near the times that share a checkpoint with one of its riders
 
 test "a stride's worth of work is many quick answers, or one slow one" {
   (depth, stride, answered) = each((1, 4096, 16), (1, 1, 1), (400, 4096, 4), (10_000, 4096, 1))
-  var pass = Pass.new(proof_only(1), 20), replies = List<Reply>()
+  day = deepening_day(2000, 5000)
+  var pass = Pass.new(proof_only(1), 10_000), replies = List<Reply>()
   ticket = Ticket { client: 0, tag: "", question: Question { time: 1, subject: :levels(depth) } }
-  for _ in 0..20 { pass.board(ticket, 1) }
-  expect pass.take_turns(deepening_day(2000, 5000), stride, edit replies) == 1
+  for _ in 0..20 { pass.board(ticket, 1, effort_of(ticket, day)) }
+  expect pass.take_turns(day, stride, edit replies) == 1
   expect replies.size == answered
 }

@@ -5,12 +5,12 @@
 part proofs/scheduler
 
 import ./day { Day }
-import ./pass { Pass, Positive, Reply, Ticket, are_right, replies_to }
-import ./question
+import ./pass { Pass, Positive, Reply, Ticket, are_right, effort_of, replies_to }
+import ./question { Effort }
 
 pub data Limits {
   lanes: Positive = 4,       // How many passes run at once. Each of those holds a copy of a book.
-  seats: Positive = 10_000,  // The most questions that one pass ever takes.
+  seats: Positive = 10_000,  // The most effort that a pass's questions add up to.
   stride: Positive = 4096,   // How many events a pass replays in a turn.
 }
 
@@ -82,11 +82,12 @@ pub fn Scheduler.ask(edit self, take ticket: Ticket) {
   }
 
   stop = @day.position_at(ticket.question.time)
-  if @pass_to_join(stop) is some(at) { return @passes[at].board(ticket, stop) }
+  effort = effort_of(ticket, @day)
+  if @pass_to_join(stop, effort) is some(at) { return @passes[at].board(ticket, stop, effort) }
 
   @tally.passes += 1
-  var fresh = Pass.new(proof_only(@tally.passes), @limits.seats)
-  fresh.board(ticket, stop)
+  var fresh = Pass.new(proof_only(@tally.passes), max(@limits.seats, effort))
+  fresh.board(ticket, stop, effort)
   @passes.push(fresh)
 }
 
@@ -105,10 +106,17 @@ pub fn Scheduler.ask_all(edit self, tickets: [Ticket]) {
 
 // Returns none if the question should have a new pass. It prefers a pass whose work it can share,
 // then a new one that can start at once, and then any that hasn't gone by.
-fn Scheduler.pass_to_join(self, stop: Size) -> Size? {
-  sharing = @passes.find_where(pass => pass.can_take(stop) and pass.comes_near(@day, stop))
+fn Scheduler.pass_to_join(self, stop: Size, effort: Effort) -> Size? {
+  sharing = @find_pass(pass => pass.can_take(stop, effort) and pass.comes_near(@day, stop))
   if sharing is not none or @passes.size < @limits.lanes { return sharing }
-  @passes.find_where(pass => pass.can_take(stop))
+  @find_pass(pass => pass.can_take(stop, effort))
+}
+
+// Looks among the running passes, and then at the newest. A backlog can have thousands between
+// those, but each was too full for the question that the next was made for.
+fn Scheduler.find_pass(self, is_suitable: fn(Pass) -> Bool) -> Size? {
+  if @passes.first_items(@limits.lanes).find_where(is_suitable) is some(at) { return at }
+  if is_suitable(try @passes.last()) { @passes.size - 1 } else { none }
 }
 
 // Forgets the questions of a client that has gone.

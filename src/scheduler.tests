@@ -155,3 +155,10 @@ test "few slow questions can cut in ahead of a late one, even if they all arrive
   ahead = scheduler.finish().find_where(reply => reply.ticket.tag == "late") else panic("no reply")
   expect ahead <= 4 * 100  // A hundredth of what each running pass could take.
 }
+
+test "a question that's too slow for any pass's seats gets a pass to itself" {
+  day = deepening_day(500, 1000)
+  var scheduler = Scheduler.new(day, Limits { seats: 4 })
+  scheduler.ask_all([slow_ticket_at(5), slow_ticket_at(5)])
+  expect scheduler.finish().size == 2 and scheduler.tally.passes == 2
+}
