@@ -1,3 +1,4 @@
+import tasks
 import ./event { Side }
 import ./model { Draft, FewEvents, day_of }
 
@@ -36,6 +37,22 @@ test "checkpoints of a book that only grows hold no more orders than the log has
   var day = Day.new(1)
   for id in 0..1000 { day.record(addition(0, id)) }
   expect day.checkpoints.sum(saved => saved.size()) <= 1000
+}
+
+test "checkpoints of a small book take little memory, however large it once was" {
+  prices = each(1, 10_000)
+  checkpoints = tasks.isolated(limits: tasks.Limits { memory: 16 << 20 }, () => {
+    var day = Day.new(10)
+    for id in 0..10_000 {
+      day.record(Event { time: 0, id, action: :add(:buy, id % prices, 1) })
+    }
+
+    for id in 1..10_000 { day.record(Event { time: 0, id, action: :cancel }) }
+    for _ in 0..10_000 { day.record(Event { time: 0, id: 0, action: :change(0, 1) }) }
+    day.checkpoints.size
+  })
+
+  expect checkpoints > 1000
 }
 
 test "an event that's refused leaves the day as it was" {
