@@ -50,6 +50,13 @@ pub fn Book.extent(self) -> Extent {
   Extent { orders: @size(), depth: max(@bids.level_count(), @asks.level_count()) }
 }
 
+// Frees the room of orders that have gone, which a copy of the book would otherwise have too.
+pub fn Book.shrink_to_fit(edit self) {
+  claim @history == old @history
+
+  @orders.shrink_to_fit()
+}
+
 // Applies the day's next event. If that's impossible, it fails and the book is as it was.
 pub fn Book.apply(edit self, next: Event) {
   claim succeeds == replay.is_possible(waiting_after(old @history).get(next.id), next.action)

@@ -53,7 +53,10 @@ pub fn Day.record(edit self, next: Event) {
   // A large book waits for as many events as it has orders. Then all the checkpoints together hold
   // no more orders than the log has events, where an even spacing could take the square of that.
   since_checkpoint = @events.size - @checkpoints[@checkpoints.size - 1].position
-  if since_checkpoint >= max(@spacing, @closing_book.size()) { @checkpoints.push(@closing_book) }
+  if since_checkpoint >= max(@spacing, @closing_book.size()) {
+    @closing_book.shrink_to_fit()
+    @checkpoints.push(@closing_book)
+  }
 }
 
 // Returns the position that follows every event at or before `time`.
