@@ -375,6 +375,35 @@ test "a silent client is told why it's disconnected" {
   })
 }
 
+// Runs a server for an empty day, which answers nothing until a backlog of this length has cleared.
+fn with_backlog(backlog: Duration, scenario: fn()) {
+  scenarios.run(() => serve_after(backlog), scenario)
+}
+
+fn serve_after(backlog: Duration) -> u8 {
+  empty = day.Day.new(1)
+  with Desk = desk.State.new() {
+    _ = listener.serve(
+      "127.0.0.1",
+      8090,
+      talk.options,
+      port => Console.line("listening on 127.0.0.1:{port}"),
+      connection => talk.handle_connection(edit connection, empty),
+      talk.send_goodbye,
+      background: () => if tasks.sleep(backlog) is :woke { runner.run(empty) },
+    )
+  }
+
+  0
+}
+
+test "a client that has waited over a minute for an answer can ask another question" {
+  with_backlog(70s, () => {
+    expect write_bytes("ann", "a place 09:00:00 1\n", 65s).bytes() == ""
+    expect write_bytes("ann", "b place 09:00:00 1\n", 10s).bytes() == "a absent\nb absent\n"
+  })
+}
+
 test "a made-up day can be served" {
   scenarios.run(main, autostart: false, () => {
     expect run_command("make-day --out day.log --events 200").exit_code == 0
