@@ -404,6 +404,30 @@ test "a client that has waited over a minute for an answer can ask another quest
   })
 }
 
+type HalfMinutes = Int where 0 <= it <= 5
+type Pauses = List<HalfMinutes> where it.size <= 4
+
+test "a client is only disconnected after a minute in which it's silent and is owed nothing" (
+  wait: HalfMinutes,
+  pauses: Pauses,
+) {
+  // The odd seconds keep every pause away from a tie.
+  backlog = 30s * wait + 15s
+  with_backlog(backlog, () => {
+    var now = 0s, received = List<u8>(), asked = 0
+    for pause in pauses.map(halves => 30s * halves + 1s) + [300s] {
+      asked += 1
+      reply = write_bytes_until("ann", "q place 09:00:00 1\n", pause, _ => false)
+      received.extend(reply.bytes())
+      expect reply.is_closed() == (now + pause > max(now, backlog) + 60s)
+      if reply.is_closed() { break }
+      now += pause
+    }
+
+    expect received == "q absent\n".repeat(asked) + "bye idle\n"
+  })
+}
+
 test "a made-up day can be served" {
   scenarios.run(main, autostart: false, () => {
     expect run_command("make-day --out day.log --events 200").exit_code == 0
