@@ -35,8 +35,9 @@
 - For seats and weights, a depth counts only up to the most levels that a side ever has that day.
 - A tag is any printable ASCII without spaces. Tags may repeat, and each use gets its own reply.
 - A request ends with LF or CR LF, and may be up to 256 bytes. One that's left unfinished is ignored.
-- A connection ends after a line that's too long or isn't a request (even a blank one), after 60 s of
-  silence, or when the client closes its sending side. Its earlier questions are answered first.
+- A connection ends after a line that's too long or isn't a request (even a blank one), or when the
+  client closes its sending side. Its earlier questions are answered first. It also ends after 60 s in
+  which the client is silent and is owed no reply.
 - The server takes in 1,000 unanswered questions from a connection, and reads the rest as it replies.
   One connection at a time may have 10,000. They may also weigh only 10,000 in all, where `levels`
   weighs 1 for every 5 of its depth, and `place` 1 for every 25,000 orders, up to 10. So a client that

@@ -75,6 +75,10 @@ pub fn handle_connection(edit connection: Connection, day: Day) {
 
   // Whenever it waits, the desk has had just the questions on those lines, once each and in order.
   claim before Connection.read_line_or { questions_posted() == questions_read() }
+  claim before Connection.read_line(reader, _) {
+    reader.buffered().has('\n') or questions_posted() == questions_read()
+  }
+
   claim before Connection.wait_for { questions_posted() == questions_read() }
 
   // Each reply that it collects is sent, once.
@@ -142,6 +146,10 @@ fn Session.read_line_unless_reply(edit self, edit connection: Connection) -> Lis
   if connection.buffered().has('\n') { return connection.read_line(protocol.max_line_size) }
 
   @post_burst()
+
+  // A client isn't idle while it's owed a reply, so its silence counts from the last one.
+  connection.idle_timeout = if @open == 0 { options.idle_timeout } else { forever }
+  if @open == 0 { return connection.read_line(protocol.max_line_size) }
   connection.read_line_or(protocol.max_line_size, @client.bell(), () => @client.has_reply())
 }
 
