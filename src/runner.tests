@@ -1,0 +1,22 @@
+import ./question { Question }
+
+const crowd = 10_000
+
+fn ticket_of(client: Int) -> Ticket {
+  Ticket { client, tag: "", question: Question { time: 0, subject: :place(1) } }
+}
+
+// A test counts processor time in steps, so this doesn't depend on the machine's speed.
+fn expect_quick(work: concurrent fn()) {
+  tasks.isolated(limits: tasks.Limits { cpu: :total(200ms) }, work)
+}
+
+test "a crowd that leaves at once doesn't hold up a client that stays" {
+  expect_quick(() => {
+    day = Day.new(1)
+    var scheduler = Scheduler.new(day, Limits { seats: 500 })
+    for client in 0..crowd { scheduler.ask_all(List.filled(2, ticket_of(client))) }
+    take_in(edit scheduler, List.filled_by(crowd - 1, n => Notice.left(n + 1)))
+    expect scheduler.refuse_all().map(reply => reply.ticket.client) == List.filled(2, 0)
+  })
+}
