@@ -20,3 +20,24 @@ test "a crowd that leaves at once doesn't hold up a client that stays" {
     expect scheduler.refuse_all().map(reply => reply.ticket.client) == List.filled(2, 0)
   })
 }
+
+test "however clients ask and leave, it takes little time and loses nobody else's questions" {
+  (bursts, burst_size) = each((0, 0), (1, 2), (2, 1))  // What each client in the crowd asks.
+  (leaving_together, seats) = each((1, 100), (crowd, 100), (crowd, 2000))
+  day = Day.new(1)
+  var backlog = Scheduler.new(day, Limits { seats })
+  backlog.ask_all(List.filled(crowd, ticket_of(0)))
+  for _ in 0..bursts {
+    for client in 1..=crowd { backlog.ask_all(List.filled(burst_size, ticket_of(client))) }
+  }
+
+  expect_quick(() => {
+    var scheduler = copy backlog
+    for batch in 0..crowd / leaving_together {
+      first = 1 + batch * leaving_together
+      take_in(edit scheduler, List.filled_by(leaving_together, n => Notice.left(first + n)))
+    }
+
+    expect scheduler.refuse_all().map(reply => reply.ticket.client) == List.filled(crowd, 0)
+  })
+}
