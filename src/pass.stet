@@ -37,8 +37,10 @@ pub type Pass {
   // newer ones could keep a pass from ever reaching a late time, and from making way for another.
   seats: Size,
   book: Book = Book.new(),
-  riders: List<Rider> = [],  // The last is the next to be answered.
+  riders: List<Rider> = [],   // The last is the next to be answered.
+  clients: Set<Int> = Set(),  // Everyone who has ever boarded.
 }
+  claim every rider in @riders { @clients.has(rider.ticket.client) }
   claim every rider in @riders { @book.position <= rider.stop }
   claim every i in 0..@riders.size, j in i..@riders.size { @riders[i].stop >= @riders[j].stop }
   claim every method { @number == old @number and @seats <= old @seats }
@@ -95,19 +97,20 @@ pub fn Pass.board(edit self, take ticket: Ticket, stop: Size, effort: Effort) {
   }
 
   @seats -= effort
+  @clients.add(ticket.client)
   @riders.insert(@riders.partition_point(rider => rider.stop > stop), Rider { ticket, stop })
 }
 
-pub fn Pass.drop_client(edit self, client: Int) {
+pub fn Pass.drop_clients(edit self, gone: Set<Int>) {
   claim every ticket: Ticket {
-    @carries(ticket) == if ticket.client == client { 0 } else { (old self).carries(ticket) }
+    @carries(ticket) == if gone.has(ticket.client) { 0 } else { (old self).carries(ticket) }
   }
 
   claim every day: Day {
     if (old self).is_through(day) { @is_through(day) }
   }
 
-  @riders.retain(rider => rider.ticket.client != client)
+  if @clients.has_any(gone) { @riders.retain(rider => not gone.has(rider.ticket.client)) }
 }
 
 // Returns a refusal for each rider.

@@ -45,7 +45,7 @@ test "a seat isn't freed by an answer, or by a client that leaves" {
   var pass = Pass.new(proof_only(1), 3)
   for client, time in [1, 50, 60] { pass.ask(client, time) }
   expect pass.take_turn(counting_day(100, 1000), 10).reply is not none
-  pass.drop_client(1)
+  pass.drop_clients(Set.of([1]))
   expect pass.riders.size == 1 and not pass.can_take(100, 1)
 }
 

@@ -78,16 +78,22 @@ fn take_in(edit scheduler: Scheduler, notices: [Notice]) {
     is_taken_in(ticket, notices, scheduler.owes(ticket) - (old scheduler).owes(ticket))
   }
 
+  // Departures are dealt with together, or a crowd's would each go through the others' questions.
+  var gone = Set<Int>()
   for at, notice in notices {
     invariant every ticket: Ticket {
-      is_taken_in(ticket, notices[..at], scheduler.owes(ticket) - (old scheduler).owes(ticket))
+      scheduler.owes(ticket) == (old scheduler).owes(ticket) + times_asked(ticket, notices[..at])
     }
+
+    invariant every client: Int { gone.has(client) == notices[..at].has(:left(client)) }
 
     match notice {
       :asked(tickets) => scheduler.ask_all(tickets)
-      :left(client) => scheduler.drop_client(client)
+      :left(client) => gone.add(client)
     }
   }
+
+  if not gone.is_empty() { scheduler.drop_clients(gone) }
 }
 
 // Whether the notices account for a gain in the replies that are owed to a ticket.

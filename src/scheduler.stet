@@ -119,8 +119,8 @@ fn Scheduler.find_pass(self, is_suitable: fn(Pass) -> Bool) -> Size? {
   if is_suitable(try @passes.last()) { @passes.size - 1 } else { none }
 }
 
-// Forgets the questions of a client that has gone.
-pub fn Scheduler.drop_client(edit self, client: Int) {
+// Forgets the questions of clients that have gone.
+pub fn Scheduler.drop_clients(edit self, gone: Set<Int>) {
   claim every last: Int { @work_to_finish(last) <= (old self).work_to_finish(last) }
   claim every last: Int, ticket: Ticket {
     unanswered_after(@passes, last, ticket) <= unanswered_after(old @passes, last, ticket)
@@ -129,22 +129,22 @@ pub fn Scheduler.drop_client(edit self, client: Int) {
   // Nobody else's question is lost.
   claim every ticket: Ticket {
     unanswered(@passes, ticket)
-      == if ticket.client == client { 0 } else { unanswered(old @passes, ticket) }
+      == if gone.has(ticket.client) { 0 } else { unanswered(old @passes, ticket) }
   }
 
   for at in 0..@passes.size {
     invariant have_lost_no_ground(@passes, old @passes, @day, @limits.stride)
     invariant every ticket: Ticket {
-      ticket.client == client or unanswered(@passes, ticket) == unanswered(old @passes, ticket)
+      gone.has(ticket.client) or unanswered(@passes, ticket) == unanswered(old @passes, ticket)
     }
 
     invariant every ticket: Ticket {
-      if ticket.client == client {
+      if gone.has(ticket.client) {
         every i in 0..at { @passes[i].carries(ticket) == 0 }
       }
     }
 
-    @passes[at].drop_client(client)
+    @passes[at].drop_clients(gone)
   }
 
   @passes.retain(pass => not pass.is_empty())

@@ -60,7 +60,7 @@ test "whatever the order of arrivals, turns and departures, each question gets i
         scheduler.ask(ticket)
       }
       :leave(client) => {
-        scheduler.drop_client(client)
+        scheduler.drop_clients(Set<Int>.of([client]))
         unanswered.retain(ticket => ticket.client != client)
       }
       :round => for reply in scheduler.run_round() {
