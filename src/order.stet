@@ -14,7 +14,8 @@ pub table Impossible | problem: Literal {
 }
 
 pub fn Order.is_ahead_of(self, other: Order) -> Bool {
-  @side == other.side and @price == other.price and @in_line_since < other.in_line_since
+  // The price comes first since it seldom matches, where the side is a coin toss for the processor.
+  @price == other.price and @side == other.side and @in_line_since < other.in_line_since
 }
 
 // Returns what the event at `position` in the log leaves of an order, or none if it's gone.
