@@ -30,8 +30,8 @@
   may be up to 4,096 bytes, with their endings.
 - A checkpoint waits for at least as many events as the book has orders, so a book that only grows
   gets almost none, and its questions are slower.
-- A pass has 10,000 seats. A question takes one for every 100 of its depth, or if it asks for a place,
-  for every 25,000 orders in the day's largest book.
+- A pass has a seat for every 256 events in the day, and at least 10,000. A question takes one for every
+  100 of its depth, or if it asks for a place, for every 25,000 orders in the day's largest book.
 - For seats and weights, a depth counts only up to the most levels that a side ever has that day.
 - A tag is any printable ASCII without spaces. Tags may repeat, and each use gets its own reply.
 - A request ends with LF or CR LF, and may be up to 256 bytes. One that's left unfinished is ignored.

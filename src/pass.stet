@@ -5,7 +5,8 @@ import ./day { Day }
 import ./question { Answer, Effort, Question }
 import ./replay
 
-const events_per_effort = 256  // A replay of this many takes about as long as a unit of effort.
+// A replay of this many takes about as long as a unit of effort.
+pub const events_per_effort = 256
 
 pub type Positive = Int where it >= 1
 

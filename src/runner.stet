@@ -45,7 +45,7 @@ fn run_passes(day: Day) {
       or Desk.take_notices.calls.size == Scheduler.run_round.calls.size
   }
 
-  var scheduler = Scheduler.new(day, Limits {})
+  var scheduler = Scheduler.new(day, Limits.for_events(day.events.size))
   while tasks.yield_now() {
     invariant identical(scheduler.day, day)
     invariant Desk.is_out_of_time returned true

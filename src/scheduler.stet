@@ -8,10 +8,18 @@ import ./day { Day }
 import ./pass { Pass, Positive, Reply, Ticket, are_right, effort_of, replies_to }
 import ./question { Effort }
 
+const least_seats = 10_000
+
 pub data Limits {
-  lanes: Positive = 4,       // How many passes run at once. Each of those holds a copy of a book.
-  seats: Positive = 10_000,  // The most effort that a pass's questions add up to.
-  stride: Positive = 4096,   // How many events a pass replays in a turn.
+  lanes: Positive = 4,  // How many passes run at once. Each of those holds a copy of a book.
+  seats: Positive = least_seats,  // The most effort that a pass's questions add up to.
+  stride: Positive = 4096,  // How many events a pass replays in a turn.
+}
+
+// A full pass does at least as much work in its answers as in its replay. With fewer seats, a long
+// day would be replayed again and again for a few slow questions each time.
+pub fn Limits.for_events(count: Size) -> Limits {
+  Limits { seats: max(least_seats, count / pass.events_per_effort) }
 }
 
 // Counts of the work done so far.

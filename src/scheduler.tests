@@ -162,3 +162,8 @@ test "a question that's too slow for any pass's seats gets a pass to itself" {
   scheduler.ask_all([slow_ticket_at(5), slow_ticket_at(5)])
   expect scheduler.finish().size == 2 and scheduler.tally.passes == 2
 }
+
+test "a pass through a long day has more seats" {
+  (events, seats) = each((0, 10_000), (2_560_000, 10_000), (25_600_000, 100_000))
+  expect Limits.for_events(events).seats == seats
+}
