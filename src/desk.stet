@@ -48,6 +48,8 @@ pub shared type State {
   }
   claim every method { @last_client >= old @last_client }
 
+  claim every method except [run_out_of_time] { @has_time == old @has_time }
+
   // Notices and replies only come and go by these methods, whose own claims say how.
   claim every method except [leave, ask, take_notices] { @notices == old @notices }
   claim every method except [join, leave, next_reply, deliver] {
@@ -59,7 +61,11 @@ spec fn State.waiting_for(self, client: Int) -> [Reply]? {
   if @outboxes.get(client) is some(outbox) { outbox.items() } else { none }
 }
 
-pub fn State.new() -> State { State {} }
+pub fn State.new() -> State {
+  claim result.has_time
+
+  State {}
+}
 
 pub State is Desk {
   fn join(edit self) -> Int {
@@ -140,7 +146,11 @@ pub State is Desk {
 
   fn run_out_of_time(edit self) { @has_time = false }
 
-  fn is_out_of_time(self) -> Bool { not @has_time }
+  fn is_out_of_time(self) -> Bool {
+    claim result == not @has_time
+
+    not @has_time
+  }
 
   fn deliver(edit self, replies: [Reply], tally: Tally) {
     // Each client that's still connected gets just its own replies, once each.

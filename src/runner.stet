@@ -14,6 +14,8 @@ const grace = 2s
 pub fn run(day: Day) { tasks.all(() => run_passes(day), time_the_grace) }
 
 fn time_the_grace() {
+  claim before Desk.run_out_of_time { Signal.wait_for_term returned :stop }
+
   if Signal.wait_for_term() is :stop and tasks.sleep(grace) is :woke { Desk.run_out_of_time() }
 }
 
