@@ -191,6 +191,11 @@ pub fn Scheduler.run_round(edit self) -> List<Reply> {
     @tally.replayed += @passes[at].take_turns(@day, @limits.stride, edit replies)
   }
 
+  // The oldest pass has come closer, and it's among those up to `last` if any is.
+  prove every last: Int {
+    @work_to_finish(last) <= max((old self).work_to_finish(last) - 1, 0)
+  }
+
   @passes.retain(pass => not pass.is_empty())
   @tally.answered += replies.size
   replies

@@ -93,6 +93,8 @@ pub fn handle_connection(edit connection: Connection, day: Day) {
 
   var session = Session { client: Client.new(), largest: day.largest }
   session.serve_requests(edit connection, day) catch reason {
+    prove questions_posted() + questions_on(session.burst) == questions_read()
+
     // The client may still be reading, as one is that has only closed its sending side.
     if reason is not :aborted { session.send_all_replies(edit connection) }
 
