@@ -8,7 +8,15 @@
 - **Should the server check the exchange's matching?** I took the log as a record of what happened, so
   a trade may be with any waiting order, and a bid may be above an ask.
 - **Should a shutdown wait for the whole backlog?** That can take minutes, so it gets 2 s, and the
-  rest of the questions are refused one by one, as rule 4 says.
+  rest of the questions are refused one by one, as rule 4 says. Refusals take time too: 300,000 fit,
+  but with a million waiting, clients are cut off before they have them all, and get no `bye`.
+- **Which matters more, sharing or a late question's wait?** Seats limit how much newer work can go
+  ahead of a question, so slow questions need more passes. On a book of 500,000 orders, 6,000 places
+  at once replay the day four times. More seats would share more, and let a late question wait longer.
+- **Should clients take turns?** Passes run oldest first, so a quick question can wait minutes behind
+  many clients' older ones. The spec only says that newer ones mustn't starve it.
+- **How many questions about a very deep book should share a pass?** Replies that a client hasn't read
+  take memory, so with 10,000 levels a side it has only five such questions in at once.
 - **Is a log whose last line has no ending cut short?** I took it as whole, so one that was cut in the
   middle of its last number is served with the shorter number.
 - **Who may ask?** The spec has no accounts, so anyone who can reach the port may.

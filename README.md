@@ -52,14 +52,15 @@ A price is a whole number of ticks, and a quantity is from 1 to 1,000,000,000.
 The log is replayed once at startup, to check it and to save checkpoints of the book (src/day.stet).
 A pass is a book that only moves forward, and skips to a checkpoint when no question needs the events
 before it (src/pass.stet). A question joins a pass that hasn't gone by its time, or else gets a new
-one. In each round, the four oldest passes do about the same work. Each only ever takes 10,000
-questions, or fewer if they're slow to answer, so newer ones can't keep it going (src/scheduler.stet).
+one. In each round, the four oldest passes do about the same work. Each has a fixed number of seats,
+which are never freed, so newer questions can't keep it going. A question takes more of them if it's
+slow to answer (src/scheduler.stet).
 Connections (src/talk.stet) and the task that runs the passes (src/runner.stet) meet at src/desk.stet.
 
 It uses one core, and holds the day in memory. On the development machine, a day of ten million
 events took 2 to 4 s and 640 MB to load. One question then took under 10 ms, 500 took 0.6 s, and
-10,000 on one connection took 1 s. On a book of 300,000 orders, a question just after one client's
-flood of 200 at a time took 1 s.
+10,000 on one connection took 1 s. On a day of five million events with 500,000 orders waiting, 1,000
+places in line took 3 s, and a late question just before 12,000 of them took 9 s.
 
 ## What's proved
 src/replay.stet defines a replay from the start of the day, and src/grammar.stet what a line says.
@@ -73,7 +74,7 @@ The proofs are against those.
 
 **Answers**
 - Every answer is what a replay gives, whichever pass or checkpoint it came from. A question is only
-  refused once the desk has been told that a shutdown's time is up.
+  refused after a signal to stop.
 - An order that's new, grows or changes price is behind all the others in its line. Otherwise nobody
   overtakes it.
 
@@ -88,9 +89,12 @@ The proofs are against those.
   off, it ends having sent as many of those as it read questions (src/talk.stet).
 
 **Waiting**
-- A question is answered within a number of rounds that's fixed when the scheduler gets it, and that
-  later questions can't raise. That's at most 10,000 plus one for every 4,096 events in the day, for
-  each pass that's unfinished then. It's a count of rounds, and not a time.
+- When the scheduler gets a question, the passes that are unfinished then have a limited amount of work
+  left. Later questions can't raise it, each round lowers it, and the question has been answered by the
+  time that it's 0. For each pass, it's at most one for every 4,096 events in the day, plus the seats
+  that a pass has, or that the slowest question takes if that's more.
+- That work is the scheduler's own estimate, and not a time. It leaves out copying checkpoints, taking
+  in questions and departures, and what newer passes do in the same rounds.
 - Until a shutdown's time is up, a round runs between one batch of new questions and the next.
 
 These cover calls that return. Overflow, indexes and the like are checked at run time.
@@ -98,14 +102,14 @@ These cover calls that return. Overflow, indexes and the like are checked at run
 ## What's only tested
 - That a good log is accepted as a whole, and the message for a bad one.
 - The text of a reply after its tag, and the replies to `status` and to mistakes.
-- That a waiting task is woken, that a connection goes on reading, and that it isn't broken off
-  without cause.
+- That a waiting task is woken, that a connection goes on reading, and that it isn't broken off or
+  called idle without cause.
 - How long a question waits. test/backlog.py counts the replies that get ahead of one that's just
   after a flood. A question behind many clients' older questions can still wait for all of them.
 - That slow, rude and departed clients don't hold up the rest, and how much is taken in from each.
 - The timing of a shutdown, and that questions which had arrived but weren't yet read get replies.
-- That passes really share work, in a batch or a stream, that checkpoints stay small, and that
-  made-up days are plausible.
+- That passes really share work, in a batch or a stream, that checkpoints take little memory, and
+  that made-up days are plausible.
 
 src/main.tests compares three clients' generated requests with a plain model, and test/load.py compares
 the built server's answers with its own replay of a million events.
