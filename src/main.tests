@@ -457,6 +457,24 @@ test "a log with an event that can't have happened is refused" {
   expect_refusal("09:30:00 add 1 buy 100 5\n09:30:00 {line}\n", "line 2 of the log: {problem}")
 }
 
+const two_orders = "09:30:00 add 1 buy 100 10\n09:30:01 add 12 buy 100 20\n"
+
+test "a log whose last event has no line ending is refused" {
+  expect_refusal(
+    two_orders + "09:30:02 " + each("cancel 1", "cancel 12", "cancel 12\r"),
+    "line 3 of the log: it has no line ending, so the log may be cut short",
+  )
+}
+
+test "a last line that's blank or a comment needs no ending" {
+  log = two_orders + "09:30:02 cancel 12" + each("\n", "\r\n") + each("", "# end", "  ")
+  with_server(log, () => {
+    expect send("ann", "a place 10:00:00 1\n")
+      == "a place buy price 100 quantity 10 orders-ahead 0 quantity-ahead 0\n"
+    expect send("ann", "b place 10:00:00 12\n") == "b absent\n"
+  })
+}
+
 test "a line that isn't a request closes the connection" {
   with_server(small_day, () => {
     reply = write_bytes("ann", each("hello\n", "q dance\n", "q\x1b status\n") + "s status\n", 1s)
