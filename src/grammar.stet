@@ -49,11 +49,15 @@ pub spec fn says(line: [u8], event: Event) -> Bool {
   }
 }
 
-// Whether the events are all of those in a log, in order.
+// Whether the events are all of those in a log, in order, and each is on a line that has its
+// ending. Any other line may have been cut short.
 pub spec fn is_log_of(contents: [u8], events: [Event]) -> Bool {
   text = if contents.starts_with("\u{feff}") { contents[3..] } else { contents }
-  say_in_turn(event_lines(text), events)
+  say_in_turn(event_lines(text), events) and event_lines(unended_line(text)).size == 0
 }
+
+// What follows the last LF, or the whole text if it has none.
+pub spec fn unended_line(text: [u8]) -> [u8] { text.parts('\n').last() else [] }
 
 // The lines that aren't blank or comments.
 pub spec fn event_lines(text: [u8]) -> [List<u8>] {

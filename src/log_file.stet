@@ -19,7 +19,8 @@ BadLine is Shown {
 
 // Fails at the first line that's wrong, since every later book would depend on it.
 pub fn load(path: Path, spacing: Spacing) -> Day {
-  // The day has all of the file's events and no others, as long as nobody changes it meanwhile.
+  // The day has all of the file's events and no others, and none of them is from a line that may
+  // have been cut. That's as long as nobody changes the file meanwhile.
   claim never uses files except [files.read]
   claim every contents: List<u8> {
     if succeeds and io.holds(path.display(), contents) { is_log_of(contents, result.events) }

@@ -37,6 +37,26 @@ test "a possible day is read in full, however its log is laid out" (
   expect events_in(log) == events
 }
 
+type FewDrafts = List<Draft> where it.size <= 6
+
+test "wherever a log is cut, it's refused or has just the events whose lines are whole" (
+  drafts: FewDrafts,
+  is_crlf: Bool,
+) {
+  // With two digits, a line's last number is still a number when it's cut.
+  events = day_of(drafts, 3).events.map(next => Event { ..next, id: next.id * 11 })
+  ending = if is_crlf { "\r\n" } else { "\n" }
+  log = events.map(next => event.format(next) + ending).join("")
+  for size in 0..=log.size {
+    kept = log[..size]
+    if kept.is_empty() or kept.ends_with("\n") {
+      expect events_in(kept) == events[..kept.count("\n")]
+    } else {
+      expect events_in(kept) fails BadLine { .. }
+    }
+  }
+}
+
 test "a line may have 4,096 bytes, with its ending" {
   ending = each("", "\n", "\r\n")
   longest = "09:30:00 add 1 buy 100 5".pad_end(4096 - ending.size) + ending
