@@ -17,8 +17,6 @@
   many clients' older ones. The spec only says that newer ones mustn't starve it.
 - **How many questions about a very deep book should share a pass?** Replies that a client hasn't read
   take memory, so with 10,000 levels a side it has only five such questions in at once.
-- **Is a log whose last line has no ending cut short?** I took it as whole, so one that was cut in the
-  middle of its last number is served with the shorter number.
 - **Who may ask?** The spec has no accounts, so anyone who can reach the port may.
 
 ## Rules that must always hold
@@ -29,6 +27,7 @@
    If a shutdown has no time for a question, its one reply says so.
 5. A client that is slow, rude or gone doesn't hold up my answers.
 6. A log that can't have happened is refused, and never half used.
+7. No answer ever comes from an event whose line may have been cut.
 
 ## Other rules that a user would notice
 - A time before the first event has an empty book, and one after the last has the closing book.

@@ -48,6 +48,9 @@ Each line is an event, in order of time. Blank lines, and those that begin with 
 
 A price is a whole number of ticks, and a quantity is from 1 to 1,000,000,000.
 
+Every event's line has to end with LF or CR LF. If the last doesn't, the log may have been cut short,
+and it's refused. A cut between two lines can't be noticed: it looks like a day that ended there.
+
 ## How it works
 The log is replayed once at startup, to check it and to save checkpoints of the book (src/day.stet).
 A pass is a book that only moves forward, and skips to a checkpoint when no question needs the events
@@ -67,8 +70,8 @@ src/replay.stet defines a replay from the start of the day, and src/grammar.stet
 The proofs are against those.
 
 **The log**
-- The day that's served has all of the log's events, as written and in order, and no others. That
-  assumes that the file doesn't change while it's read.
+- The day that's served has all of the log's events, as written and in order, and no others, and
+  each of their lines has its ending. That assumes that the file doesn't change while it's read.
 - Its events are possible and in order of time, and the server doesn't listen until it has them all.
 - A day accepts an event just when it's in order and possible, and a refused one changes nothing.
 

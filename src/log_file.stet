@@ -5,7 +5,7 @@ import io
 import system
 import ./day { Day, OutOfOrder, Spacing }
 import ./event { Event }
-import ./grammar { event_lines, is_log_of, say_in_turn }
+import ./grammar { event_lines, is_log_of, say_in_turn, unended_line }
 import ./order { Impossible }
 
 const max_line_size = 4096  // That includes its ending.
@@ -40,6 +40,8 @@ pub fn load(path: Path, spacing: Spacing) -> Day {
         start == (if contents.starts_with(byte_order_mark) { 3 } else { 0 })
           and start <= input.position() <= contents.size
           and event_lines(contents[start..]) == done + event_lines(contents[input.position()..])
+          and event_lines(unended_line(contents[start..]))
+            == event_lines(unended_line(contents[input.position()..]))
       }
     }
 
@@ -47,11 +49,17 @@ pub fn load(path: Path, spacing: Spacing) -> Day {
     (line, rest) = input.buffered().cut('\n')
     size = line.size + Int(rest is not none)
     if size > max_line_size { fail BadLine { number, problem: "it's too long" } }
+    if rest is none and not is_skipped(line) {
+      fail BadLine { number, problem: "it has no line ending, so the log may be cut short" }
+    }
+
     record_line(edit day, line, number)
     prove every contents: List<u8> {
       if io.holds(path.display(), contents) {
         event_lines(contents[input.position()..])
-          == event_lines(line) + event_lines(contents[input.position() + size..])
+            == event_lines(line) + event_lines(contents[input.position() + size..])
+          and event_lines(unended_line(contents[input.position()..]))
+            == event_lines(unended_line(contents[input.position() + size..]))
       }
     } by {
       first_line_splits_off(contents[input.position()..], line)
@@ -72,7 +80,7 @@ fn record_line(edit day: Day, line: [u8], number: Int) {
   }
 
   proof parts_one(line, '\n')
-  if line.trim().is_empty() or line.trim().starts_with("#") { return }
+  if is_skipped(line) { return }
   next = parse(line) else fail BadLine { number, problem: "it isn't an event" }
   day.record(next) catch e {
     problem: Literal = match e {
@@ -83,5 +91,7 @@ fn record_line(edit day: Day, line: [u8], number: Int) {
     fail BadLine { number, problem }
   }
 }
+
+fn is_skipped(line: [u8]) -> Bool { line.trim().is_empty() or line.trim().starts_with("#") }
 
 fn parse(line: [u8]) -> Event? { event.parse(try line.utf8()) }

@@ -12,11 +12,14 @@ fn events_in(contents: [u8]) -> List<Event> {
 type Filler = nothing | blank_line | spaces | comment | long_comment(size: NearLimit)
 type NearLimit = Int where 4000 <= it <= 4094
 
+// What follows the last ending.
+type LastLine = nothing | spaces | comment
+
 test "a possible day is read in full, however its log is laid out" (
   drafts: List<(Draft, Filler)>,
   has_mark: Bool,
   is_crlf: Bool,
-  has_last_ending: Bool,
+  last_line: LastLine,
 ) {
   events = day_of(drafts.map(draft => draft.0), 3).events
   ending = if is_crlf { "\r\n" } else { "\n" }
@@ -30,9 +33,14 @@ test "a possible day is read in full, however its log is laid out" (
       :long_comment(size) => "#".repeat(size) + ending
     })
 
-    log.add(event.format(next))
-    if has_last_ending or at < events.size - 1 { log.add(ending) }
+    log.add(event.format(next) + ending)
   }
+
+  log.add(match last_line {
+    :nothing => ""
+    :spaces => " \t\r"
+    :comment => " # end"
+  })
 
   expect events_in(log) == events
 }
@@ -58,15 +66,19 @@ test "wherever a log is cut, it's refused or has just the events whose lines are
 }
 
 test "a line may have 4,096 bytes, with its ending" {
-  ending = each("", "\n", "\r\n")
-  longest = "09:30:00 add 1 buy 100 5".pad_end(4096 - ending.size) + ending
-  expect events_in("\n{longest}").size == 1
+  add = "09:30:00 add 1 buy 100 5"
+  (text, ending, events) = each((add, "\n", 1), (add, "\r\n", 1), ("# end", "", 0))
+  longest = text.pad_end(4096 - ending.size) + ending
+  expect events_in("\n{longest}").size == events
   expect events_in("\n {longest}") fails BadLine { number: 2, .. }
 }
 
 test "only a comment may have bytes that aren't text" {
   expect events_in(concat(["# ", [u8(0xff)], "\n"])).is_empty()
-  expect events_in(concat(["09:30:00 add 1 buy 100 5", [u8(0xff)]])) fails BadLine { number: 1, .. }
+  expect events_in(concat(["09:30:00 add 1 buy 100 5", [u8(0xff)], "\n"])) fails BadLine {
+    number: 1,
+    ..,
+  }
 }
 
 test "a read that fails never leaves part of a day" {

@@ -25,6 +25,7 @@ const small_day = """
   09:34:00 change 3 99 30
   09:35:00 trade 4 5
   09:36:00 cancel 2
+
   """
 
 fn with_server(log: Str, scenario: fn()) {
@@ -253,7 +254,7 @@ test "whatever fifty questions ask of a small book, they replay no event twice" 
 
 // Lines that make the small day's book this deep, after everything else in it.
 fn late_sellers(count: Size) -> Text {
-  List.filled_by(count, n => "\n16:00:00 add {100 + n} sell {200 + n} 1").join("")
+  List.filled_by(count, n => "16:00:00 add {100 + n} sell {200 + n} 1\n").join("")
 }
 
 test "a client may send more questions than the server takes in at once" {
