@@ -1,0 +1,145 @@
+#!/usr/bin/env python3
+"""Runs the built server with many connections at once, on a made-up day.
+
+Answers are compared with those that it gave while it was idle. Waits are counted in other clients'
+replies, so they don't depend on the machine's speed.
+"""
+import os
+import random
+import selectors
+import signal
+import socket
+import subprocess
+import time
+
+PROGRAM = os.environ["PROGRAM"]
+PORT = int(os.environ["PORT"])
+THREE_LOOKS = [f"levels {hour}:00 5" for hour in ["09:45", "12:00", "15:00"]]
+TEN_LOOKS = [f"levels {minute // 60:02}:{minute % 60:02}:00 5" for minute in range(580, 960, 40)]
+
+selector = selectors.DefaultSelector()
+
+
+class Client:
+    """A connection whose tags count its questions. It's only read during read_until."""
+
+    def __init__(self, questions=()):
+        self.socket = socket.create_connection(("127.0.0.1", PORT), timeout=120)
+        self.asked, self.received, self.lines = [], bytearray(), 0
+        selector.register(self.socket, selectors.EVENT_READ, self)
+        self.ask(questions)
+
+    def ask(self, questions):
+        lines = [f"{tag} {question}\n" for tag, question in enumerate(questions, len(self.asked))]
+        self.asked += questions
+        self.socket.sendall("".join(lines).encode())
+
+    def read(self):
+        more = self.socket.recv(1 << 20)
+        self.received += more
+        self.lines += more.count(b"\n")
+        if not more:
+            self.close()
+
+    def close(self):
+        selector.unregister(self.socket)
+        self.socket.close()
+
+    def is_answered(self):
+        return self.lines >= len(self.asked)
+
+    def replies(self):
+        """Returns each question with its reply, once they have all had exactly one."""
+        lines = [line.split(" ", 1) for line in self.received.decode().splitlines()]
+        told = {int(tag): reply for tag, reply in lines[: len(self.asked)]}
+        assert sorted(told) == list(range(len(self.asked))), "a reply was lost or repeated"
+        return [(question, told[tag]) for tag, question in enumerate(self.asked)]
+
+
+def read_until(is_done):
+    deadline = time.monotonic() + 240
+    while not is_done():
+        assert time.monotonic() < deadline, "the replies never came"
+        for key, _ in selector.select(1):
+            key.data.read()
+
+
+def finish(clients, answers):
+    read_until(lambda: all(client.is_answered() for client in clients))
+    for client in clients:
+        client.close()
+        assert all(reply == answers[question] for question, reply in client.replies())
+
+
+def replies_to(clients):
+    return sum(client.lines for client in clients)
+
+
+def make_places():
+    """Each is about an order that has just arrived, at some time in the whole day."""
+    with open("day.log") as log:
+        adds = [line.split() for line in log if " add " in line]
+    return [f"place {add[0]} {add[2]}" for add in random.Random(1).sample(adds, 1000)]
+
+
+def ask_idle_server(questions):
+    client = Client(questions)
+    read_until(client.is_answered)
+    client.close()
+    return dict(client.replies())
+
+
+def check_looks_behind_batches(places, answers):
+    batches = [Client(places) for _ in range(40)]
+    read_until(lambda: replies_to(batches) >= 1000)
+
+    before = replies_to(batches)
+    finish([Client([look]) for look in THREE_LOOKS], answers)
+    ahead = replies_to(batches) - before
+    print(f"three quick questions waited for {ahead} places")
+    assert ahead < 4000, "the batches held up a quick question"
+
+    finish([Client(TEN_LOOKS)], answers)
+    print(f"ten more were answered before place {replies_to(batches)}")
+    assert replies_to(batches) < 10_000, "the batches held up ten quick questions"
+    finish(batches, answers)
+
+
+def check_batch_behind_light_clients(places, answers):
+    """Twenty clients each ask another question as soon as their last is answered."""
+    rng = random.Random(2)
+    light = [Client() for _ in range(20)]
+
+    def keep_asking(until):
+        for client in light:
+            if client.is_answered():
+                client.ask([rng.choice(places)])
+        assert replies_to(light) < 5000, "the light clients starved the batch"
+        return until
+
+    read_until(lambda: keep_asking(until=replies_to(light) >= 40))
+    batch = Client(places[:500])
+    read_until(lambda: keep_asking(until=batch.is_answered()))
+    print(f"a batch of 500 was answered before light question {replies_to(light)}")
+    finish(light + [batch], answers)
+
+
+def main():
+    day = ["--events", "500000", "--orders", "50000"]
+    subprocess.run([PROGRAM, "make-day", "--out", "day.log", *day], check=True)
+    places = make_places()
+
+    command = [PROGRAM, "serve", "--log", "day.log", "--listen", f"127.0.0.1:{PORT}"]
+    server = subprocess.Popen(command, stdout=subprocess.PIPE)
+    try:
+        assert server.stdout.readline().startswith(b"listening on"), "the server didn't start"
+        answers = ask_idle_server(places + THREE_LOOKS + TEN_LOOKS)
+        check_batch_behind_light_clients(places, answers)
+        check_looks_behind_batches(places, answers)
+        server.send_signal(signal.SIGTERM)
+        assert server.wait(10) == 0, "the server didn't stop cleanly"
+    finally:
+        server.kill()
+
+
+main()
