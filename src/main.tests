@@ -376,22 +376,21 @@ test "a silent client is told why it's disconnected" {
   })
 }
 
-// Runs a server for an empty day, which answers nothing until a backlog of this length has cleared.
-fn with_backlog(backlog: Duration, scenario: fn()) {
-  scenarios.run(() => serve_after(backlog), scenario)
+// Runs a server that answers nothing until a backlog of this length has cleared.
+fn with_backlog(backlog: Duration, served: day.Day, scenario: fn()) {
+  scenarios.run(() => serve_after(backlog, served), scenario)
 }
 
-fn serve_after(backlog: Duration) -> u8 {
-  empty = day.Day.new(1)
+fn serve_after(backlog: Duration, served: day.Day) -> u8 {
   with Desk = desk.State.new() {
     _ = listener.serve(
       "127.0.0.1",
       8090,
       talk.options,
       port => Console.line("listening on 127.0.0.1:{port}"),
-      connection => talk.handle_connection(edit connection, empty),
+      connection => talk.handle_connection(edit connection, served),
       talk.send_goodbye,
-      background: () => if tasks.sleep(backlog) is :woke { runner.run(empty) },
+      background: () => if tasks.sleep(backlog) is :woke { runner.run(served) },
     )
   }
 
@@ -399,7 +398,7 @@ fn serve_after(backlog: Duration) -> u8 {
 }
 
 test "a client that has waited over a minute for an answer can ask another question" {
-  with_backlog(70s, () => {
+  with_backlog(70s, day.Day.new(1), () => {
     expect write_bytes("ann", "a place 09:00:00 1\n", 65s).bytes() == ""
     expect write_bytes("ann", "b place 09:00:00 1\n", 10s).bytes() == "a absent\nb absent\n"
   })
@@ -414,7 +413,7 @@ test "a client is only disconnected after a minute in which it's silent and is o
 ) {
   // The odd seconds keep every pause away from a tie.
   backlog = 30s * wait + 15s
-  with_backlog(backlog, () => {
+  with_backlog(backlog, day.Day.new(1), () => {
     var now = 0s, received = List<u8>(), asked = 0
     for pause in pauses.map(halves => 30s * halves + 1s) + [300s] {
       asked += 1
@@ -426,6 +425,45 @@ test "a client is only disconnected after a minute in which it's silent and is o
     }
 
     expect received == "q absent\n".repeat(asked) + "bye idle\n"
+  })
+}
+
+// Sends a question about each time, and doesn't wait for the replies.
+fn ask_about(connection: Str, tag: Str, times: [Int]) {
+  requests = times.map(time => "{tag} place {instant.format(time)} 1\n")
+  _ = write_bytes(connection, requests.join(""), 0s)
+}
+
+// The tags of the replies so far, in the order that they were worked out.
+fn tags_answered() -> List<Text> {
+  Desk.deliver.calls.flat_map(call => call.args.replies.map(reply => reply.ticket.tag))
+}
+
+type BatchSize = Int where 11 <= it <= 300
+type Batches = List<(EarlyTime, BatchSize)> where 1 <= it.size <= 4
+type FewTimes = List<EarlyTime> where 1 <= it.size <= 10
+
+test "whatever batches come before and after a few questions, those wait for one round at most" (
+  earlier: Batches,
+  few: FewTimes,
+  later: Batches,
+) {
+  with_backlog(10s, model.counting_day(12, 3), () => {
+    for at, batch in earlier {
+      ask_about("earlier-{at}", "batch", List.filled(batch.1, batch.0))
+    }
+
+    ask_about("ann", "few", few)
+    for at, batch in later {
+      ask_about("later-{at}", "batch", List.filled(batch.1, batch.0))
+    }
+
+    scenarios.wait(15s)
+
+    // In a round, each of four passes gives sixteen quick answers.
+    tags = tags_answered()
+    expect tags.size == few.size + (earlier + later).sum(batch => batch.1)
+    expect tags.first_items(few.size + 4 * 16).count(tag => tag == "few") == few.size
   })
 }
 
