@@ -13,8 +13,6 @@
 - **Which matters more, sharing or a late question's wait?** Seats limit how much newer work can go
   ahead of a question, so slow questions need more passes. On a book of 500,000 orders, 6,000 places
   at once replay the day four times. More seats would share more, and let a late question wait longer.
-- **Should clients take turns?** Passes run oldest first, so a quick question can wait minutes behind
-  many clients' older ones. The spec only says that newer ones mustn't starve it.
 - **How many questions about a very deep book should share a pass?** Replies that a client hasn't read
   take memory, so with 10,000 levels a side it has only five such questions in at once.
 - **Who may ask?** The spec has no accounts, so anyone who can reach the port may.
@@ -22,12 +20,13 @@
 ## Rules that must always hold
 1. My answer is what a replay from the start of the day would give, whichever pass supplied it.
 2. An order that grows or changes price goes to the back of its line. Nothing else costs it its place.
-3. However many questions come after mine, they can only delay it by a limited amount.
+3. However many questions come after mine, light or not, they can only delay it by a limited amount.
 4. While I stay connected, each question that I ask is answered once, and nobody else gets my answer.
    If a shutdown has no time for a question, its one reply says so.
 5. A client that is slow, rude or gone doesn't hold up my answers.
 6. A log that can't have happened is refused, and never half used.
 7. No answer ever comes from an event whose line may have been cut.
+8. Other people's batches can't keep my few questions waiting.
 
 ## Other rules that a user would notice
 - A time before the first event has an empty book, and one after the last has the closing book.
@@ -37,6 +36,9 @@
   may be up to 4,096 bytes, with their endings.
 - A checkpoint waits for at least as many events as the book has orders, so a book that only grows
   gets almost none, and its questions are slower.
+- A connection is light while it has at most ten questions unanswered, counting those that have
+  arrived but aren't taken in yet. Light connections' questions get half of the server's work, and
+  everybody else's get the other half. Within each, the oldest passes go first.
 - A pass has a seat for every 256 events in the day, and at least 10,000. A question takes one for every
   100 of its depth, or if it asks for a place, for every 25,000 orders in the day's largest book.
 - For seats and weights, a depth counts only up to the most levels that a side ever has that day.

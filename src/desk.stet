@@ -3,19 +3,20 @@
 must only panic explicitly  // A panic in the middle of a change would end the server.
 
 import tasks
+import ./dispatcher { Queue }
 import ./pass { Reply, Ticket }
 import ./scheduler { Tally }
 
 pub const notice_posted = tasks.Notify.new()
 const reply_delivered = tasks.Notify.new()
 
-pub type Notice = asked(List<Ticket>) | left(client: Int)
+pub type Notice = asked(List<Ticket>, Queue) | left(client: Int)
 
 pub port Desk {
   // A connection's side
   join() -> Int
   leave(client: Int)
-  ask(take tickets: List<Ticket>)
+  ask(take tickets: List<Ticket>, queue: Queue)
   has_reply(client: Int) readonly -> Bool
 
   next_reply(client: Int) -> Reply?
@@ -92,10 +93,10 @@ pub State is Desk {
     notice_posted.wake_all()
   }
 
-  fn ask(edit self, take tickets: List<Ticket>) {
-    claim @notices == old @notices + [:asked(old tickets)]
+  fn ask(edit self, take tickets: List<Ticket>, queue: Queue) {
+    claim @notices == old @notices + [:asked(old tickets, queue)]
 
-    @notices.push(:asked(tickets))
+    @notices.push(:asked(tickets, queue))
     notice_posted.wake_all()
   }
 

@@ -3,6 +3,7 @@ import tasks
 import server/scenarios {
   checkpoint, close, run_command, send_sigterm, write_bytes, write_bytes_until,
 }
+import ./dispatcher { Queue }
 import ./event { Event }
 import ./instant
 import ./ladder { Level }
@@ -464,6 +465,17 @@ test "whatever batches come before and after a few questions, those wait for one
     tags = tags_answered()
     expect tags.size == few.size + (earlier + later).sum(batch => batch.1)
     expect tags.first_items(few.size + 4 * 16).count(tag => tag == "few") == few.size
+  })
+}
+
+test "a connection is light if it sent up to ten together, however few of them are taken in" {
+  (count, queue) = each((10, Queue.light), (11, Queue.batch), (500, Queue.batch))
+  (depth, tag) = each((1, "q"), (10_000, "q"), (1, "q".repeat(230)))
+  with_backlog(10s, model.deepening_day(depth, 50_000), () => {
+    _ = write_bytes("ann", "{tag} levels 00:00:00 {depth}\n".repeat(count) + "s status\n", 0s)
+    scenarios.wait(5s)
+    expect Desk.ask.calls.map(call => call.args.queue).has(queue)
+    expect Desk.ask.calls.all(call => call.args.queue == queue)
   })
 }
 

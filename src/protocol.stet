@@ -40,6 +40,11 @@ pub fn parse(line: [u8]) -> Request? {
   Request { tag, command }
 }
 
+// Whether a line that hasn't been read yet is meant as a question.
+pub fn is_question(line: [u8]) -> Bool {
+  line.words().get(1) is some(verb) and (verb == "levels" or verb == "place")
+}
+
 fn parse_depth(text: Str) -> Depth? { Depth.of(try text.parse_digits(10)) }
 
 fn ask_at(time_text: Str, subject: Subject) -> Command {

@@ -3,8 +3,9 @@ import net { Signal }
 import tasks
 import ./day { Day }
 import ./desk { Desk, Notice }
+import ./dispatcher { Dispatcher }
 import ./pass { Ticket, are_right, replies_to }
-import ./scheduler { Limits, Scheduler }
+import ./scheduler { Limits }
 
 // After SIGTERM, questions are answered for this long and then refused. The listener's
 // shutdown_timeout has to leave time to send the refusals.
@@ -44,28 +45,28 @@ fn run_passes(day: Day) {
   // However fast questions come, there's a round between one batch of them and the next.
   claim before Desk.take_notices {
     Desk.is_out_of_time returned true
-      or Desk.take_notices.calls.size == Scheduler.run_round.calls.size
+      or Desk.take_notices.calls.size == Dispatcher.run_round.calls.size
   }
 
-  var scheduler = Scheduler.new(day, Limits.for_events(day.events.size))
+  var dispatcher = Dispatcher.new(day, Limits.for_events(day.events.size))
   while tasks.yield_now() {
-    invariant identical(scheduler.day, day)
+    invariant identical(dispatcher.day, day)
     invariant Desk.is_out_of_time returned true
-      or Desk.take_notices.calls.size == Scheduler.run_round.calls.size
+      or Desk.take_notices.calls.size == Dispatcher.run_round.calls.size
     invariant every ticket: Ticket {
-      times_delivered(ticket) + scheduler.owes(ticket) <= times_taken(ticket)
+      times_delivered(ticket) + dispatcher.owes(ticket) <= times_taken(ticket)
     }
 
     invariant every ticket: Ticket {
       has_left(ticket.client)
-        or times_delivered(ticket) + scheduler.owes(ticket) == times_taken(ticket)
+        or times_delivered(ticket) + dispatcher.owes(ticket) == times_taken(ticket)
     }
 
-    if scheduler.is_idle() and not wait_for_notice() { return }
+    if dispatcher.is_idle() and not wait_for_notice() { return }
 
-    take_in(edit scheduler, Desk.take_notices())
-    replies = if Desk.is_out_of_time() { scheduler.refuse_all() } else { scheduler.run_round() }
-    Desk.deliver(replies, scheduler.tally)
+    take_in(edit dispatcher, Desk.take_notices())
+    replies = if Desk.is_out_of_time() { dispatcher.refuse_all() } else { dispatcher.run_round() }
+    Desk.deliver(replies, dispatcher.tally())
   }
 }
 
@@ -74,28 +75,28 @@ fn wait_for_notice() -> Bool {
   desk.notice_posted.wait_until(forever, () => Desk.has_notice())
 }
 
-fn take_in(edit scheduler: Scheduler, notices: [Notice]) {
-  claim identical(scheduler.day, old scheduler.day)
+fn take_in(edit dispatcher: Dispatcher, notices: [Notice]) {
+  claim identical(dispatcher.day, old dispatcher.day)
   claim every ticket: Ticket {
-    is_taken_in(ticket, notices, scheduler.owes(ticket) - (old scheduler).owes(ticket))
+    is_taken_in(ticket, notices, dispatcher.owes(ticket) - (old dispatcher).owes(ticket))
   }
 
   // Departures are dealt with together, or a crowd's would each go through the others' questions.
   var gone = Set<Int>()
   for at, notice in notices {
     invariant every ticket: Ticket {
-      scheduler.owes(ticket) == (old scheduler).owes(ticket) + times_asked(ticket, notices[..at])
+      dispatcher.owes(ticket) == (old dispatcher).owes(ticket) + times_asked(ticket, notices[..at])
     }
 
     invariant every client: Int { gone.has(client) == notices[..at].has(:left(client)) }
 
     match notice {
-      :asked(tickets) => scheduler.ask_all(tickets)
+      :asked(tickets, queue) => dispatcher.ask_all(tickets, queue)
       :left(client) => gone.add(client)
     }
   }
 
-  if not gone.is_empty() { scheduler.drop_clients(gone) }
+  if not gone.is_empty() { dispatcher.drop_clients(gone) }
 }
 
 // Whether the notices account for a gain in the replies that are owed to a ticket.
@@ -105,7 +106,7 @@ spec fn is_taken_in(ticket: Ticket, notices: [Notice], gain: Int) -> Bool {
 }
 
 spec fn times_asked(ticket: Ticket, notices: [Notice]) -> Int {
-  notices.sum(notice => if notice is :asked(tickets) { tickets.count_of(ticket) } else { 0 })
+  notices.sum(notice => if notice is :asked(tickets, _) { tickets.count_of(ticket) } else { 0 })
 }
 
 // These are about the task's dealings with the desk so far.

@@ -14,10 +14,13 @@ fn expect_quick(work: concurrent fn()) {
 test "a crowd that leaves at once doesn't hold up a client that stays" {
   expect_quick(() => {
     day = Day.new(1)
-    var scheduler = Scheduler.new(day, Limits { seats: 500 })
-    for client in 0..crowd { scheduler.ask_all(List.filled(2, ticket_of(client))) }
-    take_in(edit scheduler, List.filled_by(crowd - 1, n => Notice.left(n + 1)))
-    expect scheduler.refuse_all().map(reply => reply.ticket.client) == List.filled(2, 0)
+    var dispatcher = Dispatcher.new(day, Limits { seats: 500 })
+    for client in 0..crowd {
+      dispatcher.ask_all(List.filled(2, ticket_of(client)), :batch)
+    }
+
+    take_in(edit dispatcher, List.filled_by(crowd - 1, n => Notice.left(n + 1)))
+    expect dispatcher.refuse_all().map(reply => reply.ticket.client) == List.filled(2, 0)
   })
 }
 
@@ -25,19 +28,21 @@ test "however clients ask and leave, it takes little time and loses nobody else'
   (bursts, burst_size) = each((0, 0), (1, 2), (2, 1))  // What each client in the crowd asks.
   (leaving_together, seats) = each((1, 100), (crowd, 100), (crowd, 2000))
   day = Day.new(1)
-  var backlog = Scheduler.new(day, Limits { seats })
-  backlog.ask_all(List.filled(crowd, ticket_of(0)))
+  var backlog = Dispatcher.new(day, Limits { seats })
+  backlog.ask_all(List.filled(crowd, ticket_of(0)), :batch)
   for _ in 0..bursts {
-    for client in 1..=crowd { backlog.ask_all(List.filled(burst_size, ticket_of(client))) }
+    for client in 1..=crowd {
+      backlog.ask_all(List.filled(burst_size, ticket_of(client)), :batch)
+    }
   }
 
   expect_quick(() => {
-    var scheduler = copy backlog
+    var dispatcher = copy backlog
     for batch in 0..crowd / leaving_together {
       first = 1 + batch * leaving_together
-      take_in(edit scheduler, List.filled_by(leaving_together, n => Notice.left(first + n)))
+      take_in(edit dispatcher, List.filled_by(leaving_together, n => Notice.left(first + n)))
     }
 
-    expect scheduler.refuse_all().map(reply => reply.ticket.client) == List.filled(crowd, 0)
+    expect dispatcher.refuse_all().map(reply => reply.ticket.client) == List.filled(crowd, 0)
   })
 }

@@ -6,6 +6,7 @@ import server/listener { Connection, EndReason }
 import ./book { Extent }
 import ./day { Day }
 import ./desk { Client, Desk }
+import ./dispatcher { Queue }
 import ./pass { Reply, Ticket }
 import ./protocol
 import ./question { Question }
@@ -21,10 +22,14 @@ const levels_per_weight = 5
 // as many, a newcomer to a busy server would wait ten times as long.
 const usual_share = 1000
 
+// A connection with no more unanswered questions than this is light, and doesn't wait for batches.
+const light_share = 10
+
 pub const options: listener.Options = listener.Options {
   files_per_connection: 0,
   memory_per_connection: 4 << 20,
   shutdown_timeout: 4s,
+  queues_new_callers: false,  // Or a newcomer would wait for a round for each batch that's in line.
   limits: tasks.Limits { cpu: :per_slice(10s), memory: 16 << 20 },
 }
 
@@ -49,6 +54,20 @@ fn Session.has_room(self) -> Bool {
   @load < max_load and (@open < usual_share or Desk.borrow_spare_room(@client.id))
 }
 
+// Questions that are still unread count too, or a batch of the deepest would be light, five at a
+// time.
+fn Session.is_light(self, unread: [u8]) -> Bool {
+  claim if result { @open <= 10 }
+
+  var unanswered = @open
+  for line in unread.split_inclusive('\n') {
+    if unanswered > light_share { break }
+    if line.ends_with("\n") and protocol.is_question(line) { unanswered += 1 }
+  }
+
+  unanswered <= light_share
+}
+
 fn Session.accept(edit self, tag: Str, asked: Question) {
   @open += 1
   @load += weight(asked, @largest)
@@ -58,7 +77,7 @@ fn Session.accept(edit self, tag: Str, asked: Question) {
 pub fn handle_connection(edit connection: Connection, day: Day) {
   // It only asks and collects under the id that it was given.
   claim Desk.join.calls.size <= 1
-  claim before Desk.ask(tickets) {
+  claim before Desk.ask(tickets, _) {
     last Desk.join returned id and every ticket in tickets { ticket.client == id }
   }
 
@@ -147,7 +166,7 @@ fn Session.read_line_unless_reply(edit self, edit connection: Connection) -> Lis
   // Between a burst's lines, read_line_or would let the passes run for a whole time slice.
   if connection.buffered().has('\n') { return connection.read_line(protocol.max_line_size) }
 
-  @post_burst()
+  @post_burst(connection.buffered())
 
   // A client isn't idle while it's owed a reply, so its silence counts from the last one.
   connection.idle_timeout = if @open == 0 { options.idle_timeout } else { forever }
@@ -157,10 +176,11 @@ fn Session.read_line_unless_reply(edit self, edit connection: Connection) -> Lis
 
 // Questions that arrive together are handed over together. Otherwise a pass could set off with the
 // first alone, and go by the times of the rest.
-fn Session.post_burst(edit self) {
+fn Session.post_burst(edit self, unread: [u8]) {
   claim questions_posted() == questions_on(old @burst) and @burst.is_empty()
 
-  if not @burst.is_empty() { Desk.ask(replace(edit @burst, [])) }
+  queue: Queue = if @is_light(unread) { :light } else { :batch }
+  if not @burst.is_empty() { Desk.ask(replace(edit @burst, []), queue) }
 }
 
 fn Session.send_ready_replies(edit self, edit connection: Connection) {
@@ -194,7 +214,7 @@ fn send_reply(edit connection: Connection, reply: Reply) {
 }
 
 fn Session.send_next_replies(edit self, edit connection: Connection) {
-  @post_burst()
+  @post_burst(connection.buffered())
   connection.flush()
   _ = connection.wait_for(@client.bell(), forever, () => @client.has_reply())
   @send_ready_replies(edit connection)

@@ -6,6 +6,7 @@ replies, so they don't depend on the machine's speed.
 """
 import os
 import random
+import resource
 import selectors
 import signal
 import socket
@@ -124,7 +125,19 @@ def check_batch_behind_light_clients(places, answers):
     finish(light + [batch], answers)
 
 
+def check_looks_behind_a_crowd(places, answers):
+    """The crowd has only just connected, so it mustn't hold newcomers up at the door either."""
+    crowd = [Client(places) for _ in range(1000)]
+    finish([Client([look]) for look in THREE_LOOKS], answers)
+    print(f"behind a crowd, three quick questions waited for {replies_to(crowd)} places")
+    assert replies_to(crowd) < 10_000, "the crowd held up a quick question"
+    for client in crowd:
+        client.close()
+
+
 def main():
+    _, most_files = resource.getrlimit(resource.RLIMIT_NOFILE)
+    resource.setrlimit(resource.RLIMIT_NOFILE, (most_files, most_files))
     day = ["--events", "500000", "--orders", "50000"]
     subprocess.run([PROGRAM, "make-day", "--out", "day.log", *day], check=True)
     places = make_places()
@@ -136,6 +149,7 @@ def main():
         answers = ask_idle_server(places + THREE_LOOKS + TEN_LOOKS)
         check_batch_behind_light_clients(places, answers)
         check_looks_behind_batches(places, answers)
+        check_looks_behind_a_crowd(places, answers)
         server.send_signal(signal.SIGTERM)
         assert server.wait(10) == 0, "the server didn't stop cleanly"
     finally:

@@ -1,0 +1,62 @@
+import ./model { counting_day, deepening_day }
+import ./question { Question, Subject, max_depth }
+
+fn ticket_at(time: Int, tag: Str, subject: Subject = :place(1)) -> Ticket {
+  Ticket { client: 0, tag, question: Question { time, subject } }
+}
+
+// Runs until the question with this tag is answered, and returns how many rounds that took.
+fn Dispatcher.rounds_until(edit self, tag: Str) -> Int {
+  var rounds = 1
+  while not @run_round().any(reply => reply.ticket.tag == tag) { rounds += 1 }
+  rounds
+}
+
+test "a light question takes no more rounds than it would alone, whatever the backlog" {
+  day = counting_day(1000, 5000)
+  (time, backlog) = (each(1, 500, 1000), each(0, 10, 1000))
+  var dispatcher = Dispatcher.new(day, Limits { seats: 20, stride: 10 })
+  dispatcher.ask_all(List.filled_by(backlog, n => ticket_at(n * 617 % 1000, "")), :batch)
+  for _ in 0..30 { _ = dispatcher.run_round() }
+
+  dispatcher.ask_all([ticket_at(time, "look")], :light)
+  expect dispatcher.rounds_until("look") <= time.ceil_div(10)
+}
+
+test "a queue does as much work as the other's round of slow answers, and no more" {
+  (answering, replaying) = each((Queue.batch, Queue.light), (Queue.light, Queue.batch))
+  day = deepening_day(max_depth, 50_000)
+  var dispatcher = Dispatcher.new(day, Limits { stride: 100 })
+  dispatcher.ask_all(List.filled(2, ticket_at(0, "", :levels(1000))), answering)
+  dispatcher.ask_all([ticket_at(max_depth, "")], replaying)
+
+  // An answer of 1,000 levels counts as 2,560 events, and they're replayed 100 at a time.
+  expect dispatcher.run_round().size == 1 and dispatcher.tally().replayed == 2600
+}
+
+test "a batch is answered while light questions arrive faster than they can be" {
+  day = counting_day(1000, 5000)
+  var dispatcher = Dispatcher.new(day, Limits { seats: 20, stride: 10 })
+  dispatcher.ask_all([ticket_at(990, "batch")], :batch)
+  flood_time = each(1, 990, 1000)
+  var rounds = 1
+  while not dispatcher.run_round().any(reply => reply.ticket.tag == "batch") {
+    rounds += 1
+    expect rounds <= 990 / 10
+    dispatcher.ask_all(List.filled(10, ticket_at(flood_time, "")), :light)
+  }
+}
+
+test "both queues are counted, dropped and refused" {
+  day = counting_day(10, 100)
+  var dispatcher = Dispatcher.new(day, Limits { stride: 1 })
+  for queue in Queue.all {
+    leaving = Ticket { ..ticket_at(9, "leaving"), client: 1 }
+    dispatcher.ask_all([ticket_at(1, "early"), ticket_at(9, queue.name), leaving], queue)
+  }
+
+  expect dispatcher.run_round().size == 2
+  expect dispatcher.tally().passes == 2 and dispatcher.tally().answered == 2
+  dispatcher.drop_clients(Set.of([1]))
+  expect dispatcher.refuse_all().map(reply => reply.ticket.tag) == ["batch", "light"]
+}
