@@ -468,6 +468,20 @@ test "whatever batches come before and after a few questions, those wait for one
   })
 }
 
+test "a connection that becomes light no longer waits for the batches" {
+  with_backlog(10s, model.counting_day(12, 3), () => {
+    // Each of these times has its own checkpoint, so the batches fill the four lanes.
+    for time in [1, 4, 7, 10] { ask_about("batch-{time}", "batch", List.filled(900, time)) }
+
+    // Ann has eleven questions when she sends the second lot, but that's all once the first is
+    // done.
+    ask_about("ann", "first", List.filled(5, 12))
+    ask_about("ann", "second", List.filled(6, 12))
+    scenarios.wait(15s)
+    expect tags_answered().first_items(1800).count(tag => tag == "second") == 6
+  })
+}
+
 test "a connection is light if it sent up to ten together, however few of them are taken in" {
   (count, queue) = each((10, Queue.light), (11, Queue.batch), (500, Queue.batch))
   (depth, tag) = each((1, "q"), (10_000, "q"), (1, "q".repeat(230)))
