@@ -39,6 +39,9 @@
 - A connection is light while it has at most ten questions unanswered, counting those that have
   arrived but aren't taken in yet. Light connections' questions get half of the server's work, and
   everybody else's get the other half. Within each, the oldest passes go first.
+- A question that was asked while its connection was light stays among the light ones. When a
+  connection becomes light, its questions join them too. But if it had sent more than ten together,
+  any that are on a running pass finish there, so that batches go on sharing.
 - A pass has a seat for every 256 events in the day, and at least 10,000. A question takes one for every
   100 of its depth, or if it asks for a place, for every 25,000 orders in the day's largest book.
 - For seats and weights, a depth counts only up to the most levels that a side ever has that day.

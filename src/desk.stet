@@ -10,13 +10,17 @@ import ./scheduler { Tally }
 pub const notice_posted = tasks.Notify.new()
 const reply_delivered = tasks.Notify.new()
 
-pub type Notice = asked(List<Ticket>, Queue) | left(client: Int)
+pub type Notice =
+  | asked(List<Ticket>, Queue)
+  | became_light(client: Int, ends_batch: Bool)
+  | left(client: Int)
 
 pub port Desk {
   // A connection's side
   join() -> Int
   leave(client: Int)
   ask(take tickets: List<Ticket>, queue: Queue)
+  become_light(client: Int, ends_batch: Bool)
   has_reply(client: Int) readonly -> Bool
 
   next_reply(client: Int) -> Reply?
@@ -52,7 +56,7 @@ pub shared type State {
   claim every method except [run_out_of_time] { @has_time == old @has_time }
 
   // Notices and replies only come and go by these methods, whose own claims say how.
-  claim every method except [leave, ask, take_notices] { @notices == old @notices }
+  claim every method except [leave, ask, become_light, take_notices] { @notices == old @notices }
   claim every method except [join, leave, next_reply, deliver] {
     identical(@outboxes, old @outboxes)
   }
@@ -97,6 +101,13 @@ pub State is Desk {
     claim @notices == old @notices + [:asked(old tickets, queue)]
 
     @notices.push(:asked(tickets, queue))
+    notice_posted.wake_all()
+  }
+
+  fn become_light(edit self, client: Int, ends_batch: Bool) {
+    claim @notices == old @notices + [:became_light(client, ends_batch)]
+
+    @notices.push(:became_light(client, ends_batch))
     notice_posted.wake_all()
   }
 

@@ -63,6 +63,20 @@ pub fn Dispatcher.ask_all(edit self, tickets: [Ticket], queue: Queue) {
   }
 }
 
+// Moves the questions of a client that has become light to the light queue. The last few of a batch
+// stay on any pass that's running, or every batch would end with a replay of its own.
+pub fn Dispatcher.promote(edit self, client: Int, ends_batch: Bool) {
+  claim every ticket: Ticket { @owes(ticket) == (old self).owes(ticket) }
+
+  // Nobody else's question moves, and none ever moves back.
+  claim every ticket: Ticket {
+    @batch.owes(ticket) <= (old @batch).owes(ticket)
+      and (ticket.client == client or @batch.owes(ticket) == (old @batch).owes(ticket))
+  }
+
+  @light.ask_all(@batch.withdraw(client, leaves_running: ends_batch))
+}
+
 // Forgets the questions of clients that have gone.
 pub fn Dispatcher.drop_clients(edit self, gone: Set<Int>) {
   claim every ticket: Ticket {

@@ -60,3 +60,14 @@ test "both queues are counted, dropped and refused" {
   dispatcher.drop_clients(Set.of([1]))
   expect dispatcher.refuse_all().map(reply => reply.ticket.tag) == ["batch", "light"]
 }
+
+test "a client that becomes light takes its questions along, but a batch's last few ride on" {
+  (ends_batch, moved) = each((false, "running waiting"), (true, "waiting"))
+  day = counting_day(10, 100)
+  var dispatcher = Dispatcher.new(day, Limits { lanes: 1, seats: 2 })
+  other = Ticket { ..ticket_at(1, "other"), client: 1 }
+  dispatcher.ask_all([other, ticket_at(9, "running"), other, ticket_at(9, "waiting")], :batch)
+  dispatcher.promote(0, ends_batch)
+  expect dispatcher.light.refuse_all().map(reply => reply.ticket.tag).sorted().join(" ") == moved
+  expect dispatcher.refuse_all().size == 4 - moved.words().count()
+}

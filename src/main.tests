@@ -482,6 +482,15 @@ test "a connection that becomes light no longer waits for the batches" {
   })
 }
 
+test "the last ten of a batch stay on its pass" {
+  with_backlog(10s, model.counting_day(1000, 5000), () => {
+    ask_about("ann", "q", List.filled_by(50, n => 20 * n))
+    scenarios.wait(15s)
+    expect Desk.become_light.calls.map(call => call.args.ends_batch) == [true]
+    expect send("ann", "s status\n").ends_with(" answered 50 passes 1 replayed 980\n")
+  })
+}
+
 test "a connection is light if it sent up to ten together, however few of them are taken in" {
   (count, queue) = each((10, Queue.light), (11, Queue.batch), (500, Queue.batch))
   (depth, tag) = each((1, "q"), (10_000, "q"), (1, "q".repeat(230)))

@@ -114,6 +114,26 @@ pub fn Pass.drop_clients(edit self, gone: Set<Int>) {
   if @clients.has_any(gone) { @riders.retain(rider => not gone.has(rider.ticket.client)) }
 }
 
+// Takes one client's questions off, and returns them.
+pub fn Pass.withdraw(edit self, client: Int) -> List<Ticket> {
+  claim every ticket: Ticket {
+    result.count_of(ticket) == if ticket.client == client { (old self).carries(ticket) } else { 0 }
+  }
+
+  claim every ticket: Ticket {
+    @carries(ticket) == (old self).carries(ticket) - result.count_of(ticket)
+  }
+
+  claim every day: Day {
+    if (old self).is_through(day) { @is_through(day) }
+  }
+
+  if not @clients.has(client) { return [] }
+  tickets = @riders.filter(rider => rider.ticket.client == client).map(rider => rider.ticket)
+  @riders.retain(rider => rider.ticket.client != client)
+  tickets
+}
+
 // Returns a refusal for each rider.
 pub fn Pass.refusals(self) -> List<Reply> {
   claim every ticket: Ticket { replies_to(ticket, result) == @carries(ticket) }

@@ -158,6 +158,36 @@ pub fn Scheduler.drop_clients(edit self, gone: Set<Int>) {
   @passes.retain(pass => not pass.is_empty())
 }
 
+// Takes a client's questions off the passes that wait for a lane, and unless `leaves_running`, off
+// those that are running too. It returns them, to be asked somewhere else.
+pub fn Scheduler.withdraw(edit self, client: Int, leaves_running: Bool) -> List<Ticket> {
+  claim every last: Int, ticket: Ticket {
+    unanswered_after(@passes, last, ticket) <= unanswered_after(old @passes, last, ticket)
+  }
+
+  claim every ticket: Ticket {
+    @owes(ticket) == (old self).owes(ticket) - result.count_of(ticket)
+  }
+
+  claim every ticket: Ticket { ticket.client == client or result.count_of(ticket) == 0 }
+
+  var tickets = List<Ticket>()
+  first = if leaves_running { min(@limits.lanes, @passes.size) } else { 0 }
+  for at in first..@passes.size {
+    invariant have_lost_no_ground(@passes, old @passes, @day, @limits.stride)
+    invariant every ticket: Ticket {
+      unanswered(@passes, ticket) == unanswered(old @passes, ticket) - tickets.count_of(ticket)
+    }
+
+    invariant every ticket: Ticket { ticket.client == client or tickets.count_of(ticket) == 0 }
+
+    tickets.append(@passes[at].withdraw(client))
+  }
+
+  @passes.retain(pass => not pass.is_empty())
+  tickets
+}
+
 // Has each running pass do about a stride's worth of work, and returns the answers that they
 // reached.
 pub fn Scheduler.run_round(edit self) -> List<Reply> {

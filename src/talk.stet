@@ -33,12 +33,16 @@ pub const options: listener.Options = listener.Options {
   limits: tasks.Limits { cpu: :per_slice(10s), memory: 16 << 20 },
 }
 
+// Whether a connection is light, and if not, whether it has sent a batch since it last was.
+type Standing = light | busy | sent_batch
+
 type Session {
   client: Client,
   largest: Extent,           // The most that the day's book ever holds.
   burst: List<Ticket> = [],  // Questions that have been read, but aren't at the desk yet.
   open: Size = 0,            // How many questions have been read and not replied to.
   load: Size = 0,            // What those weigh.
+  standing: Standing = :light,
 }
   claim every ticket in @burst { ticket.client == @client.id }
 
@@ -179,8 +183,20 @@ fn Session.read_line_unless_reply(edit self, edit connection: Connection) -> Lis
 fn Session.post_burst(edit self, unread: [u8]) {
   claim questions_posted() == questions_on(old @burst) and @burst.is_empty()
 
-  queue: Queue = if @is_light(unread) { :light } else { :batch }
+  @update_standing(unread)
+  queue: Queue = if @standing is :light { :light } else { :batch }
   if not @burst.is_empty() { Desk.ask(replace(edit @burst, []), queue) }
+}
+
+fn Session.update_standing(edit self, unread: [u8]) {
+  if @is_light(unread) {
+    if @standing is not :light { Desk.become_light(@client.id, @standing is :sent_batch) }
+    @standing = :light
+  } else if @burst.size > light_share {
+    @standing = :sent_batch
+  } else if @standing is :light {
+    @standing = :busy
+  }
 }
 
 fn Session.send_ready_replies(edit self, edit connection: Connection) {
