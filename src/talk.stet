@@ -61,8 +61,6 @@ fn Session.has_room(self) -> Bool {
 // Questions that are still unread count too, or a batch of the deepest would be light, five at a
 // time.
 fn Session.is_light(self, unread: [u8]) -> Bool {
-  claim if result { @open <= 10 }
-
   var unanswered = @open
   for line in unread.split_inclusive('\n') {
     if unanswered > light_share { break }
@@ -182,6 +180,11 @@ fn Session.read_line_unless_reply(edit self, edit connection: Connection) -> Lis
 // first alone, and go by the times of the rest.
 fn Session.post_burst(edit self, unread: [u8]) {
   claim questions_posted() == questions_on(old @burst) and @burst.is_empty()
+
+  // A batch never gets among the light questions, and ten or fewer never wait among the batches.
+  claim before Desk.ask(_, queue) {
+    if queue is :light { old @open <= 10 } else { old @open > 10 or not unread.is_empty() }
+  }
 
   @update_standing(unread)
   queue: Queue = if @standing is :light { :light } else { :batch }
