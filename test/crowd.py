@@ -15,6 +15,7 @@ import time
 
 PROGRAM = os.environ["PROGRAM"]
 PORT = int(os.environ["PORT"])
+REFUSAL = "error the server is shutting down"
 THREE_LOOKS = [f"levels {hour}:00 5" for hour in ["09:45", "12:00", "15:00"]]
 TEN_LOOKS = [f"levels {minute // 60:02}:{minute % 60:02}:00 5" for minute in range(580, 960, 40)]
 
@@ -125,14 +126,20 @@ def check_batch_behind_light_clients(places, answers):
     finish(light + [batch], answers)
 
 
-def check_looks_behind_a_crowd(places, answers):
+def check_looks_behind_a_crowd(crowd, answers):
     """The crowd has only just connected, so it mustn't hold newcomers up at the door either."""
-    crowd = [Client(places) for _ in range(1000)]
     finish([Client([look]) for look in THREE_LOOKS], answers)
     print(f"behind a crowd, three quick questions waited for {replies_to(crowd)} places")
     assert replies_to(crowd) < 10_000, "the crowd held up a quick question"
+
+
+def check_crowded_shutdown(server, crowd, answers):
+    server.send_signal(signal.SIGTERM)
+    read_until(lambda: not selector.get_map())
+    assert server.wait(10) == 0, "the server didn't stop cleanly"
     for client in crowd:
-        client.close()
+        assert client.lines == 1001 and client.received.endswith(b"\nbye shutting down\n")
+        assert all(reply in (answers[question], REFUSAL) for question, reply in client.replies())
 
 
 def main():
@@ -149,9 +156,9 @@ def main():
         answers = ask_idle_server(places + THREE_LOOKS + TEN_LOOKS)
         check_batch_behind_light_clients(places, answers)
         check_looks_behind_batches(places, answers)
-        check_looks_behind_a_crowd(places, answers)
-        server.send_signal(signal.SIGTERM)
-        assert server.wait(10) == 0, "the server didn't stop cleanly"
+        crowd = [Client(places) for _ in range(1000)]
+        check_looks_behind_a_crowd(crowd, answers)
+        check_crowded_shutdown(server, crowd, answers)
     finally:
         server.kill()
 
