@@ -356,6 +356,44 @@ test "a shutdown refuses each question that it has no time for, and loses none" 
   })
 }
 
+// Ann asks, and starts to read this long after the signal. Returns all that she gets.
+fn read_during_shutdown(requests: Str, pause: Duration) -> Text {
+  _ = write_bytes("ann", requests, 0s)
+  scenarios.wait(1s)
+  since = checkpoint()
+  (_, received) = tasks.all(send_sigterm, () => {
+    _ = tasks.sleep(pause)
+    Text(write_bytes_until("ann", "", 20s, so_far => so_far.is_closed()).bytes().utf8_lossy())
+  })
+
+  expect since.exit_codes() == [0]
+  received
+}
+
+type BacklogSize = Int where 0 <= it <= 400
+type Seconds = Int where 0 <= it <= 19
+
+test "a client that reads at any time within the shutdown gets every reply, and then the goodbye" (
+  questions: BacklogSize,
+  statuses: BacklogSize,
+  pause: Seconds,
+) {
+  requests = "q levels 12:00:00 100\n".repeat(questions) + "s status\n".repeat(5 * statuses)
+  with_server(deep_day(), () => {
+    lines = read_during_shutdown(requests, 1s * pause).lines()
+    expect lines.size == questions + 5 * statuses + 1 and lines.last() == "bye shutting down"
+  })
+}
+
+test "the goodbye waits for a client whose replies have just filled its connection" {
+  count = each(510..=514)  // Each reply has 128 bytes, and a connection holds 64 KB.
+  tag = "q".repeat(120)
+  with_server("", () => {
+    expect read_during_shutdown("{tag} place 12:00:00 1\n".repeat(count), 19s)
+      == "{tag} absent\n".repeat(count) + "bye shutting down\n"
+  })
+}
+
 test "a shutdown cuts off a client that doesn't read, and sends it no goodbye" {
   with_server(deep_day(), () => {
     clog("ann")
