@@ -7,9 +7,6 @@
 - **Does an instant include the events at that instant?** I took it that it includes all of them.
 - **Should the server check the exchange's matching?** I took the log as a record of what happened, so
   a trade may be with any waiting order, and a bid may be above an ask.
-- **Should a shutdown wait for the whole backlog?** That can take minutes, so it gets 2 s, and the
-  rest of the questions are refused one by one, as rule 4 says. Refusals take time too: 300,000 fit,
-  but with a million waiting, clients are cut off before they have them all, and get no `bye`.
 - **Which matters more, sharing or a late question's wait?** Seats limit how much newer work can go
   ahead of a question, so slow questions need more passes. On a book of 500,000 orders, 6,000 places
   at once replay the day four times. More seats would share more, and let a late question wait longer.
@@ -22,7 +19,8 @@
 2. An order that grows or changes price goes to the back of its line. Nothing else costs it its place.
 3. However many questions come after mine, light or not, they can only delay it by a limited amount.
 4. While I stay connected, each question that I ask is answered once, and nobody else gets my answer.
-   If a shutdown has no time for a question, its one reply says so.
+   If a shutdown has no time for a question, its one reply says so. A shutdown takes up to 20 s to
+   get those replies out, and only cuts me off if I'm still sending then, or haven't taken them all.
 5. A client that is slow, rude or gone doesn't hold up my answers.
 6. A log that can't have happened is refused, and never half used.
 7. No answer ever comes from an event whose line may have been cut.
@@ -56,5 +54,7 @@
   sends many thousands should read as it sends. One that reads nothing for 60 s while replies wait is
   disconnected.
 - At SIGTERM, questions are answered for 2 more seconds. After that, each that's left gets
-  `TAG error the server is shutting down`. After 3.4 s the server reads no more, even from a client
-  that's still sending, and one that hasn't taken its replies is cut off with no `bye`.
+  `TAG error the server is shutting down`. The server exits once everyone has had their replies and
+  `bye`. Lines that it never read get no reply.
+- A shutdown needs the last 0.6 s of its 20 to exit, so clients are cut off after 19.4 s. One that
+  hasn't taken its replies gets no `bye`. One that has sent part of a line counts as still sending.

@@ -30,10 +30,12 @@ pub port Desk {
   borrow_spare_room(client: Int) -> Bool
   return_spare_room(client: Int)
   tally() readonly -> Tally
+  signal_time() readonly -> MonotonicTime?
 
   // The passes' side
   has_notice() readonly -> Bool
   take_notices() -> List<Notice>
+  note_signal(time: MonotonicTime)
   run_out_of_time()
   is_out_of_time() readonly -> Bool
   deliver(replies: [Reply], tally: Tally)
@@ -46,6 +48,7 @@ pub shared type State {
   outboxes: Map<Int, Deque<Reply>> = Map(),
   borrower: Int? = none,  // The one client that may have more than its usual share of questions.
   latest_tally: Tally = Tally {},
+  signaled_at: MonotonicTime? = none,
   has_time: Bool = true,  // Until a shutdown's grace is over.
 }
   claim every client, outbox in @outboxes {
@@ -144,6 +147,8 @@ pub State is Desk {
 
   fn tally(self) -> Tally { @latest_tally }
 
+  fn signal_time(self) -> MonotonicTime? { @signaled_at }
+
   fn has_notice(self) -> Bool {
     claim result == (@notices.size > 0)
 
@@ -155,6 +160,8 @@ pub State is Desk {
 
     replace(edit @notices, [])
   }
+
+  fn note_signal(edit self, time: MonotonicTime) { @signaled_at = time }
 
   fn run_out_of_time(edit self) { @has_time = false }
 

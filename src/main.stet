@@ -15,7 +15,7 @@ import ./runner
 import ./talk
 
 // Only the two functions whose claims account for them move questions and replies.
-claim never uses Desk except [talk.handle_connection, runner.run]
+claim never uses Desk except [talk.handle_connection, talk.send_last_goodbye, runner.run]
 claim never uses Desk.take_notices except [runner.run_passes]
 claim never uses Desk.deliver except [runner.run_passes]
 claim never uses Desk.next_reply except [talk.handle_connection]

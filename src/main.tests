@@ -400,10 +400,25 @@ test "a shutdown cuts off a client that doesn't read, and sends it no goodbye" {
     scenarios.wait(1s)
     since = checkpoint()
     send_sigterm()
-    expect since.exit_codes() == [0] and 3400 <= checkpoint().at - since.at <= 4000
+    expect since.exit_codes() == [0] and 19_400 <= checkpoint().at - since.at <= 20_000
 
     rest = write_bytes_until("ann", "", 5s, so_far => so_far.is_closed())
     expect rest.is_closed() and not rest.bytes().contains("bye")
+  })
+}
+
+test "a shutdown ends in time, wherever its clients are stuck" {
+  with_server(deep_day(), () => {
+    clog("ann")
+
+    // At the goodbye.
+    _ = write_bytes("bob", "{"q".repeat(120)} place 09:00:00 1\n".repeat(512), 0s)
+    _ = write_bytes("cat", "q place 09:", 0s)
+    scenarios.wait(1s)
+    since = checkpoint()
+    send_sigterm()
+    expect since.exit_codes() == [0] and checkpoint().at - since.at <= 20_000
+    expect send("cat", "") == "bye shutting down\n"
   })
 }
 

@@ -17,7 +17,9 @@ pub fn run(day: Day) { tasks.all(() => run_passes(day), time_the_grace) }
 fn time_the_grace() {
   claim before Desk.run_out_of_time { Signal.wait_for_term returned :stop }
 
-  if Signal.wait_for_term() is :stop and tasks.sleep(grace) is :woke { Desk.run_out_of_time() }
+  :stop = Signal.wait_for_term() else return
+  Desk.note_signal(Clock.monotonic())
+  if tasks.sleep(grace) is :woke { Desk.run_out_of_time() }
 }
 
 // Connections get to run between rounds, so their questions can join the passes that are under way.

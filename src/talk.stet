@@ -25,10 +25,14 @@ const usual_share = 1000
 // A connection with no more unanswered questions than this is light, and doesn't wait for batches.
 const light_share = 10
 
+// The server exits this long after a signal at the latest. It needs the last moments to do so.
+const shutdown_time = 20s
+const time_to_exit = 400ms
+
 pub const options: listener.Options = listener.Options {
   files_per_connection: 0,
   memory_per_connection: 4 << 20,
-  shutdown_timeout: 4s,
+  shutdown_timeout: shutdown_time,
   queues_new_callers: false,  // Or a newcomer would wait for a round for each batch that's in line.
   limits: tasks.Limits { cpu: :per_slice(10s), memory: 16 << 20 },
 }
@@ -294,11 +298,18 @@ spec fn replies_sent() -> Int { send_reply.calls.count(call => call.result is no
 pub fn send_goodbye(socket: net.Conn, reason: EndReason) {
   goodbye = match reason {
     :full => "bye server full\n"
-    :draining => "bye shutting down\n"
+    :draining => return send_last_goodbye(socket)
     :idle => "bye idle\n"
     :too_long => "bye line too long\n"
     :stopped(_) | :closed | :aborted => return
   }
 
   _ = Net.write(socket, goodbye)
+}
+
+// The replies may have filled the connection, and the listener would only wait for 2 s.
+fn send_last_goodbye(socket: net.Conn) {
+  now = Clock.monotonic()
+  deadline = (Desk.signal_time() else now) + (shutdown_time - time_to_exit)
+  _ = tasks.uncanceled(deadline - now, () => Net.write(socket, "bye shutting down\n"))
 }
