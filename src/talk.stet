@@ -22,6 +22,10 @@ const levels_per_weight = 5
 // as many, a newcomer to a busy server would wait ten times as long.
 const usual_share = 1000
 
+// Replies that are ready go out together, up to this weight. With a write for each, a shutdown's
+// millions of refusals would take most of its time.
+const weight_per_write = 1000
+
 // A connection with no more unanswered questions than this is light, and doesn't wait for batches.
 const light_share = 10
 
@@ -107,10 +111,10 @@ pub fn handle_connection(edit connection: Connection, day: Day) {
   claim before Connection.wait_for { questions_posted() == questions_read() }
 
   // Each reply that it collects is sent, once.
-  claim before send_reply(_, reply) {
-    last Desk.next_reply returned some(latest)
-      and latest == reply
-      and replies_collected() == replies_sent() + 1
+  claim before send_replies(_, replies) {
+    last Session.collect_replies returned latest
+      and latest == replies
+      and replies_collected() == replies_sent() + replies.size
   }
 
   // Unless the connection is broken off, it has sent as many replies as it read questions.
@@ -213,27 +217,46 @@ fn Session.send_ready_replies(edit self, edit connection: Connection) {
     fails :aborted
   }
 
-  while @client.next_reply() is some(reply) {
+  while @client.has_reply() {
     invariant replies_sent() == old @open - @open and replies_collected() == replies_sent()
 
-    @open -= 1
-    @load -= weight(reply.ticket.question, @largest)
+    @open -= send_replies(edit connection, @collect_replies())
     if @open == 0 { Desk.return_spare_room(@client.id) }
-    send_reply(edit connection, reply)
   }
 }
 
-fn send_reply(edit connection: Connection, reply: Reply) {
-  claim before Connection.send(_, bytes) {
-    bytes == protocol.answer_line(reply.ticket.tag, reply.answer).bytes
+// Takes as many of the replies that are ready as go in one write.
+fn Session.collect_replies(edit self) -> List<Reply> {
+  claim result == Desk.next_reply.calls.filter_map(call => call.result else none)
+  claim replies_collected() == result.size
+
+  var replies = List<Reply>()
+  load_before = @load
+  while load_before - @load < weight_per_write and @client.next_reply() is some(reply) {
+    @load -= weight(reply.ticket.question, @largest)
+    replies.push(reply)
   }
+
+  replies
+}
+
+// Returns how many it sent.
+fn send_replies(edit connection: Connection, replies: [Reply]) -> Size {
+  claim before Connection.send(_, bytes) { bytes == lines_for(replies).bytes }
 
   claim Connection.send.calls.size <= 1
-  claim if succeeds { Connection.send returned _ } else { fails :aborted }
-
-  connection.send(protocol.answer_line(reply.ticket.tag, reply.answer)) catch _ {
-    fail EndReason.aborted
+  claim if succeeds {
+    Connection.send returned _ and result == replies.size
+  } else {
+    fails :aborted
   }
+
+  connection.send(lines_for(replies)) catch _ { fail EndReason.aborted }
+  replies.size
+}
+
+fn lines_for(replies: [Reply]) -> Text {
+  replies.map(reply => protocol.answer_line(reply.ticket.tag, reply.answer)).join("")
 }
 
 fn Session.send_next_replies(edit self, edit connection: Connection) {
@@ -292,7 +315,7 @@ spec fn replies_collected() -> Int {
   Desk.next_reply.calls.count(call => call.result is some(some(_)))
 }
 
-spec fn replies_sent() -> Int { send_reply.calls.count(call => call.result is not none) }
+spec fn replies_sent() -> Int { send_replies.calls.sum(call => call.result else 0) }
 
 // The listener calls this whenever a connection ends, unless handle_connection returned normally.
 pub fn send_goodbye(socket: net.Conn, reason: EndReason) {
