@@ -1,18 +1,9 @@
 # Notes
 
 ## Open questions about the spec
-- **Do checkpoints have to outlive the server?** I took "saved" to mean kept in memory. They're made
-  while the log is checked at startup, so they can never belong to some other version of the log.
-- **Does a log hold more than one instrument?** The spec names none, so a log is one instrument's day.
-- **Does an instant include the events at that instant?** I took it that it includes all of them.
-- **Should the server check the exchange's matching?** I took the log as a record of what happened, so
-  a trade may be with any waiting order, and a bid may be above an ask.
-- **Which matters more, sharing or a late question's wait?** Seats limit how much newer work can go
-  ahead of a question, so slow questions need more passes. On a book of 500,000 orders, 6,000 places
-  at once replay the day four times. More seats would share more, and let a late question wait longer.
-- **How many questions about a very deep book should share a pass?** Replies that a client hasn't read
-  take memory, so with 10,000 levels a side it has only five such questions in at once.
-- **Who may ask?** The spec has no accounts, so anyone who can reach the port may.
+- **Should a shutdown stop reading before its time is up?** It reads for as long as a client sends, so
+  one that asks a new question for each refusal keeps it going, and is then cut off without its last
+  replies. To stop reading some seconds sooner would give that client all of them, and a `bye`.
 
 ## Rules that must always hold
 1. My answer is what a replay from the start of the day would give, whichever pass supplied it.
@@ -27,16 +18,21 @@
 8. Other people's batches can't keep my few questions waiting.
 
 ## Other rules that a user would notice
+- There's no sign-in, so anyone who can reach the port may ask.
+- A log is one instrument's day. Its matching isn't checked, so a trade may be with any waiting order,
+  and a bid may be above an ask.
+- An instant includes all of the events at that instant.
 - A time before the first event has an empty book, and one after the last has the closing book.
 - An order has grown if its new quantity is above what it had left, even if it began with more.
 - An id may be used again once its order has gone, and it's then a new order.
 - A bad log stops the server before it listens, with the line's number and exit code 1. A log's lines
   may be up to 4,096 bytes, with their endings.
+- Checkpoints are kept in memory, and made again at each start.
 - A checkpoint waits for at least as many events as the book has orders, so a book that only grows
   gets almost none, and its questions are slower.
 - A connection is light while it has at most ten questions unanswered, counting those that have
-  arrived but aren't taken in yet. Light connections' questions get half of the server's work, and
-  everybody else's get the other half. Within each, the oldest passes go first.
+  arrived but aren't taken in yet. Light connections' questions get about half of the server's work
+  while others are waiting too. Within each half, the oldest passes go first.
 - A question that was asked while its connection was light stays among the light ones. When a
   connection becomes light, its questions join them too. But if it had sent more than ten together,
   any that are on a running pass finish there, so that batches go on sharing.
@@ -49,10 +45,11 @@
   client closes its sending side. Its earlier questions are answered first. It also ends after 60 s in
   which the client is silent and is owed no reply.
 - The server takes in 1,000 unanswered questions from a connection, and reads the rest as it replies.
-  One connection at a time may have 10,000. They may also weigh only 10,000 in all, where `levels`
-  weighs 1 for every 5 of its depth, and `place` 1 for every 25,000 orders, up to 10. So a client that
-  sends many thousands should read as it sends. One that reads nothing for 60 s while replies wait is
-  disconnected.
+  One connection at a time may have 10,000, until it has none unanswered.
+- A connection's unanswered questions may also weigh only 10,000 in all, where `levels` weighs 1 for
+  every 5 of its depth, and `place` 1 for every 25,000 orders, up to 10. So with 10,000 levels a side,
+  it takes in five such questions at a time. A client that sends many thousands should read as it
+  sends. One that reads nothing for 60 s while replies wait is disconnected.
 - At SIGTERM, questions are answered for 2 more seconds. After that, each that's left gets
   `TAG error the server is shutting down`. The server exits once everyone has had their replies and
   `bye`. Lines that it never read get no reply.

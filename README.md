@@ -26,6 +26,8 @@ For the day above, that prints:
     b place buy price 9985 quantity 40 orders-ahead 77 quantity-ahead 22960
     a levels buy 10155:850:3 10154:1640:8 sell 10156:3900:13 10157:36380:142
 
+A connection with at most ten questions unanswered is *light*, and doesn't wait for others' batches.
+
 | Request | Reply |
 |-|-|
 | `TAG levels TIME DEPTH` | Up to DEPTH (1 to 10,000) levels a side, best first, each as `PRICE:QUANTITY:ORDERS` |
@@ -57,13 +59,16 @@ A pass is a book that only moves forward, and skips to a checkpoint when no ques
 before it (src/pass.stet). A question joins a pass that hasn't gone by its time, or else gets a new
 one. In each round, the four oldest passes do about the same work. Each has a fixed number of seats,
 which are never freed, so newer questions can't keep it going. A question takes more of them if it's
-slow to answer (src/scheduler.stet).
+slow to answer (src/scheduler.stet). There are two such queues of passes, one for light connections
+and one for the rest, and a round gives both about the same work (src/dispatcher.stet). So at most
+eight passes hold a book at once.
 Connections (src/talk.stet) and the task that runs the passes (src/runner.stet) meet at src/desk.stet.
 
 It uses one core, and holds the day in memory. On the development machine, a day of ten million
 events took 2 to 4 s and 640 MB to load. One question then took under 10 ms, 500 took 0.6 s, and
 10,000 on one connection took 1 s. On a day of five million events with 500,000 orders waiting, 1,000
-places in line took 3 s, and a late question just before 12,000 of them took 9 s.
+places in line took 3 s, and a late question just before 12,000 of them took 9 s. Behind 40,000, a
+light connection's question took under half a second. A shutdown with a million waiting took 2.3 s.
 
 ## What's proved
 src/replay.stet defines a replay from the start of the day, and src/grammar.stet what a line says.
@@ -92,12 +97,17 @@ The proofs are against those.
   off, it ends having sent as many of those as it read questions (src/talk.stet).
 
 **Waiting**
-- When the scheduler gets a question, the passes that are unfinished then have a limited amount of work
-  left. Later questions can't raise it, each round lowers it, and the question has been answered by the
-  time that it's 0. For each pass, it's at most one for every 4,096 events in the day, plus the seats
-  that a pass has, or that the slowest question takes if that's more.
+- When a queue gets a question, its passes that are unfinished then have a limited amount of work left.
+  Later questions can't raise it, each round lowers it, and the question has left the queue by the time
+  that it's 0. For each pass, it's at most one for every 4,096 events in the day, plus the seats that a
+  pass has, or that the slowest question takes if that's more.
+- Questions that join one queue leave the other just as it was, and every round lowers the work in both.
+- A connection only puts questions in the light queue while it has at most ten unanswered, and it always
+  does then if it has no more input in hand.
+- When a connection becomes light, its own questions may move to the light queue, where their bound
+  starts again. Nobody else's move, none is lost, and none moves back.
 - That work is the scheduler's own estimate, and not a time. It leaves out copying checkpoints, taking
-  in questions and departures, and what newer passes do in the same rounds.
+  in questions and departures, and what newer passes and the other queue do in the same rounds.
 - Until a shutdown's time is up, a round runs between one batch of new questions and the next.
 
 These cover calls that return. Overflow, indexes and the like are checked at run time.
@@ -108,9 +118,13 @@ These cover calls that return. Overflow, indexes and the like are checked at run
 - That a waiting task is woken, that a connection goes on reading, and that it isn't broken off or
   called idle without cause.
 - How long a question waits. test/backlog.py counts the replies that get ahead of one that's just
-  after a flood. A question behind many clients' older questions can still wait for all of them.
+  after a flood, and test/crowd.py those ahead of light ones, and of a batch among light ones. A batch
+  behind many clients' older batches can still wait for all of them.
+- That the two queues get about the same work, how unread questions count toward the ten, and which
+  questions move when a connection becomes light.
 - That slow, rude and departed clients don't hold up the rest, and how much is taken in from each.
-- The timing of a shutdown, and that questions which had arrived but weren't yet read get replies.
+- The timing of a shutdown, its goodbyes, and that questions which had arrived but weren't yet read get
+  replies. test/crowd.py shuts down with a million waiting.
 - That passes really share work, in a batch or a stream, that checkpoints take little memory, and
   that made-up days are plausible.
 
