@@ -83,6 +83,13 @@ fn take_in(edit dispatcher: Dispatcher, notices: [Notice]) {
     is_taken_in(ticket, notices, dispatcher.owes(ticket) - (old dispatcher).owes(ticket))
   }
 
+  // Questions join the queue that their connection chose.
+  claim before Dispatcher.ask_all(_, tickets, queue) {
+    any notice in notices {
+      notice is :asked(asked, chosen) and asked == tickets and chosen == queue
+    }
+  }
+
   // Departures are dealt with together, or a crowd's would each go through the others' questions.
   var gone = Set<Int>()
   for at, notice in notices {

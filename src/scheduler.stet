@@ -1,7 +1,7 @@
 // Decides which pass each question rides on, and which passes run.
 //
-// Nothing starves, because a question stays on its pass, a pass does a limited amount of work
-// whoever joins it, and passes run in the order that they were made.
+// Nothing starves, because a question never moves to another of these passes, a pass does a limited
+// amount of work whoever joins it, and passes run in the order that they were made.
 part proofs/scheduler
 
 import ./day { Day }

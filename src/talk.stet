@@ -189,7 +189,7 @@ fn Session.read_line_unless_reply(edit self, edit connection: Connection) -> Lis
 fn Session.post_burst(edit self, unread: [u8]) {
   claim questions_posted() == questions_on(old @burst) and @burst.is_empty()
 
-  // A batch never gets among the light questions, and ten or fewer never wait among the batches.
+  // A batch never joins the light queue, and ten or fewer always do if no more input is in hand.
   claim before Desk.ask(_, queue) {
     if queue is :light { old @open <= 10 } else { old @open > 10 or not unread.is_empty() }
   }
@@ -242,7 +242,10 @@ fn Session.collect_replies(edit self) -> List<Reply> {
 
 // Returns how many it sent.
 fn send_replies(edit connection: Connection, replies: [Reply]) -> Size {
-  claim before Connection.send(_, bytes) { bytes == lines_for(replies).bytes }
+  claim before Connection.send(_, bytes) {
+    bytes
+      == replies.map(reply => protocol.answer_line(reply.ticket.tag, reply.answer)).join("").bytes
+  }
 
   claim Connection.send.calls.size <= 1
   claim if succeeds {
@@ -251,12 +254,13 @@ fn send_replies(edit connection: Connection, replies: [Reply]) -> Size {
     fails :aborted
   }
 
-  connection.send(lines_for(replies)) catch _ { fail EndReason.aborted }
-  replies.size
-}
+  var lines = ""
+  for reply in replies {
+    lines.add(protocol.answer_line(reply.ticket.tag, reply.answer))
+  }
 
-fn lines_for(replies: [Reply]) -> Text {
-  replies.map(reply => protocol.answer_line(reply.ticket.tag, reply.answer)).join("")
+  connection.send(lines) catch _ { fail EndReason.aborted }
+  replies.size
 }
 
 fn Session.send_next_replies(edit self, edit connection: Connection) {
@@ -332,6 +336,8 @@ pub fn send_goodbye(socket: net.Conn, reason: EndReason) {
 
 // The replies may have filled the connection, and the listener would only wait for 2 s.
 fn send_last_goodbye(socket: net.Conn) {
+  claim never uses Desk except [Desk.signal_time]
+
   now = Clock.monotonic()
   deadline = (Desk.signal_time() else now) + (shutdown_time - time_to_exit)
   _ = tasks.uncanceled(deadline - now, () => Net.write(socket, "bye shutting down\n"))
