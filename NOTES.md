@@ -1,21 +1,25 @@
 # Notes
 
 ## Open questions about the spec
-- **Should a shutdown stop reading before its time is up?** It reads for as long as a client sends, so
-  one that asks a new question for each refusal keeps it going, and is then cut off without its last
-  replies. To stop reading some seconds sooner would give that client all of them, and a `bye`.
+None.
 
 ## Rules that must always hold
 1. My answer is what a replay from the start of the day would give, whichever pass supplied it.
 2. An order that grows or changes price goes to the back of its line. Nothing else costs it its place.
 3. However many questions come after mine, light or not, they can only delay it by a limited amount.
+   That holds if they're follows, however long, and if mine is one.
 4. While I stay connected, each question that I ask is answered once, and nobody else gets my answer.
-   If a shutdown has no time for a question, its one reply says so. A shutdown takes up to 20 s to
-   get those replies out, and only cuts me off if I'm still sending then, or haven't taken them all.
+   If a shutdown has no time for a question, its one reply says so, and is never part of an answer.
+   A shutdown takes no requests from 10 s after the signal. If I keep reading, I get a reply to each
+   that it took and then `bye`, even if I'm still sending. I have up to 20 s to take them.
 5. A client that is slow, rude or gone doesn't hold up my answers.
 6. A log that can't have happened is refused, and never half used.
 7. No answer ever comes from an event whose line may have been cut.
 8. Other people's batches can't keep my few questions waiting.
+9. A follow's steps and totals are just what a replay from the start of the day gives, with none missed
+   or repeated, whichever pass supplied it and wherever the checkpoints fall.
+10. A follow agrees with `place` at every instant of its span.
+11. The memory that a connection can tie up is bounded, even if it never reads.
 
 ## Other rules that a user would notice
 - There's no sign-in, so anyone who can reach the port may ask.
@@ -54,4 +58,4 @@
   `TAG error the server is shutting down`. The server exits once everyone has had their replies and
   `bye`. Lines that it never read get no reply.
 - A shutdown needs the last 0.6 s of its 20 to exit, so clients are cut off after 19.4 s. One that
-  hasn't taken its replies gets no `bye`. One that has sent part of a line counts as still sending.
+  hasn't taken its replies gets no `bye`. One that has sent part of a line has until 10 s to end it.
