@@ -31,6 +31,7 @@ pub port Desk {
   return_spare_room(client: Int)
   tally() readonly -> Tally
   signal_time() readonly -> MonotonicTime?
+  is_closed() readonly -> Bool
 
   // The passes' side
   has_notice() readonly -> Bool
@@ -38,6 +39,7 @@ pub port Desk {
   note_signal(time: MonotonicTime)
   run_out_of_time()
   is_out_of_time() readonly -> Bool
+  close()
   deliver(replies: [Reply], tally: Tally)
 }
 
@@ -50,6 +52,7 @@ pub shared type State {
   latest_tally: Tally = Tally {},
   signaled_at: MonotonicTime? = none,
   has_time: Bool = true,  // Until a shutdown's grace is over.
+  takes_requests: Bool = true,
 }
   claim every client, outbox in @outboxes {
     client <= @last_client and every reply in outbox.items() { reply.ticket.client == client }
@@ -149,6 +152,8 @@ pub State is Desk {
 
   fn signal_time(self) -> MonotonicTime? { @signaled_at }
 
+  fn is_closed(self) -> Bool { not @takes_requests }
+
   fn has_notice(self) -> Bool {
     claim result == (@notices.size > 0)
 
@@ -169,6 +174,11 @@ pub State is Desk {
     claim result == not @has_time
 
     not @has_time
+  }
+
+  fn close(edit self) {
+    @takes_requests = false
+    for client, _ in @outboxes { reply_delivered.derive(client).wake_all() }
   }
 
   fn deliver(edit self, replies: [Reply], tally: Tally) {
@@ -199,7 +209,7 @@ pub unique type Client { pub readonly id: Int } cleanup Desk.leave(id)
 
 pub fn Client.new() -> Client { Client { id: Desk.join() } }
 
-// This is woken when the client gets a reply.
+// This is woken when the client gets a reply, and when the desk closes.
 pub fn Client.bell(self) -> tasks.Notify { reply_delivered.derive(@id) }
 
 pub fn Client.has_reply(self) -> Bool { Desk.has_reply(@id) }

@@ -21,8 +21,9 @@ claim never uses Desk.deliver except [runner.run_passes]
 claim never uses Desk.next_reply except [talk.handle_connection]
 claim never uses Desk.ask except [talk.handle_connection]
 
-// Nothing else can have questions refused.
+// Nothing else can have questions refused, or left unread.
 claim never uses Desk.run_out_of_time except [runner.time_the_grace]
+claim never uses Desk.close except [runner.time_the_grace]
 
 // Tells analysts which orders were waiting at any instant of a market's day.
 type Command =

@@ -373,15 +373,24 @@ fn read_during_shutdown(requests: Str, pause: Duration) -> Text {
 type BacklogSize = Int where 0 <= it <= 400
 type Seconds = Int where 0 <= it <= 19
 
-test "a client that reads at any time within the shutdown gets every reply, and then the goodbye" (
+test "a client that reads at any time within the shutdown gets a reply to all that was taken" (
   questions: BacklogSize,
   statuses: BacklogSize,
   pause: Seconds,
 ) {
-  requests = "q levels 12:00:00 100\n".repeat(questions) + "s status\n".repeat(5 * statuses)
+  requests = List.filled_by(questions + 5 * statuses, tag => {
+    if tag < questions { "{tag} levels 12:00:00 100\n" } else { "{tag} status\n" }
+  })
+
   with_server(deep_day(), () => {
-    lines = read_during_shutdown(requests, 1s * pause).lines()
-    expect lines.size == questions + 5 * statuses + 1 and lines.last() == "bye shutting down"
+    lines = read_during_shutdown(requests.join(""), 1s * pause).lines()
+    expect lines.last() == "bye shutting down"
+
+    // Unless the client was still holding the server up after 10 s, that's every request.
+    questions_taken = Desk.ask.calls.sum(call => call.args.tickets.size)
+    taken = if pause < 10 { requests.size } else { questions_taken + Desk.tally.calls.size }
+    tags = lines[..lines.size - 1].map(line => line.cut(' ').0.to_int() else panic("no tag"))
+    expect tags.sorted() == List.filled_by(taken, tag => Int(tag))
   })
 }
 
@@ -419,6 +428,27 @@ test "a shutdown ends in time, wherever its clients are stuck" {
     send_sigterm()
     expect since.exit_codes() == [0] and checkpoint().at - since.at <= 20_000
     expect send("cat", "") == "bye shutting down\n"
+  })
+}
+
+test "a shutdown takes requests for 10 s, and then says goodbye to a client that's still sending" {
+  with_server(small_day, () => {
+    // Ann is always partway through a line, and ends one every 3 s.
+    _ = send("ann", "0 place 09:")
+    since = checkpoint()
+    (_, received) = tasks.all(send_sigterm, () => {
+      var so_far = List<u8>()
+      for tag in 1..=4 {
+        so_far.extend(write_bytes_until("ann", "00:00 1\n{tag} place 09:", 3s, _ => false).bytes())
+      }
+
+      expect 10_000 <= checkpoint().at - since.at <= 10_500
+      Text(so_far.utf8_lossy())
+    })
+
+    refusals = [1, 2, 3].map(tag => "{tag} error the server is shutting down\n").join("")
+    expect received == "0 absent\n{refusals}bye shutting down\n"
+    expect since.exit_codes() == [0] and checkpoint().at - since.at <= 13_000
   })
 }
 
@@ -613,6 +643,15 @@ test "a line that's too long closes the connection" {
   with_server(small_day, () => {
     reply = write_bytes("ann", "x".repeat(300), 1s)
     expect reply.bytes() == "bye line too long\n" and reply.is_closed()
+  })
+}
+
+test "the longest line may come in two parts" {
+  tag = "q".repeat(256 - " place 09:00:00 1".size)
+  line = "{tag} place 09:00:00 1\r\n"
+  cut = each(255..=257)
+  with_server(small_day, () => {
+    expect send("ann", line[..cut]) == "" and send("ann", line[cut..]) == "{tag} absent\n"
   })
 }
 

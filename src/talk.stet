@@ -33,6 +33,9 @@ const light_share = 10
 const shutdown_time = 20s
 const time_to_exit = 400ms
 
+// A client that's silent for this long after a shutdown's goodbye has stopped sending.
+const last_silence = 500ms
+
 pub const options: listener.Options = listener.Options {
   files_per_connection: 0,
   memory_per_connection: 4 << 20,
@@ -153,6 +156,7 @@ fn Session.serve_requests(edit self, edit connection: Connection, day: Day) {
 
     if @open == 0 { connection.mark_idle() }  // Otherwise a shutdown waits for the replies.
 
+    if Desk.is_closed() { fail EndReason.draining }
     line = @read_line_unless_reply(edit connection) else continue
     request = protocol.parse(line) else return
     match request.command {
@@ -180,8 +184,29 @@ fn Session.read_line_unless_reply(edit self, edit connection: Connection) -> Lis
 
   // A client isn't idle while it's owed a reply, so its silence counts from the last one.
   connection.idle_timeout = if @open == 0 { options.idle_timeout } else { forever }
-  if @open == 0 { return connection.read_line(protocol.max_line_size) }
+  if @open == 0 {
+    @wait_for_line(edit connection)
+    return connection.read_line(protocol.max_line_size)
+  }
+
   connection.read_line_or(protocol.max_line_size, @client.bell(), () => @client.has_reply())
+}
+
+// Waits until there's a whole line, or too much for one. read_line would go on waiting once the
+// desk had closed, and read_line_or would count the client's silence from its last request.
+fn Session.wait_for_line(self, edit connection: Connection) {
+  longest = protocol.max_line_size + "\r".size
+  while not connection.buffered().has('\n') and connection.buffered_size() <= longest {
+    match connection.wait_for_more_input_or(
+      @client.bell(),
+      options.idle_timeout,
+      () => Desk.is_closed(),
+    ) {
+      :input => {}
+      :condition_met => fail EndReason.draining
+      :timed_out => fail EndReason.idle
+    }
+  }
 }
 
 // Questions that arrive together are handed over together. Otherwise a pass could set off with the
@@ -340,5 +365,17 @@ fn send_last_goodbye(socket: net.Conn) {
 
   now = Clock.monotonic()
   deadline = (Desk.signal_time() else now) + (shutdown_time - time_to_exit)
-  _ = tasks.uncanceled(deadline - now, () => Net.write(socket, "bye shutting down\n"))
+  tasks.uncanceled(deadline - now, () => {
+    if Net.write(socket, "bye shutting down\n") is :sent { discard_input(socket) }
+  })
+}
+
+// A client may go on sending until it has read as far as the goodbye. To close the connection
+// before then would reset it.
+fn discard_input(socket: net.Conn) {
+  Net.shutdown(socket)
+  var unwanted = List<u8>()
+  while tasks.limit_waits(last_silence, () => Net.read(socket, edit unwanted, 4096)) is :ok(_) {
+    unwanted.clear()
+  }
 }
