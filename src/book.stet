@@ -46,6 +46,8 @@ pub fn Book.new() -> Book {
 
 pub fn Book.size(self) -> Size { @orders.size }
 
+pub fn Book.get(self, id: OrderId) -> Order? { @orders.get(id) }
+
 pub fn Book.extent(self) -> Extent {
   Extent { orders: @size(), depth: max(@bids.level_count(), @asks.level_count()) }
 }
@@ -94,6 +96,12 @@ pub fn Book.levels(self, side: Side, depth: Size) -> List<Level> {
   claim replay.are_best_levels(result, waiting_after(@history), side, depth)
 
   if side is :buy { @bids.best(depth) } else { @asks.best(depth) }
+}
+
+// Returns the total of the others in a waiting order's line.
+pub fn Book.rest_of_line(self, waiting: Order) -> Total {
+  line = if waiting.side is :buy { @bids.total(waiting.price) } else { @asks.total(waiting.price) }
+  Total { orders: line.orders - 1, quantity: line.quantity - waiting.quantity }
 }
 
 // Returns none if no order with this id is waiting.

@@ -26,6 +26,12 @@ pub fn Ladder.new(side: Side) -> Ladder {
 
 pub fn Ladder.level_count(self) -> Size { @totals.size }
 
+pub fn Ladder.total(self, price: Price) -> Total {
+  claim result == @at(price)
+
+  @totals.get(price) else Total { orders: 0, quantity: 0 }
+}
+
 pub fn Ladder.add(edit self, price: Price, quantity: Quantity) {
   claim @side == old @side
   claim @at(price).orders == (old self).at(price).orders + 1

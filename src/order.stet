@@ -13,9 +13,13 @@ pub table Impossible | problem: Literal {
   trade_too_large    | "the trade is for more than the order has left"
 }
 
-pub fn Order.is_ahead_of(self, other: Order) -> Bool {
+pub fn Order.is_in_line_with(self, other: Order) -> Bool {
   // The price comes first since it seldom matches, where the side is a coin toss for the processor.
-  @price == other.price and @side == other.side and @in_line_since < other.in_line_since
+  @price == other.price and @side == other.side
+}
+
+pub fn Order.is_ahead_of(self, other: Order) -> Bool {
+  @is_in_line_with(other) and @in_line_since < other.in_line_since
 }
 
 // Returns what the event at `position` in the log leaves of an order, or none if it's gone.
