@@ -129,7 +129,7 @@ pub spec fn is_right(answer: Answer, asked: Question, events: [Event]) -> Bool {
 
 // The rules of the line, in a trader's words. They follow from `outcome`, and so are a check on it.
 
-spec fn grows_or_moves(order: Order, action: Action) -> Bool {
+pub spec fn grows_or_moves(order: Order, action: Action) -> Bool {
   action is :change(price, quantity) and (quantity > order.quantity or price != order.price)
 }
 
