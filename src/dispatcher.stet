@@ -3,7 +3,7 @@
 // Neither can starve the other or make it longer, because each has its own lanes, and both run in
 // every round.
 import ./day { Day }
-import ./pass { Reply, Ticket, are_right, effort_of, replies_to }
+import ./pass { Reply, Ticket, are_right, replies_to }
 import ./scheduler { Limits, Scheduler, Tally }
 
 pub type Queue = light | batch
@@ -114,11 +114,9 @@ fn catch_up(edit queue: Scheduler, work: Int, edit replies: List<Reply>) {
 
 // Runs one round of a queue, and returns its work as a number of events.
 fn run_and_measure(edit queue: Scheduler, edit replies: List<Reply>) -> Int {
-  replayed_before = queue.tally.replayed
-  reached = queue.run_round()
-  effort = reached.sum(reply => effort_of(reply.ticket, queue.day))
-  replies.append(reached)
-  queue.tally.replayed - replayed_before + effort * pass.events_per_effort
+  work_before = queue.work_done
+  replies.append(queue.run_round())
+  queue.work_done - work_before
 }
 
 // Gives up on every question that's waiting, and returns a refusal for each.

@@ -71,10 +71,16 @@ pub spec fn say_in_turn(lines: [List<u8>], events: [Event]) -> Bool {
 // Whether the line is a way to ask this question with this tag.
 pub spec fn asks(line: [u8], tag: [u8], asked: Question) -> Bool {
   words = line.word_list()
-  if words.size != 4 or words[0] != tag or time_in(words[2]) != asked.time { return false }
+  if words.size < 4 or words[0] != tag or time_in(words[2]) != asked.time { return false }
   if any byte in tag { not '!' <= byte <= '~' } { return false }
   match asked.subject {
-    :levels(depth) => words[1] == "levels" and number_in(words[3]) == depth
-    :place(id) => words[1] == "place" and number_in(words[3]) == id
+    :levels(depth) => words.size == 4 and words[1] == "levels" and number_in(words[3]) == depth
+    :place(id) => words.size == 4 and words[1] == "place" and number_in(words[3]) == id
+    :follow(span) => 6 <= words.size <= 7
+      and words[1] == "follow"
+      and time_in(words[3]) == span.to
+      and number_in(words[4]) == span.id
+      and number_in(words[5]) == span.count
+      and (if words.size == 7 { number_in(words[6]) == span.skip } else { span.skip == 0 })
   }
 }

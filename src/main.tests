@@ -5,6 +5,7 @@ import server/scenarios {
 }
 import ./dispatcher { Queue }
 import ./event { Event }
+import ./follow { Follow }
 import ./instant
 import ./ladder { Level }
 import ./model { Draft, FewIds, FewSizes }
@@ -29,10 +30,19 @@ const small_day = """
 
   """
 
-fn with_server(log: Str, scenario: fn()) {
+fn with_server(log: Str, scenario: fn()) { with_spacing(3, log, scenario) }
+
+fn with_spacing(spacing: Int, log: Str, scenario: fn()) {
   scenarios.run(
     main,
-    settings: ["serve", "--log", "day.log", "--listen", "127.0.0.1:8090", "--checkpoint-every=3"],
+    settings: [
+      "serve",
+      "--log",
+      "day.log",
+      "--listen",
+      "127.0.0.1:8090",
+      "--checkpoint-every={spacing}",
+    ],
     files: [("day.log", log.bytes)],
     scenario,
   )
@@ -94,6 +104,134 @@ test "a day with no events has an empty book" {
   })
 }
 
+const followed_day = """
+  09:30:00 add 1 buy 100 50
+  09:30:01 add 2 buy 100 30
+  09:30:02 add 3 buy 100 20
+  09:30:03 add 7 buy 100 40
+  09:30:04 add 4 buy 100 10
+  09:30:05 trade 1 20
+  09:30:06 change 2 100 25
+  09:30:07 change 3 100 60
+  09:30:08 change 7 100 40
+  09:30:09 trade 4 5
+  09:30:10 cancel 2
+  09:30:10 trade 1 30
+  09:30:10 trade 7 15
+  09:30:11 change 7 100 30
+  09:30:12 add 5 sell 100 10
+  09:30:13 trade 5 10
+  09:30:14 add 6 buy 101 8
+  09:30:15 change 7 101 20
+  09:30:16 change 7 101 12
+  09:30:17 change 6 99 3
+  09:30:18 trade 7 12
+  09:30:19 add 7 sell 105 9
+  09:30:19 cancel 7
+
+  """
+
+fn expect_follow(arguments: Str, totals: Str, ends: Str, steps: [Str]) {
+  reply = "q follow {totals} {ends}{steps.map(step => "; {step}").join("")}\n"
+  with_spacing(each(1, 50_000), followed_day, () => {
+    expect send("ann", "q follow {arguments}\n") == reply
+  })
+}
+
+test "a followed order joins the line and moves up" {
+  expect_follow(
+    "09:30:00 09:30:07 7 10",
+    "steps 4 filled 0 places-lost 0 traded-ahead 20 pulled-ahead 25 traded-behind 0",
+    "from absent to buy:100:40:2:55",
+    [
+      "09:30:03.000000000 7 added buy:100:40:3:100",
+      "09:30:05.000000000 1 traded buy:100:40:3:80",
+      "09:30:06.000000000 2 shrank buy:100:40:3:75",
+      "09:30:07.000000000 3 grew buy:100:40:2:55",
+    ],
+  )
+}
+
+test "a trade behind is a step, and so is each event at an instant, but not an empty change" {
+  expect_follow(
+    "09:30:07 09:30:10 7 10",
+    "steps 4 filled 15 places-lost 0 traded-ahead 30 pulled-ahead 25 traded-behind 5",
+    "from buy:100:40:2:55 to buy:100:25:0:0",
+    [
+      "09:30:09.000000000 4 traded-behind buy:100:40:2:55",
+      "09:30:10.000000000 2 cancelled buy:100:40:1:30",
+      "09:30:10.000000000 1 traded buy:100:40:0:0",
+      "09:30:10.000000000 7 traded buy:100:25:0:0",
+    ],
+  )
+}
+
+test "a followed order loses its place twice and is filled" {
+  expect_follow(
+    "09:30:10 09:30:18 7 10",
+    "steps 5 filled 12 places-lost 2 traded-ahead 0 pulled-ahead 8 traded-behind 0",
+    "from buy:100:25:0:0 to absent",
+    [
+      "09:30:11.000000000 7 grew buy:100:30:2:65",
+      "09:30:15.000000000 7 moved buy:101:20:1:8",
+      "09:30:16.000000000 7 shrank buy:101:12:1:8",
+      "09:30:17.000000000 6 moved buy:101:12:0:0",
+      "09:30:18.000000000 7 traded absent",
+    ],
+  )
+}
+
+test "a follow goes on when the id is used again" {
+  expect_follow(
+    "09:30:18 09:30:19 7 10",
+    "steps 2 filled 0 places-lost 0 traded-ahead 0 pulled-ahead 0 traded-behind 0",
+    "from absent to absent",
+    ["09:30:19.000000000 7 added sell:105:9:0:0", "09:30:19.000000000 7 cancelled absent"],
+  )
+}
+
+test "a follow's totals cover its span, whichever steps it lists" {
+  expect_follow(
+    "09:00:00 10:00:00 7 {each("0", "5 15", "1000 9223372036854775807")}",
+    "steps 15 filled 27 places-lost 2 traded-ahead 50 pulled-ahead 58 traded-behind 5",
+    "from absent to absent",
+    [],
+  )
+  expect_follow(
+    "09:00:00 10:00:00 7 2 6",
+    "steps 15 filled 27 places-lost 2 traded-ahead 50 pulled-ahead 58 traded-behind 5",
+    "from absent to absent",
+    ["09:30:10.000000000 1 traded buy:100:40:0:0", "09:30:10.000000000 7 traded buy:100:25:0:0"],
+  )
+}
+
+test "an empty span has no steps, and nor has an order that never came" {
+  expect_follow(
+    "09:30:10 09:30:10 7 5",
+    "steps 0 filled 0 places-lost 0 traded-ahead 0 pulled-ahead 0 traded-behind 0",
+    "from buy:100:25:0:0 to buy:100:25:0:0",
+    [],
+  )
+  expect_follow(
+    "09:00:00 10:00:00 99 5",
+    "steps 0 filled 0 places-lost 0 traded-ahead 0 pulled-ahead 0 traded-behind 0",
+    "from absent to absent",
+    [],
+  )
+}
+
+test "follows share a pass with levels and places, and each counts as one question" {
+  with_spacing(50_000, followed_day, () => {
+    requests = "a levels 09:30:05 1\nb follow 09:30:02 09:30:11 7 5\nc place 09:30:12 7\n"
+    expect send("ann", requests.repeat(3)).lines().map(line => Text(line[..1])).join("")
+      == "aaabbbccc"
+    expect send("ann", "s status\n").ends_with(" answered 9 passes 1 replayed 15\n")
+  })
+}
+
+const follow_advice =
+  "follow takes two times, an order's id, a count from 0 to 1000 and any steps to skip"
+
 test "a mistake in a request is explained, and the connection carries on" {
   (asked, advice) = each(
     ("levels 09:30:00", "levels takes a time and a depth from 1 to 10000"),
@@ -101,6 +239,14 @@ test "a mistake in a request is explained, and the connection carries on" {
     ("levels 09:30:00 10001", "levels takes a time and a depth from 1 to 10000"),
     ("levels 24:00:00 1", "a time is like 09:30:00 or 09:30:00.125"),
     ("place 09:30:00 -1", "place takes a time and an order's id"),
+    ("follow 09:30:11 09:30:10 7 5", "a follow's first time can't be after its second"),
+    ("follow 09:30:00 24:00:00 7 5", "a time is like 09:30:00 or 09:30:00.125"),
+    ("follow 09:30:00 09:30:10 7 1001", follow_advice),
+    ("follow 09:30:00 09:30:10 7", follow_advice),
+    ("follow 09:30:00 09:30:10 -7 5", follow_advice),
+    ("follow 09:30:00 09:30:10 7 5 -1", follow_advice),
+    ("follow 09:30:00 09:30:10 7 5 9223372036854775808", follow_advice),
+    ("follow 09:30:00 09:30:10 7 5 0 0", follow_advice),
     ("status please", "status takes nothing"),
   )
   with_server(small_day, () => {
@@ -164,6 +310,7 @@ type EarlyTime = Int where 0 <= it <= 12
 type Request =
   | levels(time: EarlyTime, depth: FewSizes)
   | place(time: EarlyTime, id: FewIds)
+  | follow(from: EarlyTime, length: EarlyTime, id: FewIds, count: FewIds, skip: FewSizes)
   | mistake
 
 // A request is written in two parts, and the second goes with whatever the client sends next.
@@ -186,12 +333,37 @@ fn exchange_for(request: Request, events: [Event]) -> (Text, Text) {
       own = "{order.side.name} price {order.price} quantity {order.quantity}"
       (line, "place {own} orders-ahead {ahead.orders} quantity-ahead {ahead.quantity}")
     }
+    :follow(from, length, id, count, skip) => {
+      span = Follow { to: from + length, id, count, skip: skip - 1 }
+      (follow_line(from, span), "follow {told_as(model.follow(events, from, span))}")
+    }
     :mistake => ("status now", "error status takes nothing")
   }
 }
 
 fn written(levels: [Level]) -> Text {
   levels.map(level => " {level.price}:{level.total.quantity}:{level.total.orders}").join("")
+}
+
+fn follow_line(from: Int, span: Follow) -> Text {
+  "follow {instant.format(from)} {instant.format(span.to)} {span.id} {span.count} {span.skip}"
+}
+
+fn told_as(story: model.Story) -> Text {
+  totals = story.totals
+  steps = story.steps.map(((time, who, what, spot)) => {
+    "; {instant.format(time)} {who} {what} {spot_text(spot)}"
+  })
+
+  "steps {totals.steps} filled {totals.filled} places-lost {totals.places_lost}"
+    + " traded-ahead {totals.traded_ahead} pulled-ahead {totals.pulled_ahead}"
+    + " traded-behind {totals.traded_behind}"
+    + " from {spot_text(story.from)} to {spot_text(story.to)}{steps.join("")}"
+}
+
+fn spot_text(spot: model.Spot?) -> Text {
+  (side, price, quantity, orders_ahead, quantity_ahead) = spot else return "absent"
+  "{side.name}:{price}:{quantity}:{orders_ahead}:{quantity_ahead}"
 }
 
 fn log_of(events: [Event]) -> Text { events.map(next => "{event.format(next)}\n").join("") }
@@ -244,6 +416,7 @@ test "whatever fifty questions ask of a small book, they replay no event twice" 
   requests = List.filled_by(50, n => match subjects[n % subjects.size] {
     (time, :levels(depth)) => "q levels {instant.format(time)} {depth}\n"
     (time, :place(id)) => "q place {instant.format(time)} {id}\n"
+    (time, :follow(span)) => "q {follow_line(min(time, span.to), span)}\n"
   })
 
   with_server(log_of(events), () => {
@@ -582,6 +755,16 @@ test "a connection is light if it sent up to ten together, however few of them a
     scenarios.wait(5s)
     expect Desk.ask.calls.map(call => call.args.queue).has(queue)
     expect Desk.ask.calls.all(call => call.args.queue == queue)
+  })
+}
+
+test "a follow that's still unread counts toward a light connection's ten" {
+  (count, queue) = each((5, Queue.light), (6, Queue.batch))
+  with_backlog(10s, model.deepening_day(10_000, 50_000), () => {
+    follows = "f follow 00:00:00 10:00:00 1 0\n".repeat(count)
+    _ = write_bytes("ann", "q levels 00:00:00 10000\n".repeat(5) + follows, 0s)
+    scenarios.wait(5s)
+    expect Desk.ask.calls.map(call => (call.args.tickets.size, call.args.queue)) == [(5, queue)]
   })
 }
 

@@ -1,12 +1,17 @@
 // One book that moves forward through the day, and answers the questions riding on it as it reaches
-// each one's time.
+// each one's time. A follow rides to the start of its span, and is then shown each event in it.
 import ./book { Book }
 import ./day { Day }
+import ./follow { Follow, Report }
 import ./question { Answer, Effort, Question }
 import ./replay
+import ./story
 
 // A replay of this many takes about as long as a unit of effort.
 pub const events_per_effort = 256
+
+// Showing an event to this many followers takes about as long as replaying it.
+const followers_per_event = 32
 
 pub type Positive = Int where it >= 1
 
@@ -16,6 +21,23 @@ pub data Reply { ticket: Ticket, answer: Answer }
 
 pub fn effort_of(ticket: Ticket, day: Day) -> Effort {
   question.effort(ticket.question.subject, day.largest)
+}
+
+// The positions of the checkpoints for the two ends of a follow.
+pub data Stretch { first: Size, last: Size }
+
+// What a question needs of a pass. `stop` is the position at its time.
+pub data Trip { stop: Size, effort: Effort, stretch: Stretch? = none }
+
+pub fn trip_for(ticket: Ticket, day: Day) -> Trip {
+  claim day.is_position_at(result.stop, ticket.question.time)
+  claim result.effort == effort_of(ticket, day)
+
+  trip = Trip { stop: day.position_at(ticket.question.time), effort: effort_of(ticket, day) }
+  :follow(asked) = ticket.question.subject else return trip
+  first = day.checkpoint_for(trip.stop).position
+  last = day.checkpoint_for(day.position_at(asked.to)).position
+  Trip { ..trip, stretch: Stretch { first, last } }
 }
 
 pub spec fn replies_to(ticket: Ticket, replies: [Reply]) -> Int {
@@ -31,6 +53,9 @@ pub spec fn are_right(replies: [Reply], day: Day) -> Bool {
 
 data Rider { ticket: Ticket, stop: Size }
 
+// A follow whose span began at position `start`, and ends at `stop`.
+data Follower { ticket: Ticket, span: Follow, start: Size, stop: Size, report: Report }
+
 pub type Pass {
   pub readonly number: ProofOnly<Int>,  // Passes are numbered in the order that they're made.
 
@@ -38,35 +63,55 @@ pub type Pass {
   // newer ones could keep a pass from ever reaching a late time, and from making way for another.
   seats: Size,
   book: Book = Book.new(),
-  riders: List<Rider> = [],   // The last is the next to be answered.
-  clients: Set<Int> = Set(),  // Everyone who has ever boarded.
+  riders: List<Rider> = [],        // The last is the next to be answered.
+  followers: List<Follower> = [],  // The last is the next to end.
+  clients: Set<Int> = Set(),       // Everyone who has ever boarded.
+  stretches: List<Stretch> = [],   // One for each follow that has.
 }
   claim every rider in @riders { @clients.has(rider.ticket.client) }
   claim every rider in @riders { @book.position <= rider.stop }
   claim every i in 0..@riders.size, j in i..@riders.size { @riders[i].stop >= @riders[j].stop }
+  claim every follower in @followers { @clients.has(follower.ticket.client) }
+  claim every follower in @followers { @book.position <= follower.stop }
+  claim every i in 0..@followers.size, j in i..@followers.size {
+    @followers[i].stop >= @followers[j].stop
+  }
+  claim every follower in @followers {
+    story.is_report(follower.report, follower.span, @book.history, follower.start)
+  }
   claim every method { @number == old @number and @seats <= old @seats }
 
-// Whether the book is this day's, and each rider's stop is at its question's time in this day.
+// Whether the book is this day's, and each question's positions are at its times in this day.
 pub spec fn Pass.is_through(self, day: Day) -> Bool {
   day.owns(@book)
     and every rider in @riders { day.is_position_at(rider.stop, rider.ticket.question.time) }
+    and every follower in @followers { follower.is_through(day) }
+}
+
+spec fn Follower.is_through(self, day: Day) -> Bool {
+  @ticket.question.subject == :follow(@span)
+    and day.is_position_at(@start, @ticket.question.time)
+    and day.is_position_at(@stop, @span.to)
 }
 
 // How many times this ticket is on board. A client may repeat a tag and a question.
 pub spec fn Pass.carries(self, ticket: Ticket) -> Int {
   @riders.count(rider => rider.ticket == ticket)
+    + @followers.count(follower => follower.ticket == ticket)
 }
 
 // The most work that the pass can still do, whoever joins it. A stride counts as 1, and an answer
-// as its effort. Each turn either answers a rider or moves on by a whole stride.
+// as its effort. Each turn gives an answer, begins a follow's span or moves on by a whole stride.
 pub spec fn Pass.work_left(self, day: Day, stride: Positive) -> Int {
   max(day.events.size - @book.position, 0) / stride
     + @riders.sum(rider => effort_of(rider.ticket, day))
+    + @followers.size
     + @seats
 }
 
-// What one turn did.
-pub data Turn { replayed: Size, reply: Reply? }
+// What some turns did. `work` is all of it, as the number of events that would take as long.
+pub data Progress { replayed: Int = 0, work: Int = 0 }
+pub data Turn { replayed: Size, work: Int, reply: Reply? }
 
 // A new pass is at the start of the day, so any question can join it until its first turn.
 pub fn Pass.new(number: ProofOnly<Int>, seats: Size) -> Pass {
@@ -75,7 +120,7 @@ pub fn Pass.new(number: ProofOnly<Int>, seats: Size) -> Pass {
   Pass { number, seats }
 }
 
-pub fn Pass.is_empty(self) -> Bool { @riders.is_empty() }
+pub fn Pass.is_empty(self) -> Bool { @riders.is_empty() and @followers.is_empty() }
 
 pub fn Pass.can_take(self, stop: Size, effort: Effort) -> Bool {
   @seats >= effort and @book.position <= stop
@@ -85,19 +130,22 @@ pub fn Pass.can_take(self, stop: Size, effort: Effort) -> Bool {
 pub fn Pass.comes_near(self, day: Day, stop: Size) -> Bool {
   start = day.checkpoint_for(stop).position
   if @book.position > start { return true }
+  if @stretches.any(stretch => stretch.first <= start <= stretch.last) { return true }
   riders_after_start = @riders.partition_point(rider => rider.stop >= start)
   nearest = @riders[..riders_after_start].last() else return false
   day.checkpoint_for(nearest.stop).position == start
 }
 
-// Adds a question that's to be answered at position `stop`, after any others for that position.
-pub fn Pass.board(edit self, take ticket: Ticket, stop: Size, effort: Effort) {
-  require @can_take(stop, effort)
+// Adds a question, after any others with the same stop.
+pub fn Pass.board(edit self, take ticket: Ticket, trip: Trip) {
+  require @can_take(trip.stop, trip.effort)
   claim every other: Ticket {
     @carries(other) == (old self).carries(other) + Int(other == old ticket)
   }
 
-  @seats -= effort
+  stop = trip.stop
+  @seats -= trip.effort
+  if trip.stretch is some(stretch) { @stretches.push(stretch) }
   @clients.add(ticket.client)
   @riders.insert(@riders.partition_point(rider => rider.stop > stop), Rider { ticket, stop })
 }
@@ -111,10 +159,12 @@ pub fn Pass.drop_clients(edit self, gone: Set<Int>) {
     if (old self).is_through(day) { @is_through(day) }
   }
 
-  if @clients.has_any(gone) { @riders.retain(rider => not gone.has(rider.ticket.client)) }
+  if not @clients.has_any(gone) { return }
+  @riders.retain(rider => not gone.has(rider.ticket.client))
+  @followers.retain(follower => not gone.has(follower.ticket.client))
 }
 
-// Takes one client's questions off, and returns them.
+// Takes one client's questions off, and returns them. A follow has to begin again elsewhere.
 pub fn Pass.withdraw(edit self, client: Int) -> List<Ticket> {
   claim every ticket: Ticket {
     result.count_of(ticket) == if ticket.client == client { (old self).carries(ticket) } else { 0 }
@@ -130,22 +180,31 @@ pub fn Pass.withdraw(edit self, client: Int) -> List<Ticket> {
 
   if not @clients.has(client) { return [] }
   tickets = @riders.filter(rider => rider.ticket.client == client).map(rider => rider.ticket)
+  begun =
+    @followers.filter(follower => follower.ticket.client == client).map(follower => follower.ticket)
   @riders.retain(rider => rider.ticket.client != client)
-  tickets
+  @followers.retain(follower => follower.ticket.client != client)
+  tickets + begun
 }
 
-// Returns a refusal for each rider.
+// Returns a refusal for each question.
 pub fn Pass.refusals(self) -> List<Reply> {
   claim every ticket: Ticket { replies_to(ticket, result) == @carries(ticket) }
   claim every reply in result { reply.answer is :refused }
 
   @riders.map(rider => Reply { ticket: rider.ticket, answer: :refused })
+    + @followers.map(follower => Reply { ticket: follower.ticket, answer: :refused })
 }
 
-// Takes turns until it has done a stride's worth of work, and returns how many events it replayed.
+// Takes turns until it has done a stride's worth of work.
 // Most answers are far quicker than a stride. With one turn each, a crowded pass would crawl while
 // the others replayed the day again and again for a few riders.
-pub fn Pass.take_turns(edit self, day: Day, stride: Positive, edit replies: List<Reply>) -> Int {
+pub fn Pass.take_turns(
+  edit self,
+  day: Day,
+  stride: Positive,
+  edit replies: List<Reply>,
+) -> Progress {
   require not @is_empty()
   proved require @is_through(day)
   claim @is_through(day)
@@ -158,21 +217,19 @@ pub fn Pass.take_turns(edit self, day: Day, stride: Positive, edit replies: List
 
   claim if are_right(old replies, day) { are_right(replies, day) }
 
-  var replayed = 0, effort = 0
-  while not @is_empty() and replayed + effort * events_per_effort < stride {
+  var done = Progress {}
+  while not @is_empty() and done.work < stride {
     turn = @take_turn(day, stride)
-    replayed += turn.replayed
-    if turn.reply is some(reply) {
-      effort += effort_of(reply.ticket, day)
-      replies.push(reply)
-    }
+    done.replayed += turn.replayed
+    done.work += turn.work
+    if turn.reply is some(reply) { replies.push(reply) }
   }
 
-  replayed
+  done
 }
 
-// Moves toward the next rider's stop, and answers that rider if it gets there. It skips to a
-// checkpoint if one is on the way, and then replays at most `stride` events.
+// Moves toward the next stop, and serves one question if it gets there. Unless a follow needs every
+// event, it skips to a checkpoint if one is on the way. Then it replays at most `stride` events.
 pub fn Pass.take_turn(edit self, day: Day, stride: Positive) -> Turn {
   require not @is_empty()
   proved require @is_through(day)
@@ -187,15 +244,54 @@ pub fn Pass.take_turn(edit self, day: Day, stride: Positive) -> Turn {
     replay.is_right(reply.answer, reply.ticket.question, day.events)
   }
 
-  stop = @riders[@riders.size - 1].stop
+  stop = @next_stop()
   checkpoint = day.checkpoint_for(stop)
-  if checkpoint.position > @book.position { @book = checkpoint }
+  if @followers.is_empty() and checkpoint.position > @book.position { @book = checkpoint }
 
   replayed = min(stop - @book.position, stride)
-  day.replay(edit @book, @book.position + replayed)
-  if @book.position < stop { return Turn { replayed, reply: none } }
+  @replay(day, @book.position + replayed)
+  work = replayed + replayed * @followers.size / followers_per_event
+  if @book.position < stop { return Turn { replayed, work, reply: none } }
 
-  Rider { ticket, .. } = @riders.remove(@riders.size - 1)
-  answer = question.answer(@book, ticket.question.subject)
-  Turn { replayed, reply: Reply { ticket, answer } }
+  if @riders.last() is some(rider) and rider.stop == stop {
+    effort = effort_of(rider.ticket, day)
+    Turn { replayed, work: work + effort * events_per_effort, reply: @serve_rider(day) }
+  } else {
+    Turn { replayed, work: work + events_per_effort, reply: @serve_follower() }
+  }
+}
+
+fn Pass.next_stop(self) -> Size {
+  follower = @followers.last() else return @riders[@riders.size - 1].stop
+  rider = @riders.last() else return follower.stop
+  min(rider.stop, follower.stop)
+}
+
+fn Pass.replay(edit self, day: Day, position: Size) {
+  if @followers.is_empty() { return day.replay(edit @book, position) }
+  while @book.position < position {
+    next = day.events[@book.position]
+    before = @book.get(next.id)
+    day.replay(edit @book, @book.position + 1)
+    for edit follower in @followers { follower.report.observe(follower.span, @book, next, before) }
+  }
+}
+
+// Returns none if the next rider is a follow, which becomes a follower instead.
+fn Pass.serve_rider(edit self, day: Day) -> Reply? {
+  Rider { ticket, stop: start } = @riders.remove(@riders.size - 1)
+  :follow(span) = ticket.question.subject else {
+    answer = question.answer(@book, ticket.question.subject)
+    return Reply { ticket, answer }
+  }
+
+  stop = day.position_at(span.to)
+  at = @followers.partition_point(follower => follower.stop > stop)
+  @followers.insert(at, Follower { ticket, span, start, stop, report: Report.new(span, @book) })
+  none
+}
+
+fn Pass.serve_follower(edit self) -> Reply {
+  Follower { ticket, report, .. } = @followers.remove(@followers.size - 1)
+  Reply { ticket, answer: :follow(Box.of(report)) }
 }

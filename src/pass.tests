@@ -1,7 +1,10 @@
 import ./model { counting_day, deepening_day }
 
 fn Pass.ask(edit self, client: Int, time: Int) {
-  @board(Ticket { client, tag: "", question: Question { time, subject: :place(1) } }, time, 1)
+  @board(
+    Ticket { client, tag: "", question: Question { time, subject: :place(1) } },
+    Trip { stop: time, effort: 1 },
+  )
 }
 
 // Runs the pass to its end. Returns each reply's client and quantity, and the events replayed.
@@ -34,7 +37,7 @@ test "a question can join a moving pass until its time has gone by" {
   day = counting_day(100, 1000)
   var pass = Pass.new(proof_only(1), 9)
   pass.ask(0, 90)
-  expect pass.take_turn(day, 40) == Turn { replayed: 40, reply: none }
+  expect pass.take_turn(day, 40) == Turn { replayed: 40, work: 40, reply: none }
   expect pass.can_take(40, 1) and not pass.can_take(39, 1)
 
   pass.ask(1, 40)
@@ -53,7 +56,7 @@ test "a slow question takes a seat for each unit of its effort, as soon as it jo
   day = deepening_day(500, 1000)
   var pass = Pass.new(proof_only(1), 9)
   slow = Ticket { client: 0, tag: "", question: Question { time: 1, subject: :levels(500) } }
-  pass.board(slow, 1, effort_of(slow, day))
+  pass.board(slow, trip_for(slow, day))
   expect pass.can_take(1, 4) and not pass.can_take(1, 5)
   expect pass.take_turn(day, 10).reply is not none and pass.seats == 4
 }
@@ -71,7 +74,31 @@ test "a stride's worth of work is many quick answers, or one slow one" {
   day = deepening_day(2000, 5000)
   var pass = Pass.new(proof_only(1), 10_000), replies = List<Reply>()
   ticket = Ticket { client: 0, tag: "", question: Question { time: 1, subject: :levels(depth) } }
-  for _ in 0..20 { pass.board(ticket, 1, effort_of(ticket, day)) }
-  expect pass.take_turns(day, stride, edit replies) == 1
+  for _ in 0..20 { pass.board(ticket, trip_for(ticket, day)) }
+  expect pass.take_turns(day, stride, edit replies).replayed == 1
   expect replies.size == answered
+}
+
+fn Pass.follow(edit self, client: Int, from: Int, to: Int) {
+  asked = Question { time: from, subject: :follow(Follow { to, id: 1, count: 0 }) }
+  @board(Ticket { client, tag: "", question: asked }, Trip { stop: from, effort: 1 })
+}
+
+test "a pass skips to a checkpoint between follows, but never during one" {
+  var pass = Pass.new(proof_only(1), 9)
+  for (from, to) in [(25, 45), (30, 50), (85, 90)] { pass.follow(0, from, to) }
+  pass.ask(1, 42)
+  expect pass.finish(counting_day(100, 20)) == ([(1, 42)], 30 + 10)
+}
+
+test "a follow that has begun can be dropped, withdrawn or refused" {
+  day = counting_day(100, 20)
+  var pass = Pass.new(proof_only(1), 9)
+  for client in 0..3 { pass.follow(client, 0, 90) }
+  for _ in 0..5 { expect pass.take_turn(day, 10).reply is none }
+  expect pass.followers.size == 3 and pass.book.position == 20
+
+  pass.drop_clients(Set.of([0]))
+  expect pass.withdraw(1).map(ticket => ticket.client) == [1]
+  expect pass.refusals().map(reply => (reply.ticket.client, reply.answer)) == [(2, :refused)]
 }

@@ -1,7 +1,9 @@
 // What a client and the server say to each other. Each request is one line that begins with a tag
 // of the client's choosing, and its reply is one line that begins with the same tag.
+import ./book { Place }
 import ./day { Day }
 import ./event
+import ./follow { Count, Follow, Report, max_count }
 import ./grammar { asks }
 import ./instant
 import ./ladder { Level }
@@ -9,6 +11,11 @@ import ./question { Answer, Depth, Question, Subject, max_depth }
 import ./scheduler { Tally }
 
 pub const max_line_size = 256
+
+const time_advice = "a time is like 09:30:00 or 09:30:00.125"
+
+const follow_advice =
+  "follow takes two times, an order's id, a count from 0 to {max_count} and any steps to skip"
 
 pub data Request { tag: Text, command: Command }
 pub type Command = ask(Question) | status | mistake(advice: Text)
@@ -32,6 +39,9 @@ pub fn parse(line: [u8]) -> Request? {
     ("levels", _) => :mistake("levels takes a time and a depth from 1 to {max_depth}")
     ("place", [time, id]) if event.parse_id(id) is some(n) => ask_at(time, :place(n))
     ("place", _) => :mistake("place takes a time and an order's id")
+    ("follow", [from, to, id, count]) => ask_to_follow(from, to, id, count, "0")
+    ("follow", [from, to, id, count, skip]) => ask_to_follow(from, to, id, count, skip)
+    ("follow", _) => :mistake(follow_advice)
     ("status", []) => :status
     ("status", _) => :mistake("status takes nothing")
     else => return none
@@ -42,15 +52,36 @@ pub fn parse(line: [u8]) -> Request? {
 
 // Whether a line that hasn't been read yet is meant as a question.
 pub fn is_question(line: [u8]) -> Bool {
-  line.words().get(1) is some(verb) and (verb == "levels" or verb == "place")
+  line.words().get(1) is some(verb) and (verb == "levels" or verb == "place" or verb == "follow")
 }
 
 fn parse_depth(text: Str) -> Depth? { Depth.of(try text.parse_digits(10)) }
 
 fn ask_at(time_text: Str, subject: Subject) -> Command {
-  time = instant.parse(time_text) else return :mistake("a time is like 09:30:00 or 09:30:00.125")
+  time = instant.parse(time_text) else return :mistake(time_advice)
   :ask(Question { time, subject })
 }
+
+fn ask_to_follow(
+  from_text: Str,
+  to_text: Str,
+  id_text: Str,
+  count_text: Str,
+  skip_text: Str,
+) -> Command {
+  from = instant.parse(from_text) else return :mistake(time_advice)
+  to = instant.parse(to_text) else return :mistake(time_advice)
+  id = event.parse_id(id_text) else return :mistake(follow_advice)
+  count = parse_count(count_text) else return :mistake(follow_advice)
+  skip = event.parse_id(skip_text) else return :mistake(follow_advice)
+  if from > to {
+    return :mistake("a follow's first time can't be after its second")
+  }
+
+  :ask(Question { time: from, subject: :follow(Follow { to, id, count, skip }) })
+}
+
+fn parse_count(text: Str) -> Count? { Count.of(try text.parse_digits(10)) }
 
 pub fn status_line(tag: Str, day: Day, tally: Tally) -> Text {
   sizes = "events {day.events.size} checkpoints {day.checkpoints.size}"
@@ -69,6 +100,7 @@ pub fn answer_line(tag: Str, answer: Answer) -> Text {
       "{tag} place {order} {ahead}\n"
     }
     :absent => "{tag} absent\n"
+    :follow(report) => "{tag} follow {report_text(report.value)}\n"
     :refused => "{tag} error the server is shutting down\n"
   }
 }
@@ -80,4 +112,22 @@ fn levels_text(levels: [Level]) -> Text {
   }
 
   text
+}
+
+fn report_text(report: Report) -> Text {
+  totals = report.totals
+  var text = "steps {totals.steps} filled {totals.filled} places-lost {totals.places_lost}"
+  text.add(" traded-ahead {totals.traded_ahead} pulled-ahead {totals.pulled_ahead}")
+  text.add(" traded-behind {totals.traded_behind}")
+  text.add(" from {place_text(report.from)} to {place_text(report.to)}")
+  for step in report.listed {
+    text.add("; {instant.format(step.time)} {step.who} {step.what.word} {place_text(step.place)}")
+  }
+
+  text
+}
+
+fn place_text(place: Place?) -> Text {
+  Place { order, ahead } = place else return "absent"
+  "{order.side.name}:{order.price}:{order.quantity}:{ahead.orders}:{ahead.quantity}"
 }

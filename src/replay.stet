@@ -5,6 +5,7 @@ import ./event { Action, Event, OrderId, Price, Side }
 import ./ladder { Level, Total }
 import ./order { Order }
 import ./question { Answer, Question, Subject }
+import ./story
 
 // Returns the orders that are waiting after these events, by id.
 pub spec fn waiting_after(events: [Event]) -> SpecMap<OrderId, Order> {
@@ -118,12 +119,19 @@ pub spec fn is_answer(answer: Answer, subject: Subject, waiting: SpecMap<OrderId
       and are_best_levels(asks, waiting, :sell, depth)
     :place(id) if waiting.has(id) => answer is :place(place) and is_place_of(place, waiting, id)
     :place(_) => answer is :absent
+    :follow(_) => false  // No one instant answers it.
   }
 }
 
-// Whether a replay of `events` from the start, up to the question's time, gives this answer.
+// Whether a replay of `events` from the start gives this answer.
 pub spec fn is_right(answer: Answer, asked: Question, events: [Event]) -> Bool {
   opaque
+  if asked.subject is :follow(span) {
+    start = Size.of(events.filter(past => past.time <= asked.time).size) else return false
+    return answer is :follow(report)
+      and story.is_report(report.value, span, events.filter(past => past.time <= span.to), start)
+  }
+
   is_answer(answer, asked.subject, waiting_after(events.filter(past => past.time <= asked.time)))
 }
 

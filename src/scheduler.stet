@@ -5,8 +5,8 @@
 part proofs/scheduler
 
 import ./day { Day }
-import ./pass { Pass, Positive, Reply, Ticket, are_right, effort_of, replies_to }
-import ./question { Effort }
+import ./pass { Pass, Positive, Reply, Ticket, Trip, are_right, replies_to }
+import ./question
 
 const least_seats = 10_000
 
@@ -30,6 +30,7 @@ pub type Scheduler {
   limits: Limits,
   passes: List<Pass> = [],  // Oldest first. The first `lanes` of them are running.
   pub readonly tally: Tally = Tally {},
+  pub readonly work_done: Int = 0,  // As the number of events that would take as long to replay.
 }
   claim every pass in @passes { pass.is_through(@day) and not pass.is_empty() }
   claim every i in 0..@passes.size, j in i..@passes.size { @passes[i].number <= @passes[j].number }
@@ -89,13 +90,12 @@ pub fn Scheduler.ask(edit self, take ticket: Ticket) {
     unanswered(@passes, other) == unanswered(old @passes, other) + Int(other == old ticket)
   }
 
-  stop = @day.position_at(ticket.question.time)
-  effort = effort_of(ticket, @day)
-  if @pass_to_join(stop, effort) is some(at) { return @passes[at].board(ticket, stop, effort) }
+  trip = pass.trip_for(ticket, @day)
+  if @pass_to_join(trip) is some(at) { return @passes[at].board(ticket, trip) }
 
   @tally.passes += 1
-  var fresh = Pass.new(proof_only(@tally.passes), max(@limits.seats, effort))
-  fresh.board(ticket, stop, effort)
+  var fresh = Pass.new(proof_only(@tally.passes), max(@limits.seats, trip.effort))
+  fresh.board(ticket, trip)
   @passes.push(fresh)
 }
 
@@ -109,12 +109,18 @@ pub fn Scheduler.ask_all(edit self, tickets: [Ticket]) {
     @owes(ticket) == (old self).owes(ticket) + tickets.count_of(ticket)
   }
 
-  for ticket in tickets { @ask(ticket) }
+  // Follows go first, from the earliest, so that the questions in a span find its pass.
+  follows = tickets.filter(ticket => ticket.question.subject is :follow(_))
+  for ticket in follows.sorted_by(each => each.question.time) { @ask(ticket) }
+  for ticket in tickets {
+    if ticket.question.subject is not :follow(_) { @ask(ticket) }
+  }
 }
 
 // Returns none if the question should have a new pass. It prefers a pass whose work it can share,
 // then a new one that can start at once, and then any that hasn't gone by.
-fn Scheduler.pass_to_join(self, stop: Size, effort: Effort) -> Size? {
+fn Scheduler.pass_to_join(self, trip: Trip) -> Size? {
+  Trip { stop, effort, .. } = trip
   sharing = @find_pass(pass => pass.can_take(stop, effort) and pass.comes_near(@day, stop))
   if sharing is not none or @passes.size < @limits.lanes { return sharing }
   @find_pass(pass => pass.can_take(stop, effort))
@@ -218,7 +224,9 @@ pub fn Scheduler.run_round(edit self) -> List<Reply> {
       unanswered(@passes, ticket) == unanswered(old @passes, ticket) - replies_to(ticket, replies)
     }
 
-    @tally.replayed += @passes[at].take_turns(@day, @limits.stride, edit replies)
+    done = @passes[at].take_turns(@day, @limits.stride, edit replies)
+    @tally.replayed += done.replayed
+    @work_done += done.work
   }
 
   // The oldest pass has come closer, and it's among those up to `last` if any is.

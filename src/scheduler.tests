@@ -1,3 +1,4 @@
+import ./follow { Follow }
 import ./model { Draft, FewEvents, FewIds, counting_day, day_of, deepening_day }
 import ./question { Question, Subject, max_depth }
 
@@ -22,6 +23,8 @@ fn expect_true_to_replay(day: Day, reply: Reply) {
       expect place.order.quantity == order.quantity and place.ahead == ahead
     }
     (:place(id), answer) => expect answer == :absent and plain.place(id) is none
+    (:follow(span), answer) => expect answer is :follow(report)
+      and model.story_in(report.value) == model.follow(day.events, reply.ticket.question.time, span)
   }
 }
 
@@ -31,6 +34,7 @@ type Percent = Int where 0 <= it <= 100
 type Step =
   | levels(client: Few, when: Percent, depth: Few)
   | place(client: Few, when: Percent, id: FewIds)
+  | follow(client: Few, when: Percent, length: Percent, id: FewIds)
   | round
   | leave(client: Few)
 
@@ -42,19 +46,22 @@ test "whatever the order of arrivals, turns and departures, each question gets i
   stride: Few,
   steps: List<Step>,
 ) {
-  day = day_of(drafts, spacing)
-  var scheduler = Scheduler.new(day, Limits { lanes, seats, stride })
+  // A follow takes 17 seats, so it needs the larger passes to share one.
+  (day, scale) = each((day_of(drafts, spacing), 1), (model.busy_day_of(drafts, spacing), 30))
+  var scheduler = Scheduler.new(day, Limits { lanes, seats: seats * scale, stride })
   var unanswered = List<Ticket>()
-  for number, step in steps + List.filled(steps.size * (drafts.size + 1), Step.round) {
+  for number, step in steps + List.filled(steps.size * (drafts.size + 2), Step.round) {
     match step {
-      :levels(client, when, _) | :place(client, when, _) => {
+      :levels(client, when, _) | :place(client, when, _) | :follow(client, when, _, _) => {
+        time = (drafts.size / 2 + 2) * when / 100
         subject: Subject = match step {
           :levels(_, _, depth) => :levels(depth)
           :place(_, _, id) => :place(id)
+          :follow(_, _, length, id) =>
+            :follow(Follow { to: time + drafts.size * length / 100, id, count: 9 })
           else => panic("not a question")
         }
 
-        time = (drafts.size / 2 + 2) * when / 100
         ticket = Ticket { client, tag: "{number}", question: Question { time, subject } }
         unanswered.push(ticket)
         scheduler.ask(ticket)
@@ -166,4 +173,22 @@ test "a question that's too slow for any pass's seats gets a pass to itself" {
 test "a pass through a long day has more seats" {
   (events, seats) = each((0, 10_000), (2_560_000, 10_000), (25_600_000, 100_000))
   expect Limits.for_events(events).seats == seats
+}
+
+fn follow_ticket(from: Int, to: Int, tag: Str = "") -> Ticket {
+  subject: Subject = :follow(Follow { to, id: 1, count: 0 })
+  Ticket { client: 0, tag, question: Question { time: from, subject } }
+}
+
+test "questions in a follow's span share its pass, even if they come just before it" {
+  day = counting_day(1000, 100)
+  var scheduler = Scheduler.new(day, Limits {})
+  scheduler.ask_all([
+    ticket_at(450),
+    follow_ticket(350, 850),
+    ticket_at(820),
+    follow_ticket(150, 550),
+  ])
+  expect scheduler.finish().size == 4
+  expect scheduler.tally == Tally { passes: 1, answered: 4, replayed: 750 }
 }

@@ -16,6 +16,7 @@ import ./question { Question }
 // others.
 const max_load = 10_000
 const levels_per_weight = 5
+const steps_per_weight = 5
 
 // Nor is it read while it has this many, unless it can borrow the desk's spare room. The more that
 // the server takes in, the more of them share a pass. But if every connection could have ten times
@@ -62,6 +63,7 @@ fn weight(asked: Question, largest: Extent) -> Int {
     :levels(depth) => question.levels_listed(depth, largest).ceil_div(levels_per_weight)
     // However slow they are, the usual share has to fit, or hundreds couldn't share a pass.
     :place(_) => min(question.effort(asked.subject, largest), max_load / usual_share)
+    :follow(span) => max(span.count.ceil_div(steps_per_weight), max_load / usual_share)
   }
 }
 

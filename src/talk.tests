@@ -1,3 +1,4 @@
+import ./follow { Follow }
 import ./question { Subject }
 
 with Desk = desk.State.new()
@@ -20,6 +21,9 @@ test "a connection has room for fewer questions if they're deep or slow" {
     (Subject.place(1), 25_000, 100, 10_000),
     (Subject.place(1), 100_000, 100, 2500),
     (Subject.place(1), 3_000_000, 100, 1000),
+    (Subject.follow(Follow { to: 0, id: 1, count: 0 }), 100, 100, 1000),
+    (Subject.follow(Follow { to: 0, id: 1, count: 20 }), 3_000_000, 100, 1000),
+    (Subject.follow(Follow { to: 0, id: 1, count: 1000 }), 100, 100, 50),
   )
   var session = new_session(Extent { orders, depth })
   expect session.fill(subject) == room
