@@ -23,11 +23,14 @@ pub fn effort_of(ticket: Ticket, day: Day) -> Effort {
   question.effort(ticket.question.subject, day.largest)
 }
 
-// The positions of the checkpoints for the two ends of a follow.
+// A follow is long if it goes by a checkpoint, so that its pass can't skip there. These are the
+// positions of the checkpoints for its two ends.
 pub data Stretch { first: Size, last: Size }
 
 // What a question needs of a pass. `stop` is the position at its time.
 pub data Trip { stop: Size, effort: Effort, stretch: Stretch? = none }
+
+pub fn Trip.is_long(self) -> Bool { @stretch is not none }
 
 pub fn trip_for(ticket: Ticket, day: Day) -> Trip {
   claim day.is_position_at(result.stop, ticket.question.time)
@@ -37,7 +40,7 @@ pub fn trip_for(ticket: Ticket, day: Day) -> Trip {
   :follow(asked) = ticket.question.subject else return trip
   first = day.checkpoint_for(trip.stop).position
   last = day.checkpoint_for(day.position_at(asked.to)).position
-  Trip { ..trip, stretch: Stretch { first, last } }
+  if first == last { trip } else { Trip { ..trip, stretch: Stretch { first, last } } }
 }
 
 pub spec fn replies_to(ticket: Ticket, replies: [Reply]) -> Int {
@@ -66,7 +69,7 @@ pub type Pass {
   riders: List<Rider> = [],        // The last is the next to be answered.
   followers: List<Follower> = [],  // The last is the next to end.
   clients: Set<Int> = Set(),       // Everyone who has ever boarded.
-  stretches: List<Stretch> = [],   // One for each follow that has.
+  stretches: List<Stretch> = [],   // One for each long follow that has.
 }
   claim every rider in @riders { @clients.has(rider.ticket.client) }
   claim every rider in @riders { @book.position <= rider.stop }
@@ -122,6 +125,8 @@ pub fn Pass.new(number: ProofOnly<Int>, seats: Size) -> Pass {
 
 pub fn Pass.is_empty(self) -> Bool { @riders.is_empty() and @followers.is_empty() }
 
+pub fn Pass.is_long(self) -> Bool { not @stretches.is_empty() }
+
 pub fn Pass.can_take(self, stop: Size, effort: Effort) -> Bool {
   @seats >= effort and @book.position <= stop
 }
@@ -134,6 +139,12 @@ pub fn Pass.comes_near(self, day: Day, stop: Size) -> Bool {
   riders_after_start = @riders.partition_point(rider => rider.stop >= start)
   nearest = @riders[..riders_after_start].last() else return false
   day.checkpoint_for(nearest.stop).position == start
+}
+
+// Whether a quick question would have to sit through other clients' follows, where a pass of its
+// own would skip to a checkpoint.
+pub fn Pass.would_hold_up(self, day: Day, client: Int, stop: Size) -> Bool {
+  @is_long() and not @clients.has(client) and @book.position < day.checkpoint_for(stop).position
 }
 
 // Adds a question, after any others with the same stop.

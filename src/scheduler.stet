@@ -1,7 +1,7 @@
 // Decides which pass each question rides on, and which passes run.
 //
 // Nothing starves, because a question never moves to another of these passes, a pass does a limited
-// amount of work whoever joins it, and passes run in the order that they were made.
+// amount of work whoever joins it, and the oldest pass is always running.
 part proofs/scheduler
 
 import ./day { Day }
@@ -28,7 +28,7 @@ pub data Tally { passes: Int = 0, answered: Int = 0, replayed: Int = 0 }
 pub type Scheduler {
   pub readonly day: read Day,
   limits: Limits,
-  passes: List<Pass> = [],  // Oldest first. The first `lanes` of them are running.
+  passes: List<Pass> = [],  // Oldest first.
   pub readonly tally: Tally = Tally {},
   pub readonly work_done: Int = 0,  // As the number of events that would take as long to replay.
 }
@@ -91,7 +91,7 @@ pub fn Scheduler.ask(edit self, take ticket: Ticket) {
   }
 
   trip = pass.trip_for(ticket, @day)
-  if @pass_to_join(trip) is some(at) { return @passes[at].board(ticket, trip) }
+  if @pass_to_join(ticket.client, trip) is some(at) { return @passes[at].board(ticket, trip) }
 
   @tally.passes += 1
   var fresh = Pass.new(proof_only(@tally.passes), max(@limits.seats, trip.effort))
@@ -109,28 +109,68 @@ pub fn Scheduler.ask_all(edit self, tickets: [Ticket]) {
     @owes(ticket) == (old self).owes(ticket) + tickets.count_of(ticket)
   }
 
-  // Follows go first, from the earliest, so that the questions in a span find its pass.
-  follows = tickets.filter(ticket => ticket.question.subject is :follow(_))
-  for ticket in follows.sorted_by(each => each.question.time) { @ask(ticket) }
+  // Long follows go first, from the earliest, so that the questions in a span find its pass.
+  long = tickets.filter(ticket => is_long(ticket, @day))
+  for ticket in long.sorted_by(each => each.question.time) { @ask(ticket) }
   for ticket in tickets {
-    if ticket.question.subject is not :follow(_) { @ask(ticket) }
+    if not is_long(ticket, @day) { @ask(ticket) }
   }
 }
 
-// Returns none if the question should have a new pass. It prefers a pass whose work it can share,
-// then a new one that can start at once, and then any that hasn't gone by.
-fn Scheduler.pass_to_join(self, trip: Trip) -> Size? {
-  Trip { stop, effort, .. } = trip
-  sharing = @find_pass(pass => pass.can_take(stop, effort) and pass.comes_near(@day, stop))
-  if sharing is not none or @passes.size < @limits.lanes { return sharing }
-  @find_pass(pass => pass.can_take(stop, effort))
+fn is_long(ticket: Ticket, day: Day) -> Bool {
+  ticket.question.subject is :follow(_) and pass.trip_for(ticket, day).is_long()
 }
 
-// Looks among the running passes, and then at the newest. A backlog can have thousands between
-// those, but each was too full for the question that the next was made for.
-fn Scheduler.find_pass(self, is_suitable: fn(Pass) -> Bool) -> Size? {
-  if @passes.first_items(@limits.lanes).find_where(is_suitable) is some(at) { return at }
-  if is_suitable(try @passes.last()) { @passes.size - 1 } else { none }
+// Returns none if the question should have a new pass. It prefers a pass whose work it can share,
+// then a new one that can start at once, and then any of its own kind that hasn't gone by.
+fn Scheduler.pass_to_join(self, client: Int, trip: Trip) -> Size? {
+  // A long follow never slows down a pass that was made for quick questions.
+  claim if result is some(at) and trip.is_long() { @passes[at].is_long() }
+
+  // It looks among the running passes, and then at the newest of its kind. A backlog can have
+  // thousands between those, but each was too full for the question that the next was made for.
+  running = @running()
+  if running.first_where(at => @can_share(@passes[at], client, trip)) is some(at) { return at }
+  newest = @passes.find_last_where(pass => pass.is_long() == trip.is_long())
+  if newest is some(at) and @can_share(@passes[at], client, trip) { return at }
+
+  if @has_lane(running, trip.is_long()) { return none }
+  if running.first_where(at => is_open_to(@passes[at], trip)) is some(at) { return at }
+  if is_open_to(@passes[try newest], trip) { newest } else { none }
+}
+
+fn Scheduler.can_share(self, pass: Pass, client: Int, trip: Trip) -> Bool {
+  suits = if trip.is_long() {
+    pass.is_long()
+  } else {
+    not pass.would_hold_up(@day, client, trip.stop)
+  }
+
+  suits and pass.can_take(trip.stop, trip.effort) and pass.comes_near(@day, trip.stop)
+}
+
+fn is_open_to(pass: Pass, trip: Trip) -> Bool {
+  pass.is_long() == trip.is_long() and pass.can_take(trip.stop, trip.effort)
+}
+
+// Returns where the passes that have a lane are. A pass keeps its lane until it's finished.
+fn Scheduler.running(self) -> List<Size> {
+  claim @passes.is_empty() or result.first() == 0
+  claim result.size <= @limits.lanes and every at in result { at < @passes.size }
+
+  var running = List<Size>()
+  for at, pass in @passes {
+    if running.size == @limits.lanes { break }
+    if @has_lane(running, pass.is_long()) { running.push(at) }
+  }
+
+  running
+}
+
+// Long passes may only have half of the lanes, or a quick question would wait for one to end.
+fn Scheduler.has_lane(self, running: [Size], is_long: Bool) -> Bool {
+  running.size < @limits.lanes
+    and (not is_long or 2 * running.count(at => @passes[at].is_long()) < @limits.lanes)
 }
 
 // Forgets the questions of clients that have gone.
@@ -178,8 +218,8 @@ pub fn Scheduler.withdraw(edit self, client: Int, leaves_running: Bool) -> List<
   claim every ticket: Ticket { ticket.client == client or result.count_of(ticket) == 0 }
 
   var tickets = List<Ticket>()
-  first = if leaves_running { min(@limits.lanes, @passes.size) } else { 0 }
-  for at in first..@passes.size {
+  running = @running()
+  for at in 0..@passes.size {
     invariant have_lost_no_ground(@passes, old @passes, @day, @limits.stride)
     invariant every ticket: Ticket {
       unanswered(@passes, ticket) == unanswered(old @passes, ticket) - tickets.count_of(ticket)
@@ -187,6 +227,7 @@ pub fn Scheduler.withdraw(edit self, client: Int, leaves_running: Bool) -> List<
 
     invariant every ticket: Ticket { ticket.client == client or tickets.count_of(ticket) == 0 }
 
+    if leaves_running and running.has(at) { continue }
     tickets.append(@passes[at].withdraw(client))
   }
 
@@ -214,9 +255,10 @@ pub fn Scheduler.run_round(edit self) -> List<Reply> {
   claim are_right(result, @day)
 
   var replies = List<Reply>()
-  for at in 0..min(@passes.size, @limits.lanes) {
+  running = @running()
+  for lane, at in running {
     invariant have_lost_no_ground(@passes, old @passes, @day, @limits.stride)
-    invariant at == 0
+    invariant lane == 0
       or @passes[0].work_left(@day, @limits.stride)
         < (old @passes)[0].work_left(@day, @limits.stride)
     invariant are_right(replies, @day)

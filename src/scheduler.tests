@@ -192,3 +192,56 @@ test "questions in a follow's span share its pass, even if they come just before
   expect scheduler.finish().size == 4
   expect scheduler.tally == Tally { passes: 1, answered: 4, replayed: 750 }
 }
+
+test "other clients' long follows cost a quick question no rounds, whenever they come" {
+  day = counting_day(1000, 100)
+  var scheduler = Scheduler.new(day, Limits { stride: 10 }), rounds = 0
+  for _ in 0..each(0, 1, 20) {
+    scheduler.ask(follow_ticket(0, 1000))
+    for _ in 0..3 { _ = scheduler.run_round() }
+  }
+
+  scheduler.ask(Ticket { ..ticket_at(950, "look"), client: 1 })
+  loop {
+    for from in [0, 900, 949] { scheduler.ask(follow_ticket(from, 1000)) }
+    rounds += 1
+    if scheduler.run_round().any(reply => reply.ticket.tag == "look") { break }
+  }
+
+  expect rounds == 5
+}
+
+test "another client's question shares a follow's pass once that has reached its checkpoint" {
+  day = counting_day(1000, 100)
+  var scheduler = Scheduler.new(day, Limits { stride: 10 })
+  scheduler.ask(follow_ticket(0, 1000))
+  while scheduler.tally.replayed < 200 { _ = scheduler.run_round() }
+  scheduler.ask(Ticket { ..ticket_at(250), client: 1 })
+  expect scheduler.finish().size == 2 and scheduler.tally.replayed == 1000
+}
+
+test "follows that miss the running passes gather on one that waits" {
+  day = counting_day(1000, 100)
+  var scheduler = Scheduler.new(day, Limits { stride: 1 })
+  for _ in 0..400 {
+    scheduler.ask(follow_ticket(0, 1000))
+    for _ in 0..2 { expect scheduler.run_round().is_empty() }
+  }
+
+  expect scheduler.finish().size == 400 and scheduler.tally.replayed == 3 * 1000
+}
+
+test "a follow is answered while newer questions arrive faster than they can be" {
+  day = counting_day(1000, each(100, 5000))
+  limits = Limits { lanes: each(1, 4), seats: 60, stride: 10 }
+  (flood_time, is_follow) = (each(0, 500, 1000), each(false, true))
+  var scheduler = Scheduler.new(day, limits), rounds = 0
+  scheduler.ask(follow_ticket(10, 1000, "mine"))
+  while not scheduler.run_round().any(reply => reply.ticket.tag == "mine") {
+    rounds += 1
+    expect rounds < 1000 / limits.stride + limits.seats
+
+    newer = if is_follow { follow_ticket(flood_time, 1000) } else { ticket_at(flood_time) }
+    scheduler.ask_all(List.filled(10, newer))
+  }
+}
