@@ -46,7 +46,11 @@ pub fn Book.new() -> Book {
 
 pub fn Book.size(self) -> Size { @orders.size }
 
-pub fn Book.get(self, id: OrderId) -> Order? { @orders.get(id) }
+pub fn Book.get(self, id: OrderId) -> Order? {
+  claim result == waiting_after(@history).get(id)
+
+  @orders.get(id)
+}
 
 pub fn Book.extent(self) -> Extent {
   Extent { orders: @size(), depth: max(@bids.level_count(), @asks.level_count()) }
@@ -100,6 +104,10 @@ pub fn Book.levels(self, side: Side, depth: Size) -> List<Level> {
 
 // Returns the total of the others in a waiting order's line.
 pub fn Book.rest_of_line(self, waiting: Order) -> Total {
+  claim result.orders == orders_at(waiting_after(@history), waiting.side, waiting.price) - 1
+  claim result.quantity
+    == quantity_at(waiting_after(@history), waiting.side, waiting.price) - waiting.quantity
+
   line = if waiting.side is :buy { @bids.total(waiting.price) } else { @asks.total(waiting.price) }
   Total { orders: line.orders - 1, quantity: line.quantity - waiting.quantity }
 }

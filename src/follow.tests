@@ -6,11 +6,12 @@ fn expect_true_to_model(events: [Event], from: Instant, asked: Follow) {
   var book = Book.new()
   for past in events.filter(past => past.time <= from) { book.apply(past) }
 
+  spec start = book.position
   var report = Report.new(asked, book)
   for next in events.filter(next => from < next.time <= asked.to) {
     before = book.get(next.id)
     book.apply(next)
-    report.observe(asked, book, next, before)
+    report.observe(asked, book, next, before, proof_only(start))
     expect report.to == book.place(asked.id)
   }
 

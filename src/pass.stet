@@ -1,8 +1,12 @@
 // One book that moves forward through the day, and answers the questions riding on it as it reaches
 // each one's time. A follow rides to the start of its span, and is then shown each event in it.
+part proofs/pass
+
 import ./book { Book }
 import ./day { Day }
+import ./event { Event }
 import ./follow { Follow, Report }
+import ./order { Order }
 import ./question { Answer, Effort, Question }
 import ./replay
 import ./story
@@ -79,9 +83,7 @@ pub type Pass {
   claim every i in 0..@followers.size, j in i..@followers.size {
     @followers[i].stop >= @followers[j].stop
   }
-  claim every follower in @followers {
-    story.is_report(follower.report, follower.span, @book.history, follower.start)
-  }
+  claim are_up_to(@followers, @book.history)
   claim every method { @number == old @number and @seats <= old @seats }
 
 // Whether the book is this day's, and each question's positions are at its times in this day.
@@ -97,6 +99,15 @@ spec fn Follower.is_through(self, day: Day) -> Bool {
     and day.is_position_at(@stop, @span.to)
 }
 
+// Whether its report is what a replay of these events gives.
+spec fn Follower.is_up_to(self, events: [Event]) -> Bool {
+  story.is_report(@report, @span, events, @start)
+}
+
+spec fn are_up_to(followers: [Follower], events: [Event]) -> Bool {
+  every follower in followers { follower.is_up_to(events) }
+}
+
 // How many times this ticket is on board. A client may repeat a tag and a question.
 pub spec fn Pass.carries(self, ticket: Ticket) -> Int {
   @riders.count(rider => rider.ticket == ticket)
@@ -106,10 +117,11 @@ pub spec fn Pass.carries(self, ticket: Ticket) -> Int {
 // The most work that the pass can still do, whoever joins it. A stride counts as 1, and an answer
 // as its effort. Each turn gives an answer, begins a follow's span or moves on by a whole stride.
 pub spec fn Pass.work_left(self, day: Day, stride: Positive) -> Int {
-  max(day.events.size - @book.position, 0) / stride
-    + @riders.sum(rider => effort_of(rider.ticket, day))
-    + @followers.size
-    + @seats
+  max(day.events.size - @book.position, 0) / stride + @effort_left(day) + @seats
+}
+
+spec fn Pass.effort_left(self, day: Day) -> Int {
+  @riders.sum(rider => effort_of(rider.ticket, day)) + @followers.size
 }
 
 // What some turns did. `work` is all of it, as the number of events that would take as long.
@@ -195,6 +207,24 @@ pub fn Pass.withdraw(edit self, client: Int) -> List<Ticket> {
     @followers.filter(follower => follower.ticket.client == client).map(follower => follower.ticket)
   @riders.retain(rider => rider.ticket.client != client)
   @followers.retain(follower => follower.ticket.client != client)
+  prove every ticket: Ticket {
+    tickets.count_of(ticket)
+      == if ticket.client == client {
+        (old @riders).count(rider => rider.ticket == ticket)
+      } else {
+        0
+      }
+  }
+
+  prove every ticket: Ticket {
+    begun.count_of(ticket)
+      == if ticket.client == client {
+        (old @followers).count(follower => follower.ticket == ticket)
+      } else {
+        0
+      }
+  }
+
   tickets + begun
 }
 
@@ -279,17 +309,56 @@ fn Pass.next_stop(self) -> Size {
 }
 
 fn Pass.replay(edit self, day: Day, position: Size) {
+  proved require @is_through(day) and @book.position <= position <= day.events.size
+  proved require every rider in @riders { position <= rider.stop }
+  proved require every follower in @followers { position <= follower.stop }
+  claim @is_through(day) and @book.position == position
+  claim are_the_same_follows(@followers, old @followers)
+
   if @followers.is_empty() { return day.replay(edit @book, position) }
   while @book.position < position {
+    invariant day.owns(@book) and @book.position <= position
+    invariant are_the_same_follows(@followers, old @followers)
+      and are_up_to(@followers, @book.history)
+
     next = day.events[@book.position]
     before = @book.get(next.id)
+    spec past = @book.history
     day.replay(edit @book, @book.position + 1)
-    for edit follower in @followers { follower.report.observe(follower.span, @book, next, before) }
+    prove follow.past_of(@book) == past and @book.history == past + [next]
+    show_event(edit @followers, @book, next, before)
+  }
+}
+
+fn show_event(edit followers: List<Follower>, book: Book, next: Event, before: Order?) {
+  proved require follow.has_just_applied(book, next, before)
+    and are_up_to(followers, follow.past_of(book))
+  claim are_the_same_follows(followers, old followers) and are_up_to(followers, book.history)
+
+  for at in 0..followers.size {
+    invariant are_the_same_follows(followers, old followers)
+    invariant every i in 0..at { followers[i].is_up_to(book.history) }
+    invariant every i in at..followers.size { followers[i].is_up_to(follow.past_of(book)) }
+
+    edit follower = followers[at]
+    follower.report.observe(follower.span, book, next, before, proof_only(follower.start))
   }
 }
 
 // Returns none if the next rider is a follow, which becomes a follower instead.
 fn Pass.serve_rider(edit self, day: Day) -> Reply? {
+  proved require @is_through(day) and @riders.last() is some(next) and next.stop == @book.position
+  claim @is_through(day) and @book.position == old @book.position
+  claim @effort_left(day) < (old self).effort_left(day)
+  claim every ticket: Ticket {
+    @carries(ticket)
+      == (old self).carries(ticket) - Int(result is some(reply) and reply.ticket == ticket)
+  }
+
+  claim if result is some(reply) {
+    replay.is_right(reply.answer, reply.ticket.question, day.events)
+  }
+
   Rider { ticket, stop: start } = @riders.remove(@riders.size - 1)
   :follow(span) = ticket.question.subject else {
     answer = question.answer(@book, ticket.question.subject)
@@ -297,6 +366,7 @@ fn Pass.serve_rider(edit self, day: Day) -> Reply? {
   }
 
   stop = day.position_at(span.to)
+  proof later_is_further(day.events, ticket.question.time, span.to)
   at = @followers.partition_point(follower => follower.stop > stop)
   @followers.insert(at, Follower { ticket, span, start, stop, report: Report.new(span, @book) })
   none

@@ -172,3 +172,15 @@ pub proof fn is_never_overtaken(events: [Event], next: Event, id: OrderId, other
     }
   }
 }
+
+// Of two orders in a line, one is always ahead.
+pub proof fn never_tie(events: [Event], id: OrderId, other_id: OrderId) {
+  require id != other_id
+
+  spec waiting = waiting_after(events)
+  claim if waiting.get(id) is some(order) and waiting.get(other_id) is some(other) {
+    order.in_line_since != other.in_line_since
+  }
+
+  if events.size > 0 { never_tie(events[..events.size - 1], id, other_id) }
+}

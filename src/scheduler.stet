@@ -109,12 +109,37 @@ pub fn Scheduler.ask_all(edit self, tickets: [Ticket]) {
     @owes(ticket) == (old self).owes(ticket) + tickets.count_of(ticket)
   }
 
-  // Long follows go first, from the earliest, so that the questions in a span find its pass.
-  long = tickets.filter(ticket => is_long(ticket, @day))
-  for ticket in long.sorted_by(each => each.question.time) { @ask(ticket) }
-  for ticket in tickets {
-    if not is_long(ticket, @day) { @ask(ticket) }
+  ordered = in_boarding_order(tickets, @day)
+  for at, next in ordered {
+    invariant every last: Int, ticket: Ticket {
+      unanswered_after(@passes, last, ticket)
+        <= unanswered_after(old @passes, last, ticket) + ordered[..at].count_of(ticket)
+    }
+
+    invariant every ticket: Ticket {
+      @owes(ticket) == (old self).owes(ticket) + ordered[..at].count_of(ticket)
+    }
+
+    @ask(next)
   }
+}
+
+// Long follows go first, from the earliest, so that the questions in a span find its pass.
+fn in_boarding_order(tickets: [Ticket], day: Day) -> List<Ticket> {
+  claim every ticket: Ticket { result.count_of(ticket) == tickets.count_of(ticket) }
+
+  var long = List<Ticket>(), quick = List<Ticket>()
+  for at, next in tickets {
+    invariant every ticket: Ticket {
+      long.count_of(ticket) + quick.count_of(ticket) == tickets[..at].count_of(ticket)
+    }
+
+    if is_long(next, day) { long.push(next) } else { quick.push(next) }
+  }
+
+  long.sort_by(ticket => ticket.question.time)
+  long.append(quick)
+  long
 }
 
 fn is_long(ticket: Ticket, day: Day) -> Bool {

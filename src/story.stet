@@ -145,3 +145,52 @@ pub spec fn spot_of(place: Place?) -> Spot? {
     quantity_ahead: ahead.quantity,
   }
 }
+
+// The rules of a follow, in an analyst's words. They're a check on the definitions above.
+
+// Where the steps leave an order that began at `first`.
+spec fn spot_after_steps(first: Spot?, steps: [TrueStep]) -> Spot? {
+  if steps.last() is some(step) { step.spot } else { first }
+}
+
+// At each instant of the span, `place` gives the place in the latest step, or else the one at the
+// start. `position` is how many events there are up to that instant.
+pub proof fn agrees_with_place(
+  events: [Event],
+  start: Size,
+  id: OrderId,
+  time: Int,
+  position: Size,
+  place: Place?,
+) {
+  require start <= position <= events.size and is_place_after(place, events[..position], id)
+  require every i in 0..events.size { (events[i].time <= time) == (i < position) }
+
+  spec so_far = steps_in(events, start, id).filter(step => step.time <= time)
+  claim spot_of(place) == spot_after_steps(spot_in(waiting_after(events[..start]), id), so_far)
+
+  steps_until(events, start, id, time, position)
+  no_change_is_missed(events[..position], start, id)
+}
+
+proof fn no_change_is_missed(events: [Event], start: Size, id: OrderId) {
+  require start <= events.size
+  claim spot_in(waiting_after(events), id)
+    == spot_after_steps(spot_in(waiting_after(events[..start]), id), steps_in(events, start, id))
+
+  if start < events.size {
+    no_change_is_missed(events[..events.size - 1], start, id)
+    prove events == events[..events.size - 1] + [events[events.size - 1]]
+  }
+}
+
+proof fn steps_until(events: [Event], start: Size, id: OrderId, time: Int, position: Size) {
+  require position <= events.size
+  require every i in 0..events.size { (events[i].time <= time) == (i < position) }
+  claim steps_in(events, start, id).filter(step => step.time <= time)
+    == steps_in(events[..position], start, id)
+
+  if events.size > 0 {
+    steps_until(events[..events.size - 1], start, id, time, min(position, events.size - 1))
+  }
+}

@@ -98,6 +98,9 @@ pub fn handle_connection(edit connection: Connection, day: Day) {
 
   claim before Desk.next_reply(client) { last Desk.join returned id and client == id }
 
+  // It begins no read once a shutdown has closed the desk.
+  claim before Session.read_line_unless_reply { last Desk.is_closed returned false }
+
   // Each line that's read is parsed, once.
   claim before protocol.parse(line) {
     last Session.read_line_unless_reply returned some(latest)
@@ -114,6 +117,7 @@ pub fn handle_connection(edit connection: Connection, day: Day) {
   }
 
   claim before Connection.wait_for { questions_posted() == questions_read() }
+  claim before Session.wait_for_line { questions_posted() == questions_read() }
 
   // Each reply that it collects is sent, once.
   claim before send_replies(_, replies) {
@@ -300,6 +304,7 @@ fn Session.send_next_replies(edit self, edit connection: Connection) {
 // If it can't, the connection is reset, since a goodbye would tell the client that it has them all.
 fn Session.send_all_replies(edit self, edit connection: Connection) {
   claim if succeeds { replies_sent() == old @open } else { fails :aborted }
+  claim before Connection.wait_for { questions_posted() == questions_on(old @burst) }
 
   while @open > 0 {
     invariant replies_sent() == old @open - @open and replies_collected() == replies_sent()
