@@ -36,12 +36,15 @@ None.
   gets almost none, and its questions are slower.
 - A connection is light while it has at most ten questions unanswered, counting those that have
   arrived but aren't taken in yet. Light connections' questions get about half of the server's work
-  while others are waiting too. Within each half, the oldest passes go first.
+  while others are waiting too. Within each half, the oldest passes go first, except that passes with
+  long follows get at most two of the four lanes.
 - A question that was asked while its connection was light stays among the light ones. When a
   connection becomes light, its questions join them too. But if it had sent more than ten together,
-  any that are on a running pass finish there, so that batches go on sharing.
+  any that are on a running pass finish there, so that batches go on sharing. A follow that moves
+  begins again.
 - A pass has a seat for every 256 events in the day, and at least 10,000. A question takes one for every
   100 of its depth, or if it asks for a place, for every 25,000 orders in the day's largest book.
+  A follow takes 16 more than a place.
 - For seats and weights, a depth counts only up to the most levels that a side ever has that day.
 - A tag is any printable ASCII without spaces. Tags may repeat, and each use gets its own reply.
 - A request ends with LF or CR LF, and may be up to 256 bytes. One that's left unfinished is ignored.
@@ -54,8 +57,12 @@ None.
   every 5 of its depth, and `place` 1 for every 25,000 orders, up to 10. So with 10,000 levels a side,
   it takes in five such questions at a time. A client that sends many thousands should read as it
   sends. One that reads nothing for 60 s while replies wait is disconnected.
+- A follow weighs 1 for every 5 of its COUNT, and at least 10. So a connection has up to 1,000 taken in
+  at a time, or 50 with a COUNT of 1,000, and only those can share a pass.
 - At SIGTERM, questions are answered for 2 more seconds. After that, each that's left gets
   `TAG error the server is shutting down`. The server exits once everyone has had their replies and
-  `bye`. Lines that it never read get no reply.
+  `bye`. Lines that it hadn't read by 10 s get no reply, even if they had arrived.
+- In a shutdown, a client gets `bye` sooner than 10 s if it's owed nothing and nothing more has
+  arrived. What it sends after that is discarded, until it closes or is silent for half a second.
 - A shutdown needs the last 0.6 s of its 20 to exit, so clients are cut off after 19.4 s. One that
   hasn't taken its replies gets no `bye`. One that has sent part of a line has until 10 s to end it.

@@ -1,7 +1,8 @@
 # Order Book Lookback
 
-A TCP server that tells analysts which orders were waiting at any instant of a market's day. Send it
-hundreds of questions at once, and they share forward passes through the day's events.
+A TCP server that tells analysts which orders were waiting at any instant of a market's day, and what
+happened to an order between two instants. Send it hundreds of questions at once, and they share
+forward passes through the day's events.
 
 ## Running it
 Build it with `stet build`, make up a day, and serve it:
@@ -32,11 +33,36 @@ A connection with at most ten questions unanswered is *light*, and doesn't wait 
 |-|-|
 | `TAG levels TIME DEPTH` | Up to DEPTH (1 to 10,000) levels a side, best first, each as `PRICE:QUANTITY:ORDERS` |
 | `TAG place TIME ID` | The order and what's ahead of it at its price, or `TAG absent` if it wasn't waiting |
+| `TAG follow FROM TO ID COUNT [SKIP]` | The order's totals for that span, and up to COUNT (0 to 1,000) of its steps, after the first SKIP |
 | `TAG status` | `TAG status events N checkpoints N answered N passes N replayed N`, counted since startup |
 
 A time is `HH:MM:SS`, with up to nine decimal places. A wrong argument gets `TAG error ADVICE`, and
 so does a question that a shutdown has no time for. When the server ends a connection, its last line is
 `bye REASON`, unless it had to break it off. NOTES.md has the limits.
+
+## Following an order
+A follow covers the events after FROM, up to and including those at TO. On the same connection:
+
+    printf 'c follow 10:00:00.5 10:05:00 39000 2\n' >&3
+    head -1 <&3
+
+That prints:
+
+    c follow steps 16 filled 0 places-lost 0 traded-ahead 0 pulled-ahead 4220 traded-behind 0 from buy:9985:40:77:22960 to buy:9985:40:63:18740; 10:00:04.998491051 34374 cancelled buy:9985:40:76:22520; 10:00:21.566347881 37833 cancelled buy:9985:40:75:22360
+
+A place is `SIDE:PRICE:QUANTITY:ORDERS-AHEAD:QUANTITY-AHEAD`, or `absent`. A step is an event that
+changes the order's place, or a trade with an order behind it in its line. It shows the event's time
+and id, what happened, and the followed order's place just after. What happened is `added`,
+`cancelled`, `traded`, `traded-behind`, `moved` (to another price), `grew` or `shrank`. If the id is
+used again, the follow goes on with the new order. The totals cover the whole span:
+
+| Total | Meaning |
+|-|-|
+| `steps` | How many there were, listed or not |
+| `filled` | The quantity of this order that traded |
+| `places-lost` | The times that it grew or moved |
+| `traded-ahead`, `traded-behind` | The quantities that traded ahead of it and behind it, in its line |
+| `pulled-ahead` | What orders ahead of it shrank by, or had when they were cancelled, grew or moved |
 
 ## The log
 Each line is an event, in order of time. Blank lines, and those that begin with `#`, are skipped.
@@ -62,6 +88,12 @@ which are never freed, so newer questions can't keep it going. A question takes 
 slow to answer (src/scheduler.stet). There are two such queues of passes, one for light connections
 and one for the rest, and a round gives both about the same work (src/dispatcher.stet). So at most
 eight passes hold a book at once.
+
+A follow rides to FROM, and is then shown each event until TO (src/follow.stet), so its pass can't
+skip. One that goes by a checkpoint is *long*. Long follows only join passes that were made for one,
+and those get at most two of a queue's four lanes, so newer passes may run while they wait. Other
+questions share such a pass if it carries their own connection's, or has reached their checkpoint.
+
 Connections (src/talk.stet) and the task that runs the passes (src/runner.stet) meet at src/desk.stet.
 
 It uses one core, and holds the day in memory. On the development machine, a day of ten million
@@ -69,10 +101,12 @@ events took 2 to 4 s and 640 MB to load. One question then took under 10 ms, 500
 10,000 on one connection took 1 s. On a day of five million events with 500,000 orders waiting, 1,000
 places in line took 3 s, and a late question just before 12,000 of them took 9 s. Behind 40,000, a
 light connection's question took under half a second. A shutdown with a million waiting took 2.3 s.
+A follow through all of that day took 1 s, and 500 took 5 s, or 26 s with a COUNT of 1,000. Behind
+10,000 of them, a light connection's `levels` took 0.1 s.
 
 ## What's proved
-src/replay.stet defines a replay from the start of the day, and src/grammar.stet what a line says.
-The proofs are against those.
+src/replay.stet defines a replay from the start of the day, src/story.stet a follow's steps and totals,
+and src/grammar.stet what a line says. The proofs are against those.
 
 **The log**
 - The day that's served has all of the log's events, as written and in order, and no others, and
@@ -83,12 +117,15 @@ The proofs are against those.
 **Answers**
 - Every answer is what a replay gives, whichever pass or checkpoint it came from. A question is only
   refused after a signal to stop.
+- That includes a follow's two places, its totals and just the steps that it asked for. At each instant
+  of the span, `place` gives the place in the latest of all its steps, or else the one at FROM.
 - An order that's new, grows or changes price is behind all the others in its line. Otherwise nobody
   overtakes it.
 
 **From a question to its reply.** Each of these is proved by itself. No one claim joins them up.
 - A connection takes each line that it reads just as written. It hands the desk each question once,
   under its own id, before it waits for another line or a reply (src/talk.stet).
+- It begins no read once a shutdown has closed the desk.
 - The desk passes on every question in order. It hands each reply out once, to the client that asked
   and no other, and never uses an id twice (src/desk.stet).
 - The passes' task replies to no question twice, and doesn't sleep while it owes a reply to a client
@@ -101,13 +138,15 @@ The proofs are against those.
   Later questions can't raise it, each round lowers it, and the question has left the queue by the time
   that it's 0. For each pass, it's at most one for every 4,096 events in the day, plus the seats that a
   pass has, or that the slowest question takes if that's more.
+- The pass that's chosen for a long follow is a new one, or one that has had a long follow already.
 - Questions that join one queue leave the other just as it was, and every round lowers the work in both.
 - A connection only puts questions in the light queue while it has at most ten unanswered, and it always
   does then if it has no more input in hand.
 - When a connection becomes light, its own questions may move to the light queue, where their bound
   starts again. Nobody else's move, none is lost, and none moves back.
 - That work is the scheduler's own estimate, and not a time. It leaves out copying checkpoints, taking
-  in questions and departures, and what newer passes and the other queue do in the same rounds.
+  in questions and departures, showing each event to the follows that have seats, and what newer
+  passes and the other queue do in the same rounds.
 - Until a shutdown's time is up, a round runs between one batch of new questions and the next.
 
 These cover calls that return. Overflow, indexes and the like are checked at run time.
@@ -119,14 +158,16 @@ These cover calls that return. Overflow, indexes and the like are checked at run
   called idle without cause.
 - How long a question waits. test/backlog.py counts the replies that get ahead of one that's just
   after a flood, and test/crowd.py those ahead of light ones, and of a batch among light ones. A batch
-  behind many clients' older batches can still wait for all of them.
+  behind many clients' older batches can still wait for all of them, and a long follow for all the
+  older ones in its queue. That long follows leave lanes free is only tested too.
 - That the two queues get about the same work, how unread questions count toward the ten, and which
   questions move when a connection becomes light.
 - That slow, rude and departed clients don't hold up the rest, and how much is taken in from each.
-- The timing of a shutdown, its goodbyes, and that questions which had arrived but weren't yet read get
-  replies. test/crowd.py shuts down with a million waiting.
+- The timing of a shutdown, its goodbyes, and that it goes on reading for up to 10 s. test/crowd.py
+  shuts down with a million waiting, and test/shutdown.py with clients that keep sending.
 - That passes really share work, in a batch or a stream, that checkpoints take little memory, and
   that made-up days are plausible.
 
 src/main.tests compares three clients' generated requests with a plain model, and test/load.py compares
-the built server's answers with its own replay of a million events.
+the built server's answers with its own replay of a million events. test/follows.py checks 500 follows
+against `place`, and against the replies that some get alone.
