@@ -65,7 +65,6 @@ pub fn Report.observe(
   claim is_report(self, asked, book.history, start)
 
   spec past = past_of(book)
-  prove is_place_after(@to, past, asked.id)
   step = if next.id == asked.id {
     @observe_own(book, next, before)
   } else if before is some(other) and @to is some(place) and other.is_in_line_with(place.order) {

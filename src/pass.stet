@@ -317,15 +317,12 @@ fn Pass.replay(edit self, day: Day, position: Size) {
 
   if @followers.is_empty() { return day.replay(edit @book, position) }
   while @book.position < position {
-    invariant day.owns(@book) and @book.position <= position
     invariant are_the_same_follows(@followers, old @followers)
       and are_up_to(@followers, @book.history)
 
     next = day.events[@book.position]
     before = @book.get(next.id)
-    spec past = @book.history
     day.replay(edit @book, @book.position + 1)
-    prove follow.past_of(@book) == past and @book.history == past + [next]
     show_event(edit @followers, @book, next, before)
   }
 }
@@ -336,10 +333,6 @@ fn show_event(edit followers: List<Follower>, book: Book, next: Event, before: O
   claim are_the_same_follows(followers, old followers) and are_up_to(followers, book.history)
 
   for at in 0..followers.size {
-    invariant are_the_same_follows(followers, old followers)
-    invariant every i in 0..at { followers[i].is_up_to(book.history) }
-    invariant every i in at..followers.size { followers[i].is_up_to(follow.past_of(book)) }
-
     edit follower = followers[at]
     follower.report.observe(follower.span, book, next, before, proof_only(follower.start))
   }

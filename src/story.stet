@@ -178,10 +178,7 @@ proof fn no_change_is_missed(events: [Event], start: Size, id: OrderId) {
   claim spot_in(waiting_after(events), id)
     == spot_after_steps(spot_in(waiting_after(events[..start]), id), steps_in(events, start, id))
 
-  if start < events.size {
-    no_change_is_missed(events[..events.size - 1], start, id)
-    prove events == events[..events.size - 1] + [events[events.size - 1]]
-  }
+  if start < events.size { no_change_is_missed(events[..events.size - 1], start, id) }
 }
 
 proof fn steps_until(events: [Event], start: Size, id: OrderId, time: Int, position: Size) {

@@ -84,8 +84,6 @@ proof fn behind_them_all(waiting: SpecMap<OrderId, Order>, order: Order) {
 
   claim orders_ahead(waiting, order) == orders_at(waiting, order.side, order.price)
   claim quantity_ahead(waiting, order) == quantity_at(waiting, order.side, order.price)
-
-  prove every each in waiting.entry_list() { waiting.get(each.key) == each.value }
 }
 
 // The newest order has the rest of its line ahead of it.
@@ -151,7 +149,6 @@ proof fn is_no_step(report: Report, past: [Event], next: Event, id: OrderId) {
     and other.is_in_line_with(place.order))
   claim is_observed(report, report, none, past, next, id)
 
-  other_place_after(past, next, id)
   if report.to is some(mine) { ahead_after(past, next, mine.order) }
 }
 
@@ -184,10 +181,4 @@ proof fn stays_true(
   require is_observed(seen, was, step, past, next, asked.id),
     is_counted(now, seen, step, asked, next)
   claim is_report(now, asked, past + [next], start)
-
-  prove (past + [next])[..past.size] == past
-  prove (past + [next])[..start] == past[..start]
-  prove story.spot_of(seen.to) == story.spot_in(waiting_after(past + [next]), asked.id)
-  prove story.are_totals(now.totals, past + [next], start, asked.id)
-  prove story.is_page(now.listed, asked, story.steps_in(past + [next], start, asked.id))
 }
