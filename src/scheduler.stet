@@ -28,12 +28,14 @@ pub data Tally { passes: Int = 0, answered: Int = 0, replayed: Int = 0 }
 pub type Scheduler {
   pub readonly day: read Day,
   limits: Limits,
-  passes: List<Pass> = [],  // Oldest first.
+  passes: List<Pass> = [],   // Oldest first.
+  running: List<Size> = [],  // Where those with a lane are. In a backlog, that's slow to work out.
   pub readonly tally: Tally = Tally {},
   pub readonly work_done: Int = 0,  // As the number of events that would take as long to replay.
 }
   claim every pass in @passes { pass.is_through(@day) and not pass.is_empty() }
   claim every i in 0..@passes.size, j in i..@passes.size { @passes[i].number <= @passes[j].number }
+  claim (@passes.is_empty() or @running.first() == 0) and every at in @running { at < @passes.size }
   claim every pass in @passes { pass.number <= @tally.passes }
   claim every pass in @passes {
     pass.work_left(@day, @limits.stride) <= most_work(@day, @limits)
@@ -97,6 +99,7 @@ pub fn Scheduler.ask(edit self, take ticket: Ticket) {
   var fresh = Pass.new(proof_only(@tally.passes), max(@limits.seats, trip.effort))
   fresh.board(ticket, trip)
   @passes.push(fresh)
+  @running = assign_lanes(@passes, @limits.lanes)
 }
 
 pub fn Scheduler.ask_all(edit self, tickets: [Ticket]) {
@@ -154,13 +157,12 @@ fn Scheduler.pass_to_join(self, client: Int, trip: Trip) -> Size? {
 
   // It looks among the running passes, and then at the newest of its kind. A backlog can have
   // thousands between those, but each was too full for the question that the next was made for.
-  running = @running()
-  if running.first_where(at => @can_share(@passes[at], client, trip)) is some(at) { return at }
+  if @running.first_where(at => @can_share(@passes[at], client, trip)) is some(at) { return at }
   newest = @passes.find_last_where(pass => pass.is_long() == trip.is_long())
   if newest is some(at) and @can_share(@passes[at], client, trip) { return at }
 
-  if @has_lane(running, trip.is_long()) { return none }
-  if running.first_where(at => is_open_to(@passes[at], trip)) is some(at) { return at }
+  if has_lane(@passes, @running, @limits.lanes, trip.is_long()) { return none }
+  if @running.first_where(at => is_open_to(@passes[at], trip)) is some(at) { return at }
   if is_open_to(@passes[try newest], trip) { newest } else { none }
 }
 
@@ -179,23 +181,22 @@ fn is_open_to(pass: Pass, trip: Trip) -> Bool {
 }
 
 // Returns where the passes that have a lane are. A pass keeps its lane until it's finished.
-fn Scheduler.running(self) -> List<Size> {
-  claim @passes.is_empty() or result.first() == 0
-  claim result.size <= @limits.lanes and every at in result { at < @passes.size }
+fn assign_lanes(passes: [Pass], lanes: Positive) -> List<Size> {
+  claim passes.is_empty() or result.first() == 0
+  claim result.size <= lanes and every at in result { at < passes.size }
 
   var running = List<Size>()
-  for at, pass in @passes {
-    if running.size == @limits.lanes { break }
-    if @has_lane(running, pass.is_long()) { running.push(at) }
+  for at, pass in passes {
+    if running.size == lanes { break }
+    if has_lane(passes, running, lanes, pass.is_long()) { running.push(at) }
   }
 
   running
 }
 
 // Long passes may only have half of the lanes, or a quick question would wait for one to end.
-fn Scheduler.has_lane(self, running: [Size], is_long: Bool) -> Bool {
-  running.size < @limits.lanes
-    and (not is_long or 2 * running.count(at => @passes[at].is_long()) < @limits.lanes)
+fn has_lane(passes: [Pass], running: [Size], lanes: Positive, for_long: Bool) -> Bool {
+  running.size < lanes and (not for_long or 2 * running.count(at => passes[at].is_long()) < lanes)
 }
 
 // Forgets the questions of clients that have gone.
@@ -227,6 +228,7 @@ pub fn Scheduler.drop_clients(edit self, gone: Set<Int>) {
   }
 
   @passes.retain(pass => not pass.is_empty())
+  @running = assign_lanes(@passes, @limits.lanes)
 }
 
 // Takes a client's questions off the passes that wait for a lane, and unless `leaves_running`, off
@@ -243,7 +245,6 @@ pub fn Scheduler.withdraw(edit self, client: Int, leaves_running: Bool) -> List<
   claim every ticket: Ticket { ticket.client == client or result.count_of(ticket) == 0 }
 
   var tickets = List<Ticket>()
-  running = @running()
   for at in 0..@passes.size {
     invariant have_lost_no_ground(@passes, old @passes, @day, @limits.stride)
     invariant every ticket: Ticket {
@@ -252,11 +253,12 @@ pub fn Scheduler.withdraw(edit self, client: Int, leaves_running: Bool) -> List<
 
     invariant every ticket: Ticket { ticket.client == client or tickets.count_of(ticket) == 0 }
 
-    if leaves_running and running.has(at) { continue }
+    if leaves_running and @running.has(at) { continue }
     tickets.append(@passes[at].withdraw(client))
   }
 
   @passes.retain(pass => not pass.is_empty())
+  @running = assign_lanes(@passes, @limits.lanes)
   tickets
 }
 
@@ -280,8 +282,7 @@ pub fn Scheduler.run_round(edit self) -> List<Reply> {
   claim are_right(result, @day)
 
   var replies = List<Reply>()
-  running = @running()
-  for lane, at in running {
+  for lane, at in @running {
     invariant have_lost_no_ground(@passes, old @passes, @day, @limits.stride)
     invariant lane == 0
       or @passes[0].work_left(@day, @limits.stride)
@@ -302,6 +303,7 @@ pub fn Scheduler.run_round(edit self) -> List<Reply> {
   }
 
   @passes.retain(pass => not pass.is_empty())
+  @running = assign_lanes(@passes, @limits.lanes)
   @tally.answered += replies.size
   replies
 }
@@ -319,6 +321,7 @@ pub fn Scheduler.refuse_all(edit self) -> List<Reply> {
   for pass in @passes { refusals.append(pass.refusals()) }
 
   @passes.clear()
+  @running.clear()
   refusals
 }
 

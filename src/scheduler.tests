@@ -75,6 +75,8 @@ test "whatever the order of arrivals, turns and departures, each question gets i
         expect_true_to_replay(day, reply)
       }
     }
+
+    expect scheduler.running == assign_lanes(scheduler.passes, lanes)
   }
 
   expect unanswered.is_empty() and scheduler.is_idle()
