@@ -7,7 +7,7 @@ None.
 1. My answer is what a replay from the start of the day would give, whichever pass supplied it.
 2. An order that grows or changes price goes to the back of its line. Nothing else costs it its place.
 3. However many questions come after mine, light or not, they can only delay it by a limited amount.
-   That holds if they're follows, however long, and if mine is one.
+   That holds if they're urgent, if they're follows, however long, and if mine is one.
 4. While I stay connected, each question that I ask is answered once, and nobody else gets my answer.
    If a shutdown has no time for a question, its one reply says so, and is never part of an answer.
    A shutdown takes no requests from 10 s after the signal. If I keep reading, I get a reply to each
@@ -15,11 +15,13 @@ None.
 5. A client that is slow, rude or gone doesn't hold up my answers.
 6. A log that can't have happened is refused, and never half used.
 7. No answer ever comes from an event whose line may have been cut.
-8. Other people's batches can't keep my few questions waiting.
+8. Other people's batches can't keep my few questions waiting, whether or not either is urgent.
 9. A follow's steps and totals are just what a replay from the start of the day gives, with none missed
    or repeated, whichever pass supplied it and wherever the checkpoints fall.
 10. A follow agrees with `place` at every instant of its span.
 11. The memory that a connection can tie up is bounded, even if it never reads.
+12. An urgent question gets one reply, and its answer is just what it would be without the word.
+13. An urgent question doesn't wait for ordinary batches, whether they're mine or other people's.
 
 ## Other rules that a user would notice
 - There's no sign-in, so anyone who can reach the port may ask.
@@ -35,18 +37,21 @@ None.
 - A checkpoint waits for at least as many events as the book has orders, so a book that only grows
   gets almost none, and its questions are slower.
 - A connection is light while it has at most ten questions unanswered, counting those that have
-  arrived but aren't taken in yet. Light connections' questions get about half of the server's work
-  while others are waiting too. Within each half, the oldest passes go first, except that passes with
-  long follows get at most two of the four lanes.
+  arrived but aren't taken in yet. Urgent questions count like any others, here and in every limit.
+- There are four queues: light connections' questions and everyone else's, and the same two for urgent
+  questions. Those that have questions waiting get about equal shares of the server's work. Within
+  each, the oldest passes go first, except that passes with long follows get at most two of the four lanes.
 - A question that was asked while its connection was light stays among the light ones. When a
   connection becomes light, its questions join them too. But if it had sent more than ten together,
   any that are on a running pass finish there, so that batches go on sharing. A follow that moves
-  begins again.
+  begins again. An urgent question stays urgent when it moves.
 - A pass has a seat for every 256 events in the day, and at least 10,000. A question takes one for every
   100 of its depth, or if it asks for a place, for every 25,000 orders in the day's largest book.
   A follow takes 16 more than a place.
 - For seats and weights, a depth counts only up to the most levels that a side ever has that day.
 - A tag is any printable ASCII without spaces. Tags may repeat, and each use gets its own reply.
+- `urgent` only marks a question as a line's second word. With no question's verb after it, it's a
+  mistake, and the connection stays open. A line of that one word is just a tag, so it isn't a request.
 - A request ends with LF or CR LF, and may be up to 256 bytes. One that's left unfinished is ignored.
 - A connection ends after a line that's too long or isn't a request (even a blank one), or when the
   client closes its sending side. Its earlier questions are answered first. It also ends after 60 s in
