@@ -1,18 +1,33 @@
-// Keeps two queues of passes, one for light connections' questions and one for everybody else's.
+// Keeps four queues of passes: one for light connections' questions, one for everybody else's, and
+// the same two again for urgent questions.
 //
-// Neither can starve the other or make it longer, because each has its own lanes, and both run in
+// None can starve another or make it longer, because each has its own lanes, and they all run in
 // every round.
 import ./day { Day }
 import ./pass { Reply, Ticket, are_right, replies_to }
 import ./scheduler { Limits, Scheduler, Tally }
 
+// The queue that a connection asks for. Its urgent questions get the urgent one of that kind.
 pub type Queue = light | batch
 
-pub type Dispatcher { pub readonly day: read Day, light: Scheduler, batch: Scheduler }
-  claim identical(@light.day, @day) and identical(@batch.day, @day)
+const queue_count = 4
+
+type QueueIndex = Int where 0 <= it < queue_count
+
+// Urgent questions can't use the light queue, since a whole batch may be urgent. For the same
+// reason, a light connection's don't share a queue with the rest.
+table index_of(queue: Queue, is_urgent: Bool) -> QueueIndex {
+  :batch | false => 0
+  :light | false => 1
+  :batch | true  => 2
+  :light | true  => 3
+}
+
+pub type Dispatcher { pub readonly day: read Day, queues: [Scheduler; queue_count] }
+  claim every queue in @queues { identical(queue.day, @day) }
   claim every method { identical(@day, old @day) }
   claim every method {
-    has_kept_up(@light, old @light) and has_kept_up(@batch, old @batch)
+    every at in 0..queue_count { has_kept_up(@queues[at], (old @queues)[at]) }
   }
 
 // Whether the passes that a queue had earlier need no more work than they did.
@@ -30,22 +45,22 @@ spec fn has_gained(now: Scheduler, earlier: Scheduler) -> Bool {
 }
 
 pub spec fn Dispatcher.owes(self, ticket: Ticket) -> Int {
-  @light.owes(ticket) + @batch.owes(ticket)
+  @queues.sum(queue => queue.owes(ticket))
 }
 
 pub fn Dispatcher.new(day: Day, limits: Limits) -> Dispatcher {
   claim identical(result.day, day) and result.is_idle()
 
-  Dispatcher { day, light: Scheduler.new(day, limits), batch: Scheduler.new(day, limits) }
+  Dispatcher { day, queues: [Scheduler.new(day, limits); queue_count] }
 }
 
-pub fn Dispatcher.is_idle(self) -> Bool { @light.is_idle() and @batch.is_idle() }
+pub fn Dispatcher.is_idle(self) -> Bool { @queues.all(queue => queue.is_idle()) }
 
 pub fn Dispatcher.tally(self) -> Tally {
   Tally {
-    passes: @light.tally.passes + @batch.tally.passes,
-    answered: @light.tally.answered + @batch.tally.answered,
-    replayed: @light.tally.replayed + @batch.tally.replayed,
+    passes: @queues.sum(queue => queue.tally.passes),
+    answered: @queues.sum(queue => queue.tally.answered),
+    replayed: @queues.sum(queue => queue.tally.replayed),
   }
 }
 
@@ -54,27 +69,34 @@ pub fn Dispatcher.ask_all(edit self, tickets: [Ticket], queue: Queue) {
     @owes(ticket) == (old self).owes(ticket) + tickets.count_of(ticket)
   }
 
-  // However many questions join one queue, the other is just as it was.
-  claim if queue is :light { identical(@batch, old @batch) } else { identical(@light, old @light) }
+  // However many questions join their own queues, the others are just as they were.
+  claim every at in 0..queue_count {
+    identical(@queues[at], (old @queues)[at])
+      or any ticket in tickets { at == index_of(queue, ticket.question.is_urgent) }
+  }
 
-  match queue {
-    :light => @light.ask_all(tickets)
-    :batch => @batch.ask_all(tickets)
+  for is_urgent in [false, true] {
+    alike = tickets.filter(ticket => ticket.question.is_urgent == is_urgent)
+    @queues[index_of(queue, is_urgent)].ask_all(alike)
   }
 }
 
-// Moves the questions of a client that has become light to the light queue. The last few of a batch
-// stay on any pass that's running, or every batch would end with a replay of its own.
+// Moves the questions of a client that has become light to the light queues. The last few of a
+// batch stay on any pass that's running, or every batch would end with a replay of its own.
 pub fn Dispatcher.promote(edit self, client: Int, ends_batch: Bool) {
   claim every ticket: Ticket { @owes(ticket) == (old self).owes(ticket) }
 
   // Nobody else's question moves, and none ever moves back.
-  claim every ticket: Ticket {
-    @batch.owes(ticket) <= (old @batch).owes(ticket)
-      and (ticket.client == client or @batch.owes(ticket) == (old @batch).owes(ticket))
+  claim every ticket: Ticket, is_urgent: Bool {
+    batch = index_of(:batch, is_urgent)
+    moved = (old @queues)[batch].owes(ticket) - @queues[batch].owes(ticket)
+    moved >= 0 and (ticket.client == client or moved == 0)
   }
 
-  @light.ask_all(@batch.withdraw(client, leaves_running: ends_batch))
+  for is_urgent in [false, true] {
+    moving = @queues[index_of(:batch, is_urgent)].withdraw(client, leaves_running: ends_batch)
+    @queues[index_of(:light, is_urgent)].ask_all(moving)
+  }
 }
 
 // Forgets the questions of clients that have gone.
@@ -83,15 +105,14 @@ pub fn Dispatcher.drop_clients(edit self, gone: Set<Int>) {
     @owes(ticket) == if gone.has(ticket.client) { 0 } else { (old self).owes(ticket) }
   }
 
-  @light.drop_clients(gone)
-  @batch.drop_clients(gone)
+  for edit queue in @queues { queue.drop_clients(gone) }
 }
 
-// Runs a round of each queue, and then more of the one that did less work, until it has caught up.
+// Runs a round of each queue, and then more of those that did less work, until they've caught up.
 // On a large book, a round of answers is far slower than a round of replay.
 pub fn Dispatcher.run_round(edit self) -> List<Reply> {
-  // Every question comes closer to its answer, whatever the other queue holds.
-  claim has_gained(@light, old @light) and has_gained(@batch, old @batch)
+  // Every question comes closer to its answer, whatever the other queues hold.
+  claim every at in 0..queue_count { has_gained(@queues[at], (old @queues)[at]) }
 
   claim every ticket: Ticket {
     @owes(ticket) == (old self).owes(ticket) - replies_to(ticket, result)
@@ -99,11 +120,13 @@ pub fn Dispatcher.run_round(edit self) -> List<Reply> {
 
   claim are_right(result, @day)
 
-  var replies = List<Reply>()
-  batch_work = run_and_measure(edit @batch, edit replies)
-  light_work = run_and_measure(edit @light, edit replies)
-  catch_up(edit @batch, light_work - batch_work, edit replies)
-  catch_up(edit @light, batch_work - light_work, edit replies)
+  var replies = List<Reply>(), work = [0; queue_count], most = 0
+  for at in 0..queue_count {
+    work[at] = run_and_measure(edit @queues[at], edit replies)
+    most = max(most, work[at])
+  }
+
+  for at in 0..queue_count { catch_up(edit @queues[at], most - work[at], edit replies) }
   replies
 }
 
@@ -125,7 +148,7 @@ pub fn Dispatcher.refuse_all(edit self) -> List<Reply> {
   claim every ticket: Ticket { replies_to(ticket, result) == (old self).owes(ticket) }
   claim every reply in result { reply.answer is :refused }
 
-  var refusals = @batch.refuse_all()
-  refusals.append(@light.refuse_all())
+  var refusals = List<Reply>()
+  for edit queue in @queues { refusals.append(queue.refuse_all()) }
   refusals
 }

@@ -5,6 +5,18 @@ fn ticket_at(time: Int, tag: Str, subject: Subject = :place(1)) -> Ticket {
   Ticket { client: 0, tag, question: Question { time, subject } }
 }
 
+// One of the four queues, as the kind that a connection asks for and whether it's the urgent one.
+type Choice = (Queue, Bool)
+
+const choices: List<Choice> = [(:batch, false), (:light, false), (:batch, true), (:light, true)]
+
+fn Dispatcher.ask_in(edit self, tickets: [Ticket], choice: Choice) {
+  (queue, is_urgent) = choice
+  marked =
+    tickets.map(ticket => Ticket { ..ticket, question: Question { ..ticket.question, is_urgent } })
+  @ask_all(marked, queue)
+}
+
 // Runs until the question with this tag is answered, and returns how many rounds that took.
 fn Dispatcher.rounds_until(edit self, tag: Str) -> Int {
   var rounds = 1
@@ -12,62 +24,73 @@ fn Dispatcher.rounds_until(edit self, tag: Str) -> Int {
   rounds
 }
 
-test "a light question takes no more rounds than it would alone, whatever the backlog" {
+test "a question takes no more rounds than it would alone, whatever the other queues' backlogs" {
+  own = each(choices)
   day = counting_day(1000, 5000)
   (time, backlog) = (each(1, 500, 1000), each(0, 10, 1000))
   var dispatcher = Dispatcher.new(day, Limits { seats: 20, stride: 10 })
-  dispatcher.ask_all(List.filled_by(backlog, n => ticket_at(n * 617 % 1000, "")), :batch)
+  for other in choices.filter(choice => choice != own) {
+    dispatcher.ask_in(List.filled_by(backlog, n => ticket_at(n * 617 % 1000, "")), other)
+  }
+
   for _ in 0..30 { _ = dispatcher.run_round() }
 
-  dispatcher.ask_all([ticket_at(time, "look")], :light)
+  dispatcher.ask_in([ticket_at(time, "look")], own)
   expect dispatcher.rounds_until("look") <= time.ceil_div(10)
 }
 
-test "a queue does as much work as the other's round of slow answers, and no more" {
-  (answering, replaying) = each((Queue.batch, Queue.light), (Queue.light, Queue.batch))
+test "a queue does as much work as another's round of slow answers, and no more" {
+  answering = each(choices)
+  replaying = each(choices.filter(choice => choice != answering))
   day = deepening_day(max_depth, 50_000)
   var dispatcher = Dispatcher.new(day, Limits { stride: 100 })
-  dispatcher.ask_all(List.filled(2, ticket_at(0, "", :levels(1000))), answering)
-  dispatcher.ask_all([ticket_at(max_depth, "")], replaying)
+  dispatcher.ask_in(List.filled(2, ticket_at(0, "", :levels(1000))), answering)
+  dispatcher.ask_in([ticket_at(max_depth, "")], replaying)
 
   // An answer of 1,000 levels counts as 2,560 events, and they're replayed 100 at a time.
   expect dispatcher.run_round().size == 1 and dispatcher.tally().replayed == 2600
 }
 
-test "a batch is answered while light questions arrive faster than they can be" {
+test "a batch is answered while light and urgent questions arrive faster than they can be" {
   day = counting_day(1000, 5000)
   var dispatcher = Dispatcher.new(day, Limits { seats: 20, stride: 10 })
   dispatcher.ask_all([ticket_at(990, "batch")], :batch)
   flood_time = each(1, 990, 1000)
+  flooded = choices[1..each(2..=4)]
   var rounds = 1
   while not dispatcher.run_round().any(reply => reply.ticket.tag == "batch") {
     rounds += 1
     expect rounds <= 990 / 10
-    dispatcher.ask_all(List.filled(10, ticket_at(flood_time, "")), :light)
+    for choice in flooded {
+      dispatcher.ask_in(List.filled(10, ticket_at(flood_time, "")), choice)
+    }
   }
 }
 
-test "both queues are counted, dropped and refused" {
+test "all the queues are counted, dropped and refused" {
   day = counting_day(10, 100)
   var dispatcher = Dispatcher.new(day, Limits { stride: 1 })
-  for queue in Queue.all {
+  for at, choice in choices {
     leaving = Ticket { ..ticket_at(9, "leaving"), client: 1 }
-    dispatcher.ask_all([ticket_at(1, "early"), ticket_at(9, queue.name), leaving], queue)
+    dispatcher.ask_in([ticket_at(1, "early"), ticket_at(9, "{at}"), leaving], choice)
   }
 
-  expect dispatcher.run_round().size == 2
-  expect dispatcher.tally().passes == 2 and dispatcher.tally().answered == 2
+  expect dispatcher.run_round().size == 4
+  expect dispatcher.tally().passes == 4 and dispatcher.tally().answered == 4
   dispatcher.drop_clients(Set.of([1]))
-  expect dispatcher.refuse_all().map(reply => reply.ticket.tag) == ["batch", "light"]
+  expect dispatcher.refuse_all().map(reply => reply.ticket.tag) == ["0", "1", "2", "3"]
 }
 
 test "a client that becomes light takes its questions along, but a batch's last few ride on" {
   (ends_batch, moved) = each((false, "running waiting"), (true, "waiting"))
+  is_urgent = each(false, true)
   day = counting_day(10, 100)
   var dispatcher = Dispatcher.new(day, Limits { lanes: 1, seats: 2 })
   other = Ticket { ..ticket_at(1, "other"), client: 1 }
-  dispatcher.ask_all([other, ticket_at(9, "running"), other, ticket_at(9, "waiting")], :batch)
+  tickets = [other, ticket_at(9, "running"), other, ticket_at(9, "waiting")]
+  dispatcher.ask_in(tickets, (:batch, is_urgent))
   dispatcher.promote(0, ends_batch)
-  expect dispatcher.light.refuse_all().map(reply => reply.ticket.tag).sorted().join(" ") == moved
+  light = dispatcher.queues[index_of(:light, is_urgent)].refuse_all()
+  expect light.map(reply => reply.ticket.tag).sorted().join(" ") == moved
   expect dispatcher.refuse_all().size == 4 - moved.words().count()
 }

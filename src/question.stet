@@ -19,8 +19,9 @@ pub type Depth = Int where 1 <= it <= max_depth
 pub type Effort = Int where it >= 1
 pub type Subject = levels(depth: Depth) | place(id: OrderId) | follow(Follow)
 
-// A follow's time is where its span begins.
-pub data Question { time: Instant, subject: Subject } where time <= end_of(time, subject)
+// A follow's time is where its span begins. Urgency only changes how soon the answer comes.
+pub data Question { time: Instant, subject: Subject, is_urgent: Bool = false }
+  where time <= end_of(time, subject)
 
 fn end_of(time: Instant, subject: Subject) -> Instant {
   if subject is :follow(span) { span.to } else { time }
