@@ -1,7 +1,7 @@
 // What the text of a log or a request says, as README.md describes it. The readers' claims are
 // stated in these terms. None of it is built into the program.
 import ./event { Event }
-import ./question { Question }
+import ./question { Question, Subject }
 
 // The value of one or more digits.
 pub spec fn number_in(text: [u8]) -> Int? {
@@ -71,16 +71,26 @@ pub spec fn say_in_turn(lines: [List<u8>], events: [Event]) -> Bool {
 // Whether the line is a way to ask this question with this tag.
 pub spec fn asks(line: [u8], tag: [u8], asked: Question) -> Bool {
   words = line.word_list()
-  if words.size < 4 or words[0] != tag or time_in(words[2]) != asked.time { return false }
+  if words.size < 2 or words[0] != tag { return false }
   if any byte in tag { not '!' <= byte <= '~' } { return false }
-  match asked.subject {
-    :levels(depth) => words.size == 4 and words[1] == "levels" and number_in(words[3]) == depth
-    :place(id) => words.size == 4 and words[1] == "place" and number_in(words[3]) == id
-    :follow(span) => 6 <= words.size <= 7
-      and words[1] == "follow"
-      and time_in(words[3]) == span.to
-      and number_in(words[4]) == span.id
-      and number_in(words[5]) == span.count
-      and (if words.size == 7 { number_in(words[6]) == span.skip } else { span.skip == 0 })
+  if asked.is_urgent {
+    words[1] == "urgent" and spell_out(words[2..], asked.time, asked.subject)
+  } else {
+    spell_out(words[1..], asked.time, asked.subject)
+  }
+}
+
+// Whether the words are a verb and its arguments, which ask about this time and subject.
+pub spec fn spell_out(words: [List<u8>], time: Int, subject: Subject) -> Bool {
+  if words.size < 3 or time_in(words[1]) != time { return false }
+  match subject {
+    :levels(depth) => words.size == 3 and words[0] == "levels" and number_in(words[2]) == depth
+    :place(id) => words.size == 3 and words[0] == "place" and number_in(words[2]) == id
+    :follow(span) => 5 <= words.size <= 6
+      and words[0] == "follow"
+      and time_in(words[2]) == span.to
+      and number_in(words[3]) == span.id
+      and number_in(words[4]) == span.count
+      and (if words.size == 6 { number_in(words[5]) == span.skip } else { span.skip == 0 })
   }
 }

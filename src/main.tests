@@ -254,6 +254,76 @@ test "a mistake in a request is explained, and the connection carries on" {
   })
 }
 
+const urgent_day = """
+  09:30:00 add 1 buy 100 50
+  09:30:01 add 2 buy 100 30
+  09:30:02 add 3 sell 102 20
+  09:30:03 trade 1 20
+  09:30:04 change 1 100 40
+  09:30:05 cancel 2
+
+  """
+
+test "an urgent question gets the usual reply, and counts once" {
+  requests = """
+    a urgent levels 09:30:03 5
+    b urgent place 09:30:04 1
+    c urgent place 09:30:05 2
+    d urgent follow 09:30:02 09:30:05 2 1 1
+
+    """
+
+  with_spacing(50_000, urgent_day, () => {
+    expect send("ann", requests)
+      == "a levels buy 100:60:2 sell 102:20:1\n"
+        + "b place buy price 100 quantity 40 orders-ahead 1 quantity-ahead 30\n"
+        + "c absent\n"
+        + "d follow steps 3 filled 0 places-lost 0 traded-ahead 20 pulled-ahead 30 traded-behind 0"
+        + " from buy:100:30:1:50 to absent; 09:30:04.000000000 1 grew buy:100:30:0:0\n"
+
+    for words in ["urgent", "urgent urgent"] {
+      expect send("ann", "{words} place 09:30:03 2\n")
+        == "urgent place buy price 100 quantity 30 orders-ahead 1 quantity-ahead 30\n"
+    }
+
+    expect send("ann", "x urgent\nx urgent levels 09:30:03 0\n").count("x error ") == 2
+    expect send("ann", "s status\n").contains(" answered 6 ")
+  })
+}
+
+test "urgent without a question is a mistake, and the connection carries on" {
+  rest = each("", " status", " status now", " urgent levels 09:30:03 5", " level 09:30:03 5")
+  with_server(urgent_day, () => {
+    expect send("ann", "x urgent{rest}\nb place 09:30:00 9\n")
+      == "x error urgent goes before levels, place or follow\nb absent\n"
+  })
+}
+
+test "a wrong argument gets the same error with urgent as without" {
+  asked = each(
+    "levels",
+    "levels 09:30:03 0",
+    "levels 09:30:03 5 urgent",
+    "place 24:00:00 1",
+    "place 09:30:03 -1",
+    "follow 09:30:05 09:30:02 2 1",
+    "follow 09:30:02 09:30:05 2 1 1 1",
+  )
+  with_server(urgent_day, () => {
+    usual = send("ann", "x {asked}\n")
+    expect usual.starts_with("x error ") and send("ann", "x urgent {asked}\n") == usual
+  })
+}
+
+test "as a tag, urgent marks nothing" {
+  with_server(urgent_day, () => {
+    expect send("ann", "urgent status\n").starts_with("urgent status events 6 ")
+    _ = send("ann", "urgent place 09:30:03 2\nurgent urgent place 09:30:03 2\n")
+    expect Desk.ask.calls[0].args.tickets.map(ticket => ticket.question.is_urgent) == [false, true]
+    expect send("ann", "urgent\n") == "bye not a request\n"
+  })
+}
+
 test "questions that are sent together share a pass, and are answered as it reaches each time" {
   with_server(small_day, () => {
     replies = send("ann", "late levels 09:32:00 1\nearly levels 09:31:00 1\n")
@@ -315,7 +385,7 @@ type Request =
 
 // A request is written in two parts, and the second goes with whatever the client sends next.
 type Percent = Int where 0 <= it <= 100
-type Action = send(Request, sent_now: Percent) | pause | reconnect
+type Action = send(Request, is_urgent: Bool, sent_now: Percent) | pause | reconnect
 type Actions = List<Action> where it.size <= 8
 type Drafts = List<Draft> where it.size <= 24
 
@@ -373,10 +443,11 @@ fn play_client(name: Str, actions: [Action], events: [Event]) {
   var unsent = "", received = List<u8>(), expected = List<Text>()
   for at, action in actions {
     match action {
-      :send(request, sent_now) => {
+      :send(request, is_urgent, sent_now) => {
         (asked, told) = exchange_for(request, events)
         expected.push("{at % 3} {told}")
-        line = "{at % 3} {asked}\n"
+        mark = if is_urgent and request is not :mistake { " urgent" } else { "" }
+        line = "{at % 3}{mark} {asked}\n"
         cut = line.size * sent_now / 100
         received.extend(write_bytes(name, unsent + line[..cut], 0s).bytes())
         unsent = line[cut..]
@@ -512,9 +583,10 @@ test "a shutdown answers the questions that have arrived" {
 }
 
 test "a shutdown refuses each question that it has no time for, and loses none" {
+  mark = each("", " urgent")
   with_server(deep_day(), () => {
     // Ann doesn't read until the 2 s are over, so the server has only taken in some of hers.
-    _ = write_bytes("ann", "q levels 12:00:00 100\n".repeat(800), 0s)
+    _ = write_bytes("ann", "q{mark} levels 12:00:00 100\n".repeat(800), 0s)
     scenarios.wait(1s)
     tasks.all(send_sigterm, () => {
       _ = tasks.sleep(2.5s)
@@ -763,6 +835,17 @@ test "a follow that's still unread counts toward a light connection's ten" {
   with_backlog(10s, model.deepening_day(10_000, 50_000), () => {
     follows = "f follow 00:00:00 10:00:00 1 0\n".repeat(count)
     _ = write_bytes("ann", "q levels 00:00:00 10000\n".repeat(5) + follows, 0s)
+    scenarios.wait(5s)
+    expect Desk.ask.calls.map(call => (call.args.tickets.size, call.args.queue)) == [(5, queue)]
+  })
+}
+
+test "an urgent question that's still unread counts toward the ten, but a misuse of the word doesn't" {
+  (last, queue) =
+    each(("", Queue.light), ("status", Queue.light), ("place 00:00:00 1", Queue.batch))
+  with_backlog(10s, model.deepening_day(10_000, 50_000), () => {
+    unread = "u urgent levels 00:00:00 1\n".repeat(5) + "u urgent {last}\n"
+    _ = write_bytes("ann", "q levels 00:00:00 10000\n".repeat(5) + unread, 0s)
     scenarios.wait(5s)
     expect Desk.ask.calls.map(call => (call.args.tickets.size, call.args.queue)) == [(5, queue)]
   })

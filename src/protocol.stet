@@ -34,7 +34,29 @@ pub fn parse(line: [u8]) -> Request? {
   words = (try line.utf8()).words().list()
   [tag, verb, ..] = words else return none
   if not tag.bytes.all(byte => byte is '!'..='~') { return none }
-  command: Command = match (verb, words[2..]) {
+  command = if verb == "urgent" {
+    parse_urgent(words[2..])
+  } else {
+    try parse_command(verb, words[2..])
+  }
+
+  Request { tag, command }
+}
+
+// Reads the words after `urgent`.
+fn parse_urgent(words: [Str]) -> Command {
+  if words is [verb, ..]
+      and is_question_verb(verb)
+      and parse_command(verb, words[1..]) is some(command) {
+    if command is :ask(asked) { :ask(Question { ..asked, is_urgent: true }) } else { command }
+  } else {
+    :mistake("urgent goes before levels, place or follow")
+  }
+}
+
+// Returns none if there's no such verb.
+fn parse_command(verb: Str, arguments: [Str]) -> Command? {
+  match (verb, arguments) {
     ("levels", [time, depth]) if parse_depth(depth) is some(n) => ask_at(time, :levels(n))
     ("levels", _) => :mistake("levels takes a time and a depth from 1 to {max_depth}")
     ("place", [time, id]) if event.parse_id(id) is some(n) => ask_at(time, :place(n))
@@ -44,16 +66,18 @@ pub fn parse(line: [u8]) -> Request? {
     ("follow", _) => :mistake(follow_advice)
     ("status", []) => :status
     ("status", _) => :mistake("status takes nothing")
-    else => return none
+    else => none
   }
-
-  Request { tag, command }
 }
 
 // Whether a line that hasn't been read yet is meant as a question.
 pub fn is_question(line: [u8]) -> Bool {
-  line.words().get(1) is some(verb) and (verb == "levels" or verb == "place" or verb == "follow")
+  second = line.words().get(1) else return false
+  if second != "urgent" { return is_question_verb(second) }
+  line.words().get(2) is some(verb) and is_question_verb(verb)
 }
+
+fn is_question_verb(word: [u8]) -> Bool { word == "levels" or word == "place" or word == "follow" }
 
 fn parse_depth(text: Str) -> Depth? { Depth.of(try text.parse_digits(10)) }
 
