@@ -15,12 +15,13 @@ const queue_count = 4
 type QueueIndex = Int where 0 <= it < queue_count
 
 // Urgent questions can't use the light queue, since a whole batch may be urgent. For the same
-// reason, a light connection's don't share a queue with the rest.
+// reason, a light connection's don't share a queue with the rest. A round's replies are in this
+// order.
 table index_of(queue: Queue, is_urgent: Bool) -> QueueIndex {
-  :batch | false => 0
-  :light | false => 1
-  :batch | true  => 2
-  :light | true  => 3
+  :batch | true  => 0
+  :light | true  => 1
+  :batch | false => 2
+  :light | false => 3
 }
 
 pub type Dispatcher { pub readonly day: read Day, queues: [Scheduler; queue_count] }

@@ -8,7 +8,7 @@ fn ticket_at(time: Int, tag: Str, subject: Subject = :place(1)) -> Ticket {
 // One of the four queues, as the kind that a connection asks for and whether it's the urgent one.
 type Choice = (Queue, Bool)
 
-const choices: List<Choice> = [(:batch, false), (:light, false), (:batch, true), (:light, true)]
+const choices: List<Choice> = [(:batch, true), (:light, true), (:batch, false), (:light, false)]
 
 fn Dispatcher.ask_in(edit self, tickets: [Ticket], choice: Choice) {
   (queue, is_urgent) = choice
@@ -56,7 +56,8 @@ test "a batch is answered while light and urgent questions arrive faster than th
   var dispatcher = Dispatcher.new(day, Limits { seats: 20, stride: 10 })
   dispatcher.ask_all([ticket_at(990, "batch")], :batch)
   flood_time = each(1, 990, 1000)
-  flooded = choices[1..each(2..=4)]
+  others = choices.filter(choice => choice != (:batch, false))
+  flooded = others.last_items(each(1..=3))
   var rounds = 1
   while not dispatcher.run_round().any(reply => reply.ticket.tag == "batch") {
     rounds += 1

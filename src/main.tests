@@ -556,8 +556,9 @@ test "a client that doesn't read holds up only itself, and loses nothing" {
 
 test "five of the deepest questions fill a connection, so the next waits for one of their replies" {
   (deep_count, first_tag) = each((4, "early"), (5, "deep"))
+  mark = each("", " urgent")
   with_server(small_day + late_sellers(10_000), () => {
-    requests = "deep levels 09:32:00 10000\n".repeat(deep_count) + "early place 09:31:00 1\n"
+    requests = "deep levels 09:32:00 10000\n".repeat(deep_count) + "early{mark} place 09:31:00 1\n"
     replies = send("ann", requests).lines()
     expect replies.size == deep_count + 1 and replies[0].starts_with(first_tag)
   })
@@ -757,9 +758,10 @@ test "a client is only disconnected after a minute in which it's silent and is o
   })
 }
 
-// Sends a question about each time, and doesn't wait for the replies.
-fn ask_about(connection: Str, tag: Str, times: [Int]) {
-  requests = times.map(time => "{tag} place {instant.format(time)} 1\n")
+// Sends a question about each time, and doesn't wait for the replies. `start` is all that comes
+// before the verb.
+fn ask_about(connection: Str, start: Str, times: [Int]) {
+  requests = times.map(time => "{start} place {instant.format(time)} 1\n")
   _ = write_bytes(connection, requests.join(""), 0s)
 }
 
@@ -796,15 +798,55 @@ test "whatever batches come before and after a few questions, those wait for one
   })
 }
 
+type UrgentTimes = List<EarlyTime> where 1 <= it.size <= 16
+
+test "a round's worth of urgent questions go ahead of all ordinary batches, even their own" (
+  earlier: Batches,
+  urgent: UrgentTimes,
+) {
+  with_backlog(10s, model.counting_day(12, 3), () => {
+    for at, batch in earlier {
+      ask_about("client-{at}", "batch", List.filled(batch.1, batch.0))
+    }
+
+    ask_about("client-{earlier.size - 1}", "now urgent", urgent)
+    scenarios.wait(15s)
+    tags = tags_answered()
+    expect tags.size == urgent.size + earlier.sum(batch => batch.1)
+    expect tags.first_items(urgent.size).all(tag => tag == "now")
+  })
+}
+
+test "a few questions wait for one round at most of other people's urgent batches" (
+  earlier: Batches,
+  few: FewTimes,
+  are_urgent: Bool,
+) {
+  with_backlog(10s, model.counting_day(12, 3), () => {
+    for at, batch in earlier {
+      ask_about("earlier-{at}", "batch urgent", List.filled(batch.1, batch.0))
+    }
+
+    ask_about("ann", if are_urgent { "few urgent" } else { "few" }, few)
+    scenarios.wait(15s)
+    tags = tags_answered()
+    expect tags.size == few.size + earlier.sum(batch => batch.1)
+    expect tags.first_items(few.size + 4 * 16).count(tag => tag == "few") == few.size
+  })
+}
+
 test "a connection that becomes light no longer waits for the batches" {
+  mark = each("", " urgent")
   with_backlog(10s, model.counting_day(12, 3), () => {
     // Each of these times has its own checkpoint, so the batches fill the four lanes.
-    for time in [1, 4, 7, 10] { ask_about("batch-{time}", "batch", List.filled(900, time)) }
+    for time in [1, 4, 7, 10] {
+      ask_about("batch-{time}", "batch{mark}", List.filled(900, time))
+    }
 
     // Ann has eleven questions when she sends the second lot, but that's all once the first is
     // done.
-    ask_about("ann", "first", List.filled(5, 12))
-    ask_about("ann", "second", List.filled(6, 12))
+    ask_about("ann", "first{mark}", List.filled(5, 12))
+    ask_about("ann", "second{mark}", List.filled(6, 12))
     scenarios.wait(15s)
     expect tags_answered().first_items(1800).count(tag => tag == "second") == 6
   })
