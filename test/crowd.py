@@ -91,12 +91,12 @@ def ask_idle_server(questions):
     return dict(client.replies())
 
 
-def check_looks_behind_batches(places, answers):
+def check_looks_behind_batches(places, looks, answers):
     batches = [Client(places) for _ in range(40)]
     read_until(lambda: replies_to(batches) >= 1000)
 
     before = replies_to(batches)
-    finish([Client([look]) for look in THREE_LOOKS], answers)
+    finish([Client([look]) for look in looks], answers)
     ahead = replies_to(batches) - before
     print(f"three quick questions waited for {ahead} places")
     assert ahead < 4000, "the batches held up a quick question"
@@ -104,6 +104,24 @@ def check_looks_behind_batches(places, answers):
     finish([Client(TEN_LOOKS)], answers)
     print(f"ten more were answered before place {replies_to(batches)}")
     assert replies_to(batches) < 10_000, "the batches held up ten quick questions"
+    finish(batches, answers)
+
+
+def urgent(questions):
+    return [f"urgent {question}" for question in questions]
+
+
+def check_urgent_look_behind_batches(places, answers):
+    """The last of twenty clients asks it, while its own batch is still waiting."""
+    batches = [Client(places[:500]) for _ in range(20)]
+    read_until(lambda: replies_to(batches) >= 500)
+
+    before = replies_to(batches)
+    batches[-1].ask(urgent(THREE_LOOKS[:1]))
+    read_until(lambda: b"500 levels " in batches[-1].received)
+    ahead = replies_to(batches) - before
+    print(f"an urgent question waited for {ahead} places")
+    assert ahead < 2000, "the batches held up an urgent question"
     finish(batches, answers)
 
 
@@ -154,8 +172,12 @@ def main():
     try:
         assert server.stdout.readline().startswith(b"listening on"), "the server didn't start"
         answers = ask_idle_server(places + THREE_LOOKS + TEN_LOOKS)
+        answers |= dict(zip(urgent(answers), answers.values()))
         check_batch_behind_light_clients(places, answers)
-        check_looks_behind_batches(places, answers)
+        check_looks_behind_batches(places, THREE_LOOKS, answers)
+        mixed_looks = THREE_LOOKS[:2] + urgent(THREE_LOOKS[2:])
+        check_looks_behind_batches(urgent(places), mixed_looks, answers)
+        check_urgent_look_behind_batches(places, answers)
         crowd = [Client(places) for _ in range(1000)]
         check_looks_behind_a_crowd(crowd, answers)
         check_crowded_shutdown(server, crowd, answers)

@@ -15,10 +15,18 @@ EVENTS = 500_000
 REFUSAL = "error the server is shutting down"
 
 
+def connect():
+    return socket.create_connection(("127.0.0.1", PORT), timeout=120)
+
+
+def request_lines(questions):
+    return "".join(f"{n} {asked}\n" for n, asked in enumerate(questions)).encode()
+
+
 def send(questions):
     """Returns a file of the replies, on a new connection. The tags count the questions."""
-    with socket.create_connection(("127.0.0.1", PORT), timeout=120) as connection:
-        connection.sendall("".join(f"{n} {asked}\n" for n, asked in enumerate(questions)).encode())
+    with connect() as connection:
+        connection.sendall(request_lines(questions))
         return connection.makefile()
 
 
@@ -57,6 +65,19 @@ def check_steps_against_places(orders, answers):
     assert len(places) > 1000 and ask(places) == list(places.values())
 
 
+def check_urgent_question(follows, answers):
+    """It's sent on the follows' own connection, once their pass is under way."""
+    [usual], before = ask(["levels 15:00:00 5"]), status()["replayed"]
+    with connect() as connection, connection.makefile() as replies:
+        connection.sendall(request_lines(follows))
+        while status()["replayed"] == before:
+            pass
+        connection.sendall(b"u urgent levels 15:00:00 5\n")
+        assert replies.readline() == f"u {usual}\n", "the follows held up an urgent question"
+        assert receive(replies, len(follows)) == answers
+    assert ask([f"urgent {follow}" for follow in follows]) == answers
+
+
 def check_crowd(server, follows, answers):
     before = status()["answered"]
     crowd = [send(follows) for _ in range(20)]
@@ -85,6 +106,7 @@ def main():
         assert server.stdout.readline().startswith(b"listening on"), "the server didn't start"
         answers = check_sharing(follows)
         check_steps_against_places(orders, answers)
+        check_urgent_question(follows, answers)
         check_crowd(server, follows, answers)
     finally:
         server.kill()
