@@ -24,6 +24,11 @@ table index_of(queue: Queue, is_urgent: Bool) -> QueueIndex {
   :light | false => 3
 }
 
+// No two kinds of question share a queue.
+claim every one: (Queue, Bool), other: (Queue, Bool) {
+  one == other or index_of(one.0, one.1) != index_of(other.0, other.1)
+}
+
 pub type Dispatcher { pub readonly day: read Day, queues: [Scheduler; queue_count] }
   claim every queue in @queues { identical(queue.day, @day) }
   claim every method { identical(@day, old @day) }
@@ -46,6 +51,8 @@ spec fn has_gained(now: Scheduler, earlier: Scheduler) -> Bool {
 }
 
 pub spec fn Dispatcher.owes(self, ticket: Ticket) -> Int {
+  claim result >= 0
+
   @queues.sum(queue => queue.owes(ticket))
 }
 
@@ -70,16 +77,22 @@ pub fn Dispatcher.ask_all(edit self, tickets: [Ticket], queue: Queue) {
     @owes(ticket) == (old self).owes(ticket) + tickets.count_of(ticket)
   }
 
+  // Each joins its own queue, even if urgent and ordinary ones come together.
+  claim every ticket: Ticket {
+    own = index_of(queue, ticket.question.is_urgent)
+    @queues[own].owes(ticket) == (old @queues)[own].owes(ticket) + tickets.count_of(ticket)
+  }
+
   // However many questions join their own queues, the others are just as they were.
   claim every at in 0..queue_count {
     identical(@queues[at], (old @queues)[at])
       or any ticket in tickets { at == index_of(queue, ticket.question.is_urgent) }
   }
 
-  for is_urgent in [false, true] {
-    alike = tickets.filter(ticket => ticket.question.is_urgent == is_urgent)
-    @queues[index_of(queue, is_urgent)].ask_all(alike)
-  }
+  urgent = tickets.filter(ticket => ticket.question.is_urgent)
+  ordinary = tickets.filter(ticket => not ticket.question.is_urgent)
+  @queues[index_of(queue, is_urgent: true)].ask_all(urgent)
+  @queues[index_of(queue, is_urgent: false)].ask_all(ordinary)
 }
 
 // Moves the questions of a client that has become light to the light queues. The last few of a
@@ -87,11 +100,13 @@ pub fn Dispatcher.ask_all(edit self, tickets: [Ticket], queue: Queue) {
 pub fn Dispatcher.promote(edit self, client: Int, ends_batch: Bool) {
   claim every ticket: Ticket { @owes(ticket) == (old self).owes(ticket) }
 
-  // Nobody else's question moves, and none ever moves back.
+  // Nobody else's question moves, none ever moves back, and urgent ones stay apart from the rest.
   claim every ticket: Ticket, is_urgent: Bool {
-    batch = index_of(:batch, is_urgent)
+    (batch, light) = (index_of(:batch, is_urgent), index_of(:light, is_urgent))
     moved = (old @queues)[batch].owes(ticket) - @queues[batch].owes(ticket)
-    moved >= 0 and (ticket.client == client or moved == 0)
+    moved >= 0
+      and (ticket.client == client or moved == 0)
+      and @queues[light].owes(ticket) == (old @queues)[light].owes(ticket) + moved
   }
 
   for is_urgent in [false, true] {
@@ -123,12 +138,31 @@ pub fn Dispatcher.run_round(edit self) -> List<Reply> {
 
   var replies = List<Reply>(), work = [0; queue_count], most = 0
   for at in 0..queue_count {
+    invariant @follows_from(old self, replies, at)
+
     work[at] = run_and_measure(edit @queues[at], edit replies)
     most = max(most, work[at])
   }
 
-  for at in 0..queue_count { catch_up(edit @queues[at], most - work[at], edit replies) }
+  for at in 0..queue_count {
+    invariant @follows_from(old self, replies, queue_count)
+
+    catch_up(edit @queues[at], most - work[at], edit replies)
+  }
+
   replies
+}
+
+// Whether it's as it should be partway through a round, once `done` of the queues have run.
+spec fn Dispatcher.follows_from(self, earlier: Dispatcher, replies: [Reply], done: Int) -> Bool {
+  are_right(replies, @day)
+    and every at in 0..queue_count {
+      has_kept_up(@queues[at], earlier.queues[at])
+        and (at >= done or has_gained(@queues[at], earlier.queues[at]))
+    }
+    and every ticket: Ticket {
+      @owes(ticket) == earlier.owes(ticket) - replies_to(ticket, replies)
+    }
 }
 
 fn catch_up(edit queue: Scheduler, work: Int, edit replies: List<Reply>) {
@@ -150,6 +184,13 @@ pub fn Dispatcher.refuse_all(edit self) -> List<Reply> {
   claim every reply in result { reply.answer is :refused }
 
   var refusals = List<Reply>()
-  for edit queue in @queues { refusals.append(queue.refuse_all()) }
+  for at in 0..queue_count {
+    invariant every ticket: Ticket {
+      @owes(ticket) == (old self).owes(ticket) - replies_to(ticket, refusals)
+    }
+
+    refusals.append(@queues[at].refuse_all())
+  }
+
   refusals
 }

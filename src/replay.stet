@@ -135,6 +135,12 @@ pub spec fn is_right(answer: Answer, asked: Question, events: [Event]) -> Bool {
   is_answer(answer, asked.subject, waiting_after(events.filter(past => past.time <= asked.time)))
 }
 
+// An urgent question has just the answer that it would have without the word.
+pub proof fn urgency_changes_no_answer(answer: Answer, asked: Question, events: [Event]) {
+  claim is_right(answer, asked, events)
+    == is_right(answer, Question { ..asked, is_urgent: false }, events)
+}
+
 // The rules of the line, in a trader's words. They follow from `outcome`, and so are a check on it.
 
 pub spec fn grows_or_moves(order: Order, action: Action) -> Bool {

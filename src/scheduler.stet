@@ -112,6 +112,8 @@ pub fn Scheduler.ask_all(edit self, tickets: [Ticket]) {
     @owes(ticket) == (old self).owes(ticket) + tickets.count_of(ticket)
   }
 
+  claim if tickets.is_empty() { identical(self, old self) }
+
   ordered = in_boarding_order(tickets, @day)
   for at, next in ordered {
     invariant every last: Int, ticket: Ticket {
