@@ -34,6 +34,7 @@ A connection with at most ten questions unanswered is *light*, and doesn't wait 
 | `TAG levels TIME DEPTH` | Up to DEPTH (1 to 10,000) levels a side, best first, each as `PRICE:QUANTITY:ORDERS` |
 | `TAG place TIME ID` | The order and what's ahead of it at its price, or `TAG absent` if it wasn't waiting |
 | `TAG follow FROM TO ID COUNT [SKIP]` | The order's totals for that span, and up to COUNT (0 to 1,000) of its steps, after the first SKIP |
+| `TAG urgent QUESTION` | The usual reply to any of those three, without waiting for ordinary batches |
 | `TAG status` | `TAG status events N checkpoints N answered N passes N replayed N`, counted since startup |
 
 A time is `HH:MM:SS`, with up to nine decimal places. A wrong argument gets `TAG error ADVICE`, and
@@ -64,6 +65,29 @@ used again, the follow goes on with the new order. The totals cover the whole sp
 | `traded-ahead`, `traded-behind` | The quantities that traded ahead of it and behind it, in its line |
 | `pulled-ahead` | What orders ahead of it shrank by, or had when they were cancelled, grew or moved |
 
+## Urgent questions
+To get an answer while your batch is under way, put `urgent` between the question's tag and its verb:
+
+    for id in {39001..39500}; do echo "$id follow 09:00:00 16:00:00 $id 20"; done >&3
+    printf 'u urgent levels 15:00:00 2\n' >&3
+    head -1 <&3
+
+That prints the usual reply, and the 500 follows carry on:
+
+    u levels buy 10155:850:3 10154:1640:8 sell 10156:3900:13 10157:36380:142
+
+An urgent question doesn't wait for ordinary batches, whether they're yours or other people's. Before
+anything but `levels`, `place` or `follow`, the word gets `TAG error ADVICE`. As a tag, it marks nothing.
+
+The word can't:
+- **Get a line read sooner.** Requests are read in order, and only so many are taken in at a time, such
+  as 1,000 follows, or 50 with a COUNT of 1,000. Behind that many, an urgent question waits for room.
+- **Overtake replies that are ready.** You have to read those first.
+- **Overtake other urgent questions.** While your connection isn't light, yours can wait for any batch
+  that's marked urgent too. So keep the word for the few answers that you need at once.
+- **Stop other work.** Urgent questions get a share of the server, and the rest slow down meanwhile. So
+  on a busy server, a long follow still takes a few times as long as it would alone.
+
 ## The log
 Each line is an event, in order of time. Blank lines, and those that begin with `#`, are skipped.
 
@@ -86,8 +110,8 @@ before it (src/pass.stet). A question joins a pass that hasn't gone by its time,
 one. In each round, the four oldest passes do about the same work. Each has a fixed number of seats,
 which are never freed, so newer questions can't keep it going. A question takes more of them if it's
 slow to answer (src/scheduler.stet). There are two such queues of passes, one for light connections
-and one for the rest, and a round gives both about the same work (src/dispatcher.stet). So at most
-eight passes hold a book at once.
+and one for the rest, and the same two again for urgent questions. A round gives about the same work
+to each that has any (src/dispatcher.stet). So at most sixteen passes hold a book at once.
 
 A follow rides to FROM, and is then shown each event until TO (src/follow.stet), so its pass can't
 skip. One that goes by a checkpoint is *long*. Long follows only join passes that were made for one,
@@ -102,7 +126,8 @@ events took 2 to 4 s and 640 MB to load. One question then took under 10 ms, 500
 places in line took 3 s, and a late question just before 12,000 of them took 9 s. Behind 40,000, a
 light connection's question took under half a second. A shutdown with a million waiting took 2.3 s.
 A follow through all of that day took 1 s, and 500 took 5 s, or 26 s with a COUNT of 1,000. Behind
-10,000 of them, a light connection's `levels` took 0.1 s.
+10,000 of them, a light connection's `levels` took 0.1 s. An urgent `levels` took 0.2 s, behind its own
+connection's 500 follows or twenty connections' 10,000 places.
 
 ## What's proved
 src/replay.stet defines a replay from the start of the day, src/story.stet a follow's steps and totals,
@@ -119,13 +144,15 @@ and src/grammar.stet what a line says. The proofs are against those.
   refused after a signal to stop.
 - That includes a follow's two places, its totals and just the steps that it asked for. At each instant
   of the span, `place` gives the place in the latest of all its steps, or else the one at FROM.
+- That holds for urgent questions too, and the word makes no difference to which answer is right.
 - An order that's new, grows or changes price is behind all the others in its line. Otherwise nobody
   overtakes it.
 
 **From a question to its reply.** Each of these is proved by itself. No one claim joins them up.
 - A connection takes each line that it reads just as written. It hands the desk each question once,
   under its own id, before it waits for another line or a reply (src/talk.stet).
-- It begins no read once a shutdown has closed the desk.
+- A question is taken as urgent just when its line's second word is `urgent` (src/protocol.stet).
+- A connection begins no read once a shutdown has closed the desk.
 - The desk passes on every question in order. It hands each reply out once, to the client that asked
   and no other, and never uses an id twice (src/desk.stet).
 - The passes' task replies to no question twice, and doesn't sleep while it owes a reply to a client
@@ -139,14 +166,15 @@ and src/grammar.stet what a line says. The proofs are against those.
   that it's 0. For each pass, it's at most one for every 4,096 events in the day, plus the seats that a
   pass has, or that the slowest question takes if that's more.
 - The pass that's chosen for a long follow is a new one, or one that has had a long follow already.
-- Questions that join one queue leave the other just as it was, and every round lowers the work in both.
-- A connection only puts questions in the light queue while it has at most ten unanswered, and it always
+- Questions that join one queue leave the others just as they were, and every round lowers the work in all.
+- An urgent question never joins the same queue as an ordinary one, even when it moves.
+- A connection only puts questions in the light queues while it has at most ten unanswered, and it always
   does then if it has no more input in hand.
-- When a connection becomes light, its own questions may move to the light queue, where their bound
+- When a connection becomes light, its own questions may move to the light queues, where their bound
   starts again. Nobody else's move, none is lost, and none moves back.
 - That work is the scheduler's own estimate, and not a time. It leaves out copying checkpoints, taking
   in questions and departures, showing each event to the follows that have seats, and what newer
-  passes and the other queue do in the same rounds.
+  passes and the other queues do in the same rounds.
 - Until a shutdown's time is up, a round runs between one batch of new questions and the next.
 
 These cover calls that return. Overflow, indexes and the like are checked at run time.
@@ -159,8 +187,9 @@ These cover calls that return. Overflow, indexes and the like are checked at run
 - How long a question waits. test/backlog.py counts the replies that get ahead of one that's just
   after a flood, and test/crowd.py those ahead of light ones, and of a batch among light ones. A batch
   behind many clients' older batches can still wait for all of them, and a long follow for all the
-  older ones in its queue. That long follows leave lanes free is only tested too.
-- That the two queues get about the same work, how unread questions count toward the ten, and which
+  older ones in its queue. That long follows leave lanes free is only tested too. test/crowd.py and
+  test/follows.py also count the replies that get ahead of an urgent question.
+- That the queues get about the same work, how unread questions count toward the ten, and which
   questions move when a connection becomes light.
 - That slow, rude and departed clients don't hold up the rest, and how much is taken in from each.
 - The timing of a shutdown, its goodbyes, and that it goes on reading for up to 10 s. test/crowd.py
