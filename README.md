@@ -143,39 +143,45 @@ and src/grammar.stet what a line says. The proofs are against those.
 - Every answer is what a replay gives, whichever pass or checkpoint it came from. A question is only
   refused after a signal to stop.
 - That includes a follow's two places, its totals and just the steps that it asked for. At each instant
-  of the span, `place` gives the place in the latest of all its steps, or else the one at FROM.
+  of the span, `place` agrees with the latest step so far, listed or not, or else with the place at FROM.
 - That holds for urgent questions too, and the word makes no difference to which answer is right.
 - An order that's new, grows or changes price is behind all the others in its line. Otherwise nobody
   overtakes it.
 
 **From a question to its reply.** Each of these is proved by itself. No one claim joins them up.
+The *desk* is where connections leave their questions and collect their replies.
 - A connection takes each line that it reads just as written. It hands the desk each question once,
   under its own id, before it waits for another line or a reply (src/talk.stet).
 - A question is taken as urgent just when its line's second word is `urgent` (src/protocol.stet).
-- A connection begins no read once a shutdown has closed the desk.
+- A connection only begins to read a request if the desk says that it's open. That a shutdown closes
+  the desk is only tested.
 - The desk passes on every question in order. It hands each reply out once, to the client that asked
   and no other, and never uses an id twice (src/desk.stet).
 - The passes' task replies to no question twice, and doesn't sleep while it owes a reply to a client
   that's still there (src/runner.stet).
 - A connection sends each reply that it collects once, with its question's tag. Unless it's broken
-  off, it ends having sent as many of those as it read questions (src/talk.stet).
+  off, it ends having sent as many of those as it read questions (src/talk.stet). That they arrive
+  isn't proved, and the last ones can be lost as a connection ends (REVIEWS.md).
 
-**Waiting**
-- When a queue gets a question, its passes that are unfinished then have a limited amount of work left.
-  Later questions can't raise it, each round lowers it, and the question has left the queue by the time
-  that it's 0. For each pass, it's at most one for every 4,096 events in the day, plus the seats that a
-  pass has, or that the slowest question takes if that's more.
-- The pass that's chosen for a long follow is a new one, or one that has had a long follow already.
-- Questions that join one queue leave the others just as they were, and every round lowers the work in all.
-- An urgent question never joins the same queue as an ordinary one, even when it moves.
-- A connection only puts questions in the light queues while it has at most ten unanswered, and it always
-  does then if it has no more input in hand.
-- When a connection becomes light, its own questions may move to the light queues, where their bound
-  starts again. Nobody else's move, none is lost, and none moves back.
+**Waiting.** These are about queues and work. That any answer comes quickly, even an urgent or a light
+connection's, is only tested.
+- Newer questions can't starve yours. When it joins a queue, the passes there have a limited amount of
+  work left. Later questions can't raise it, each round lowers it, and yours has left those passes by
+  the time that it's 0. That it's never taken off and put at the back of the same queue is only tested.
+- A pass's work is at most one for every 4,096 events in the day, plus its seats (or the slowest
+  question's, if those are more). No limit is proved on how many passes are ahead of yours.
 - That work is the scheduler's own estimate, and not a time. It leaves out copying checkpoints, taking
   in questions and departures, showing each event to the follows that have seats, and what newer
   passes and the other queues do in the same rounds.
 - Until a shutdown's time is up, a round runs between one batch of new questions and the next.
+- Questions that join one queue leave the others just as they were, and every round lowers the work in all.
+- An urgent question never joins the same queue as an ordinary one, even when it moves.
+- A connection's new questions only join the light queues if at most ten that it has read are
+  unanswered. They always do then, unless it has more input in hand.
+- Moving a connection's questions to the light queues moves nobody else's, loses none and moves none
+  back. Their bound starts again there. That they only move once the connection is light is only tested.
+- A follow that's taken as long gets a new pass, or one that has had a long follow already. That doesn't
+  keep quick questions off such a pass, where they can wait for other people's follows (REVIEWS.md).
 
 These cover calls that return. Overflow, indexes and the like are checked at run time.
 
@@ -189,8 +195,8 @@ These cover calls that return. Overflow, indexes and the like are checked at run
   behind many clients' older batches can still wait for all of them, and a long follow for all the
   older ones in its queue. That long follows leave lanes free is only tested too. test/crowd.py and
   test/follows.py also count the replies that get ahead of an urgent question.
-- That the queues get about the same work, how unread questions count toward the ten, and which
-  questions move when a connection becomes light.
+- That the queues get about the same work, how unread questions count toward the ten, which questions
+  move when a connection becomes light, and which follows are taken as long.
 - That slow, rude and departed clients don't hold up the rest, and how much is taken in from each.
 - The timing of a shutdown, its goodbyes, and that it goes on reading for up to 10 s. test/crowd.py
   shuts down with a million waiting, and test/shutdown.py with clients that keep sending.
