@@ -59,3 +59,58 @@ The clients were on the loopback address, with the system's usual buffers.
 - A shutdown with all four queues busy and clients that only read. 400,000 questions with long tags on
   one connection. Fifty clients that never read their 10,000-level replies, where memory stayed level.
 - Logs that are empty, cut short, impossible, piped in, reached by a link, or emptied while being served.
+
+## 2027-01-08, a second review, at 87fe39d
+Two more bugs, both about waiting: a slow reader holds up other people's large batches, and a batch
+that's sent a line at a time holds up a light connection's follow. No whole reply was found wrong, and
+nothing panicked. The code hasn't changed since the review above, whose terms are used here.
+
+### Bugs
+**1. One slow reader makes another's large batch about eight times slower, and holds up its urgent question.**
+- Input: on the large day, one connection sends `q0 levels 10:00:00 20` to `q19999 levels 10:00:00 20`,
+  and meanwhile reads a reply every 20 ms. After 5 s, another sends 10,000 `a levels TIME 5` together,
+  with times drawn from 09:30:00 to 16:00:00, and reads promptly. Half a second later, it sends
+  `u urgent levels 15:00:00 5`.
+- Right: 2.1 to 2.7 s for the batch and about 0.2 s for `u`, as without the first connection. Rule 5 in
+  NOTES.md says "A client that is slow, rude or gone doesn't hold up my answers". The server isn't busy
+  with the slow reader: it used no processor time in the 3 s that were measured. NOTES.md does let only
+  one connection at a time have 10,000 questions taken in, but rule 5 makes no exception for that.
+- Seen, in three runs of three: 17 to 20 s for the batch, and 15 to 18 s for `u`. A batch of 3,000 took
+  6 to 7 s in place of 2.5 s, and one of 1,000 was no slower. A client that sent 100,000 questions and
+  read nothing slowed the batch as much. Once the slow reader had left, the batch took 2.3 s again.
+
+**2. One batch that's sent a line at a time keeps a light connection's follow waiting.**
+- Input: on the large day, one connection sets TCP_NODELAY and sends 200 day's follows, each in its own
+  write, 1 ms apart. Half a second after the last, a new connection sends
+  `a follow 09:30:00 09:40:00 7 20`.
+- Right: about 0.05 s, which is what it takes when the 200 are sent in one write. Rule 8 says "Other
+  people's batches can't keep my few questions waiting". NOTES.md does say that a question that was
+  asked while its connection was light stays light, but rule 8 doesn't depend on how a batch is sent.
+- Seen, in three runs of three: 3.2 to 4.0 s. With fifty such batches, and the question asked five times
+  in turn, the first or second took 8.5 to 10 s. With one write for each batch, none took over 0.06 s.
+
+### For the owner to decide
+- **How slowly may a client read?** On the usual day, send `q0 levels 15:00:00 200` to
+  `q99 levels 15:00:00 200` together, send nothing more, and read a reply (5.7 KB) every 3 s. In three
+  runs of three, the client got 34 replies and then a reset, with no `bye`. At a reply every 2 s, it got
+  all of a larger batch. NOTES.md only says that one that "reads nothing for 60 s" is disconnected. This
+  is the server library's documented `write_timeout`, so it isn't counted as a bug, but it loses replies.
+- **Should a log that's cut in the middle of a comment be refused?** One that ends `# par`, with no line
+  ending, is served with no warning, though the cut can be seen and any later events are missing. A short
+  log that begins with a comment, and has only CR between its lines, is served as an empty day.
+
+### Tried, with nothing wrong
+- A hundred orders' follows, read in 306 pages by SKIP, and split at a step's own instant. The steps and
+  totals agreed with the whole. The largest SKIP, and the day's first and last nanoseconds.
+- 3,000 mixed questions in pieces of 1 to 29 bytes got the same replies as in one write. A line that took
+  two minutes to type was answered, and silent clients got `bye idle` at 60 s, with or without part of a line.
+- 6,000 mixed requests and then a closed sending side, alone or after a blank or overlong line, each with
+  no signal, SIGTERM and SIGINT. All 6,000 replies came every time. A restart on the same port worked at once.
+- Fifty connections flooding `status` or mistakes slowed a question about threefold, and no more.
+- Million-event logs with ids that are multiples of 2^32 or 2^43, one line of 200,000 orders, 200,000
+  levels, and 50,000 levels that empty out. With `--checkpoint-every` as low as 1, none took over 260 MB.
+- Batches of 500 follows of a minute, an hour and a day, and of `levels` latest first, together or streamed.
+- Logs with byte order marks, UTF-16, trailing NULs, a repeated line, lines of 4,096 and 4,097 bytes, and
+  prices such as `+5`, `010`, `1e2` and 2^63. A folder or a missing file as the log.
+- `make-day` with 0 and 1 events, 0 and 5,000,000 orders, the lowest seed, and through a link. It refuses a
+  pipe. When it's interrupted, the old log is kept, though a hidden temporary file can be left beside it.
