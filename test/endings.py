@@ -1,0 +1,98 @@
+#!/usr/bin/env python3
+"""Has the built server end connections whose replies are still in the system's buffers.
+
+Only real sockets show this: if one is closed too soon, the client's next line resets it.
+"""
+import os
+import signal
+import socket
+import subprocess
+import threading
+import time
+from concurrent.futures import ThreadPoolExecutor
+from dataclasses import dataclass
+
+PROGRAM = os.environ["PROGRAM"]
+BIDS, ASKS = range(10_199, 9_999, -1), range(10_200, 10_400)
+QUESTION = "r levels 15:00:00 1\n"
+
+# What ends a connection, as the line that does it, if any, and the goodbye that it gets.
+SIGTERM = ("", "shutting down")
+WRONG_VERB = ("x level 10:00:00 5\n", "not a request")
+BLANK_LINE = ("\n", "not a request")
+LONG_LINE = ("x" * 300 + "\n", "line too long")
+
+
+@dataclass
+class Case:
+    ending: tuple
+    questions: int = 50  # Each reply has 5.6 KB.
+    pause: float = 0.3  # After each reply.
+    sends_every: int = 4
+    lines_sent: int = 1
+
+
+def write_log():
+    with open("day.log", "w") as log:
+        for side, prices in [("buy", BIDS), ("sell", ASKS)]:
+            log.writelines(f"09:30:00 add {price} {side} {price} 10000\n" for price in prices)
+
+
+def answer(depth):
+    bids, asks = ("".join(f" {price}:10000:1" for price in side[:depth]) for side in (BIDS, ASKS))
+    return f"levels buy{bids} sell{asks}\n"
+
+
+def read_steadily(connection, case):
+    """Returns the lines up to the goodbye. Until then, even a send mustn't fail."""
+    lines = []
+    with connection.makefile() as replies:
+        for line in replies:
+            lines.append(line)
+            if line.startswith("q"):
+                time.sleep(case.pause)
+                if len(lines) % case.sends_every == 0:
+                    connection.sendall(QUESTION.encode() * case.lines_sent)
+    return lines
+
+
+def check(case):
+    last_line, reason = case.ending
+    tags = [f"q{n}" for n in range(case.questions)]
+    requests = "".join(f"{tag} levels 15:00:00 200\n" for tag in tags) + last_line
+    command = [PROGRAM, "serve", "--log", "day.log", "--listen", "127.0.0.1:0"]
+    server = subprocess.Popen(command, stdout=subprocess.PIPE, stderr=subprocess.DEVNULL)
+    try:
+        port = int(server.stdout.readline().split(b":")[-1])
+        with socket.create_connection(("127.0.0.1", port), timeout=30) as connection:
+            connection.sendall(requests.encode())
+            if case.ending == SIGTERM:
+                threading.Timer(1, server.send_signal, [signal.SIGTERM]).start()
+            *replies, goodbye = read_steadily(connection, case)
+
+        assert goodbye == f"bye {reason}\n", "there was no goodbye"
+        if case.ending == SIGTERM:
+            assert server.wait(10) == 0, "the server didn't stop cleanly"
+            extras = (f"r {answer(1)}", "r error the server is shutting down\n")
+            sent = case.questions // case.sends_every * case.lines_sent
+            assert len(replies) <= case.questions + sent, "a reply was repeated"
+            replies = [reply for reply in replies if reply not in extras]
+        told = answer(200)
+        assert sorted(replies) == sorted(f"{tag} {told}" for tag in tags), "wrong replies"
+    finally:
+        server.kill()
+
+
+def main():
+    write_log()
+    cases = [Case(ending) for ending in (SIGTERM, WRONG_VERB, BLANK_LINE, LONG_LINE)]
+    cases.append(Case(WRONG_VERB, sends_every=1))
+    with ThreadPoolExecutor(len(cases)) as pool:
+        checks = [pool.submit(check, case) for case in cases]
+    failures = [(case, done.exception()) for case, done in zip(cases, checks) if done.exception()]
+    for case, failure in failures:
+        print(f"{case}: {failure!r}")
+    assert not failures, f"{len(failures)} of {len(cases)} clients were let down"
+
+
+main()
