@@ -1,4 +1,5 @@
 // These tests run the real main on a simulated disk, network and clock.
+import net
 import tasks
 import server/scenarios {
   checkpoint, close, run_command, send_sigterm, write_bytes, write_bytes_until,
@@ -572,6 +573,57 @@ test "questions that came before a line that ends the connection are still answe
   })
 }
 
+// A named connection always reads all that has arrived, and can't close just its sending side.
+fn connect() -> net.Conn {
+  :ok(socket) = Net.connect("127.0.0.1", scenarios.port) else panic("the server isn't listening")
+  socket
+}
+
+const last_lines: List<(Text, Text)> = [
+  ("x level 10:00:00 5\n", "bye not a request"),
+  ("\n", "bye not a request"),
+  ("x".repeat(300) + "\n", "bye line too long"),
+]
+
+type ChatterLines = Int where 0 <= it <= 500
+
+test "whatever a client sends after its last line, it can read every reply and then the goodbye" (
+  questions: BacklogSize,
+  chatter: ChatterLines,
+  pause: Seconds,
+) {
+  (last_line, goodbye) = each(last_lines)
+  with_server(deep_day(), () => {
+    reply = send("bob", "q levels 12:00:00 100\n")
+    socket = connect()
+    expect Net.write(socket, "q levels 12:00:00 100\n".repeat(questions) + last_line) is :sent
+
+    var received = List<u8>()
+    while Net.read(socket, edit received, 25_000) is :ok(_) {
+      _ = tasks.sleep(1s * pause)
+      expect Net.write(socket, "r levels 12:00:00 1\n".repeat(chatter)) is :sent
+    }
+
+    expect received == reply.repeat(questions) + "{goodbye}\n"
+  })
+}
+
+test "a connection that's ending is closed after a minute in which its client takes nothing" {
+  (last_line, _) = each(last_lines)
+  count = each(0, 1, 512, 600)  // Each reply has 128 bytes, and a connection holds 64 KB.
+  with_server("", () => {
+    socket = connect()
+    requests = "{"q".repeat(120)} place 12:00:00 1\n".repeat(count) + last_line
+    expect Net.write(socket, requests) is :sent
+
+    since = checkpoint()
+    while Net.write(socket, "s status\n") is :sent {
+      expect checkpoint().at - since.at < 70_000
+      _ = tasks.sleep(500ms)
+    }
+  })
+}
+
 test "a shutdown answers the questions that have arrived" {
   with_server(small_day, () => {
     _ = send("ann", "s status\n")
@@ -971,5 +1023,18 @@ test "a shutdown doesn't wait for an idle client" {
     expect since.exit_codes() == [0]
     expect checkpoint().at - since.at < 1000
     expect send("ann", "") == "bye shutting down\n"
+  })
+}
+
+test "a shutdown doesn't wait for a client that has had its goodbye, and never closes" {
+  (last_line, _) = each(last_lines)
+  with_server(small_day, () => {
+    socket = connect()
+    expect Net.write(socket, "q place 09:29:00 1\n{last_line}") is :sent
+    scenarios.wait(1s)
+    since = checkpoint()
+    send_sigterm()
+    expect since.exit_codes() == [0] and checkpoint().at - since.at < 1000
+    expect Net.is_open(socket)
   })
 }

@@ -4,6 +4,7 @@
 Only real sockets show this: if one is closed too soon, the client's next line resets it.
 """
 import os
+import random
 import signal
 import socket
 import subprocess
@@ -21,6 +22,7 @@ SIGTERM = ("", "shutting down")
 WRONG_VERB = ("x level 10:00:00 5\n", "not a request")
 BLANK_LINE = ("\n", "not a request")
 LONG_LINE = ("x" * 300 + "\n", "line too long")
+ENDINGS = [SIGTERM, WRONG_VERB, BLANK_LINE, LONG_LINE]
 
 
 @dataclass
@@ -83,10 +85,23 @@ def check(case):
         server.kill()
 
 
+def draw_case(ending, rng):
+    """The replies take up to 14 s to read, and don't all fit in the client's own buffer."""
+    questions = rng.randint(50, 150)  # These fit in one read, so a shutdown refuses none.
+    return Case(
+        ending,
+        questions,
+        pause=rng.uniform(2, 14) / questions,
+        sends_every=questions // rng.choice([3, 5, 12, 50]),
+        lines_sent=rng.choice([1, 3, 100]),
+    )
+
+
 def main():
     write_log()
-    cases = [Case(ending) for ending in (SIGTERM, WRONG_VERB, BLANK_LINE, LONG_LINE)]
-    cases.append(Case(WRONG_VERB, sends_every=1))
+    rng = random.Random(1)
+    cases = [Case(ending) for ending in ENDINGS] + [Case(WRONG_VERB, sends_every=1)]
+    cases += [draw_case(ending, rng) for ending in ENDINGS * 6]
     with ThreadPoolExecutor(len(cases)) as pool:
         checks = [pool.submit(check, case) for case in cases]
     failures = [(case, done.exception()) for case, done in zip(cases, checks) if done.exception()]
