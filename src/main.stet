@@ -9,13 +9,14 @@ import server/listener
 import ./day { Spacing }
 import ./desk { Desk }
 import ./event
+import ./goodbye
 import ./log_file
 import ./market { EventCount }
 import ./runner
 import ./talk
 
 // Only the two functions whose claims account for them move questions and replies.
-claim never uses Desk except [talk.handle_connection, talk.send_last_goodbye, runner.run]
+claim never uses Desk except [talk.handle_connection, goodbye.say, runner.run]
 claim never uses Desk.take_notices except [runner.run_passes]
 claim never uses Desk.deliver except [runner.run_passes]
 claim never uses Desk.next_reply except [talk.handle_connection]

@@ -566,10 +566,10 @@ test "five of the deepest questions fill a connection, so the next waits for one
 }
 
 test "questions that came before a line that ends the connection are still answered" {
-  (line, goodbye) = each(("hello", "not a request"), ("x".repeat(300), "line too long"))
+  (line, reason) = each(("hello", "not a request"), ("x".repeat(300), "line too long"))
   with_server(small_day, () => {
     reply = write_bytes("ann", "q place 09:29:00 1\n{line}\n", 1s)
-    expect reply.bytes() == "q absent\nbye {goodbye}\n" and reply.is_closed()
+    expect reply.bytes() == "q absent\nbye {reason}\n" and reply.is_closed()
   })
 }
 
@@ -592,7 +592,7 @@ test "whatever a client sends after its last line, it can read every reply and t
   chatter: ChatterLines,
   pause: Seconds,
 ) {
-  (last_line, goodbye) = each(last_lines)
+  (last_line, bye) = each(last_lines)
   with_server(deep_day(), () => {
     reply = send("bob", "q levels 12:00:00 100\n")
     socket = connect()
@@ -604,7 +604,7 @@ test "whatever a client sends after its last line, it can read every reply and t
       expect Net.write(socket, "r levels 12:00:00 1\n".repeat(chatter)) is :sent
     }
 
-    expect received == reply.repeat(questions) + "{goodbye}\n"
+    expect received == reply.repeat(questions) + "{bye}\n"
   })
 }
 
@@ -726,6 +726,23 @@ test "a shutdown ends in time, wherever its clients are stuck" {
     send_sigterm()
     expect since.exit_codes() == [0] and checkpoint().at - since.at <= 20_000
     expect send("cat", "") == "bye shutting down\n"
+  })
+}
+
+test "a shutdown ends in time, though a connection that was already ending goes on sending" {
+  (last_line, _) = each(last_lines)
+  count = each(1, 512, 600)
+  with_server("", () => {
+    socket = connect()
+    requests = "{"q".repeat(120)} place 12:00:00 1\n".repeat(count) + last_line
+    expect Net.write(socket, requests) is :sent
+    scenarios.wait(1s)
+    since = checkpoint()
+    tasks.cancel_when(send_sigterm, () => {
+      while tasks.sleep(100ms) is :woke { _ = Net.write(socket, "s status\n") }
+    })
+
+    expect since.exit_codes() == [0] and checkpoint().at - since.at <= 20_000
   })
 }
 

@@ -7,6 +7,7 @@ import ./book { Extent }
 import ./day { Day }
 import ./desk { Client, Desk }
 import ./dispatcher { Queue }
+import ./goodbye
 import ./pass { Reply, Ticket }
 import ./protocol
 import ./question { Question }
@@ -30,17 +31,11 @@ const weight_per_write = 1000
 // A connection with no more unanswered questions than this is light, and doesn't wait for batches.
 const light_share = 10
 
-// The server exits this long after a signal at the latest. It needs the last moments to do so.
-const shutdown_time = 20s
-const time_to_exit = 400ms
-
-// A client that's silent for this long after a shutdown's goodbye has stopped sending.
-const last_silence = 500ms
-
 pub const options: listener.Options = listener.Options {
   files_per_connection: 0,
   memory_per_connection: 4 << 20,
-  shutdown_timeout: shutdown_time,
+  write_timeout: goodbye.longest_stall,
+  shutdown_timeout: goodbye.shutdown_time,
   queues_new_callers: false,  // Or a newcomer would wait for a round for each batch that's in line.
   limits: tasks.Limits { cpu: :per_slice(10s), memory: 16 << 20 },
 }
@@ -134,13 +129,13 @@ pub fn handle_connection(edit connection: Connection, day: Day) {
     prove questions_posted() + questions_on(session.burst) == questions_read()
 
     // The client may still be reading, as one is that has only closed its sending side.
-    if reason is not :aborted { session.send_all_replies(edit connection) }
+    if reason is not :aborted { session.finish(edit connection) }
 
     fail reason
   }
 
-  session.send_all_replies(edit connection)
-  connection.send("bye not a request\n")
+  session.finish(edit connection)
+  goodbye.say(connection.socket, "not a request")
 }
 
 // Returns at a line that isn't a request, since the client may be speaking some other protocol.
@@ -301,6 +296,12 @@ fn Session.send_next_replies(edit self, edit connection: Connection) {
   @send_ready_replies(edit connection)
 }
 
+// Sends the replies that are still owed, once no more requests will be taken.
+fn Session.finish(edit self, edit connection: Connection) {
+  socket = connection.socket
+  tasks.cancel_when(() => @send_all_replies(edit connection), () => goodbye.ignore_input(socket))
+}
+
 // If it can't, the connection is reset, since a goodbye would tell the client that it has them all.
 fn Session.send_all_replies(edit self, edit connection: Connection) {
   claim if succeeds { replies_sent() == old @open } else { fails :aborted }
@@ -355,34 +356,11 @@ spec fn replies_sent() -> Int { send_replies.calls.sum(call => call.result else 
 
 // The listener calls this whenever a connection ends, unless handle_connection returned normally.
 pub fn send_goodbye(socket: net.Conn, reason: EndReason) {
-  goodbye = match reason {
-    :full => "bye server full\n"
-    :draining => return send_last_goodbye(socket)
-    :idle => "bye idle\n"
-    :too_long => "bye line too long\n"
-    :stopped(_) | :closed | :aborted => return
-  }
-
-  _ = Net.write(socket, goodbye)
-}
-
-// The replies may have filled the connection, and the listener would only wait for 2 s.
-fn send_last_goodbye(socket: net.Conn) {
-  claim never uses Desk except [Desk.signal_time]
-
-  now = Clock.monotonic()
-  deadline = (Desk.signal_time() else now) + (shutdown_time - time_to_exit)
-  tasks.uncanceled(deadline - now, () => {
-    if Net.write(socket, "bye shutting down\n") is :sent { discard_input(socket) }
-  })
-}
-
-// A client may go on sending until it has read as far as the goodbye. To close the connection
-// before then would reset it.
-fn discard_input(socket: net.Conn) {
-  Net.shutdown(socket)
-  var unwanted = List<u8>()
-  while tasks.limit_waits(last_silence, () => Net.read(socket, edit unwanted, 4096)) is :ok(_) {
-    unwanted.clear()
+  match reason {
+    :full => _ = Net.write(socket, "bye server full\n")
+    :draining => goodbye.say(socket, "shutting down")
+    :idle => goodbye.say(socket, "idle")
+    :too_long => goodbye.say(socket, "line too long")
+    :stopped(_) | :closed | :aborted => {}
   }
 }
