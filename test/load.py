@@ -11,6 +11,7 @@ import socket
 import subprocess
 import threading
 from concurrent.futures import ThreadPoolExecutor
+from time import sleep
 
 PROGRAM = os.environ["PROGRAM"]
 PORT = int(os.environ["PORT"])
@@ -177,6 +178,25 @@ def check_sharing_in_a_large_batch(questions, answers):
     assert replayed < 10 * 1_000_000, "the batch didn't share its passes"
 
 
+def check_large_batch_beside_a_slow_reader(questions, answers):
+    """The other client has sent 20,000 questions, and reads nothing until the batch is done."""
+    deep = [question for question in questions if question[1:] == ("levels", 20)][:1] * 20_000
+    with connect() as slow, ThreadPoolExecutor(1) as pool:
+        pool.submit(slow.sendall, request_lines(deep))
+        slow.recv(1, socket.MSG_PEEK)
+        earlier = None
+        while earlier != (earlier := status()):
+            sleep(0.5)
+
+        replayed = count_replayed(lambda: expect_answers(make_stream(questions), answers))
+        with slow.makefile() as replies:
+            told = sorted(replies.readline() for _ in deep)
+        assert told == sorted(f"{tag} {answers[asked]}\n" for tag, asked in enumerate(deep))
+
+    print(f"beside a slow reader, the batch replayed {replayed} events")
+    assert replayed < 10 * 1_000_000, "a slow reader kept the batch from sharing its passes"
+
+
 def check_many_analysts(questions, answers):
     with connect() as stalled, connect() as quitter, ThreadPoolExecutor(ANALYSTS) as pool:
         stalled.sendall(b"q levels 15:00:00 10000\n" * 2000)
@@ -223,6 +243,7 @@ def main():
         check_sharing(questions, answers)
         check_sharing_in_a_stream(questions, answers)
         check_sharing_in_a_large_batch(questions, answers)
+        check_large_batch_beside_a_slow_reader(questions, answers)
         check_many_analysts(questions, answers)
         check_late_question(questions, answers)
         server.send_signal(signal.SIGTERM)
