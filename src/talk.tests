@@ -1,5 +1,6 @@
 import ./follow { Follow }
 import ./question { Subject }
+import ./scheduler { Tally }
 
 with Desk = desk.State.new()
 
@@ -41,4 +42,30 @@ test "one connection at a time gets the spare room, until it leaves" {
   }
 
   expect bob.fill(:place(1)) == 10_000
+}
+
+// Has the passes answer up to this many of its questions. The client takes none of the replies.
+fn Session.work_out(edit self, count: Size) {
+  answered = @burst.split_off(max(@burst.size - count, 0))
+  Desk.deliver(answered.map(ticket => Reply { ticket, answer: :absent }), Tally {})
+}
+
+type BatchSize = Int where 0 <= it <= max_load
+type BatchSizes = List<BatchSize> where it.size <= 3
+
+test "replies that others have yet to take cost a connection none of its room" (sizes: BatchSizes) {
+  var others = List<Session>()
+  for size in sizes {
+    var other = new_session()
+    for _ in 0..size {
+      expect other.has_room()
+      other.accept("q", Question { time: 0, subject: :place(1) })
+    }
+
+    other.work_out(size)
+    others.push(other)
+  }
+
+  var session = new_session()
+  expect session.fill(:place(1)) == max_load and others.map(other => other.open) == sizes
 }
