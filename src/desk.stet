@@ -4,7 +4,7 @@ must only panic explicitly  // A panic in the middle of a change would end the s
 
 import tasks
 import ./dispatcher { Queue }
-import ./pass { Reply, Ticket }
+import ./pass { Positive, Reply, Ticket }
 import ./scheduler { Tally }
 
 pub const notice_posted = tasks.Notify.new()
@@ -27,8 +27,7 @@ pub port Desk {
     // Nobody is ever handed another client's reply.
     claim if result is some(reply) { reply.ticket.client == client }
 
-  borrow_spare_room(client: Int) -> Bool
-  return_spare_room(client: Int)
+  borrow_spare_room(client: Int, questions: Positive) -> Bool
   tally() readonly -> Tally
   signal_time() readonly -> MonotonicTime?
   is_closed() readonly -> Bool
@@ -43,12 +42,18 @@ pub port Desk {
   deliver(replies: [Reply], tally: Tally)
 }
 
+// One client at a time may have more than its usual share of questions on the passes. Each reply
+// pays some back as soon as it's delivered, so a client can't keep the room by reading slowly.
+data Loan { client: Int, questions: Positive }
+
+fn Loan.after_reply(self) -> Loan? { Loan { ..self, questions: try Positive.of(@questions - 1) } }
+
 // The queues are bounded by what talk.stet lets each connection have unanswered.
 pub shared type State {
   last_client: Int = 0,
   notices: List<Notice> = [],
   outboxes: Map<Int, Deque<Reply>> = Map(),
-  borrower: Int? = none,  // The one client that may have more than its usual share of questions.
+  loan: Loan? = none,
   latest_tally: Tally = Tally {},
   signaled_at: MonotonicTime? = none,
   has_time: Bool = true,  // Until a shutdown's grace is over.
@@ -98,7 +103,7 @@ pub State is Desk {
     }
 
     @outboxes.swap_remove(client)
-    @return_spare_room(client)
+    if @loan?.client == client { @loan = none }
     @notices.push(:left(client))
     notice_posted.wake_all()
   }
@@ -139,13 +144,10 @@ pub State is Desk {
     outbox.pop_front()
   }
 
-  fn borrow_spare_room(edit self, client: Int) -> Bool {
-    if @borrower is none { @borrower = client }
-    @borrower == client
-  }
-
-  fn return_spare_room(edit self, client: Int) {
-    if @borrower == client { @borrower = none }
+  fn borrow_spare_room(edit self, client: Int, questions: Positive) -> Bool {
+    if @loan is some(loan) and loan.client != client { return false }
+    @loan = Loan { client, questions }
+    true
   }
 
   fn tally(self) -> Tally { @latest_tally }
@@ -191,6 +193,7 @@ pub State is Desk {
     for reply in replies {
       edit outbox = @outboxes.get(reply.ticket.client) else continue  // It has left.
       outbox.push_back(reply)
+      if @loan is some(loan) and loan.client == reply.ticket.client { @loan = loan.after_reply() }
       reply_delivered.derive(reply.ticket.client).wake_all()
     }
   }

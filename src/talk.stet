@@ -62,8 +62,10 @@ fn weight(asked: Question, largest: Extent) -> Int {
   }
 }
 
+// It's only asked once the ready replies have been sent, so the passes still owe all the open ones.
 fn Session.has_room(self) -> Bool {
-  @load < max_load and (@open < usual_share or Desk.borrow_spare_room(@client.id))
+  @load < max_load
+    and (@open < usual_share or Desk.borrow_spare_room(@client.id, @open + 1 - usual_share))
 }
 
 // Questions that are still unread count too, or a batch of the deepest would be light, five at a
@@ -247,7 +249,6 @@ fn Session.send_ready_replies(edit self, edit connection: Connection) {
     invariant replies_sent() == old @open - @open and replies_collected() == replies_sent()
 
     @open -= send_replies(edit connection, @collect_replies())
-    if @open == 0 { Desk.return_spare_room(@client.id) }
   }
 }
 

@@ -50,6 +50,15 @@ fn Session.work_out(edit self, count: Size) {
   Desk.deliver(answered.map(ticket => Reply { ticket, answer: :absent }), Tally {})
 }
 
+test "the spare room is free again once the passes owe its borrower no more than the usual share" {
+  var ann = new_session(), bob = new_session()
+  expect ann.fill(:place(1)) == 10_000
+  ann.work_out(8999)
+  expect bob.fill(:place(1)) == 1000
+  ann.work_out(1)
+  expect bob.fill(:place(1)) == 10_000 and ann.open == 10_000
+}
+
 type BatchSize = Int where 0 <= it <= max_load
 type BatchSizes = List<BatchSize> where it.size <= 3
 
