@@ -1,3 +1,4 @@
+import ./follow { Follow }
 import ./model { counting_day, deepening_day }
 import ./question { Question, Subject, max_depth }
 
@@ -94,4 +95,32 @@ test "a client that becomes light takes its questions along, but a batch's last 
   light = dispatcher.queues[index_of(:light, is_urgent)].refuse_all()
   expect light.map(reply => reply.ticket.tag).sorted().join(" ") == moved
   expect dispatcher.refuse_all().size == 4 - moved.words().count()
+}
+
+fn follow_ticket(client: Int, from: Int, to: Int, tag: Str = "") -> Ticket {
+  Ticket { ..ticket_at(from, tag, :follow(Follow { to, id: 1, count: 0 })), client }
+}
+
+// Has a light connection ask about these times, on a day with a checkpoint every 100 events and a
+// stride of 10. They may take no more rounds than they would one after another on an idle server.
+fn Dispatcher.expect_prompt_looks(edit self, times: [Int], is_urgent: Bool) {
+  @ask_in(times.map(time => ticket_at(time, "look", :levels(5))), (:light, is_urgent))
+  var answered = 0
+  for _ in 0..times.sum(time => time % 100 / 10 + 1) {
+    answered += @run_round().count(reply => reply.ticket.tag == "look")
+  }
+
+  expect answered == times.size
+}
+
+test "ten looks that are sent earliest first don't sit through others' follows" {
+  is_urgent = each(false, true)
+  day = counting_day(1000, 100)
+  var dispatcher = Dispatcher.new(day, Limits { stride: 10 })
+  for client in 1..=50 {
+    dispatcher.ask_in(List.filled(10, follow_ticket(client, 0, 1000)), (:light, is_urgent))
+  }
+
+  _ = dispatcher.run_round()
+  dispatcher.expect_prompt_looks([10, 40, 60, 90, 110, 140, 160, 190, 210, 920], is_urgent)
 }
