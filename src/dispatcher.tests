@@ -124,3 +124,48 @@ test "ten looks that are sent earliest first don't sit through others' follows" 
   _ = dispatcher.run_round()
   dispatcher.expect_prompt_looks([10, 40, 60, 90, 110, 140, 160, 190, 210, 920], is_urgent)
 }
+
+type Time = Int where 0 <= it <= 1000
+type UpToTen = Int where 1 <= it <= 10
+type Rounds = Int where 0 <= it <= 40
+type FewTimes = List<Time> where 1 <= it.size <= 10
+
+// Some follows that are asked together, and how long it is until the next questions.
+data Follows { from: Time, to: Time, is_short: Bool, count: UpToTen, pause: Rounds }
+
+type OthersFollows = List<Follows> where it.size <= 12
+
+test "a light connection with no follow waits for nobody's, whatever they are and however it asks" (
+  others: OthersFollows,
+  times: FewTimes,
+  had_a_follow: Bool,
+  is_urgent: Bool,
+) {
+  day = counting_day(1000, 100)
+  var dispatcher = Dispatcher.new(day, Limits { stride: 10 })
+  if had_a_follow {
+    dispatcher.ask_in([follow_ticket(1, 0, 1000)], (:light, is_urgent))
+    dispatcher.ask_in([follow_ticket(0, 0, 110, "mine")], (:light, is_urgent))
+    _ = dispatcher.rounds_until("mine")
+  }
+
+  for at, asked in others {
+    to = if asked.is_short { asked.from / 100 * 100 + 99 } else { max(asked.from, asked.to) }
+    follows = List.filled(asked.count, follow_ticket(at + 1, asked.from, to))
+    dispatcher.ask_in(follows, (:light, is_urgent))
+    for _ in 0..asked.pause { _ = dispatcher.run_round() }
+  }
+
+  dispatcher.expect_prompt_looks(times, is_urgent)
+}
+
+test "a light connection's look isn't held to the pace of a pass that follows have slowed down" {
+  day = counting_day(1000, each(500, 5000))
+  var dispatcher = Dispatcher.new(day, Limits { stride: 10 })
+  dispatcher.ask_all(List.filled_by(288, n => follow_ticket(n + 1, 0, 1000)), :light)
+  while dispatcher.tally().replayed == 0 { _ = dispatcher.run_round() }
+
+  // A stride with 288 followers counts as ten without.
+  dispatcher.ask_all([ticket_at(400, "look")], :light)
+  expect dispatcher.rounds_until("look") == 4
+}
