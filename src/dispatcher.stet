@@ -59,7 +59,13 @@ pub spec fn Dispatcher.owes(self, ticket: Ticket) -> Int {
 pub fn Dispatcher.new(day: Day, limits: Limits) -> Dispatcher {
   claim identical(result.day, day) and result.is_idle()
 
-  Dispatcher { day, queues: [Scheduler.new(day, limits); queue_count] }
+  var queues = [Scheduler.new(day, limits); queue_count]
+  for is_urgent in [false, true] {
+    queues[index_of(:light, is_urgent)] =
+      Scheduler.new(day, Limits { ..limits, shields_from_follows: true })
+  }
+
+  Dispatcher { day, queues }
 }
 
 pub fn Dispatcher.is_idle(self) -> Bool { @queues.all(queue => queue.is_idle()) }

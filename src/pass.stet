@@ -27,14 +27,23 @@ pub fn effort_of(ticket: Ticket, day: Day) -> Effort {
   question.effort(ticket.question.subject, day.largest)
 }
 
-// A follow is long if it goes by a checkpoint, so that its pass can't skip there. These are the
-// positions of the checkpoints for its two ends.
-pub data Stretch { first: Size, last: Size }
+// A client's follow. `first` and `last` are the positions of the checkpoints for its two ends, and
+// `end` is where it ends.
+pub data Stretch { client: Int, first: Size, last: Size, end: Size }
 
 // What a question needs of a pass. `stop` is the position at its time.
 pub data Trip { stop: Size, effort: Effort, stretch: Stretch? = none }
 
-pub fn Trip.is_long(self) -> Bool { @stretch is not none }
+// Each pass is made for one kind of trip. A follow is long if it goes by a checkpoint, so that its
+// pass can't skip there.
+pub type Kind = quick | short_follow | long_follow
+
+pub fn Kind.is_slower_than(self, other: Kind) -> Bool { Int(self) > Int(other) }
+
+pub fn Trip.kind(self) -> Kind {
+  stretch = @stretch else return :quick
+  if stretch.first == stretch.last { :short_follow } else { :long_follow }
+}
 
 pub fn trip_for(ticket: Ticket, day: Day) -> Trip {
   claim day.is_position_at(result.stop, ticket.question.time)
@@ -42,9 +51,9 @@ pub fn trip_for(ticket: Ticket, day: Day) -> Trip {
 
   trip = Trip { stop: day.position_at(ticket.question.time), effort: effort_of(ticket, day) }
   :follow(asked) = ticket.question.subject else return trip
-  first = day.checkpoint_for(trip.stop).position
-  last = day.checkpoint_for(day.position_at(asked.to)).position
-  if first == last { trip } else { Trip { ..trip, stretch: Stretch { first, last } } }
+  end = day.position_at(asked.to)
+  (first, last) = (day.checkpoint_for(trip.stop).position, day.checkpoint_for(end).position)
+  Trip { ..trip, stretch: Stretch { client: ticket.client, first, last, end } }
 }
 
 pub spec fn replies_to(ticket: Ticket, replies: [Reply]) -> Int {
@@ -65,6 +74,7 @@ data Follower { ticket: Ticket, span: Follow, start: Size, stop: Size, report: R
 
 pub type Pass {
   pub readonly number: ProofOnly<Int>,  // Passes are numbered in the order that they're made.
+  pub readonly kind: Kind,
 
   // A question takes a seat for each unit of its effort. It doesn't free them when it leaves, or
   // newer ones could keep a pass from ever reaching a late time, and from making way for another.
@@ -73,7 +83,7 @@ pub type Pass {
   riders: List<Rider> = [],        // The last is the next to be answered.
   followers: List<Follower> = [],  // The last is the next to end.
   clients: Set<Int> = Set(),       // Everyone who has ever boarded.
-  stretches: List<Stretch> = [],   // One for each long follow that has.
+  stretches: List<Stretch> = [],   // Those of the trips that have.
 }
   claim every rider in @riders { @clients.has(rider.ticket.client) }
   claim every rider in @riders { @book.position <= rider.stop }
@@ -129,15 +139,13 @@ pub data Progress { replayed: Int = 0, work: Int = 0 }
 pub data Turn { replayed: Size, work: Int, reply: Reply? }
 
 // A new pass is at the start of the day, so any question can join it until its first turn.
-pub fn Pass.new(number: ProofOnly<Int>, seats: Size) -> Pass {
+pub fn Pass.new(number: ProofOnly<Int>, seats: Size, kind: Kind = :quick) -> Pass {
   claim result.is_empty() and result.number == number
 
-  Pass { number, seats }
+  Pass { number, kind, seats }
 }
 
 pub fn Pass.is_empty(self) -> Bool { @riders.is_empty() and @followers.is_empty() }
-
-pub fn Pass.is_long(self) -> Bool { not @stretches.is_empty() }
 
 pub fn Pass.can_take(self, stop: Size, effort: Effort) -> Bool {
   @seats >= effort and @book.position <= stop
@@ -153,10 +161,22 @@ pub fn Pass.comes_near(self, day: Day, stop: Size) -> Bool {
   day.checkpoint_for(nearest.stop).position == start
 }
 
-// Whether a quick question would have to sit through other clients' follows, where a pass of its
-// own would skip to a checkpoint.
-pub fn Pass.would_hold_up(self, day: Day, client: Int, stop: Size) -> Bool {
-  @is_long() and not @clients.has(client) and @book.position < day.checkpoint_for(stop).position
+// Whether it has come as far as a new pass would skip, on its way to `stop`.
+pub fn Pass.has_reached_checkpoint(self, day: Day, stop: Size) -> Bool {
+  @book.position >= day.checkpoint_for(stop).position
+}
+
+// Whether it has yet to finish a follow of this client's that comes near `stop`.
+pub fn Pass.has_own_follow(self, day: Day, client: Int, stop: Size) -> Bool {
+  start = day.checkpoint_for(stop).position
+  @stretches.any(own => {
+    own.client == client and @book.position < own.end and own.first <= start <= own.last
+  })
+}
+
+// The work of replaying this many events, and showing them to the followers.
+pub fn Pass.work_to_replay(self, events: Int) -> Int {
+  events + events * @followers.size / followers_per_event
 }
 
 // Adds a question, after any others with the same stop.
@@ -207,6 +227,7 @@ pub fn Pass.withdraw(edit self, client: Int) -> List<Ticket> {
     @followers.filter(follower => follower.ticket.client == client).map(follower => follower.ticket)
   @riders.retain(rider => rider.ticket.client != client)
   @followers.retain(follower => follower.ticket.client != client)
+  @stretches.retain(stretch => stretch.client != client)
   prove every ticket: Ticket {
     tickets.count_of(ticket)
       == if ticket.client == client {
@@ -237,7 +258,7 @@ pub fn Pass.refusals(self) -> List<Reply> {
     + @followers.map(follower => Reply { ticket: follower.ticket, answer: :refused })
 }
 
-// Takes turns until it has done a stride's worth of work.
+// Takes turns until it has done a stride's worth of work, or `share` if that's more.
 // Most answers are far quicker than a stride. With one turn each, a crowded pass would crawl while
 // the others replayed the day again and again for a few riders.
 pub fn Pass.take_turns(
@@ -245,6 +266,7 @@ pub fn Pass.take_turns(
   day: Day,
   stride: Positive,
   edit replies: List<Reply>,
+  share: Int = 0,
 ) -> Progress {
   require not @is_empty()
   proved require @is_through(day)
@@ -259,7 +281,7 @@ pub fn Pass.take_turns(
   claim if are_right(old replies, day) { are_right(replies, day) }
 
   var done = Progress {}
-  while not @is_empty() and done.work < stride {
+  while not @is_empty() and done.work < max(stride, share) {
     turn = @take_turn(day, stride)
     done.replayed += turn.replayed
     done.work += turn.work
@@ -291,7 +313,7 @@ pub fn Pass.take_turn(edit self, day: Day, stride: Positive) -> Turn {
 
   replayed = min(stop - @book.position, stride)
   @replay(day, @book.position + replayed)
-  work = replayed + replayed * @followers.size / followers_per_event
+  work = @work_to_replay(replayed)
   if @book.position < stop { return Turn { replayed, work, reply: none } }
 
   if @riders.last() is some(rider) and rider.stop == stop {

@@ -5,7 +5,7 @@
 part proofs/scheduler
 
 import ./day { Day }
-import ./pass { Pass, Positive, Reply, Ticket, Trip, are_right, replies_to }
+import ./pass { Kind, Pass, Positive, Reply, Ticket, Trip, are_right, replies_to }
 import ./question
 
 const least_seats = 10_000
@@ -14,6 +14,9 @@ pub data Limits {
   lanes: Positive = 4,  // How many passes run at once. Each of those holds a copy of a book.
   seats: Positive = least_seats,  // The most effort that a pass's questions add up to.
   stride: Positive = 4096,  // How many events a pass replays in a turn.
+
+  // Keeps questions from waiting for other clients' slower kinds, at the cost of sharing less.
+  shields_from_follows: Bool = false,
 }
 
 // A full pass does at least as much work in its answers as in its replay. With fewer seats, a long
@@ -92,11 +95,11 @@ pub fn Scheduler.ask(edit self, take ticket: Ticket) {
     unanswered(@passes, other) == unanswered(old @passes, other) + Int(other == old ticket)
   }
 
-  trip = pass.trip_for(ticket, @day)
+  trip = @trip_for(ticket)
   if @pass_to_join(ticket.client, trip) is some(at) { return @passes[at].board(ticket, trip) }
 
   @tally.passes += 1
-  var fresh = Pass.new(proof_only(@tally.passes), max(@limits.seats, trip.effort))
+  var fresh = Pass.new(proof_only(@tally.passes), max(@limits.seats, trip.effort), trip.kind())
   fresh.board(ticket, trip)
   @passes.push(fresh)
   @running = assign_lanes(@passes, @limits.lanes)
@@ -114,7 +117,7 @@ pub fn Scheduler.ask_all(edit self, tickets: [Ticket]) {
 
   claim if tickets.is_empty() { identical(self, old self) }
 
-  ordered = in_boarding_order(tickets, @day)
+  ordered = @in_boarding_order(tickets)
   for at, next in ordered {
     invariant every last: Int, ticket: Ticket {
       unanswered_after(@passes, last, ticket)
@@ -129,57 +132,71 @@ pub fn Scheduler.ask_all(edit self, tickets: [Ticket]) {
   }
 }
 
-// Long follows go first, from the earliest, so that the questions in a span find its pass.
-fn in_boarding_order(tickets: [Ticket], day: Day) -> List<Ticket> {
+// The slowest kinds go first, and follows from the earliest, so that the questions in a span find
+// its pass.
+fn Scheduler.in_boarding_order(self, tickets: [Ticket]) -> List<Ticket> {
   claim every ticket: Ticket { result.count_of(ticket) == tickets.count_of(ticket) }
 
-  var long = List<Ticket>(), quick = List<Ticket>()
+  var slow = List<Ticket>(), quick = List<Ticket>()
   for at, next in tickets {
     invariant every ticket: Ticket {
-      long.count_of(ticket) + quick.count_of(ticket) == tickets[..at].count_of(ticket)
+      slow.count_of(ticket) + quick.count_of(ticket) == tickets[..at].count_of(ticket)
     }
 
-    if is_long(next, day) { long.push(next) } else { quick.push(next) }
+    if @kind_of(next) is :quick { quick.push(next) } else { slow.push(next) }
   }
 
-  long.sort_by(ticket => ticket.question.time)
-  long.append(quick)
-  long
+  slow.sort_by(ticket => (@kind_of(ticket) is :short_follow, ticket.question.time))
+  slow.append(quick)
+  slow
 }
 
-fn is_long(ticket: Ticket, day: Day) -> Bool {
-  ticket.question.subject is :follow(_) and pass.trip_for(ticket, day).is_long()
+fn Scheduler.kind_of(self, ticket: Ticket) -> Kind {
+  if ticket.question.subject is :follow(_) { @trip_for(ticket).kind() } else { :quick }
+}
+
+// Unless questions are shielded from it, a short follow counts as a quick question.
+fn Scheduler.trip_for(self, ticket: Ticket) -> Trip {
+  var trip = pass.trip_for(ticket, @day)
+  if trip.kind() is :short_follow and not @limits.shields_from_follows { trip.stretch = none }
+  trip
 }
 
 // Returns none if the question should have a new pass. It prefers a pass whose work it can share,
 // then a new one that can start at once, and then any of its own kind that hasn't gone by.
 fn Scheduler.pass_to_join(self, client: Int, trip: Trip) -> Size? {
-  // A long follow never slows down a pass that was made for quick questions.
-  claim if result is some(at) and trip.is_long() { @passes[at].is_long() }
+  // A follow never slows down a pass that was made for a quicker kind.
+  claim if result is some(at) { not trip.kind().is_slower_than(@passes[at].kind) }
+
+  // A shielded question only joins a slower kind of pass along with its own client's follow.
+  claim if result is some(at) and @limits.shields_from_follows {
+    @passes[at].kind == trip.kind() or @passes[at].has_own_follow(@day, client, trip.stop)
+  }
 
   // It looks among the running passes, and then at the newest of its kind. A backlog can have
   // thousands between those, but each was too full for the question that the next was made for.
   if @running.first_where(at => @can_share(@passes[at], client, trip)) is some(at) { return at }
-  newest = @passes.find_last_where(pass => pass.is_long() == trip.is_long())
+  newest = @passes.find_last_where(pass => pass.kind == trip.kind())
   if newest is some(at) and @can_share(@passes[at], client, trip) { return at }
 
-  if has_lane(@passes, @running, @limits.lanes, trip.is_long()) { return none }
+  if has_lane(@passes, @running, @limits.lanes, trip.kind()) { return none }
   if @running.first_where(at => is_open_to(@passes[at], trip)) is some(at) { return at }
   if is_open_to(@passes[try newest], trip) { newest } else { none }
 }
 
 fn Scheduler.can_share(self, pass: Pass, client: Int, trip: Trip) -> Bool {
-  suits = if trip.is_long() {
-    pass.is_long()
+  suits = if pass.kind.is_slower_than(trip.kind()) {
+    (not @limits.shields_from_follows and pass.has_reached_checkpoint(@day, trip.stop))
+      or pass.has_own_follow(@day, client, trip.stop)
   } else {
-    not pass.would_hold_up(@day, client, trip.stop)
+    pass.kind == trip.kind()
   }
 
   suits and pass.can_take(trip.stop, trip.effort) and pass.comes_near(@day, trip.stop)
 }
 
 fn is_open_to(pass: Pass, trip: Trip) -> Bool {
-  pass.is_long() == trip.is_long() and pass.can_take(trip.stop, trip.effort)
+  pass.kind == trip.kind() and pass.can_take(trip.stop, trip.effort)
 }
 
 // Returns where the passes that have a lane are. A pass keeps its lane until it's finished.
@@ -190,15 +207,20 @@ fn assign_lanes(passes: [Pass], lanes: Positive) -> List<Size> {
   var running = List<Size>()
   for at, pass in passes {
     if running.size == lanes { break }
-    if has_lane(passes, running, lanes, pass.is_long()) { running.push(at) }
+    if has_lane(passes, running, lanes, pass.kind) { running.push(at) }
   }
 
   running
 }
 
-// Long passes may only have half of the lanes, or a quick question would wait for one to end.
-fn has_lane(passes: [Pass], running: [Size], lanes: Positive, for_long: Bool) -> Bool {
-  running.size < lanes and (not for_long or 2 * running.count(at => passes[at].is_long()) < lanes)
+// Follows' passes may only have three quarters of the lanes, and long ones half, or a quicker
+// question would wait for one to end.
+fn has_lane(passes: [Pass], running: [Size], lanes: Positive, kind: Kind) -> Bool {
+  follows = running.count(at => passes[at].kind is not :quick)
+  long = running.count(at => passes[at].kind is :long_follow)
+  running.size < lanes
+    and (kind is :quick or 4 * follows < 3 * lanes)
+    and (kind is not :long_follow or 2 * long < lanes)
 }
 
 // Forgets the questions of clients that have gone.
@@ -283,6 +305,10 @@ pub fn Scheduler.run_round(edit self) -> List<Reply> {
 
   claim are_right(result, @day)
 
+  // A stride with many followers is slow, and the other passes would only move at its pace.
+  slowest = @running.map(at => @passes[at].work_to_replay(@limits.stride)).max() else 0
+  share = if @limits.shields_from_follows { slowest } else { 0 }
+
   var replies = List<Reply>()
   for lane, at in @running {
     invariant have_lost_no_ground(@passes, old @passes, @day, @limits.stride)
@@ -294,7 +320,7 @@ pub fn Scheduler.run_round(edit self) -> List<Reply> {
       unanswered(@passes, ticket) == unanswered(old @passes, ticket) - replies_to(ticket, replies)
     }
 
-    done = @passes[at].take_turns(@day, @limits.stride, edit replies)
+    done = @passes[at].take_turns(@day, @limits.stride, edit replies, share)
     @tally.replayed += done.replayed
     @work_done += done.work
   }
