@@ -1,0 +1,89 @@
+#!/usr/bin/env python3
+"""Runs the built server on a large day, where a follow takes long enough to hold others up.
+
+Waits are counted in the events that the server replays, so they don't depend on the machine's speed.
+"""
+import os
+import random
+import socket
+import struct
+import subprocess
+import time
+from contextlib import contextmanager
+
+PROGRAM = os.environ["PROGRAM"]
+PORT = int(os.environ["PORT"])
+EVENTS = 5_000_000
+
+rng = random.Random(1)
+
+
+@contextmanager
+def connections(count):
+    """They're reset at the end, so the server forgets their questions."""
+    opened = [socket.create_connection(("127.0.0.1", PORT), timeout=240) for _ in range(count)]
+    for connection in opened:
+        connection.setsockopt(socket.IPPROTO_TCP, socket.TCP_NODELAY, 1)
+    yield opened
+    for connection in opened:
+        if connection.fileno() >= 0:
+            connection.setsockopt(socket.SOL_SOCKET, socket.SO_LINGER, struct.pack("ii", 1, 0))
+            connection.close()
+
+
+def follows(count):
+    orders = [rng.randint(1, 2_000_000) for _ in range(count)]
+    return [b"%d follow 09:00:00 16:00:00 %d 20\n" % tagged for tagged in enumerate(orders)]
+
+
+def expect_follows(connection, count):
+    with connection.makefile() as replies:
+        starts = sorted(replies.readline().split()[:2] for _ in range(count))
+    assert starts == sorted([str(tag), "follow"] for tag in range(count)), "wrong replies"
+
+
+def days_replayed():
+    with connections(1) as [connection], connection.makefile() as replies:
+        connection.sendall(b"s status\n")
+        return int(replies.readline().split()[-1]) / EVENTS
+
+
+def days_waited_for(requests):
+    """Asks on a new connection, and returns how much was replayed until the last answer."""
+    before = days_replayed()
+    with connections(1) as [connection]:
+        connection.sendall(b"".join(requests))
+        expect_follows(connection, len(requests))
+    return days_replayed() - before
+
+
+def check_follow_behind_streamed_batches(count):
+    with connections(count) as batches:
+        for request in follows(200):
+            for batch in batches:
+                batch.sendall(request)
+            time.sleep(0.001)
+        time.sleep(0.5)
+
+        days = max(days_waited_for([b"0 follow 09:30:00 09:40:00 7 20\n"]) for _ in range(5))
+        print(f"behind {count} streamed batches, a short follow waited for {days:.2f} days' replay")
+        assert days < 1, "a streamed batch held up a light connection"
+        if count == 1:  # Fifty take over a minute.
+            expect_follows(batches[0], 200)
+
+
+def main():
+    day = ["--events", str(EVENTS), "--orders", "500000"]
+    subprocess.run([PROGRAM, "make-day", "--out", "day.log", *day], check=True)
+    command = [PROGRAM, "serve", "--log", "day.log", "--listen", f"127.0.0.1:{PORT}"]
+    server = subprocess.Popen(command, stdout=subprocess.PIPE)
+    try:
+        assert server.stdout.readline().startswith(b"listening on"), "the server didn't start"
+        check_follow_behind_streamed_batches(1)
+        check_follow_behind_streamed_batches(50)
+    finally:
+        server.kill()
+        os.remove("day.log")
+
+
+main()
