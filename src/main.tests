@@ -867,6 +867,42 @@ test "whatever batches come before and after a few questions, those wait for one
   })
 }
 
+type WriteSize = Int where 1 <= it <= 12
+type WriteSizes = List<WriteSize> where 1 <= it.size <= 3
+
+test "however batches are split into writes, a light question takes no more rounds than alone" (
+  sizes: WriteSizes,
+  time: EarlyTime,
+  are_follows: Bool,
+  are_urgent: Bool,
+) {
+  mark = if are_urgent { " urgent" } else { "" }
+  (verb, rest) = if are_follows { ("follow", "10:00:00 1 0") } else { ("place", "1") }
+  asked = "{mark} {verb} {instant.format(time)} {rest}\n"
+  with_backlog(60s, model.counting_day(12, 3), () => {
+    batches = List.filled_by(30, _ => connect())
+    var sent = 0
+    while sent <= 10 {
+      for size in sizes {
+        for batch in batches {
+          expect Net.write(batch, "batch{asked}".repeat(size)) is :sent
+        }
+
+        sent += size
+        _ = tasks.sleep(10ms)
+      }
+    }
+
+    _ = write_bytes("ann", "few{asked}", 0s)
+    scenarios.wait(65s)
+    expect tags_answered().size == 1 + batches.size * sent
+
+    // A follow takes one round to begin, and another to end.
+    rounds = Desk.deliver.calls.first_items(if are_follows { 2 } else { 1 })
+    expect rounds.any(round => round.args.replies.any(reply => reply.ticket.tag == "few"))
+  })
+}
+
 type UrgentTimes = List<EarlyTime> where 1 <= it.size <= 16
 
 test "a round's worth of urgent questions go ahead of all ordinary batches, even their own" (
