@@ -12,6 +12,7 @@ const reply_delivered = tasks.Notify.new()
 
 pub type Notice =
   | asked(List<Ticket>, Queue)
+  | became_busy(client: Int)
   | became_light(client: Int, ends_batch: Bool)
   | left(client: Int)
 
@@ -20,6 +21,7 @@ pub port Desk {
   join() -> Int
   leave(client: Int)
   ask(take tickets: List<Ticket>, queue: Queue)
+  become_busy(client: Int)
   become_light(client: Int, ends_batch: Bool)
   has_reply(client: Int) readonly -> Bool
 
@@ -67,7 +69,9 @@ pub shared type State {
   claim every method except [run_out_of_time] { @has_time == old @has_time }
 
   // Notices and replies only come and go by these methods, whose own claims say how.
-  claim every method except [leave, ask, become_light, take_notices] { @notices == old @notices }
+  claim every method except [leave, ask, become_busy, become_light, take_notices] {
+    @notices == old @notices
+  }
   claim every method except [join, leave, next_reply, deliver] {
     identical(@outboxes, old @outboxes)
   }
@@ -112,6 +116,13 @@ pub State is Desk {
     claim @notices == old @notices + [:asked(old tickets, queue)]
 
     @notices.push(:asked(tickets, queue))
+    notice_posted.wake_all()
+  }
+
+  fn become_busy(edit self, client: Int) {
+    claim @notices == old @notices + [:became_busy(client)]
+
+    @notices.push(:became_busy(client))
     notice_posted.wake_all()
   }
 

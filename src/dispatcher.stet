@@ -1,5 +1,4 @@
-// Keeps four queues of passes: one for light connections' questions, one for everybody else's, and
-// the same two again for urgent questions.
+// Keeps a queue of passes for each kind of connection, and the same again for urgent questions.
 //
 // None can starve another or make it longer, because each has its own lanes, and they all run in
 // every round.
@@ -7,10 +6,16 @@ import ./day { Day }
 import ./pass { Reply, Ticket, are_right, replies_to }
 import ./scheduler { Limits, Scheduler, Tally }
 
-// The queue that a connection asks for. Its urgent questions get the urgent one of that kind.
-pub type Queue = light | batch
+// A connection asks for `light` or `batch`, and its questions move as it stops being light or
+// becomes so. They only move down this list, or a connection that kept changing could send one to
+// the back of a queue for ever.
+pub type Queue =
+  | light
+  | head  // Questions that were light, until their connection asked more.
+  | batch
+  | tail  // What was left when a connection became light again.
 
-const queue_count = 4
+const queue_count = 8
 
 type QueueIndex = Int where 0 <= it < queue_count
 
@@ -20,8 +25,12 @@ type QueueIndex = Int where 0 <= it < queue_count
 table index_of(queue: Queue, is_urgent: Bool) -> QueueIndex {
   :batch | true  => 0
   :light | true  => 1
-  :batch | false => 2
-  :light | false => 3
+  :head  | true  => 2
+  :tail  | true  => 3
+  :batch | false => 4
+  :light | false => 5
+  :head  | false => 6
+  :tail  | false => 7
 }
 
 // No two kinds of question share a queue.
@@ -59,10 +68,11 @@ pub spec fn Dispatcher.owes(self, ticket: Ticket) -> Int {
 pub fn Dispatcher.new(day: Day, limits: Limits) -> Dispatcher {
   claim identical(result.day, day) and result.is_idle()
 
+  shielded = Scheduler.new(day, Limits { ..limits, shields_from_follows: true })
   var queues = [Scheduler.new(day, limits); queue_count]
   for is_urgent in [false, true] {
-    queues[index_of(:light, is_urgent)] =
-      Scheduler.new(day, Limits { ..limits, shields_from_follows: true })
+    queues[index_of(:light, is_urgent)] = shielded
+    queues[index_of(:tail, is_urgent)] = shielded
   }
 
   Dispatcher { day, queues }
@@ -101,24 +111,46 @@ pub fn Dispatcher.ask_all(edit self, tickets: [Ticket], queue: Queue) {
   @queues[index_of(queue, is_urgent: false)].ask_all(ordinary)
 }
 
-// Moves the questions of a client that has become light to the light queues. The last few of a
-// batch stay on any pass that's running, or every batch would end with a replay of its own.
+// Takes the questions of a client that's no longer light out of the light ones' way.
+pub fn Dispatcher.demote(edit self, client: Int) {
+  claim every ticket: Ticket { @owes(ticket) == (old self).owes(ticket) }
+
+  for is_urgent in [false, true] { @move(client, :light, :head, is_urgent) }
+}
+
+// Takes the questions of a client that has become light out from behind the batches. The last few
+// of a batch stay on any pass that's running, or every batch would end with a replay of its own.
 pub fn Dispatcher.promote(edit self, client: Int, ends_batch: Bool) {
   claim every ticket: Ticket { @owes(ticket) == (old self).owes(ticket) }
 
+  for is_urgent in [false, true] {
+    @move(client, :head, :tail, is_urgent, leaves_running: ends_batch)
+    @move(client, :batch, :tail, is_urgent, leaves_running: ends_batch)
+  }
+}
+
+fn Dispatcher.move(
+  edit self,
+  client: Int,
+  from: Queue,
+  to: Queue,
+  is_urgent: Bool,
+  leaves_running: Bool = false,
+) {
+  proved require Int(from) < Int(to)
+  claim every ticket: Ticket { @owes(ticket) == (old self).owes(ticket) }
+
   // Nobody else's question moves, none ever moves back, and urgent ones stay apart from the rest.
-  claim every ticket: Ticket, is_urgent: Bool {
-    (batch, light) = (index_of(:batch, is_urgent), index_of(:light, is_urgent))
-    moved = (old @queues)[batch].owes(ticket) - @queues[batch].owes(ticket)
+  claim every ticket: Ticket {
+    (source, target) = (index_of(from, is_urgent), index_of(to, is_urgent))
+    moved = (old @queues)[source].owes(ticket) - @queues[source].owes(ticket)
     moved >= 0
       and (ticket.client == client or moved == 0)
-      and @queues[light].owes(ticket) == (old @queues)[light].owes(ticket) + moved
+      and @queues[target].owes(ticket) == (old @queues)[target].owes(ticket) + moved
   }
 
-  for is_urgent in [false, true] {
-    moving = @queues[index_of(:batch, is_urgent)].withdraw(client, leaves_running: ends_batch)
-    @queues[index_of(:light, is_urgent)].ask_all(moving)
-  }
+  moving = @queues[index_of(from, is_urgent)].withdraw(client, leaves_running)
+  @queues[index_of(to, is_urgent)].ask_all(moving)
 }
 
 // Forgets the questions of clients that have gone.

@@ -6,10 +6,19 @@ fn ticket_at(time: Int, tag: Str, subject: Subject = :place(1)) -> Ticket {
   Ticket { client: 0, tag, question: Question { time, subject } }
 }
 
-// One of the four queues, as the kind that a connection asks for and whether it's the urgent one.
+// One of the queues, as its kind and whether it's the urgent one.
 type Choice = (Queue, Bool)
 
-const choices: List<Choice> = [(:batch, true), (:light, true), (:batch, false), (:light, false)]
+const choices: List<Choice> = [
+  (:batch, true),
+  (:light, true),
+  (:head, true),
+  (:tail, true),
+  (:batch, false),
+  (:light, false),
+  (:head, false),
+  (:tail, false),
+]
 
 fn Dispatcher.ask_in(edit self, tickets: [Ticket], choice: Choice) {
   (queue, is_urgent) = choice
@@ -58,7 +67,7 @@ test "a batch is answered while light and urgent questions arrive faster than th
   dispatcher.ask_all([ticket_at(990, "batch")], :batch)
   flood_time = each(1, 990, 1000)
   others = choices.filter(choice => choice != (:batch, false))
-  flooded = others.last_items(each(1..=3))
+  flooded = others.last_items(each(1..=others.size))
   var rounds = 1
   while not dispatcher.run_round().any(reply => reply.ticket.tag == "batch") {
     rounds += 1
@@ -77,10 +86,11 @@ test "all the queues are counted, dropped and refused" {
     dispatcher.ask_in([ticket_at(1, "early"), ticket_at(9, "{at}"), leaving], choice)
   }
 
-  expect dispatcher.run_round().size == 4
-  expect dispatcher.tally().passes == 4 and dispatcher.tally().answered == 4
+  expect dispatcher.run_round().size == queue_count
+  expect dispatcher.tally().passes == queue_count and dispatcher.tally().answered == queue_count
   dispatcher.drop_clients(Set.of([1]))
-  expect dispatcher.refuse_all().map(reply => reply.ticket.tag) == ["0", "1", "2", "3"]
+  expect dispatcher.refuse_all().map(reply => reply.ticket.tag)
+    == List.filled_by(queue_count, at => "{at}")
 }
 
 test "a client that becomes light takes its questions along, but a batch's last few ride on" {
@@ -92,7 +102,7 @@ test "a client that becomes light takes its questions along, but a batch's last 
   tickets = [other, ticket_at(9, "running"), other, ticket_at(9, "waiting")]
   dispatcher.ask_in(tickets, (:batch, is_urgent))
   dispatcher.promote(0, ends_batch)
-  light = dispatcher.queues[index_of(:light, is_urgent)].refuse_all()
+  light = dispatcher.queues[index_of(:tail, is_urgent)].refuse_all()
   expect light.map(reply => reply.ticket.tag).sorted().join(" ") == moved
   expect dispatcher.refuse_all().size == 4 - moved.words().count()
 }
@@ -168,4 +178,17 @@ test "a light connection's look isn't held to the pace of a pass that follows ha
   // A stride with 288 followers counts as ten without.
   dispatcher.ask_all([ticket_at(400, "look")], :light)
   expect dispatcher.rounds_until("look") == 4
+}
+
+test "a follow is answered however often its connection stops being light and becomes so again" {
+  (rounds_apart, ends_batch) = (each(1, 7, 60), each(false, true))
+  day = counting_day(1000, 100)
+  var dispatcher = Dispatcher.new(day, Limits { stride: 10 }), rounds = 1
+  dispatcher.ask_in([follow_ticket(0, 0, 1000)], (:light, each(false, true)))
+  while dispatcher.run_round().is_empty() {
+    if rounds % (2 * rounds_apart) == rounds_apart { dispatcher.demote(0) }
+    if rounds % (2 * rounds_apart) == 0 { dispatcher.promote(0, ends_batch) }
+    rounds += 1
+    expect rounds <= 3 * (1 + 1000 / 10)
+  }
 }

@@ -106,6 +106,7 @@ fn take_in(edit dispatcher: Dispatcher, notices: [Notice]) {
 
     match notice {
       :asked(tickets, queue) => dispatcher.ask_all(tickets, queue)
+      :became_busy(client) => dispatcher.demote(client)
       :became_light(client, ends_batch) => dispatcher.promote(client, ends_batch)
       :left(client) => gone.add(client)
     }

@@ -231,11 +231,15 @@ fn Session.update_standing(edit self, unread: [u8]) {
   if @is_light(unread) {
     if @standing is not :light { Desk.become_light(@client.id, @standing is :sent_batch) }
     @standing = :light
-  } else if @burst.size > light_share {
-    @standing = :sent_batch
-  } else if @standing is :light {
+    return
+  }
+
+  if @standing is :light {
+    Desk.become_busy(@client.id)
     @standing = :busy
   }
+
+  if @burst.size > light_share { @standing = :sent_batch }
 }
 
 fn Session.send_ready_replies(edit self, edit connection: Connection) {
