@@ -72,18 +72,37 @@ def check_follow_behind_streamed_batches(count):
             expect_follows(batches[0], 200)
 
 
+def check_batch_behind_departed_clients(size):
+    with connections(20) as departed:
+        for connection in departed:
+            connection.sendall(b"".join(follows(size)))
+        time.sleep(0.5)
+        for connection in departed:
+            connection.close()
+
+    days = days_waited_for(follows(20))
+    print(f"behind closed batches of {size}, twenty follows waited for {days:.2f} days' replay")
+    assert days < 3, "clients that had gone held up a batch"
+
+
+def on_new_server(check, *arguments):
+    command = [PROGRAM, "serve", "--log", "day.log", "--listen", f"127.0.0.1:{PORT}"]
+    with subprocess.Popen(command, stdout=subprocess.PIPE) as server:
+        try:
+            assert server.stdout.readline().startswith(b"listening on"), "the server didn't start"
+            check(*arguments)
+        finally:
+            server.kill()
+
+
 def main():
     day = ["--events", str(EVENTS), "--orders", "500000"]
     subprocess.run([PROGRAM, "make-day", "--out", "day.log", *day], check=True)
-    command = [PROGRAM, "serve", "--log", "day.log", "--listen", f"127.0.0.1:{PORT}"]
-    server = subprocess.Popen(command, stdout=subprocess.PIPE)
-    try:
-        assert server.stdout.readline().startswith(b"listening on"), "the server didn't start"
-        check_follow_behind_streamed_batches(1)
-        check_follow_behind_streamed_batches(50)
-    finally:
-        server.kill()
-        os.remove("day.log")
+    for count in [1, 50]:
+        on_new_server(check_follow_behind_streamed_batches, count)
+    for size in [1000, 500]:
+        on_new_server(check_batch_behind_departed_clients, size)
+    os.remove("day.log")
 
 
 main()
