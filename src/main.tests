@@ -903,6 +903,61 @@ test "however batches are split into writes, a light question takes no more roun
   })
 }
 
+// A client sends its first few questions, then the rest, and then closes its sending side.
+type FirstFew = Int where 0 <= it <= 10
+type LargeBatchSize = Int where 11 <= it <= 1200
+data ClosedBatch { first: FirstFew, rest: LargeBatchSize, are_follows: Bool, ends_badly: Bool }
+type ClosedBatches = List<ClosedBatch> where 1 <= it.size <= 3
+
+fn ClosedBatch.send(self) -> net.Conn {
+  line = if @are_follows { "q follow 00:00:00 10:00:00 1 0\n" } else { "q place 00:00:00 1\n" }
+  socket = connect()
+  for text in [line.repeat(@first), line.repeat(@rest), "\n".repeat(Int(@ends_badly))] {
+    expect Net.write(socket, text) is :sent
+    _ = tasks.sleep(10ms)
+  }
+
+  socket
+}
+
+test "whatever the batches of closed connections, they cost an open one no rounds, and are answered" (
+  batches: ClosedBatches,
+  asks_before_they_close: Bool,
+) {
+  with_backlog(10s, model.counting_day(12, 3), () => {
+    sockets = batches.map(batch => batch.send())
+
+    // A pass gives sixteen quick answers in a round.
+    if asks_before_they_close { ask_about("ann", "open", List.filled(16, 1)) }
+    for socket in sockets { Net.shutdown(socket) }
+    scenarios.wait(1s)
+    if not asks_before_they_close { ask_about("ann", "open", List.filled(16, 1)) }
+
+    for at, socket in sockets {
+      var received = List<u8>()
+      while Net.read(socket, edit received, 1 << 16) is :ok(_) {}
+      replies = received.utf8_lossy().lines().count(line => line.starts_with("q "))
+      expect replies == batches[at].first + batches[at].rest
+    }
+
+    expect Desk.deliver.calls[0].args.replies.count(reply => reply.ticket.tag == "open") == 16
+  })
+}
+
+test "a closed connection and an open one may both have a large batch taken in" {
+  is_first_closed = each(false, true)
+  with_backlog(10s, day.Day.new(1), () => {
+    sockets = [connect(), connect()]
+    for at, socket in sockets {
+      expect Net.write(socket, "q place 00:00:00 1\n".repeat(2000)) is :sent
+      if is_first_closed == (at == 0) { Net.shutdown(socket) }
+      scenarios.wait(1s)
+    }
+
+    expect Desk.ask.calls.sum(call => call.args.tickets.size) == 2000 * sockets.size
+  })
+}
+
 type UrgentTimes = List<EarlyTime> where 1 <= it.size <= 16
 
 test "a round's worth of urgent questions go ahead of all ordinary batches, even their own" (
