@@ -14,6 +14,7 @@ pub type Notice =
   | asked(List<Ticket>, Queue)
   | became_busy(client: Int)
   | became_light(client: Int, ends_batch: Bool)
+  | closed_batch(client: Int)
   | left(client: Int)
 
 pub port Desk {
@@ -23,13 +24,14 @@ pub port Desk {
   ask(take tickets: List<Ticket>, queue: Queue)
   become_busy(client: Int)
   become_light(client: Int, ends_batch: Bool)
+  close_batch(client: Int)
   has_reply(client: Int) readonly -> Bool
 
   next_reply(client: Int) -> Reply?
     // Nobody is ever handed another client's reply.
     claim if result is some(reply) { reply.ticket.client == client }
 
-  borrow_spare_room(client: Int, questions: Positive) -> Bool
+  borrow_spare_room(client: Int, questions: Positive, has_closed: Bool) -> Bool
   tally() readonly -> Tally
   signal_time() readonly -> MonotonicTime?
   is_closed() readonly -> Bool
@@ -44,18 +46,35 @@ pub port Desk {
   deliver(replies: [Reply], tally: Tally)
 }
 
-// One client at a time may have more than its usual share of questions on the passes. Each reply
-// pays some back as soon as it's delivered, so a client can't keep the room by reading slowly.
+// One open connection at a time may have more than its usual share of questions on the passes, and
+// so may one that has closed. Each reply pays some back as soon as it's delivered, so a client
+// can't keep the room by reading slowly.
 data Loan { client: Int, questions: Positive }
+type SpareRoom { loan: Loan? = none }
 
-fn Loan.after_reply(self) -> Loan? { Loan { ..self, questions: try Positive.of(@questions - 1) } }
+fn SpareRoom.lend(edit self, wanted: Loan) -> Bool {
+  if @loan is some(loan) and loan.client != wanted.client { return false }
+  @loan = wanted
+  true
+}
+
+fn SpareRoom.note_reply(edit self, client: Int) {
+  if @loan is some(loan) and loan.client == client {
+    @loan = Positive.of(loan.questions - 1).map(questions => Loan { client, questions })
+  }
+}
+
+fn SpareRoom.take_back(edit self, client: Int) {
+  if @loan?.client == client { @loan = none }
+}
 
 // The queues are bounded by what talk.stet lets each connection have unanswered.
 pub shared type State {
   last_client: Int = 0,
   notices: List<Notice> = [],
   outboxes: Map<Int, Deque<Reply>> = Map(),
-  loan: Loan? = none,
+  open_room: SpareRoom = SpareRoom {},
+  closed_room: SpareRoom = SpareRoom {},
   latest_tally: Tally = Tally {},
   signaled_at: MonotonicTime? = none,
   has_time: Bool = true,  // Until a shutdown's grace is over.
@@ -69,7 +88,7 @@ pub shared type State {
   claim every method except [run_out_of_time] { @has_time == old @has_time }
 
   // Notices and replies only come and go by these methods, whose own claims say how.
-  claim every method except [leave, ask, become_busy, become_light, take_notices] {
+  claim every method except [leave, ask, become_busy, become_light, close_batch, take_notices] {
     @notices == old @notices
   }
   claim every method except [join, leave, next_reply, deliver] {
@@ -107,7 +126,8 @@ pub State is Desk {
     }
 
     @outboxes.swap_remove(client)
-    if @loan?.client == client { @loan = none }
+    @open_room.take_back(client)
+    @closed_room.take_back(client)
     @notices.push(:left(client))
     notice_posted.wake_all()
   }
@@ -133,6 +153,14 @@ pub State is Desk {
     notice_posted.wake_all()
   }
 
+  fn close_batch(edit self, client: Int) {
+    claim @notices == old @notices + [:closed_batch(client)]
+
+    @open_room.take_back(client)
+    @notices.push(:closed_batch(client))
+    notice_posted.wake_all()
+  }
+
   fn has_reply(self, client: Int) -> Bool {
     claim result == (@waiting_for(client) is some(waiting) and waiting.size > 0)
 
@@ -155,10 +183,9 @@ pub State is Desk {
     outbox.pop_front()
   }
 
-  fn borrow_spare_room(edit self, client: Int, questions: Positive) -> Bool {
-    if @loan is some(loan) and loan.client != client { return false }
-    @loan = Loan { client, questions }
-    true
+  fn borrow_spare_room(edit self, client: Int, questions: Positive, has_closed: Bool) -> Bool {
+    edit room = if has_closed { @closed_room } else { @open_room }
+    room.lend(Loan { client, questions })
   }
 
   fn tally(self) -> Tally { @latest_tally }
@@ -204,7 +231,8 @@ pub State is Desk {
     for reply in replies {
       edit outbox = @outboxes.get(reply.ticket.client) else continue  // It has left.
       outbox.push_back(reply)
-      if @loan is some(loan) and loan.client == reply.ticket.client { @loan = loan.after_reply() }
+      @open_room.note_reply(reply.ticket.client)
+      @closed_room.note_reply(reply.ticket.client)
       reply_delivered.derive(reply.ticket.client).wake_all()
     }
   }

@@ -6,16 +6,16 @@ import ./day { Day }
 import ./pass { Reply, Ticket, are_right, replies_to }
 import ./scheduler { Limits, Scheduler, Tally }
 
-// A connection asks for `light` or `batch`, and its questions move as it stops being light or
-// becomes so. They only move down this list, or a connection that kept changing could send one to
-// the back of a queue for ever.
+// A connection asks for `light`, `batch` or `closed`, and its questions move when that changes.
+// They only move down this list, or a connection that kept changing could put one off for ever.
 pub type Queue =
   | light
   | head  // Questions that were light, until their connection asked more.
   | batch
-  | tail  // What was left when a connection became light again.
+  | closed  // Batches whose clients have closed their sending sides, and may have gone.
+  | tail    // What was left when a connection became light again.
 
-const queue_count = 8
+const queue_count = 9
 
 type QueueIndex = Int where 0 <= it < queue_count
 
@@ -23,19 +23,23 @@ type QueueIndex = Int where 0 <= it < queue_count
 // reason, a light connection's don't share a queue with the rest. A round's replies are in this
 // order.
 table index_of(queue: Queue, is_urgent: Bool) -> QueueIndex {
-  :batch | true  => 0
-  :light | true  => 1
-  :head  | true  => 2
-  :tail  | true  => 3
-  :batch | false => 4
-  :light | false => 5
-  :head  | false => 6
-  :tail  | false => 7
+  :batch  | true  => 0
+  :light  | true  => 1
+  :head   | true  => 2
+  :tail   | true  => 3
+  :batch  | false => 4
+  :light  | false => 5
+  :head   | false => 6
+  :tail   | false => 7
+  :closed | false => 8
+  :closed | true  => 0
 }
 
-// No two kinds of question share a queue.
+// No two kinds of question share a queue, except that a close makes no difference to urgent ones.
 claim every one: (Queue, Bool), other: (Queue, Bool) {
-  one == other or index_of(one.0, one.1) != index_of(other.0, other.1)
+  one == other
+    or index_of(one.0, one.1) != index_of(other.0, other.1)
+    or (one is (:batch | :closed, true) and other is (:batch | :closed, true))
 }
 
 pub type Dispatcher { pub readonly day: read Day, queues: [Scheduler; queue_count] }
@@ -118,6 +122,14 @@ pub fn Dispatcher.demote(edit self, client: Int) {
   for is_urgent in [false, true] { @move(client, :light, :head, is_urgent) }
 }
 
+// Takes the batch of a client that has closed its sending side out of the open connections' way.
+pub fn Dispatcher.set_aside(edit self, client: Int) {
+  claim every ticket: Ticket { @owes(ticket) == (old self).owes(ticket) }
+
+  @move(client, :head, :closed, is_urgent: false)
+  @move(client, :batch, :closed, is_urgent: false)
+}
+
 // Takes the questions of a client that has become light out from behind the batches. The last few
 // of a batch stay on any pass that's running, or every batch would end with a replay of its own.
 pub fn Dispatcher.promote(edit self, client: Int, ends_batch: Bool) {
@@ -127,6 +139,8 @@ pub fn Dispatcher.promote(edit self, client: Int, ends_batch: Bool) {
     @move(client, :head, :tail, is_urgent, leaves_running: ends_batch)
     @move(client, :batch, :tail, is_urgent, leaves_running: ends_batch)
   }
+
+  @move(client, :closed, :tail, is_urgent: false, leaves_running: ends_batch)
 }
 
 fn Dispatcher.move(

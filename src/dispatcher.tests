@@ -18,6 +18,7 @@ const choices: List<Choice> = [
   (:light, false),
   (:head, false),
   (:tail, false),
+  (:closed, false),
 ]
 
 fn Dispatcher.ask_in(edit self, tickets: [Ticket], choice: Choice) {
@@ -61,12 +62,13 @@ test "a queue does as much work as another's round of slow answers, and no more"
   expect dispatcher.run_round().size == 1 and dispatcher.tally().replayed == 2600
 }
 
-test "a batch is answered while light and urgent questions arrive faster than they can be" {
+test "a batch is answered while the other queues' questions arrive faster than they can be" {
+  own: Queue = each(:batch, :closed)
   day = counting_day(1000, 5000)
   var dispatcher = Dispatcher.new(day, Limits { seats: 20, stride: 10 })
-  dispatcher.ask_all([ticket_at(990, "batch")], :batch)
+  dispatcher.ask_all([ticket_at(990, "batch")], own)
   flood_time = each(1, 990, 1000)
-  others = choices.filter(choice => choice != (:batch, false))
+  others = choices.filter(choice => choice != (own, false))
   flooded = others.last_items(each(1..=others.size))
   var rounds = 1
   while not dispatcher.run_round().any(reply => reply.ticket.tag == "batch") {
@@ -191,4 +193,15 @@ test "a follow is answered however often its connection stops being light and be
     rounds += 1
     expect rounds <= 3 * (1 + 1000 / 10)
   }
+}
+
+test "a close moves a client's ordinary batch, and leaves the rest as it was" {
+  choice = each(choices)
+  day = counting_day(10, 100)
+  var dispatcher = Dispatcher.new(day, Limits {})
+  dispatcher.ask_in([ticket_at(9, "mine"), Ticket { ..ticket_at(9, "other"), client: 1 }], choice)
+  dispatcher.set_aside(0)
+  left = dispatcher.queues[index_of(choice.0, choice.1)].refuse_all()
+  expect left.map(reply => reply.ticket.tag).sorted().join(" ")
+    == if choice is (:head | :batch, false) { "other" } else { "mine other" }
 }

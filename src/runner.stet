@@ -108,6 +108,7 @@ fn take_in(edit dispatcher: Dispatcher, notices: [Notice]) {
       :asked(tickets, queue) => dispatcher.ask_all(tickets, queue)
       :became_busy(client) => dispatcher.demote(client)
       :became_light(client, ends_batch) => dispatcher.promote(client, ends_batch)
+      :closed_batch(client) => dispatcher.set_aside(client)
       :left(client) => gone.add(client)
     }
   }

@@ -50,6 +50,7 @@ type Session {
   open: Size = 0,            // How many questions have been read and not replied to.
   load: Size = 0,            // What those weigh.
   standing: Standing = :light,
+  has_closed: Bool = false,  // Whether the client is known to have closed its sending side.
 }
   claim every ticket in @burst { ticket.client == @client.id }
 
@@ -65,7 +66,8 @@ fn weight(asked: Question, largest: Extent) -> Int {
 // It's only asked once the ready replies have been sent, so the passes still owe all the open ones.
 fn Session.has_room(self) -> Bool {
   @load < max_load
-    and (@open < usual_share or Desk.borrow_spare_room(@client.id, @open + 1 - usual_share))
+    and (@open < usual_share
+      or Desk.borrow_spare_room(@client.id, @open + 1 - usual_share, @has_closed))
 }
 
 // Questions that are still unread count too, or a batch of the deepest would be light, five at a
@@ -131,6 +133,7 @@ pub fn handle_connection(edit connection: Connection, day: Day) {
     prove questions_posted() + questions_on(session.burst) == questions_read()
 
     // The client may still be reading, as one is that has only closed its sending side.
+    if reason is :closed { session.note_close() }
     if reason is not :aborted { session.finish(edit connection) }
 
     fail reason
@@ -223,7 +226,7 @@ fn Session.post_burst(edit self, unread: [u8]) {
   }
 
   @update_standing(unread)
-  queue: Queue = if @standing is :light { :light } else { :batch }
+  queue: Queue = if @standing is :light { :light } else if @has_closed { :closed } else { :batch }
   if not @burst.is_empty() { Desk.ask(replace(edit @burst, []), queue) }
 }
 
@@ -236,10 +239,16 @@ fn Session.update_standing(edit self, unread: [u8]) {
 
   if @standing is :light {
     Desk.become_busy(@client.id)
+    if @has_closed { Desk.close_batch(@client.id) }
     @standing = :busy
   }
 
   if @burst.size > light_share { @standing = :sent_batch }
+}
+
+fn Session.note_close(edit self) {
+  if not @has_closed and @standing is not :light { Desk.close_batch(@client.id) }
+  @has_closed = true
 }
 
 fn Session.send_ready_replies(edit self, edit connection: Connection) {
@@ -297,7 +306,8 @@ fn send_replies(edit connection: Connection, replies: [Reply]) -> Size {
 fn Session.send_next_replies(edit self, edit connection: Connection) {
   @post_burst(connection.buffered())
   connection.flush()
-  _ = connection.wait_for(@client.bell(), forever, () => @client.has_reply())
+  woken_by = connection.wait_for(@client.bell(), forever, () => @client.has_reply())
+  if woken_by is :peer_closed { @note_close() }
   @send_ready_replies(edit connection)
 }
 
