@@ -86,7 +86,7 @@ pub fn Dispatcher.is_idle(self) -> Bool { @queues.all(queue => queue.is_idle()) 
 
 pub fn Dispatcher.tally(self) -> Tally {
   Tally {
-    passes: @queues.sum(queue => queue.tally.passes),
+    passes: @queues.sum(queue => queue.tally.passes - queue.passes_moved),
     answered: @queues.sum(queue => queue.tally.answered),
     replayed: @queues.sum(queue => queue.tally.replayed),
   }
@@ -163,8 +163,9 @@ fn Dispatcher.move(
       and @queues[target].owes(ticket) == (old @queues)[target].owes(ticket) + moved
   }
 
-  moving = @queues[index_of(from, is_urgent)].withdraw(client, leaves_running)
-  @queues[index_of(to, is_urgent)].ask_all(moving)
+  @queues.edit_two(index_of(from, is_urgent), index_of(to, is_urgent), (source, target) => {
+    source.hand_over(client, edit target, leaves_running)
+  })
 }
 
 // Forgets the questions of clients that have gone.

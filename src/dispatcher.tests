@@ -103,6 +103,7 @@ test "a client that becomes light takes its questions along, but a batch's last 
   other = Ticket { ..ticket_at(1, "other"), client: 1 }
   tickets = [other, ticket_at(9, "running"), other, ticket_at(9, "waiting")]
   dispatcher.ask_in(tickets, (:batch, is_urgent))
+  if each(false, true) { dispatcher.set_aside(0) }
   dispatcher.promote(0, ends_batch)
   light = dispatcher.queues[index_of(:tail, is_urgent)].refuse_all()
   expect light.map(reply => reply.ticket.tag).sorted().join(" ") == moved
@@ -182,7 +183,7 @@ test "a light connection's look isn't held to the pace of a pass that follows ha
   expect dispatcher.rounds_until("look") == 4
 }
 
-test "a follow is answered however often its connection stops being light and becomes so again" {
+test "a follow loses no ground, however often its connection stops being light and becomes so again" {
   (rounds_apart, ends_batch) = (each(1, 7, 60), each(false, true))
   day = counting_day(1000, 100)
   var dispatcher = Dispatcher.new(day, Limits { stride: 10 }), rounds = 1
@@ -191,7 +192,7 @@ test "a follow is answered however often its connection stops being light and be
     if rounds % (2 * rounds_apart) == rounds_apart { dispatcher.demote(0) }
     if rounds % (2 * rounds_apart) == 0 { dispatcher.promote(0, ends_batch) }
     rounds += 1
-    expect rounds <= 3 * (1 + 1000 / 10)
+    expect rounds <= 1 + 1000 / 10
   }
 }
 
@@ -204,4 +205,16 @@ test "a close moves a client's ordinary batch, and leaves the rest as it was" {
   left = dispatcher.queues[index_of(choice.0, choice.1)].refuse_all()
   expect left.map(reply => reply.ticket.tag).sorted().join(" ")
     == if choice is (:head | :batch, false) { "other" } else { "mine other" }
+}
+
+test "on a quiet server, a batch takes the same rounds and passes whenever its client closes" {
+  day = counting_day(1000, each(100, 5000))
+  var open = Dispatcher.new(day, Limits { seats: 100, stride: 10 })
+  open.ask_all(List.filled(22, follow_ticket(0, 0, 1000)), :batch)
+  for _ in 0..each(0, 3, 90, 150) { _ = open.run_round() }
+
+  var closed = copy open
+  closed.set_aside(0)
+  while not open.is_idle() { expect closed.run_round() == open.run_round() }
+  expect closed.is_idle() and closed.tally() == open.tally()
 }

@@ -147,6 +147,8 @@ pub fn Pass.new(number: ProofOnly<Int>, seats: Size, kind: Kind = :quick) -> Pas
 
 pub fn Pass.is_empty(self) -> Bool { @riders.is_empty() and @followers.is_empty() }
 
+pub fn Pass.position(self) -> Size { @book.position }
+
 pub fn Pass.can_take(self, stop: Size, effort: Effort) -> Bool {
   @seats >= effort and @book.position <= stop
 }
@@ -159,11 +161,6 @@ pub fn Pass.comes_near(self, day: Day, stop: Size) -> Bool {
   riders_after_start = @riders.partition_point(rider => rider.stop >= start)
   nearest = @riders[..riders_after_start].last() else return false
   day.checkpoint_for(nearest.stop).position == start
-}
-
-// Whether it has come as far as a new pass would skip, on its way to `stop`.
-pub fn Pass.has_reached_checkpoint(self, day: Day, stop: Size) -> Bool {
-  @book.position >= day.checkpoint_for(stop).position
 }
 
 // Whether it has yet to finish a follow of this client's that comes near `stop`.
@@ -207,7 +204,60 @@ pub fn Pass.drop_clients(edit self, gone: Set<Int>) {
   @followers.retain(follower => not gone.has(follower.ticket.client))
 }
 
-// Takes one client's questions off, and returns them. A follow has to begin again elsewhere.
+pub fn Pass.tickets_of(self, client: Int) -> List<Ticket> {
+  claim every ticket: Ticket {
+    result.count_of(ticket) == if ticket.client == client { @carries(ticket) } else { 0 }
+  }
+
+  if not @clients.has(client) { return [] }
+  tickets = @riders.filter(rider => rider.ticket.client == client).map(rider => rider.ticket)
+  begun =
+    @followers.filter(follower => follower.ticket.client == client).map(follower => follower.ticket)
+  prove every ticket: Ticket {
+    tickets.count_of(ticket)
+      == if ticket.client == client { @riders.count(rider => rider.ticket == ticket) } else { 0 }
+  }
+
+  prove every ticket: Ticket {
+    begun.count_of(ticket)
+      == if ticket.client == client {
+        @followers.count(follower => follower.ticket == ticket)
+      } else {
+        0
+      }
+  }
+
+  tickets + begun
+}
+
+// Returns a new pass that has come just as far, and carries only this client's questions.
+pub fn Pass.part_for(self, client: Int, number: ProofOnly<Int>, kind: Kind) -> Pass {
+  claim result.number == number
+  claim every ticket: Ticket {
+    result.carries(ticket) == if ticket.client == client { @carries(ticket) } else { 0 }
+  }
+
+  claim every day: Day {
+    if @is_through(day) { result.is_through(day) }
+  }
+
+  claim every day: Day, stride: Positive {
+    result.work_left(day, stride) <= @work_left(day, stride)
+  }
+
+  Pass {
+    number,
+    kind,
+    seats: @seats,
+    book: @book,
+    riders: @riders.filter(rider => rider.ticket.client == client),
+    followers: @followers.filter(follower => follower.ticket.client == client),
+    clients: Set.of([client]),
+    stretches: @stretches.filter(stretch => stretch.client == client),
+  }
+}
+
+// Takes one client's questions off, and returns them.
 pub fn Pass.withdraw(edit self, client: Int) -> List<Ticket> {
   claim every ticket: Ticket {
     result.count_of(ticket) == if ticket.client == client { (old self).carries(ticket) } else { 0 }
@@ -222,31 +272,11 @@ pub fn Pass.withdraw(edit self, client: Int) -> List<Ticket> {
   }
 
   if not @clients.has(client) { return [] }
-  tickets = @riders.filter(rider => rider.ticket.client == client).map(rider => rider.ticket)
-  begun =
-    @followers.filter(follower => follower.ticket.client == client).map(follower => follower.ticket)
+  tickets = @tickets_of(client)
   @riders.retain(rider => rider.ticket.client != client)
   @followers.retain(follower => follower.ticket.client != client)
   @stretches.retain(stretch => stretch.client != client)
-  prove every ticket: Ticket {
-    tickets.count_of(ticket)
-      == if ticket.client == client {
-        (old @riders).count(rider => rider.ticket == ticket)
-      } else {
-        0
-      }
-  }
-
-  prove every ticket: Ticket {
-    begun.count_of(ticket)
-      == if ticket.client == client {
-        (old @followers).count(follower => follower.ticket == ticket)
-      } else {
-        0
-      }
-  }
-
-  tickets + begun
+  tickets
 }
 
 // Returns a refusal for each question.

@@ -34,7 +34,8 @@ pub type Scheduler {
   passes: List<Pass> = [],   // Oldest first.
   running: List<Size> = [],  // Where those with a lane are. In a backlog, that's slow to work out.
   pub readonly tally: Tally = Tally {},
-  pub readonly work_done: Int = 0,  // As the number of events that would take as long to replay.
+  pub readonly passes_moved: Int = 0,  // How many have left, and are in another queue's tally too.
+  pub readonly work_done: Int = 0,     // As the number of events that would take as long to replay.
 }
   claim every pass in @passes { pass.is_through(@day) and not pass.is_empty() }
   claim every i in 0..@passes.size, j in i..@passes.size { @passes[i].number <= @passes[j].number }
@@ -186,7 +187,8 @@ fn Scheduler.pass_to_join(self, client: Int, trip: Trip) -> Size? {
 
 fn Scheduler.can_share(self, pass: Pass, client: Int, trip: Trip) -> Bool {
   suits = if pass.kind.is_slower_than(trip.kind()) {
-    (not @limits.shields_from_follows and pass.has_reached_checkpoint(@day, trip.stop))
+    has_reached_checkpoint = pass.position() >= @day.checkpoint_for(trip.stop).position
+    (has_reached_checkpoint and not @limits.shields_from_follows)
       or pass.has_own_follow(@day, client, trip.stop)
   } else {
     pass.kind == trip.kind()
@@ -255,35 +257,48 @@ pub fn Scheduler.drop_clients(edit self, gone: Set<Int>) {
   @running = assign_lanes(@passes, @limits.lanes)
 }
 
-// Takes a client's questions off the passes that wait for a lane, and unless `leaves_running`, off
-// those that are running too. It returns them, to be asked somewhere else.
-pub fn Scheduler.withdraw(edit self, client: Int, leaves_running: Bool) -> List<Ticket> {
+// Moves a client's questions to another queue, from the passes that wait for a lane, and unless
+// `leaves_running`, from those that are running too.
+pub fn Scheduler.hand_over(edit self, client: Int, edit other: Scheduler, leaves_running: Bool) {
   claim every last: Int, ticket: Ticket {
     unanswered_after(@passes, last, ticket) <= unanswered_after(old @passes, last, ticket)
   }
 
+  // Nobody else's question moves, and none is lost.
   claim every ticket: Ticket {
-    @owes(ticket) == (old self).owes(ticket) - result.count_of(ticket)
+    moved = (old self).owes(ticket) - @owes(ticket)
+    moved >= 0
+      and (ticket.client == client or moved == 0)
+      and other.owes(ticket) == (old other).owes(ticket) + moved
   }
 
-  claim every ticket: Ticket { ticket.client == client or result.count_of(ticket) == 0 }
-
-  var tickets = List<Ticket>()
+  (held_before, made_before) = (@passes.size, other.tally.passes)
+  var restarting = List<Ticket>()
   for at in 0..@passes.size {
-    invariant have_lost_no_ground(@passes, old @passes, @day, @limits.stride)
-    invariant every ticket: Ticket {
-      unanswered(@passes, ticket) == unanswered(old @passes, ticket) - tickets.count_of(ticket)
-    }
-
-    invariant every ticket: Ticket { ticket.client == client or tickets.count_of(ticket) == 0 }
-
-    if leaves_running and @running.has(at) { continue }
-    tickets.append(@passes[at].withdraw(client))
+    is_running = @running.has(at)
+    if is_running and leaves_running { continue }
+    has_carried_on = is_running and other.carry_on(@passes[at], client)
+    tickets = @passes[at].withdraw(client)
+    if not has_carried_on { restarting.append(tickets) }
   }
 
   @passes.retain(pass => not pass.is_empty())
   @running = assign_lanes(@passes, @limits.lanes)
-  tickets
+  other.ask_all(restarting)
+  @passes_moved += min(held_before - @passes.size, other.tally.passes - made_before)
+}
+
+// Takes a client's questions on from where another queue's pass has brought them. It returns false
+// if no lane is free, since a pass that waited for one would hold a book meanwhile.
+fn Scheduler.carry_on(edit self, from: Pass, client: Int) -> Bool {
+  kinds = from.tickets_of(client).map(ticket => @kind_of(ticket))
+  slowest = kinds.max_by(kind => Int(kind)) else return false
+  if not has_lane(@passes, @running, @limits.lanes, slowest) { return false }
+
+  @tally.passes += 1
+  @passes.push(from.part_for(client, proof_only(@tally.passes), slowest))
+  @running = assign_lanes(@passes, @limits.lanes)
+  true
 }
 
 // Has each running pass do about a stride's worth of work, and returns the answers that they

@@ -28,6 +28,11 @@ fn expect_true_to_replay(day: Day, reply: Reply) {
   }
 }
 
+fn Scheduler.expect_books_only_in_lanes(self) {
+  expect @running == assign_lanes(@passes, @limits.lanes)
+  for at, pass in @passes { expect @running.has(at) or pass.position() == 0 }
+}
+
 type Few = Int where 1 <= it <= 3
 type Percent = Int where 0 <= it <= 100
 
@@ -37,18 +42,22 @@ type Step =
   | follow(client: Few, when: Percent, length: Percent, id: FewIds)
   | round
   | leave(client: Few)
+  | move(client: Few, leaves_running: Bool)
 
-test "whatever the order of arrivals, turns and departures, each question gets its replay's answer once" (
+test "whatever the order of arrivals, turns, moves and departures, each question gets its replay's answer once" (
   drafts: List<Draft>,
   spacing: FewEvents,
   lanes: Few,
   seats: FewEvents,
   stride: Few,
+  shields: (Bool, Bool),
   steps: List<Step>,
 ) {
   // A follow takes 17 seats, so it needs the larger passes to share one.
   (day, scale) = each((day_of(drafts, spacing), 1), (model.busy_day_of(drafts, spacing), 30))
-  var scheduler = Scheduler.new(day, Limits { lanes, seats: seats * scale, stride })
+  limits = Limits { lanes, seats: seats * scale, stride }
+  var scheduler = Scheduler.new(day, Limits { ..limits, shields_from_follows: shields.0 })
+  var other = Scheduler.new(day, Limits { ..limits, shields_from_follows: shields.1 })
   var unanswered = List<Ticket>()
   for number, step in steps + List.filled(steps.size * (drafts.size + 2), Step.round) {
     match step {
@@ -68,18 +77,21 @@ test "whatever the order of arrivals, turns and departures, each question gets i
       }
       :leave(client) => {
         scheduler.drop_clients(Set<Int>.of([client]))
+        other.drop_clients(Set<Int>.of([client]))
         unanswered.retain(ticket => ticket.client != client)
       }
-      :round => for reply in scheduler.run_round() {
+      :move(client, leaves_running) => scheduler.hand_over(client, edit other, leaves_running)
+      :round => for reply in scheduler.run_round() + other.run_round() {
         _ = unanswered.remove(unanswered.find(reply.ticket) else panic("it wasn't waiting"))
         expect_true_to_replay(day, reply)
       }
     }
 
-    expect scheduler.running == assign_lanes(scheduler.passes, lanes)
+    scheduler.expect_books_only_in_lanes()
+    other.expect_books_only_in_lanes()
   }
 
-  expect unanswered.is_empty() and scheduler.is_idle()
+  expect unanswered.is_empty() and scheduler.is_idle() and other.is_idle()
 }
 
 test "hundreds of questions in any order replay no event twice" {

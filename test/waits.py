@@ -5,10 +5,12 @@ Waits are counted in the events that the server replays, so they don't depend on
 """
 import os
 import random
+import select
 import socket
 import struct
 import subprocess
 import time
+from concurrent.futures import ThreadPoolExecutor
 from contextlib import contextmanager
 
 PROGRAM = os.environ["PROGRAM"]
@@ -85,6 +87,33 @@ def check_batch_behind_departed_clients(size):
     assert days < 3, "clients that had gone held up a batch"
 
 
+def check_half_closed_batch():
+    """It closes its sending side halfway through, on a quiet server."""
+    with connections(1) as [batch]:
+        batch.sendall(b"".join(follows(500)))
+        while days_replayed() < 0.5:
+            time.sleep(0.05)
+        batch.shutdown(socket.SHUT_WR)
+        expect_follows(batch, 500)
+    assert days_replayed() <= 2, "the follows began again"
+
+
+def check_half_closed_batch_among_endless_ones():
+    def place():
+        return b"p place %d:%02d:00 7\n" % (rng.randint(10, 15), rng.randint(0, 59))
+
+    with connections(6) as [batch, *others], ThreadPoolExecutor(1) as pool:
+        for other in others:
+            other.sendall(b"".join(place() for _ in range(100)))
+        batch.sendall(b"".join(follows(500)))
+        batch.shutdown(socket.SHUT_WR)
+        reading = pool.submit(expect_follows, batch, 500)
+        while not reading.done():
+            for other in select.select(others, [], [], 0.1)[0]:
+                other.sendall(b"".join(place() for _ in range(other.recv(1 << 16).count(b"\n"))))
+        reading.result()
+
+
 def on_new_server(check, *arguments):
     command = [PROGRAM, "serve", "--log", "day.log", "--listen", f"127.0.0.1:{PORT}"]
     with subprocess.Popen(command, stdout=subprocess.PIPE) as server:
@@ -102,7 +131,10 @@ def main():
         on_new_server(check_follow_behind_streamed_batches, count)
     for size in [1000, 500]:
         on_new_server(check_batch_behind_departed_clients, size)
-    os.remove("day.log")
+    on_new_server(check_half_closed_batch)
+
+    subprocess.run([PROGRAM, "make-day", "--out", "day.log"], check=True)
+    on_new_server(check_half_closed_batch_among_endless_ones)
 
 
 main()
