@@ -21,6 +21,7 @@ pub port Desk {
   // A connection's side
   join() -> Int
   leave(client: Int)
+  next_serial() -> Int
   ask(take tickets: List<Ticket>, queue: Queue)
   become_busy(client: Int)
   become_light(client: Int, ends_batch: Bool)
@@ -71,6 +72,7 @@ fn SpareRoom.take_back(edit self, client: Int) {
 // The queues are bounded by what talk.stet lets each connection have unanswered.
 pub shared type State {
   last_client: Int = 0,
+  last_serial: Int = 0,
   notices: List<Notice> = [],
   outboxes: Map<Int, Deque<Reply>> = Map(),
   open_room: SpareRoom = SpareRoom {},
@@ -130,6 +132,11 @@ pub State is Desk {
     @closed_room.take_back(client)
     @notices.push(:left(client))
     notice_posted.wake_all()
+  }
+
+  fn next_serial(edit self) -> Int {
+    @last_serial += 1
+    @last_serial
   }
 
   fn ask(edit self, take tickets: List<Ticket>, queue: Queue) {

@@ -218,3 +218,47 @@ test "on a quiet server, a batch takes the same rounds and passes whenever its c
   while not open.is_idle() { expect closed.run_round() == open.run_round() }
   expect closed.is_idle() and closed.tally() == open.tally()
 }
+
+// Moves a client's questions, from where it would have asked them.
+fn Dispatcher.move_to(edit self, queue: Queue, client: Int) {
+  match queue {
+    :head => @demote(client)
+    :closed => @set_aside(client)
+    :tail => @promote(client, ends_batch: false)
+    :light | :batch => panic("nothing moves there")
+  }
+}
+
+test "a question that moves only waits for running passes of the newer ones that moved first" {
+  (from, to): (Queue, Queue) = each((:light, :head), (:batch, :closed), (:batch, :tail))
+  mine = each(follow_ticket(0, 0, 1000, "mine"), ticket_at(999, "mine"))
+  newcomers = each(1, 20, 200)
+  day = counting_day(1000, 500)
+  var dispatcher = Dispatcher.new(day, Limits { seats: 17, stride: 50 })
+  dispatcher.ask_all([mine], from)
+  for client in 1..=newcomers {
+    dispatcher.ask_all(List.filled(10, Ticket { ..mine, client, tag: "", serial: client }), from)
+    dispatcher.move_to(to, client)
+  }
+
+  dispatcher.move_to(to, 0)
+  expect dispatcher.rounds_until("mine") <= 2 * (1000 / 50 + 17)
+}
+
+test "batches that close in any order go on sharing passes" {
+  day = counting_day(1000, 100)
+  var dispatcher = Dispatcher.new(day, Limits { stride: 1 })
+  step = each(1, 7, 19)
+  for n in 0..20 {
+    client = n * step % 20
+    dispatcher.ask_all(
+      List.filled(20, Ticket { ..follow_ticket(client, 0, 1000), serial: client }),
+      :batch,
+    )
+    dispatcher.set_aside(client)
+    for _ in 0..25 { _ = dispatcher.run_round() }
+  }
+
+  while not dispatcher.is_idle() { _ = dispatcher.run_round() }
+  expect dispatcher.tally().answered == 400 and dispatcher.tally().replayed == 3 * 1000
+}

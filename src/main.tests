@@ -944,6 +944,26 @@ test "whatever the batches of closed connections, they cost an open one no round
   })
 }
 
+test "a batch whose client closes last keeps its place ahead of newer ones" {
+  with_backlog(10s, model.counting_day(12, 3), () => {
+    sockets = List.filled_by(8, n => {
+      socket = connect()
+      expect Net.write(socket, "{n} follow 00:00:00 10:00:00 1 0\n".repeat(500)) is :sent
+      _ = tasks.sleep(10ms)
+      socket
+    })
+
+    for socket in reverse sockets {
+      Net.shutdown(socket)
+      _ = tasks.sleep(10ms)
+    }
+
+    // Two passes had lanes already, and its own runs beside one more. Each has 588 follows at most.
+    scenarios.wait(15s)
+    expect tags_answered().first_items(4 * 588).count(tag => tag == "0") == 500
+  })
+}
+
 test "a closed connection and an open one may both have a large batch taken in" {
   is_first_closed = each(false, true)
   with_backlog(10s, day.Day.new(1), () => {

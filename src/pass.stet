@@ -19,8 +19,9 @@ const followers_per_event = 32
 
 pub type Positive = Int where it >= 1
 
-// A question, with the connection that it came from and that client's tag for it.
-pub data Ticket { client: Int, tag: Text, question: Question }
+// A question, with the connection that it came from and that client's tag for it. A question that
+// was read later has a higher serial.
+pub data Ticket { client: Int, tag: Text, question: Question, serial: Int = 0 }
 pub data Reply { ticket: Ticket, answer: Answer }
 
 pub fn effort_of(ticket: Ticket, day: Day) -> Effort {
@@ -75,6 +76,7 @@ data Follower { ticket: Ticket, span: Follow, start: Size, stop: Size, report: R
 pub type Pass {
   pub readonly number: ProofOnly<Int>,  // Passes are numbered in the order that they're made.
   pub readonly kind: Kind,
+  pub readonly oldest_serial: Int = Int.max_value(),  // Of the questions that have ever boarded.
 
   // A question takes a seat for each unit of its effort. It doesn't free them when it leaves, or
   // newer ones could keep a pass from ever reaching a late time, and from making way for another.
@@ -185,6 +187,7 @@ pub fn Pass.board(edit self, take ticket: Ticket, trip: Trip) {
 
   stop = trip.stop
   @seats -= trip.effort
+  @oldest_serial = min(@oldest_serial, ticket.serial)
   if trip.stretch is some(stretch) { @stretches.push(stretch) }
   @clients.add(ticket.client)
   @riders.insert(@riders.partition_point(rider => rider.stop > stop), Rider { ticket, stop })
@@ -248,6 +251,7 @@ pub fn Pass.part_for(self, client: Int, number: ProofOnly<Int>, kind: Kind) -> P
   Pass {
     number,
     kind,
+    oldest_serial: @oldest_serial,
     seats: @seats,
     book: @book,
     riders: @riders.filter(rider => rider.ticket.client == client),

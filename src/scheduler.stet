@@ -284,7 +284,8 @@ pub fn Scheduler.hand_over(edit self, client: Int, edit other: Scheduler, leaves
 
   @passes.retain(pass => not pass.is_empty())
   @running = assign_lanes(@passes, @limits.lanes)
-  other.ask_all(restarting)
+  restarting.sort_by(ticket => ticket.serial)
+  for ticket in restarting { other.ask_in_turn(ticket) }
   @passes_moved += min(held_before - @passes.size, other.tally.passes - made_before)
 }
 
@@ -299,6 +300,36 @@ fn Scheduler.carry_on(edit self, from: Pass, client: Int) -> Bool {
   @passes.push(from.part_for(client, proof_only(@tally.passes), slowest))
   @running = assign_lanes(@passes, @limits.lanes)
   true
+}
+
+// Gives a question from another queue a place ahead of the passes that are waiting with only newer
+// ones. At the back, it could be behind any number of those.
+fn Scheduler.ask_in_turn(edit self, take ticket: Ticket) {
+  trip = @trip_for(ticket)
+  newer = @first_to_overtake(ticket.serial, trip.kind()) else return @ask(ticket)
+  previous = @passes[..newer].find_last_where(pass => pass.kind == trip.kind()) else newer
+  if (@running + [previous, newer]).first_where(at => is_open_to(@passes[at], trip)) is some(at) {
+    return @passes[at].board(ticket, trip)
+  }
+
+  @tally.passes += 1
+  var fresh = Pass.new(@passes[newer].number, max(@limits.seats, trip.effort), trip.kind())
+  fresh.board(ticket, trip)
+  @passes.insert(newer, fresh)
+  @running = assign_lanes(@passes, @limits.lanes)
+}
+
+fn Scheduler.first_to_overtake(self, serial: Int, kind: Kind) -> Size? {
+  claim if result is some(at) { @passes[at].oldest_serial > serial and not @running.has(at) }
+
+  var first: Size? = none
+  for at, pass in reverse @passes {
+    if pass.kind != kind { continue }
+    if pass.oldest_serial <= serial or @running.has(at) { break }
+    first = at
+  }
+
+  first
 }
 
 // Has each running pass do about a stride's worth of work, and returns the answers that they

@@ -71,7 +71,13 @@ test "whatever the order of arrivals, turns, moves and departures, each question
           else => panic("not a question")
         }
 
-        ticket = Ticket { client, tag: "{number}", question: Question { time, subject } }
+        ticket = Ticket {
+          client,
+          tag: "{number}",
+          question: Question { time, subject },
+          serial: number,
+        }
+
         unanswered.push(ticket)
         scheduler.ask(ticket)
       }

@@ -85,7 +85,7 @@ fn Session.is_light(self, unread: [u8]) -> Bool {
 fn Session.accept(edit self, tag: Str, asked: Question) {
   @open += 1
   @load += weight(asked, @largest)
-  @burst.push(Ticket { client: @client.id, tag, question: asked })
+  @burst.push(Ticket { client: @client.id, tag, question: asked, serial: Desk.next_serial() })
 }
 
 pub fn handle_connection(edit connection: Connection, day: Day) {
