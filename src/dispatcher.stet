@@ -44,8 +44,9 @@ claim every one: (Queue, Bool), other: (Queue, Bool) {
 
 pub type Dispatcher { pub readonly day: read Day, queues: [Scheduler; queue_count] }
   claim every queue in @queues { identical(queue.day, @day) }
+  claim every queue in @queues { queue.is_like(@queues[0]) }
   claim every method { identical(@day, old @day) }
-  claim every method {
+  claim every method except [demote, set_aside, promote, move] {
     every at in 0..queue_count { has_kept_up(@queues[at], (old @queues)[at]) }
   }
 
@@ -161,6 +162,11 @@ fn Dispatcher.move(
     moved >= 0
       and (ticket.client == client or moved == 0)
       and @queues[target].owes(ticket) == (old @queues)[target].owes(ticket) + moved
+  }
+
+  // Only the queue that they join can be put off, and Scheduler.ask_in_turn says how.
+  claim every at in 0..queue_count {
+    at == index_of(to, is_urgent) or has_kept_up(@queues[at], (old @queues)[at])
   }
 
   @queues.edit_two(index_of(from, is_urgent), index_of(to, is_urgent), (source, target) => {

@@ -97,6 +97,7 @@ pub type Pass {
   }
   claim are_up_to(@followers, @book.history)
   claim every method { @number == old @number and @seats <= old @seats }
+  claim every method { @oldest_serial <= old @oldest_serial }
 
 // Whether the book is this day's, and each question's positions are at its times in this day.
 pub spec fn Pass.is_through(self, day: Day) -> Bool {
@@ -181,6 +182,7 @@ pub fn Pass.work_to_replay(self, events: Int) -> Int {
 // Adds a question, after any others with the same stop.
 pub fn Pass.board(edit self, take ticket: Ticket, trip: Trip) {
   require @can_take(trip.stop, trip.effort)
+  claim @oldest_serial <= old ticket.serial
   claim every other: Ticket {
     @carries(other) == (old self).carries(other) + Int(other == old ticket)
   }

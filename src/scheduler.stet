@@ -1,7 +1,8 @@
 // Decides which pass each question rides on, and which passes run.
 //
 // Nothing starves, because a question never moves to another of these passes, a pass does a limited
-// amount of work whoever joins it, and the oldest pass is always running.
+// amount of work whoever joins it, and the oldest pass is always running. Only an older question,
+// which has moved from another queue, can put a pass ahead of one that's waiting.
 part proofs/scheduler
 
 import ./day { Day }
@@ -46,8 +47,8 @@ pub type Scheduler {
   }
   claim every method { identical(@day, old @day) and @limits == old @limits }
 
-  // Nothing puts off the passes that are already there, including any method that's added later.
-  claim every method {
+  // Nothing else puts off the passes that are already there, including a method that's added later.
+  claim every method except [ask_in_turn, ask_all_in_turn] {
     every last: Int {
       if last <= old @tally.passes { @work_to_finish(last) <= (old self).work_to_finish(last) }
     }
@@ -74,6 +75,19 @@ spec fn unanswered_after(passes: [Pass], last: Int, ticket: Ticket) -> Int {
 // The most work, and so the most rounds, that it can take to finish every pass up to number `last`.
 pub spec fn Scheduler.work_to_finish(self, last: Int) -> Int {
   @passes.sum(pass => if pass.number <= last { pass.work_left(@day, @limits.stride) } else { 0 })
+}
+
+// Whether the passes up to number `last` have been made, each with a question as old as `serial`.
+spec fn Scheduler.predates(self, last: Int, serial: Int) -> Bool {
+  last <= @tally.passes
+    and every pass in @passes { pass.number > last or pass.oldest_serial <= serial }
+}
+
+// Whether a pass of one could be a pass of the other.
+pub spec fn Scheduler.is_like(self, other: Scheduler) -> Bool {
+  identical(@day, other.day)
+    and @limits.seats == other.limits.seats
+    and @limits.stride == other.limits.stride
 }
 
 pub fn Scheduler.new(day: Day, limits: Limits) -> Scheduler {
@@ -260,9 +274,8 @@ pub fn Scheduler.drop_clients(edit self, gone: Set<Int>) {
 // Moves a client's questions to another queue, from the passes that wait for a lane, and unless
 // `leaves_running`, from those that are running too.
 pub fn Scheduler.hand_over(edit self, client: Int, edit other: Scheduler, leaves_running: Bool) {
-  claim every last: Int, ticket: Ticket {
-    unanswered_after(@passes, last, ticket) <= unanswered_after(old @passes, last, ticket)
-  }
+  proved require @is_like(other)
+  claim @is_like(other)
 
   // Nobody else's question moves, and none is lost.
   claim every ticket: Ticket {
@@ -273,8 +286,47 @@ pub fn Scheduler.hand_over(edit self, client: Int, edit other: Scheduler, leaves
   }
 
   (held_before, made_before) = (@passes.size, other.tally.passes)
+  restarting = @withdraw(client, edit other, leaves_running)
+  other.ask_all_in_turn(restarting)
+  @passes_moved += min(held_before - @passes.size, other.tally.passes - made_before)
+}
+
+// Takes those questions off, and returns any that the other queue can't carry on with.
+fn Scheduler.withdraw(
+  edit self,
+  client: Int,
+  edit other: Scheduler,
+  leaves_running: Bool,
+) -> List<Ticket> {
+  proved require @is_like(other)
+  claim @is_like(other)
+  claim every last: Int, ticket: Ticket {
+    unanswered_after(@passes, last, ticket) <= unanswered_after(old @passes, last, ticket)
+  }
+
+  claim every ticket: Ticket {
+    @owes(ticket) + other.owes(ticket) + result.count_of(ticket)
+      == (old self).owes(ticket) + (old other).owes(ticket)
+  }
+
+  claim every ticket: Ticket { @owes(ticket) <= (old self).owes(ticket) }
+  claim every ticket: Ticket {
+    ticket.client == client or @owes(ticket) == (old self).owes(ticket)
+  }
+
   var restarting = List<Ticket>()
   for at in 0..@passes.size {
+    invariant identical(other.day, @day) and other.limits == (old other).limits
+    invariant have_lost_no_ground(@passes, old @passes, @day, @limits.stride)
+    invariant every ticket: Ticket {
+      unanswered(@passes, ticket) + other.owes(ticket) + restarting.count_of(ticket)
+        == unanswered(old @passes, ticket) + (old other).owes(ticket)
+    }
+
+    invariant every ticket: Ticket {
+      ticket.client == client or unanswered(@passes, ticket) == unanswered(old @passes, ticket)
+    }
+
     is_running = @running.has(at)
     if is_running and leaves_running { continue }
     has_carried_on = is_running and other.carry_on(@passes[at], client)
@@ -284,14 +336,20 @@ pub fn Scheduler.hand_over(edit self, client: Int, edit other: Scheduler, leaves
 
   @passes.retain(pass => not pass.is_empty())
   @running = assign_lanes(@passes, @limits.lanes)
-  restarting.sort_by(ticket => ticket.serial)
-  for ticket in restarting { other.ask_in_turn(ticket) }
-  @passes_moved += min(held_before - @passes.size, other.tally.passes - made_before)
+  restarting
 }
 
 // Takes a client's questions on from where another queue's pass has brought them. It returns false
 // if no lane is free, since a pass that waited for one would hold a book meanwhile.
 fn Scheduler.carry_on(edit self, from: Pass, client: Int) -> Bool {
+  proved require from.is_through(@day)
+    and from.work_left(@day, @limits.stride) <= most_work(@day, @limits)
+  claim every ticket: Ticket {
+    @owes(ticket)
+      == (old self).owes(ticket)
+        + if result and ticket.client == client { from.carries(ticket) } else { 0 }
+  }
+
   kinds = from.tickets_of(client).map(ticket => @kind_of(ticket))
   slowest = kinds.max_by(kind => Int(kind)) else return false
   if not has_lane(@passes, @running, @limits.lanes, slowest) { return false }
@@ -302,9 +360,40 @@ fn Scheduler.carry_on(edit self, from: Pass, client: Int) -> Bool {
   true
 }
 
+fn Scheduler.ask_all_in_turn(edit self, tickets: [Ticket]) {
+  claim every ticket: Ticket {
+    @owes(ticket) == (old self).owes(ticket) + tickets.count_of(ticket)
+  }
+
+  ordered = tickets.sorted_by(ticket => ticket.serial)
+  for at, next in ordered {
+    invariant every ticket: Ticket {
+      @owes(ticket) == (old self).owes(ticket) + ordered[..at].count_of(ticket)
+    }
+
+    @ask_in_turn(next)
+  }
+}
+
 // Gives a question from another queue a place ahead of the passes that are waiting with only newer
 // ones. At the back, it could be behind any number of those.
 fn Scheduler.ask_in_turn(edit self, take ticket: Ticket) {
+  claim every other: Ticket {
+    @owes(other) == (old self).owes(other) + Int(other == old ticket)
+  }
+
+  claim every last: Int, other: Ticket {
+    unanswered_after(@passes, last, other)
+      <= unanswered_after(old @passes, last, other) + Int(other == old ticket)
+  }
+
+  // It can't put off the passes that were there before it was asked.
+  claim every last: Int, serial: Int {
+    if serial <= old ticket.serial and (old self).predates(last, serial) {
+      @predates(last, serial) and @work_to_finish(last) <= (old self).work_to_finish(last)
+    }
+  }
+
   trip = @trip_for(ticket)
   newer = @first_to_overtake(ticket.serial, trip.kind()) else return @ask(ticket)
   previous = @passes[..newer].find_last_where(pass => pass.kind == trip.kind()) else newer

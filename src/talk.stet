@@ -83,6 +83,9 @@ fn Session.is_light(self, unread: [u8]) -> Bool {
 }
 
 fn Session.accept(edit self, tag: Str, asked: Question) {
+  claim questions_on(@burst) == questions_on(old @burst) + [(Text(tag), asked)]
+  claim @open == old @open + 1
+
   @open += 1
   @load += weight(asked, @largest)
   @burst.push(Ticket { client: @client.id, tag, question: asked, serial: Desk.next_serial() })
@@ -224,6 +227,9 @@ fn Session.post_burst(edit self, unread: [u8]) {
   claim before Desk.ask(_, queue) {
     if queue is :light { old @open <= 10 } else { old @open > 10 or not unread.is_empty() }
   }
+
+  // An open connection's questions never join the closed ones.
+  claim before Desk.ask(_, queue) { queue is not :closed or old @has_closed }
 
   @update_standing(unread)
   queue: Queue = if @standing is :light { :light } else if @has_closed { :closed } else { :batch }
