@@ -378,7 +378,9 @@ spec fn replies_sent() -> Int { send_replies.calls.sum(call => call.result else 
 // The listener calls this whenever a connection ends, unless handle_connection returned normally.
 pub fn send_goodbye(socket: net.Conn, reason: EndReason) {
   match reason {
-    :full => _ = Net.write(socket, "bye server full\n")
+    // A full server only waits for a client whose replies are still on their way.
+    :full if Net.unacked_bytes(socket) == 0 => _ = Net.write(socket, "bye server full\n")
+    :full => goodbye.say(socket, "server full")
     :draining => goodbye.say(socket, "shutting down")
     :idle => goodbye.say(socket, "idle")
     :too_long => goodbye.say(socket, "line too long")
