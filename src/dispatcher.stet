@@ -127,8 +127,9 @@ pub fn Dispatcher.demote(edit self, client: Int) {
 pub fn Dispatcher.set_aside(edit self, client: Int) {
   claim every ticket: Ticket { @owes(ticket) == (old self).owes(ticket) }
 
-  @move(client, :head, :closed, is_urgent: false)
+  // If there aren't lanes for both, it's the head's few that begin again.
   @move(client, :batch, :closed, is_urgent: false)
+  @move(client, :head, :closed, is_urgent: false)
 }
 
 // Takes the questions of a client that has become light out from behind the batches. The last few
