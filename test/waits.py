@@ -74,6 +74,27 @@ def check_follow_behind_streamed_batches(count):
             expect_follows(batches[0], 200)
 
 
+def check_looks_beside_light_follows():
+    """The fifty's follows gather on one pass, which sets off when the first two are answered."""
+    times = "09:35 09:45 09:55 10:05 10:15 10:25 10:35 10:45 10:55 15:30".split()
+    for mark, pause in [(" ", 0.1), (" ", 0.5), (" urgent ", 0.3)]:
+        with connections(53) as [analyst, *others], analyst.makefile() as replies:
+            for at, other in enumerate(others):
+                requests = b"".join(follows(1 if at < 2 else 10))
+                other.sendall(requests.replace(b" follow", f"{mark}follow".encode()))
+                time.sleep(0.05 if at < 2 else 0)
+            for other in others[:2]:
+                expect_follows(other, 1)
+
+            time.sleep(pause)
+            before = days_replayed()
+            analyst.sendall("".join(f"a{mark}levels {at}:00 5\n" for at in times).encode())
+            assert all(replies.readline().startswith("a levels buy ") for _ in times)
+            days = days_replayed() - before
+            print(f"beside 500 light follows, ten looks waited for {days:.2f} days' replay")
+            assert days < 0.75, "the looks sat through the follows"
+
+
 def check_batch_behind_departed_clients(size):
     with connections(20) as departed:
         for connection in departed:
@@ -129,6 +150,7 @@ def main():
     subprocess.run([PROGRAM, "make-day", "--out", "day.log", *day], check=True)
     for count in [1, 50]:
         on_new_server(check_follow_behind_streamed_batches, count)
+    on_new_server(check_looks_beside_light_follows)
     for size in [1000, 500]:
         on_new_server(check_batch_behind_departed_clients, size)
     on_new_server(check_half_closed_batch)
