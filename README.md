@@ -27,7 +27,8 @@ For the day above, that prints:
     b place buy price 9985 quantity 40 orders-ahead 77 quantity-ahead 22960
     a levels buy 10155:850:3 10154:1640:8 sell 10156:3900:13 10157:36380:142
 
-A connection with at most ten questions unanswered is *light*, and doesn't wait for others' batches.
+A connection with at most ten questions unanswered is *light*, and doesn't wait for others' batches,
+however those are sent. If it has no follow of its own, it doesn't wait for others' follows either.
 
 | Request | Reply |
 |-|-|
@@ -40,6 +41,17 @@ A connection with at most ten questions unanswered is *light*, and doesn't wait 
 A time is `HH:MM:SS`, with up to nine decimal places. A wrong argument gets `TAG error ADVICE`, and
 so does a question that a shutdown has no time for. When the server ends a connection, its last line is
 `bye REASON`, unless it had to break it off. NOTES.md has the limits.
+
+## Closing your sending side
+You may close your sending side once you've asked, and go on reading. The server can't tell that from a
+script that was interrupted, so it has one rule for both. Once it sees the close, open connections'
+questions don't wait for your batch. That's still answered in full, with a share of the server that
+nothing can take away, and about as quickly as ever on a quiet server. But it waits for older batches of
+other closed connections, so on a busy server, stay open until you have your answers. A close makes no
+difference to urgent questions, or to a light connection.
+
+A close behind many unread lines (over about 64 KB) is seen late, once the server has read most of them.
+Until then, the connection counts as open.
 
 ## Following an order
 A follow covers the events after FROM, up to and including those at TO. On the same connection:
@@ -101,7 +113,9 @@ Each line is an event, in order of time. Blank lines, and those that begin with 
 A price is a whole number of ticks, and a quantity is from 1 to 1,000,000,000.
 
 Every event's line has to end with LF or CR LF. If the last doesn't, the log may have been cut short,
-and it's refused. A cut between two lines can't be noticed: it looks like a day that ended there.
+and it's refused. A cut between two lines can't be noticed: it looks like a day that ended there. A last
+comment needs no ending, so a cut inside a comment isn't noticed either. A CR alone doesn't end a comment,
+so any events after it on that line are skipped with it.
 
 ## How it works
 The log is replayed once at startup, to check it and to save checkpoints of the book (src/day.stet).
@@ -109,16 +123,20 @@ A pass is a book that only moves forward, and skips to a checkpoint when no ques
 before it (src/pass.stet). A question joins a pass that hasn't gone by its time, or else gets a new
 one. In each round, the four oldest passes do about the same work. Each has a fixed number of seats,
 which are never freed, so newer questions can't keep it going. A question takes more of them if it's
-slow to answer (src/scheduler.stet). There are two such queues of passes, one for light connections
-and one for the rest, and the same two again for urgent questions. A round gives about the same work
-to each that has any (src/dispatcher.stet). So at most sixteen passes hold a book at once.
+slow to answer (src/scheduler.stet). There are nine such queues of passes: for light connections,
+open connections' batches and closed ones', for the *heads* of batches, which were asked while their
+connections were still light, for the *tails* that are left as they become light again, and four for
+urgent questions. A round gives about the same work to each that has any (src/dispatcher.stet). So at
+most 36 passes hold a book at once.
 
 A follow rides to FROM, and is then shown each event until TO (src/follow.stet), so its pass can't
 skip. One that goes by a checkpoint is *long*. Long follows only join passes that were made for one,
 and those get at most two of a queue's four lanes, so newer passes may run while they wait. Other
 questions share such a pass if it carries their own connection's, or has reached their checkpoint.
+Light questions and tails only do the first, and keep off others' short follows in the same way.
 
 Connections (src/talk.stet) and the task that runs the passes (src/runner.stet) meet at src/desk.stet.
+A connection that's ending stays open until its client has taken its replies (src/goodbye.stet).
 
 It uses one core, and holds the day in memory. On the development machine, a day of ten million
 events took 2 to 4 s and 640 MB to load. One question then took under 10 ms, 500 took 0.6 s, and
@@ -127,7 +145,9 @@ places in line took 3 s, and a late question just before 12,000 of them took 9 s
 light connection's question took under half a second. A shutdown with a million waiting took 2.3 s.
 A follow through all of that day took 1 s, and 500 took 5 s, or 26 s with a COUNT of 1,000. Behind
 10,000 of them, a light connection's `levels` took 0.1 s. An urgent `levels` took 0.2 s, behind its own
-connection's 500 follows or twenty connections' 10,000 places.
+connection's 500 follows or twenty connections' 10,000 places. Twenty follows took 2 s behind 20,000
+whose clients had closed. When a thousand connections closed at once with a million questions, moving
+those held up a light one for up to 2 s.
 
 ## What's proved
 src/replay.stet defines a replay from the start of the day, src/story.stet a follow's steps and totals,
@@ -161,27 +181,31 @@ The *desk* is where connections leave their questions and collect their replies.
   that's still there (src/runner.stet).
 - A connection sends each reply that it collects once, with its question's tag. Unless it's broken
   off, it ends having sent as many of those as it read questions (src/talk.stet). That they arrive
-  isn't proved, and the last ones can be lost as a connection ends (REVIEWS.md).
+  is only tested.
 
 **Waiting.** These are about queues and work. That any answer comes quickly, even an urgent or a light
 connection's, is only tested.
 - Newer questions can't starve yours. When it joins a queue, the passes there have a limited amount of
-  work left. Later questions can't raise it, each round lowers it, and yours has left those passes by
-  the time that it's 0. That it's never taken off and put at the back of the same queue is only tested.
+  work left. Questions that are read later can't raise it, each round lowers it, and yours has left those
+  passes by the time that it's 0. That it's never taken off and put at the back of the same queue is
+  only tested. An earlier question can raise it, by moving in from another queue. That questions are
+  numbered as they're read, and that yours goes ahead of newer ones when it moves, is only tested too.
 - A pass's work is at most one for every 4,096 events in the day, plus its seats (or the slowest
   question's, if those are more). No limit is proved on how many passes are ahead of yours.
 - That work is the scheduler's own estimate, and not a time. It leaves out copying checkpoints, taking
-  in questions and departures, showing each event to the follows that have seats, and what newer
+  in questions, moves and departures, showing each event to the follows that have seats, and what newer
   passes and the other queues do in the same rounds.
 - Until a shutdown's time is up, a round runs between one batch of new questions and the next.
-- Questions that join one queue leave the others just as they were, and every round lowers the work in all.
+- New questions that join one queue leave the others just as they were, and every round lowers the work in all.
 - An urgent question never joins the same queue as an ordinary one, even when it moves.
 - A connection's new questions only join the light queues if at most ten that it has read are
   unanswered. They always do then, unless it has more input in hand.
-- Moving a connection's questions to the light queues moves nobody else's, loses none and moves none
-  back. Their bound starts again there. That they only move once the connection is light is only tested.
-- A follow that's taken as long gets a new pass, or one that has had a long follow already. That doesn't
-  keep quick questions off such a pass, where they can wait for other people's follows (REVIEWS.md).
+- Moving a connection's questions to another queue moves nobody else's, loses none and moves none back.
+  Their bound starts again there. That they move at the right moments is only tested.
+- A new follow that's taken as long gets a new pass, or one that was made for a long follow. In a queue
+  that shields questions from follows, a new one only joins a slower kind of pass if that has a follow
+  of its own connection's on record. That the light queues and the tails' do so, and that the record is
+  right, is only tested.
 
 These cover calls that return. Overflow, indexes and the like are checked at run time.
 
@@ -194,10 +218,13 @@ These cover calls that return. Overflow, indexes and the like are checked at run
   after a flood, and test/crowd.py those ahead of light ones, and of a batch among light ones. A batch
   behind many clients' older batches can still wait for all of them, and a long follow for all the
   older ones in its queue. That long follows leave lanes free is only tested too. test/crowd.py and
-  test/follows.py also count the replies that get ahead of an urgent question.
+  test/follows.py also count the replies that get ahead of an urgent question. test/waits.py counts the
+  work that's done during a wait behind streamed batches, closed ones and light connections' follows.
 - That the queues get about the same work, how unread questions count toward the ten, which questions
   move when a connection becomes light, and which follows are taken as long.
 - That slow, rude and departed clients don't hold up the rest, and how much is taken in from each.
+- That a slow reader gets its last replies and its goodbye (test/endings.py), and that an ending
+  connection is closed in the end. The goodbye of a full server isn't tested.
 - The timing of a shutdown, its goodbyes, and that it goes on reading for up to 10 s. test/crowd.py
   shuts down with a million waiting, and test/shutdown.py with clients that keep sending.
 - That passes really share work, in a batch or a stream, that checkpoints take little memory, and
