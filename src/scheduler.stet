@@ -316,7 +316,6 @@ fn Scheduler.withdraw(
 
   var restarting = List<Ticket>()
   for at in 0..@passes.size {
-    invariant identical(other.day, @day) and other.limits == (old other).limits
     invariant have_lost_no_ground(@passes, old @passes, @day, @limits.stride)
     invariant every ticket: Ticket {
       unanswered(@passes, ticket) + other.owes(ticket) + restarting.count_of(ticket)
