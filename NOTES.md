@@ -48,7 +48,8 @@ None.
   each, the oldest passes go first, except that passes with long follows get at most two of the four lanes.
 - When a connection stops being light, its questions move to the heads. When it becomes light again, all
   that it has move to the tails, and stay there. But if it had sent more than ten together, any that are
-  on a running pass finish there, so that batches go on sharing. An urgent question stays urgent.
+  on a running pass finish there, so that batches go on sharing. An urgent question stays urgent. Heads and
+  tails don't wait for batches, but can for other heads or tails. A light connection's new questions are light.
 - Once a connection that isn't light is seen to have closed, all its ordinary questions but those among
   the tails join the closed batches.
 - A question that moves goes ahead of waiting passes that have only newer ones. If it was on a running

@@ -186,17 +186,19 @@ The *desk* is where connections leave their questions and collect their replies.
 **Waiting.** These are about queues and work. That any answer comes quickly, even an urgent or a light
 connection's, is only tested.
 - Newer questions can't starve yours. When it joins a queue, the passes there have a limited amount of
-  work left. Questions that are read later can't raise it, each round lowers it, and yours has left those
-  passes by the time that it's 0. That it's never taken off and put at the back of the same queue is
-  only tested. An earlier question can raise it, by moving in from another queue. That questions are
-  numbered as they're read, and that yours goes ahead of newer ones when it moves, is only tested too.
+  work left. New questions can't raise it, each round lowers it, and yours has left those passes by
+  the time that it's 0. That it's never taken off and put at the back of the same queue is only tested.
+- Finding a seat for a question from another queue can only raise that work if it was asked before yours
+  joined. That the rest of a move doesn't raise it, that questions are numbered in the order that they're
+  read, and that yours goes ahead of newer ones when it moves, are only tested.
 - A pass's work is at most one for every 4,096 events in the day, plus its seats (or the slowest
   question's, if those are more). No limit is proved on how many passes are ahead of yours.
 - That work is the scheduler's own estimate, and not a time. It leaves out copying checkpoints, taking
   in questions, moves and departures, showing each event to the follows that have seats, and what newer
   passes and the other queues do in the same rounds.
 - Until a shutdown's time is up, a round runs between one batch of new questions and the next.
-- New questions that join one queue leave the others just as they were, and every round lowers the work in all.
+- New questions that join one queue leave the others just as they were, and every round lowers the work
+  in all.
 - An urgent question never joins the same queue as an ordinary one, even when it moves.
 - A connection's new questions only join the light queues if at most ten that it has read are
   unanswered. They always do then, unless it has more input in hand.

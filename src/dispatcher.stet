@@ -118,14 +118,14 @@ pub fn Dispatcher.ask_all(edit self, tickets: [Ticket], queue: Queue) {
 
 // Takes the questions of a client that's no longer light out of the light ones' way.
 pub fn Dispatcher.demote(edit self, client: Int) {
-  claim every ticket: Ticket { @owes(ticket) == (old self).owes(ticket) }
+  claim @has_only_moved(old self, client)
 
   for is_urgent in [false, true] { @move(client, :light, :head, is_urgent) }
 }
 
 // Takes the batch of a client that has closed its sending side out of the open connections' way.
 pub fn Dispatcher.set_aside(edit self, client: Int) {
-  claim every ticket: Ticket { @owes(ticket) == (old self).owes(ticket) }
+  claim @has_only_moved(old self, client)
 
   // If there aren't lanes for both, it's the head's few that begin again.
   @move(client, :batch, :closed, is_urgent: false)
@@ -135,7 +135,7 @@ pub fn Dispatcher.set_aside(edit self, client: Int) {
 // Takes the questions of a client that has become light out from behind the batches. The last few
 // of a batch stay on any pass that's running, or every batch would end with a replay of its own.
 pub fn Dispatcher.promote(edit self, client: Int, ends_batch: Bool) {
-  claim every ticket: Ticket { @owes(ticket) == (old self).owes(ticket) }
+  claim @has_only_moved(old self, client)
 
   for is_urgent in [false, true] {
     @move(client, :head, :tail, is_urgent, leaves_running: ends_batch)
@@ -154,7 +154,7 @@ fn Dispatcher.move(
   leaves_running: Bool = false,
 ) {
   proved require Int(from) < Int(to)
-  claim every ticket: Ticket { @owes(ticket) == (old self).owes(ticket) }
+  claim @has_only_moved(old self, client)
 
   // Nobody else's question moves, none ever moves back, and urgent ones stay apart from the rest.
   claim every ticket: Ticket {
@@ -173,6 +173,15 @@ fn Dispatcher.move(
   @queues.edit_two(index_of(from, is_urgent), index_of(to, is_urgent), (source, target) => {
     source.hand_over(client, edit target, leaves_running)
   })
+}
+
+// Whether no question is lost, and everyone else's are in the queues that they were.
+spec fn Dispatcher.has_only_moved(self, earlier: Dispatcher, client: Int) -> Bool {
+  every ticket: Ticket { @owes(ticket) == earlier.owes(ticket) } and every at in 0..queue_count {
+    every ticket: Ticket {
+      ticket.client == client or @queues[at].owes(ticket) == earlier.queues[at].owes(ticket)
+    }
+  }
 }
 
 // Forgets the questions of clients that have gone.

@@ -83,6 +83,15 @@ spec fn Scheduler.predates(self, last: Int, serial: Int) -> Bool {
     and every pass in @passes { pass.number > last or pass.oldest_serial <= serial }
 }
 
+// Whether all such passes need no more work than they did.
+spec fn Scheduler.has_kept_older(self, earlier: Scheduler, serial: Int) -> Bool {
+  every last: Int {
+    if earlier.predates(last, serial) {
+      @predates(last, serial) and @work_to_finish(last) <= earlier.work_to_finish(last)
+    }
+  }
+}
+
 // Whether a pass of one could be a pass of the other.
 pub spec fn Scheduler.is_like(self, other: Scheduler) -> Bool {
   identical(@day, other.day)
@@ -364,8 +373,16 @@ fn Scheduler.ask_all_in_turn(edit self, tickets: [Ticket]) {
     @owes(ticket) == (old self).owes(ticket) + tickets.count_of(ticket)
   }
 
+  claim every serial: Int {
+    if every ticket in tickets { serial <= ticket.serial } { @has_kept_older(old self, serial) }
+  }
+
   ordered = tickets.sorted_by(ticket => ticket.serial)
   for at, next in ordered {
+    invariant every serial: Int {
+      if every ticket in tickets { serial <= ticket.serial } { @has_kept_older(old self, serial) }
+    }
+
     invariant every ticket: Ticket {
       @owes(ticket) == (old self).owes(ticket) + ordered[..at].count_of(ticket)
     }
@@ -387,10 +404,8 @@ fn Scheduler.ask_in_turn(edit self, take ticket: Ticket) {
   }
 
   // It can't put off the passes that were there before it was asked.
-  claim every last: Int, serial: Int {
-    if serial <= old ticket.serial and (old self).predates(last, serial) {
-      @predates(last, serial) and @work_to_finish(last) <= (old self).work_to_finish(last)
-    }
+  claim every serial: Int {
+    serial > old ticket.serial or @has_kept_older(old self, serial)
   }
 
   trip = @trip_for(ticket)
