@@ -11,29 +11,16 @@ import ./instant
 import ./ladder { Level }
 import ./model { Draft, FewIds, FewSizes }
 import ./question { Subject }
+import ./scenes/helpers {
+  BacklogSize, EarlyTime, Seconds, clog, connect, deep_day, last_lines, send, small_day,
+  with_backlog,
+}
 
 with scenarios
 
-const small_day = """
-  # Three buyers line up at 100. Then the first grows, and the second shrinks and trades.
-  09:30:00 add 1 buy 100 10
-  09:30:01 add 2 buy 100 20
-  09:30:02 add 3 buy 100 30
-  09:30:02 add 4 sell 102 5
-  09:30:02 add 5 buy 99 7
+pub fn with_server(log: Str, scenario: fn()) { with_spacing(3, log, scenario) }
 
-  09:31:00 change 1 100 15
-  09:32:00 change 2 100 12
-  09:33:00 trade 2 2
-  09:34:00 change 3 99 30
-  09:35:00 trade 4 5
-  09:36:00 cancel 2
-
-  """
-
-fn with_server(log: Str, scenario: fn()) { with_spacing(3, log, scenario) }
-
-fn with_spacing(spacing: Int, log: Str, scenario: fn()) {
+pub fn with_spacing(spacing: Int, log: Str, scenario: fn()) {
   scenarios.run(
     main,
     settings: [
@@ -47,11 +34,6 @@ fn with_spacing(spacing: Int, log: Str, scenario: fn()) {
     files: [("day.log", log.bytes)],
     scenario,
   )
-}
-
-// Sends text on the named connection, which stays open, and returns what arrives within a second.
-fn send(connection: Str, text: Str) -> Text {
-  write_bytes(connection, text, 1s).bytes().utf8_lossy()
 }
 
 // Expects the server to exit with this message, and never to listen.
@@ -376,8 +358,6 @@ test "clients that ask at once with the same tags each get their own answers" {
   })
 }
 
-type EarlyTime = Int where 0 <= it <= 12
-
 type Request =
   | levels(time: EarlyTime, depth: FewSizes)
   | place(time: EarlyTime, id: FewIds)
@@ -530,15 +510,6 @@ test "a client that leaves doesn't disturb the others, or pass its answers on to
   })
 }
 
-// Has the client ask for about 400 KB of replies, and read none of them.
-fn clog(connection: Str) {
-  _ = write_bytes(connection, "q levels 12:00:00 100\n".repeat(600), 0s)
-}
-
-fn deep_day() -> Text {
-  List.filled_by(100, n => "09:30:00 add {n} buy {n} 1\n").join("")
-}
-
 test "a client that doesn't read holds up only itself, and loses nothing" {
   with_server(deep_day(), () => {
     clog("ann")
@@ -572,18 +543,6 @@ test "questions that came before a line that ends the connection are still answe
     expect reply.bytes() == "q absent\nbye {reason}\n" and reply.is_closed()
   })
 }
-
-// A named connection always reads all that has arrived, and can't close just its sending side.
-fn connect() -> net.Conn {
-  :ok(socket) = Net.connect("127.0.0.1", scenarios.port) else panic("the server isn't listening")
-  socket
-}
-
-const last_lines: List<(Text, Text)> = [
-  ("x level 10:00:00 5\n", "bye not a request"),
-  ("\n", "bye not a request"),
-  ("x".repeat(300) + "\n", "bye line too long"),
-]
 
 type ChatterLines = Int where 0 <= it <= 500
 
@@ -667,9 +626,6 @@ fn read_during_shutdown(requests: Str, pause: Duration) -> Text {
   expect since.exit_codes() == [0]
   received
 }
-
-type BacklogSize = Int where 0 <= it <= 400
-type Seconds = Int where 0 <= it <= 19
 
 test "a client that reads at any time within the shutdown gets a reply to all that was taken" (
   questions: BacklogSize,
@@ -773,27 +729,6 @@ test "a silent client is told why it's disconnected" {
     scenarios.wait(61s)
     expect send("ann", "") == "bye idle\n"
   })
-}
-
-// Runs a server that answers nothing until a backlog of this length has cleared.
-fn with_backlog(backlog: Duration, served: day.Day, scenario: fn()) {
-  scenarios.run(() => serve_after(backlog, served), scenario)
-}
-
-fn serve_after(backlog: Duration, served: day.Day) -> u8 {
-  with Desk = desk.State.new() {
-    _ = listener.serve(
-      "127.0.0.1",
-      8090,
-      talk.options,
-      port => Console.line("listening on 127.0.0.1:{port}"),
-      connection => talk.handle_connection(edit connection, served),
-      talk.send_goodbye,
-      background: () => if tasks.sleep(backlog) is :woke { runner.run(served) },
-    )
-  }
-
-  0
 }
 
 test "a client that has waited over a minute for an answer can ask another question" {
