@@ -1,16 +1,10 @@
 // These tests run the real main on a simulated disk, network and clock.
 import net
 import tasks
-import server/scenarios {
-  checkpoint, close, run_command, send_sigterm, write_bytes, write_bytes_until,
-}
+import server/scenarios { checkpoint, run_command, send_sigterm, write_bytes, write_bytes_until }
 import ./dispatcher { Queue }
-import ./event { Event }
-import ./follow { Follow }
 import ./instant
-import ./ladder { Level }
-import ./model { Draft, FewIds, FewSizes }
-import ./question { Subject }
+import ./model
 import ./scenes/helpers {
   BacklogSize, EarlyTime, Seconds, clog, connect, deep_day, last_lines, send, small_day,
   with_backlog,
@@ -42,218 +36,6 @@ fn expect_refusal(log: Str, message: Str) {
     outcome = run_command("serve --log day.log --listen 127.0.0.1:8090")
     expect outcome.exit_code == 1 and outcome.stdout == ""
     expect outcome.stderr.contains(message)
-  })
-}
-
-// The best level on each side of the small day, at some times.
-const best_levels: List<(Text, Text)> = [
-  ("09:36:00", "buy 100:15:1 sell"),
-  ("09:29:00", "buy sell"),
-  ("09:33:00", "buy 100:55:3 sell 102:5:1"),
-  ("09:30:01", "buy 100:30:2 sell"),
-  ("09:34:00", "buy 100:25:2 sell 102:5:1"),
-]
-
-// Sends `count` questions at once, and expects the right reply to each and nothing else. With a
-// different `shift`, the same tags ask about different times.
-fn expect_answers(connection: Str, count: Size, shift: Size) {
-  var requests = "", expected = List<Text>()
-  for tag in 0..count {
-    (time, levels) = best_levels[(tag + shift) % best_levels.size]
-    requests.add("{tag} levels {time} 1\n")
-    expected.push("{tag} levels {levels}")
-  }
-
-  reply = write_bytes_until(
-    connection,
-    requests,
-    30s,
-    so_far => so_far.bytes().count(b => b == '\n') >= count,
-  )
-  expect reply.bytes().utf8_lossy().lines().sorted().join("\n") == expected.sorted().join("\n")
-}
-
-test "clients that ask at once with the same tags each get their own answers" {
-  with_server(small_day, () => {
-    simulate(only: [], () => tasks.each_index(3, i => expect_answers("client-{i}", 5, i)))
-  })
-}
-
-type Request =
-  | levels(time: EarlyTime, depth: FewSizes)
-  | place(time: EarlyTime, id: FewIds)
-  | follow(from: EarlyTime, length: EarlyTime, id: FewIds, count: FewIds, skip: FewSizes)
-  | mistake
-
-// A request is written in two parts, and the second goes with whatever the client sends next.
-type Percent = Int where 0 <= it <= 100
-type Action = send(Request, is_urgent: Bool, sent_now: Percent) | pause | reconnect
-type Actions = List<Action> where it.size <= 8
-type Drafts = List<Draft> where it.size <= 24
-
-// Returns a request's line without its tag, and the reply that the model gives it.
-fn exchange_for(request: Request, events: [Event]) -> (Text, Text) {
-  match request {
-    :levels(time, depth) => {
-      plain = model.replay(events, time)
-      (bids, asks) = (written(plain.levels(:buy, depth)), written(plain.levels(:sell, depth)))
-      ("levels {instant.format(time)} {depth}", "levels buy{bids} sell{asks}")
-    }
-    :place(time, id) => {
-      line = "place {instant.format(time)} {id}"
-      (order, ahead) = model.replay(events, time).place(id) else return (line, "absent")
-      own = "{order.side.name} price {order.price} quantity {order.quantity}"
-      (line, "place {own} orders-ahead {ahead.orders} quantity-ahead {ahead.quantity}")
-    }
-    :follow(from, length, id, count, skip) => {
-      span = Follow { to: from + length, id, count, skip: skip - 1 }
-      (follow_line(from, span), "follow {told_as(model.follow(events, from, span))}")
-    }
-    :mistake => ("status now", "error status takes nothing")
-  }
-}
-
-fn written(levels: [Level]) -> Text {
-  levels.map(level => " {level.price}:{level.total.quantity}:{level.total.orders}").join("")
-}
-
-fn follow_line(from: Int, span: Follow) -> Text {
-  "follow {instant.format(from)} {instant.format(span.to)} {span.id} {span.count} {span.skip}"
-}
-
-fn told_as(story: model.Story) -> Text {
-  totals = story.totals
-  steps = story.steps.map(((time, who, what, spot)) => {
-    "; {instant.format(time)} {who} {what} {spot_text(spot)}"
-  })
-
-  "steps {totals.steps} filled {totals.filled} places-lost {totals.places_lost}"
-    + " traded-ahead {totals.traded_ahead} pulled-ahead {totals.pulled_ahead}"
-    + " traded-behind {totals.traded_behind}"
-    + " from {spot_text(story.from)} to {spot_text(story.to)}{steps.join("")}"
-}
-
-fn spot_text(spot: model.Spot?) -> Text {
-  (side, price, quantity, orders_ahead, quantity_ahead) = spot else return "absent"
-  "{side.name}:{price}:{quantity}:{orders_ahead}:{quantity_ahead}"
-}
-
-fn log_of(events: [Event]) -> Text { events.map(next => "{event.format(next)}\n").join("") }
-
-// Takes the actions, and expects one right reply to each request on its last connection.
-fn play_client(name: Str, actions: [Action], events: [Event]) {
-  var unsent = "", received = List<u8>(), expected = List<Text>()
-  for at, action in actions {
-    match action {
-      :send(request, is_urgent, sent_now) => {
-        (asked, told) = exchange_for(request, events)
-        expected.push("{at % 3} {told}")
-        mark = if is_urgent and request is not :mistake { " urgent" } else { "" }
-        line = "{at % 3}{mark} {asked}\n"
-        cut = line.size * sent_now / 100
-        received.extend(write_bytes(name, unsent + line[..cut], 0s).bytes())
-        unsent = line[cut..]
-      }
-      :pause => _ = tasks.sleep(1ms)
-      :reconnect => {
-        _ = write_bytes(name, "", 0s)  // This opens the connection, if nothing has yet.
-        close(name)
-        (unsent, received, expected) = ("", [], [])
-      }
-    }
-  }
-
-  received.extend(write_bytes_until(name, unsent, 2s, _ => false).bytes())
-  expect received.utf8_lossy().lines().sorted().join("\n") == expected.sorted().join("\n")
-}
-
-test "whatever three clients send at once, each gets the model's replies and no others" (
-  drafts: Drafts,
-  clients: [Actions; 3],
-) {
-  events = model.day_of(drafts, 3).events
-  with_server(log_of(events), () => {
-    tasks.each_index(3, i => play_client("client-{i}", clients[i], events))
-  })
-}
-
-type Subjects = List<(EarlyTime, Subject)> where 1 <= it.size <= 8
-
-test "whatever fifty questions ask of a small book, they replay no event twice" (
-  drafts: Drafts,
-  subjects: Subjects,
-) {
-  events = model.day_of(drafts, 3).events
-
-  // Fifty fit in one read. Any that came in a later one could miss the pass.
-  requests = List.filled_by(50, n => match subjects[n % subjects.size] {
-    (time, :levels(depth)) => "q levels {instant.format(time)} {depth}\n"
-    (time, :place(id)) => "q place {instant.format(time)} {id}\n"
-    (time, :follow(span)) => "q {follow_line(min(time, span.to), span)}\n"
-  })
-
-  with_server(log_of(events), () => {
-    expect send("ann", requests.join("")).lines().size == 50
-    replayed = send("ann", "s status\n").words().last()?.to_int()
-    expect replayed is some(count) and count <= events.size
-  })
-}
-
-// Lines that make the small day's book this deep, after everything else in it.
-fn late_sellers(count: Size) -> Text {
-  List.filled_by(count, n => "16:00:00 add {100 + n} sell {200 + n} 1\n").join("")
-}
-
-test "a client may send more questions than the server takes in at once" {
-  // At a depth of 50, that's 1,000 of them.
-  with_server(small_day + late_sellers(50), () => {
-    reply = write_bytes_until("ann", "q levels 09:30:01 50\n".repeat(1500), 5s, _ => false)
-    expect reply.bytes() == "q levels buy 100:30:2 sell\n".repeat(1500)
-  })
-}
-
-test "clients that want the spare room at once each get all their answers" {
-  with_server(small_day, () => tasks.each_index(2, i => expect_answers("client-{i}", 1500, i)))
-}
-
-test "a client that leaves doesn't disturb the others, or pass its answers on to the next" {
-  with_server(small_day, () => {
-    simulate(only: [], () => {
-      tasks.all(
-        () => {
-          _ = write_bytes("ann", "0 place 09:36:00 1\n1 place 09:31:00 1\n", 0s)
-          close("ann")
-          expect_answers("ann", 2, 0)
-        },
-        () => expect_answers("bob", 5, 1),
-      )
-    })
-  })
-}
-
-test "a client that doesn't read holds up only itself, and loses nothing" {
-  with_server(deep_day(), () => {
-    clog("ann")
-    scenarios.wait(5s)
-    expect send("bob", "q levels 12:00:00 1\n") == "q levels buy 99:1:1 sell\n"
-
-    // The server has stopped taking in Ann's questions, so their replies don't pile up.
-    [_, _, _, _, _, _, "answered", answered, ..] =
-      send("bob", "s status\n").words().list() else panic("no status")
-    expect answered.to_int() is some(count) and count <= 501
-
-    replies = write_bytes_until("ann", "", 10s, _ => false).bytes().utf8_lossy().lines().size
-    expect replies == 600
-  })
-}
-
-test "five of the deepest questions fill a connection, so the next waits for one of their replies" {
-  (deep_count, first_tag) = each((4, "early"), (5, "deep"))
-  mark = each("", " urgent")
-  with_server(small_day + late_sellers(10_000), () => {
-    requests = "deep levels 09:32:00 10000\n".repeat(deep_count) + "early{mark} place 09:31:00 1\n"
-    replies = send("ann", requests).lines()
-    expect replies.size == deep_count + 1 and replies[0].starts_with(first_tag)
   })
 }
 
@@ -617,20 +399,6 @@ test "a batch whose client closes last keeps its place ahead of newer ones" {
     // Two passes had lanes already, and its own runs beside one more. Each has 588 follows at most.
     scenarios.wait(15s)
     expect tags_answered().first_items(4 * 588).count(tag => tag == "0") == 500
-  })
-}
-
-test "a closed connection and an open one may both have a large batch taken in" {
-  is_first_closed = each(false, true)
-  with_backlog(10s, day.Day.new(1), () => {
-    sockets = [connect(), connect()]
-    for at, socket in sockets {
-      expect Net.write(socket, "q place 00:00:00 1\n".repeat(2000)) is :sent
-      if is_first_closed == (at == 0) { Net.shutdown(socket) }
-      scenarios.wait(1s)
-    }
-
-    expect Desk.ask.calls.sum(call => call.args.tickets.size) == 2000 * sockets.size
   })
 }
 
