@@ -4,7 +4,8 @@ import server/scenarios { checkpoint, write_bytes, write_bytes_until }
 import ../day
 import ../main { with_server }
 import ./helpers {
-  BacklogSize, Seconds, connect, deep_day, last_lines, send, small_day, with_backlog,
+  BacklogSize, Seconds, connect, deep_day, last_lines, padded_request, replies_to_fill, send,
+  small_day, with_backlog,
 }
 
 with scenarios
@@ -60,10 +61,10 @@ test "whatever a client sends after its last line, it can read every reply and t
 
 test "a connection that's ending is closed after a minute in which its client takes nothing" {
   (last_line, _) = each(last_lines)
-  count = each(0, 1, 512, 600)  // Each reply has 128 bytes, and a connection holds 64 KB.
+  count = each(0, 1, replies_to_fill, 600)
   with_server("", () => {
     socket = connect()
-    requests = "{"q".repeat(120)} place 12:00:00 1\n".repeat(count) + last_line
+    requests = padded_request.repeat(count) + last_line
     expect Net.write(socket, requests) is :sent
 
     since = checkpoint()

@@ -40,6 +40,12 @@ pub const last_lines: List<(Text, Text)> = [
   ("x".repeat(300) + "\n", "bye line too long"),
 ]
 
+// Each reply to this has 128 bytes, so a whole number of them fill a simulated connection's 64 KB.
+const padded_tag = "q".repeat(120)
+pub const padded_request = "{padded_tag} place 09:00:00 1\n"
+pub const padded_reply = "{padded_tag} absent\n"
+pub const replies_to_fill = (64 << 10) / padded_reply.size
+
 // Sends text on the named connection, which stays open, and returns what arrives within a second.
 pub fn send(connection: Str, text: Str) -> Text {
   write_bytes(connection, text, 1s).bytes().utf8_lossy()

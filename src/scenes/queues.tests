@@ -2,13 +2,29 @@
 import net
 import tasks
 import server/scenarios { write_bytes }
+import ../book { Extent }
 import ../desk { Desk }
 import ../dispatcher { Queue }
+import ../follow { Follow }
 import ../instant
 import ../model
+import ../pass
+import ../question
+import ../scheduler { Limits }
 import ./helpers { EarlyTime, connect, send, with_backlog }
 
 with scenarios
+
+// What the server's limits come to on a small day.
+const limits = Limits.for_events(0)
+const quick_answers_per_pass = limits.stride / pass.events_per_effort  // In one round.
+const quick_answers_per_round = limits.lanes * quick_answers_per_pass
+
+const follows_per_pass =
+  limits.seats / question.effort(:follow(Follow { to: 0, id: 1, count: 0 }), Extent {})
+
+// A change to the limits mustn't loosen the tests below unnoticed.
+expect (limits.lanes, quick_answers_per_pass, follows_per_pass) == (4, 16, 588)
 
 type BatchSize = Int where 11 <= it <= 300
 type Batches = List<(EarlyTime, BatchSize)> where 1 <= it.size <= 4
@@ -99,10 +115,10 @@ test "whatever batches come before and after a few questions, those wait for one
 
     scenarios.wait(15s)
 
-    // In a round, each of four passes gives sixteen quick answers.
     tags = tags_answered()
     expect tags.size == few.size + (earlier + later).sum(batch => batch.1)
-    expect tags.first_items(few.size + 4 * 16).count(tag => tag == "few") == few.size
+    expect tags.first_items(few.size + quick_answers_per_round).count(tag => tag == "few")
+      == few.size
   })
 }
 
@@ -153,7 +169,8 @@ test "a few questions wait for one round at most of other people's urgent batche
     scenarios.wait(15s)
     tags = tags_answered()
     expect tags.size == few.size + earlier.sum(batch => batch.1)
-    expect tags.first_items(few.size + 4 * 16).count(tag => tag == "few") == few.size
+    expect tags.first_items(few.size + quick_answers_per_round).count(tag => tag == "few")
+      == few.size
   })
 }
 
@@ -193,12 +210,11 @@ test "whatever the batches of closed connections, they cost an open one no round
 ) {
   with_backlog(10s, model.counting_day(12, 3), () => {
     sockets = batches.map(batch => batch.send())
-
-    // A pass gives sixteen quick answers in a round.
-    if asks_before_they_close { ask_about("ann", "open", List.filled(16, 1)) }
+    times = List.filled(quick_answers_per_pass, 1)
+    if asks_before_they_close { ask_about("ann", "open", times) }
     for socket in sockets { Net.shutdown(socket) }
     scenarios.wait(1s)
-    if not asks_before_they_close { ask_about("ann", "open", List.filled(16, 1)) }
+    if not asks_before_they_close { ask_about("ann", "open", times) }
 
     for at, socket in sockets {
       var received = List<u8>()
@@ -207,7 +223,8 @@ test "whatever the batches of closed connections, they cost an open one no round
       expect replies == batches[at].first + batches[at].rest
     }
 
-    expect Desk.deliver.calls[0].args.replies.count(reply => reply.ticket.tag == "open") == 16
+    expect Desk.deliver.calls[0].args.replies.count(reply => reply.ticket.tag == "open")
+      == times.size
   })
 }
 
@@ -225,9 +242,9 @@ test "a batch whose client closes last keeps its place ahead of newer ones" {
       _ = tasks.sleep(10ms)
     }
 
-    // Two passes had lanes already, and its own runs beside one more. Each has 588 follows at most.
+    // Two passes had lanes already, and its own runs beside one more.
     scenarios.wait(15s)
-    expect tags_answered().first_items(4 * 588).count(tag => tag == "0") == 500
+    expect tags_answered().first_items((2 + 2) * follows_per_pass).count(tag => tag == "0") == 500
   })
 }
 

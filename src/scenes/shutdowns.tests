@@ -3,7 +3,10 @@ import tasks
 import server/scenarios { checkpoint, send_sigterm, write_bytes, write_bytes_until }
 import ../desk { Desk }
 import ../main { with_server }
-import ./helpers { BacklogSize, Seconds, clog, connect, deep_day, last_lines, send, small_day }
+import ./helpers {
+  BacklogSize, Seconds, clog, connect, deep_day, last_lines, padded_reply, padded_request,
+  replies_to_fill, send, small_day,
+}
 
 with scenarios
 
@@ -75,11 +78,10 @@ test "a client that reads at any time within the shutdown gets a reply to all th
 }
 
 test "the goodbye waits for a client whose replies have just filled its connection" {
-  count = each(510..=514)  // Each reply has 128 bytes, and a connection holds 64 KB.
-  tag = "q".repeat(120)
+  count = replies_to_fill + each(-2..=2)
   with_server("", () => {
-    expect read_during_shutdown("{tag} place 12:00:00 1\n".repeat(count), 19s)
-      == "{tag} absent\n".repeat(count) + "bye shutting down\n"
+    expect read_during_shutdown(padded_request.repeat(count), 19s)
+      == padded_reply.repeat(count) + "bye shutting down\n"
   })
 }
 
@@ -150,7 +152,7 @@ test "a shutdown ends in time, wherever its clients are stuck" {
     clog("ann")
 
     // At the goodbye.
-    _ = write_bytes("bob", "{"q".repeat(120)} place 09:00:00 1\n".repeat(512), 0s)
+    _ = write_bytes("bob", padded_request.repeat(replies_to_fill), 0s)
     _ = write_bytes("cat", "q place 09:", 0s)
     scenarios.wait(1s)
     since = checkpoint()
@@ -162,10 +164,10 @@ test "a shutdown ends in time, wherever its clients are stuck" {
 
 test "a shutdown ends in time, though a connection that was already ending goes on sending" {
   (last_line, _) = each(last_lines)
-  count = each(1, 512, 600)
+  count = each(1, replies_to_fill, 600)
   with_server("", () => {
     socket = connect()
-    requests = "{"q".repeat(120)} place 12:00:00 1\n".repeat(count) + last_line
+    requests = padded_request.repeat(count) + last_line
     expect Net.write(socket, requests) is :sent
     scenarios.wait(1s)
     since = checkpoint()
