@@ -1,10 +1,6 @@
-import ./follow { Follow }
 import ./model { counting_day, deepening_day }
-import ./question { Question, Subject, max_depth }
-
-fn ticket_at(time: Int, tag: Str, subject: Subject = :place(1)) -> Ticket {
-  Ticket { client: 0, tag, question: Question { time, subject } }
-}
+import ./question { Question, max_depth }
+import ./tickets { follow_ticket, ticket_at }
 
 // One of the queues, as its kind and whether it's the urgent one.
 type Choice = (Queue, Bool)
@@ -84,7 +80,7 @@ test "all the queues are counted, dropped and refused" {
   day = counting_day(10, 100)
   var dispatcher = Dispatcher.new(day, Limits { stride: 1 })
   for at, choice in choices {
-    leaving = Ticket { ..ticket_at(9, "leaving"), client: 1 }
+    leaving = ticket_at(9, "leaving", client: 1)
     dispatcher.ask_in([ticket_at(1, "early"), ticket_at(9, "{at}"), leaving], choice)
   }
 
@@ -100,18 +96,14 @@ test "a client that becomes light takes its questions along, but a batch's last 
   is_urgent = each(false, true)
   day = counting_day(10, 100)
   var dispatcher = Dispatcher.new(day, Limits { lanes: 1, seats: 2 })
-  other = Ticket { ..ticket_at(1, "other"), client: 1 }
+  other = ticket_at(1, "other", client: 1)
   tickets = [other, ticket_at(9, "running"), other, ticket_at(9, "waiting")]
   dispatcher.ask_in(tickets, (:batch, is_urgent))
   if each(false, true) { dispatcher.set_aside(0) }
   dispatcher.promote(0, ends_batch)
-  light = dispatcher.queues[index_of(:tail, is_urgent)].refuse_all()
-  expect light.map(reply => reply.ticket.tag).sorted().join(" ") == moved
+  tails = dispatcher.queues[index_of(:tail, is_urgent)].refuse_all()
+  expect tails.map(reply => reply.ticket.tag).sorted().join(" ") == moved
   expect dispatcher.refuse_all().size == 4 - moved.words().count()
-}
-
-fn follow_ticket(client: Int, from: Int, to: Int, tag: Str = "") -> Ticket {
-  Ticket { ..ticket_at(from, tag, :follow(Follow { to, id: 1, count: 0 })), client }
 }
 
 // Has a light connection ask about these times, on a day with a checkpoint every 100 events and a
@@ -131,7 +123,7 @@ test "ten looks that are sent earliest first don't sit through others' follows" 
   day = counting_day(1000, 100)
   var dispatcher = Dispatcher.new(day, Limits { stride: 10 })
   for client in 1..=50 {
-    dispatcher.ask_in(List.filled(10, follow_ticket(client, 0, 1000)), (:light, is_urgent))
+    dispatcher.ask_in(List.filled(10, follow_ticket(0, 1000, client: client)), (:light, is_urgent))
   }
 
   _ = dispatcher.run_round()
@@ -157,14 +149,14 @@ test "a light connection with no follow waits for nobody's, whatever they are an
   day = counting_day(1000, 100)
   var dispatcher = Dispatcher.new(day, Limits { stride: 10 })
   if had_a_follow {
-    dispatcher.ask_in([follow_ticket(1, 0, 1000)], (:light, is_urgent))
-    dispatcher.ask_in([follow_ticket(0, 0, 110, "mine")], (:light, is_urgent))
+    dispatcher.ask_in([follow_ticket(0, 1000, client: 1)], (:light, is_urgent))
+    dispatcher.ask_in([follow_ticket(0, 110, "mine")], (:light, is_urgent))
     _ = dispatcher.rounds_until("mine")
   }
 
   for at, asked in others {
     to = if asked.is_short { asked.from / 100 * 100 + 99 } else { max(asked.from, asked.to) }
-    follows = List.filled(asked.count, follow_ticket(at + 1, asked.from, to))
+    follows = List.filled(asked.count, follow_ticket(asked.from, to, client: at + 1))
     dispatcher.ask_in(follows, (:light, is_urgent))
     for _ in 0..asked.pause { _ = dispatcher.run_round() }
   }
@@ -175,7 +167,7 @@ test "a light connection with no follow waits for nobody's, whatever they are an
 test "a light connection's look isn't held to the pace of a pass that follows have slowed down" {
   day = counting_day(1000, each(500, 5000))
   var dispatcher = Dispatcher.new(day, Limits { stride: 10 })
-  dispatcher.ask_all(List.filled_by(288, n => follow_ticket(n + 1, 0, 1000)), :light)
+  dispatcher.ask_all(List.filled_by(288, n => follow_ticket(0, 1000, client: n + 1)), :light)
   while dispatcher.tally().replayed == 0 { _ = dispatcher.run_round() }
 
   // A stride with 288 followers counts as ten without.
@@ -187,7 +179,7 @@ test "a follow loses no ground, however often its connection stops being light a
   (rounds_apart, ends_batch) = (each(1, 7, 60), each(false, true))
   day = counting_day(1000, 100)
   var dispatcher = Dispatcher.new(day, Limits { stride: 10 }), rounds = 1
-  dispatcher.ask_in([follow_ticket(0, 0, 1000)], (:light, each(false, true)))
+  dispatcher.ask_in([follow_ticket(0, 1000)], (:light, each(false, true)))
   while dispatcher.run_round().is_empty() {
     if rounds % (2 * rounds_apart) == rounds_apart { dispatcher.demote(0) }
     if rounds % (2 * rounds_apart) == 0 { dispatcher.promote(0, ends_batch) }
@@ -200,7 +192,7 @@ test "a close moves a client's ordinary batch, and leaves the rest as it was" {
   choice = each(choices)
   day = counting_day(10, 100)
   var dispatcher = Dispatcher.new(day, Limits {})
-  dispatcher.ask_in([ticket_at(9, "mine"), Ticket { ..ticket_at(9, "other"), client: 1 }], choice)
+  dispatcher.ask_in([ticket_at(9, "mine"), ticket_at(9, "other", client: 1)], choice)
   dispatcher.set_aside(0)
   left = dispatcher.queues[index_of(choice.0, choice.1)].refuse_all()
   expect left.map(reply => reply.ticket.tag).sorted().join(" ")
@@ -210,7 +202,7 @@ test "a close moves a client's ordinary batch, and leaves the rest as it was" {
 test "on a quiet server, a batch takes the same rounds and passes whenever its client closes" {
   day = counting_day(1000, each(100, 5000))
   var open = Dispatcher.new(day, Limits { seats: 100, stride: 10 })
-  open.ask_all(List.filled(22, follow_ticket(0, 0, 1000)), :batch)
+  open.ask_all(List.filled(22, follow_ticket(0, 1000)), :batch)
   for _ in 0..each(0, 3, 90, 150) { _ = open.run_round() }
 
   var closed = copy open
@@ -231,7 +223,7 @@ fn Dispatcher.move_to(edit self, queue: Queue, client: Int) {
 
 test "a question that moves only waits for running passes of the newer ones that moved first" {
   (from, to): (Queue, Queue) = each((:light, :head), (:batch, :closed), (:batch, :tail))
-  mine = each(follow_ticket(0, 0, 1000, "mine"), ticket_at(999, "mine"))
+  mine = each(follow_ticket(0, 1000, "mine"), ticket_at(999, "mine"))
   newcomers = each(1, 20, 200)
   day = counting_day(1000, 500)
   var dispatcher = Dispatcher.new(day, Limits { seats: 17, stride: 50 })
@@ -252,7 +244,7 @@ test "batches that close in any order go on sharing passes" {
   for n in 0..20 {
     client = n * step % 20
     dispatcher.ask_all(
-      List.filled(20, Ticket { ..follow_ticket(client, 0, 1000), serial: client }),
+      List.filled(20, follow_ticket(0, 1000, client: client, serial: client)),
       :batch,
     )
     dispatcher.set_aside(client)

@@ -1,10 +1,12 @@
 import ./model { counting_day, deepening_day }
+import ./tickets { follow_ticket, ticket_at }
 
 fn Pass.ask(edit self, client: Int, time: Int) {
-  @board(
-    Ticket { client, tag: "", question: Question { time, subject: :place(1) } },
-    Trip { stop: time, effort: 1 },
-  )
+  @board(ticket_at(time, client: client), Trip { stop: time, effort: 1 })
+}
+
+fn Pass.follow(edit self, client: Int, from: Int, to: Int) {
+  @board(follow_ticket(from, to, client: client), Trip { stop: from, effort: 1 })
 }
 
 // Runs the pass to its end. Returns each reply's client and quantity, and the events replayed.
@@ -55,7 +57,7 @@ test "a seat isn't freed by an answer, or by a client that leaves" {
 test "a slow question takes a seat for each unit of its effort, as soon as it joins" {
   day = deepening_day(500, 1000)
   var pass = Pass.new(proof_only(1), 9)
-  slow = Ticket { client: 0, tag: "", question: Question { time: 1, subject: :levels(500) } }
+  slow = ticket_at(1, subject: :levels(500))
   pass.board(slow, trip_for(slow, day))
   expect pass.can_take(1, 4) and not pass.can_take(1, 5)
   expect pass.take_turn(day, 10).reply is not none and pass.seats == 4
@@ -73,15 +75,10 @@ test "a stride's worth of work is many quick answers, or one slow one" {
   (depth, stride, answered) = each((1, 4096, 16), (1, 1, 1), (400, 4096, 4), (10_000, 4096, 1))
   day = deepening_day(2000, 5000)
   var pass = Pass.new(proof_only(1), 10_000), replies = List<Reply>()
-  ticket = Ticket { client: 0, tag: "", question: Question { time: 1, subject: :levels(depth) } }
+  ticket = ticket_at(1, subject: :levels(depth))
   for _ in 0..20 { pass.board(ticket, trip_for(ticket, day)) }
   expect pass.take_turns(day, stride, edit replies).replayed == 1
   expect replies.size == answered
-}
-
-fn Pass.follow(edit self, client: Int, from: Int, to: Int) {
-  asked = Question { time: from, subject: :follow(Follow { to, id: 1, count: 0 }) }
-  @board(Ticket { client, tag: "", question: asked }, Trip { stop: from, effort: 1 })
 }
 
 test "a pass skips to a checkpoint between follows, but never during one" {

@@ -1,10 +1,6 @@
-import ./question { Question }
+import ./tickets { ticket_at }
 
 const crowd = 10_000
-
-fn ticket_of(client: Int) -> Ticket {
-  Ticket { client, tag: "", question: Question { time: 0, subject: :place(1) } }
-}
 
 // A test counts processor time in steps, so this doesn't depend on the machine's speed.
 fn expect_quick(work: concurrent fn()) {
@@ -16,7 +12,7 @@ test "a crowd that leaves at once doesn't hold up a client that stays" {
     day = Day.new(1)
     var dispatcher = Dispatcher.new(day, Limits { seats: 500 })
     for client in 0..crowd {
-      dispatcher.ask_all(List.filled(2, ticket_of(client)), :batch)
+      dispatcher.ask_all(List.filled(2, ticket_at(0, client: client)), :batch)
     }
 
     take_in(edit dispatcher, List.filled_by(crowd - 1, n => Notice.left(n + 1)))
@@ -29,10 +25,10 @@ test "however clients ask and leave, it takes little time and loses nobody else'
   (leaving_together, seats) = each((1, 100), (crowd, 100), (crowd, 2000))
   day = Day.new(1)
   var backlog = Dispatcher.new(day, Limits { seats })
-  backlog.ask_all(List.filled(crowd, ticket_of(0)), :batch)
+  backlog.ask_all(List.filled(crowd, ticket_at(0, client: 0)), :batch)
   for _ in 0..bursts {
     for client in 1..=crowd {
-      backlog.ask_all(List.filled(burst_size, ticket_of(client)), :batch)
+      backlog.ask_all(List.filled(burst_size, ticket_at(0, client: client)), :batch)
     }
   }
 

@@ -1,10 +1,9 @@
 import ./follow { Follow }
 import ./model { Draft, FewEvents, FewIds, counting_day, day_of, deepening_day }
-import ./question { Question, Subject, max_depth }
+import ./question { Subject, max_depth }
+import ./tickets { follow_ticket, ticket_at }
 
-fn ticket_at(time: Int, tag: Str = "") -> Ticket {
-  Ticket { client: 0, tag, question: Question { time, subject: :place(1) } }
-}
+fn slow_ticket_at(time: Int) -> Ticket { ticket_at(time, subject: :levels(max_depth), client: 1) }
 
 fn Scheduler.finish(edit self) -> List<Reply> {
   var replies = List<Reply>()
@@ -71,13 +70,7 @@ test "whatever the order of arrivals, turns, moves and departures, each question
           else => panic("not a question")
         }
 
-        ticket = Ticket {
-          client,
-          tag: "{number}",
-          question: Question { time, subject },
-          serial: number,
-        }
-
+        ticket = ticket_at(time, "{number}", subject, client, serial: number)
         unanswered.push(ticket)
         scheduler.ask(ticket)
       }
@@ -157,10 +150,6 @@ test "a late question is answered while newer ones arrive faster than they can b
   }
 }
 
-fn slow_ticket_at(time: Int) -> Ticket {
-  Ticket { client: 1, tag: "", question: Question { time, subject: :levels(max_depth) } }
-}
-
 test "few slow questions can cut in ahead of one that's just after them" {
   day = deepening_day(max_depth, 50_000)
   creep = each(0, 1)  // How far the flood moves on in each round.
@@ -195,11 +184,6 @@ test "a pass through a long day has more seats" {
   expect Limits.for_events(events).seats == seats
 }
 
-fn follow_ticket(from: Int, to: Int, tag: Str = "") -> Ticket {
-  subject: Subject = :follow(Follow { to, id: 1, count: 0 })
-  Ticket { client: 0, tag, question: Question { time: from, subject } }
-}
-
 test "questions in a follow's span share its pass, even if they come just before it" {
   day = counting_day(1000, 100)
   var scheduler = Scheduler.new(day, Limits {})
@@ -221,7 +205,7 @@ test "other clients' long follows cost a quick question no rounds, whenever they
     for _ in 0..3 { _ = scheduler.run_round() }
   }
 
-  scheduler.ask(Ticket { ..ticket_at(950, "look"), client: 1 })
+  scheduler.ask(ticket_at(950, "look", client: 1))
   loop {
     for from in [0, 900, 949] { scheduler.ask(follow_ticket(from, 1000)) }
     rounds += 1
@@ -236,7 +220,7 @@ test "another client's question shares a follow's pass once that has reached its
   var scheduler = Scheduler.new(day, Limits { stride: 10 })
   scheduler.ask(follow_ticket(0, 1000))
   while scheduler.tally.replayed < 200 { _ = scheduler.run_round() }
-  scheduler.ask(Ticket { ..ticket_at(250), client: 1 })
+  scheduler.ask(ticket_at(250, client: 1))
   expect scheduler.finish().size == 2 and scheduler.tally.replayed == 1000
 }
 
