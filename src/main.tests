@@ -5,6 +5,8 @@ import ./scenes/helpers { send }
 
 with scenarios
 
+pub const serve_command = "serve --log day.log --listen 127.0.0.1:8090"
+
 const two_orders = "09:30:00 add 1 buy 100 10\n09:30:01 add 12 buy 100 20\n"
 
 pub fn with_server(log: Str, scenario: fn()) { with_spacing(3, log, scenario) }
@@ -25,22 +27,43 @@ pub fn with_spacing(spacing: Int, log: Str, scenario: fn()) {
   )
 }
 
+// The scenario starts any commands itself.
+pub fn with_log(log: Str, scenario: fn()) {
+  scenarios.run(main, autostart: false, files: [("day.log", log.bytes)], scenario)
+}
+
 // Expects the server to exit with this message, and never to listen.
+fn expect_no_start(command: Str, exit_code: Int, message: Str) {
+  outcome = run_command(command)
+  expect outcome.exit_code == exit_code and outcome.stdout == ""
+  expect outcome.stderr.contains(message)
+}
+
 fn expect_refusal(log: Str, message: Str) {
-  scenarios.run(main, autostart: false, files: [("day.log", log.bytes)], () => {
-    outcome = run_command("serve --log day.log --listen 127.0.0.1:8090")
-    expect outcome.exit_code == 1 and outcome.stdout == ""
-    expect outcome.stderr.contains(message)
-  })
+  with_log(log, () => expect_no_start(serve_command, 1, message))
 }
 
 test "a made-up day can be served" {
   scenarios.run(main, autostart: false, () => {
     expect run_command("make-day --out day.log --events 200").exit_code == 0
-    _ = scenarios.start_command("serve --log day.log --listen 127.0.0.1:8090")
+    _ = scenarios.start_command(serve_command)
     scenarios.wait(1s)
     expect send("ann", "s status\n").starts_with("s status events 200 ")
   })
+}
+
+test "a bad option is refused with exit code 2" {
+  with_log(two_orders, () => {
+    expect_no_start("{serve_command} --checkpoint-every 0", 2, "--checkpoint-every")
+  })
+}
+
+test "a log that doesn't exist is refused" {
+  scenarios.run(main, autostart: false, () => expect_no_start(serve_command, 1, "day.log"))
+}
+
+test "a port that's in use is refused" {
+  with_server(two_orders, () => expect_no_start(serve_command, 1, "in use"))
 }
 
 test "a log with a line that isn't an event is refused" {
@@ -76,5 +99,11 @@ test "a last line that's blank or a comment needs no ending" {
     expect send("ann", "a place 10:00:00 1\n")
       == "a place buy price 100 quantity 10 orders-ahead 0 quantity-ahead 0\n"
     expect send("ann", "b place 10:00:00 12\n") == "b absent\n"
+  })
+}
+
+test "a CR alone doesn't end a comment" {
+  with_server("# a day\r09:30:00 add 1 buy 100 50\n09:30:01 add 2 buy 100 30\n", () => {
+    expect send("ann", "a levels 10:00:00 5\n") == "a levels buy 100:30:1 sell\n"
   })
 }

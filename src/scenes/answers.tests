@@ -1,7 +1,7 @@
 // What each kind of question is told, on days that are small enough to work out by hand.
 import server/scenarios
 import ../main { with_server, with_spacing }
-import ./helpers { send, small_day }
+import ./helpers { crossed_day, send, small_day }
 
 with scenarios
 
@@ -80,6 +80,17 @@ test "an order's place in line follows the day's changes" {
 test "a day with no events has an empty book" {
   with_server("", () => {
     expect send("ann", "q levels 12:00:00 1\n") == "q levels buy sell\n"
+  })
+}
+
+test "a crossed book is served as it stands, and the two sides of a price are separate lines" {
+  with_server(crossed_day, () => {
+    expect send("ann", "a levels 09:30:03 5\n") == "a levels buy -2:10:1 sell -5:7:1 -2:3:1\n"
+    expect send("ann", "a place 09:30:04 1\n")
+      == "a place buy price -5 quantity 10 orders-ahead 0 quantity-ahead 0\n"
+    expect send("ann", "a follow 09:30:00 09:30:04 1 5\n")
+      == "a follow steps 1 filled 0 places-lost 1 traded-ahead 0 pulled-ahead 0 traded-behind 0"
+        + " from buy:-2:10:0:0 to buy:-5:10:0:0; 09:30:04.000000000 1 moved buy:-5:10:0:0\n"
   })
 }
 

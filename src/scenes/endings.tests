@@ -4,8 +4,8 @@ import server/scenarios { checkpoint, write_bytes, write_bytes_until }
 import ../day
 import ../main { with_server }
 import ./helpers {
-  BacklogSize, Seconds, connect, deep_day, last_lines, padded_request, replies_to_fill, send,
-  small_day, with_backlog,
+  BacklogSize, Seconds, connect, crossed_day, deep_day, last_lines, padded_request, replies_to_fill,
+  send, small_day, with_backlog,
 }
 
 with scenarios
@@ -72,6 +72,20 @@ test "a connection that's ending is closed after a minute in which its client ta
       expect checkpoint().at - since.at < 70_000
       _ = tasks.sleep(500ms)
     }
+  })
+}
+
+// After the client closes its sending side
+
+test "a client that closes gets its replies, but none for an unfinished line, and no goodbye" {
+  with_server(crossed_day, () => {
+    socket = connect()
+    expect Net.write(socket, "  a\tplace  09:30:03\t3 \nb place 09:30:03 3") is :sent
+    Net.shutdown(socket)
+
+    var received = List<u8>()
+    while Net.read(socket, edit received, 1 << 16) is :ok(_) {}
+    expect received == "a place sell price -2 quantity 3 orders-ahead 0 quantity-ahead 0\n"
   })
 }
 

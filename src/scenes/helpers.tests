@@ -29,6 +29,16 @@ pub const small_day = """
 
   """
 
+// Its best bid is above its best ask, and one price has orders on both sides.
+pub const crossed_day = """
+  09:30:00 add 1 buy -2 10
+  09:30:01 add 2 sell -5 7
+  09:30:02 add 3 sell -2 4
+  09:30:03 trade 3 1
+  09:30:04 change 1 -5 10
+
+  """
+
 pub fn deep_day() -> Text {
   List.filled_by(100, n => "09:30:00 add {n} buy {n} 1\n").join("")
 }

@@ -2,10 +2,10 @@
 import tasks
 import server/scenarios { checkpoint, send_sigterm, write_bytes, write_bytes_until }
 import ../desk { Desk }
-import ../main { with_server }
+import ../main { serve_command, with_log, with_server }
 import ./helpers {
-  BacklogSize, Seconds, clog, connect, deep_day, last_lines, padded_reply, padded_request,
-  replies_to_fill, send, small_day,
+  BacklogSize, Seconds, clog, connect, crossed_day, deep_day, last_lines, padded_reply,
+  padded_request, replies_to_fill, send, small_day,
 }
 
 with scenarios
@@ -34,6 +34,17 @@ test "a shutdown answers the questions that have arrived" {
       send_sigterm()
       expect early.utf8_lossy() + send("ann", "") == "q absent\nbye shutting down\n"
     })
+  })
+}
+
+test "SIGINT shuts the server down, as SIGTERM does" {
+  with_log(crossed_day, () => {
+    server = scenarios.start_command(serve_command)
+    scenarios.wait(1s)
+    expect send("ann", "a place 09:00:00 1\n") == "a absent\n"
+    server.signal(:int)
+    expect server.wait_for_exit(1s) == 0
+    expect send("ann", "") == "bye shutting down\n"
   })
 }
 
