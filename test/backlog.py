@@ -1,39 +1,20 @@
 #!/usr/bin/env python3
 """Runs the built server on a book of 300,000 orders, where each place in line is slow to find."""
-import os
 import select
-import signal
 import socket
-import subprocess
 import time
 from concurrent.futures import ThreadPoolExecutor
 
-PROGRAM = os.environ["PROGRAM"]
-PORT = int(os.environ["PORT"])
-ORDERS = 300_000
-PLACE = "place buy price 0 quantity 1000 orders-ahead 1 quantity-ahead 1000"  # Order 1's.
-REFUSAL = "error the server is shutting down"
+from support.days import STILL_PLACE, write_still_day
+from support.server import REFUSAL, Server
 
 
-def write_log():
-    """The orders wait all day, 1,000 at each price. Then the last shrinks each millisecond of noon."""
-    with open("day.log", "w") as log:
-        for order in range(ORDERS):
-            log.write(f"09:30:00 add {order} buy {order // 1000} 1000\n")
-        for ms in range(1000):
-            log.write(f"12:00:00.{ms:03} change {ORDERS - 1} 299 {1000 - ms}\n")
-
-
-def connect():
-    return socket.create_connection(("127.0.0.1", PORT), timeout=120)
-
-
-def check_question_after_flood(time_of):
+def check_question_after_flood(server, time_of):
     """One client keeps 200 questions open, and another asks about a time just after theirs.
 
     The delay is counted in the flood's replies, so it doesn't depend on the machine's speed.
     """
-    with connect() as flooder, connect() as analyst:
+    with server.connect() as flooder, server.connect() as analyst:
         replies, told = flooder.makefile(), analyst.makefile()
         analyst.sendall(b"s status\n")
         assert told.readline().startswith("s status"), "the analyst wasn't let in"
@@ -42,7 +23,7 @@ def check_question_after_flood(time_of):
         ahead = 0
         while not select.select([analyst], [], [], 0)[0]:
             flooder.sendall(f"q place {time_of(ahead)} 1\n".encode())
-            assert replies.readline() == f"q {PLACE}\n"
+            assert replies.readline() == f"q {STILL_PLACE}\n"
             if ahead == 0:
                 analyst.sendall(b"late levels 12:00:01 1\n")
             ahead += 1
@@ -59,7 +40,7 @@ def check_shutdown_with_a_backlog(server):
     """Two clients have sent far more than there's time for. Each question still gets one reply."""
     count = 20_000
     requests = "".join(f"{tag} place 12:00:00 1\n" for tag in range(count)).encode()
-    with connect() as first, connect() as second, ThreadPoolExecutor(4) as pool:
+    with server.connect() as first, server.connect() as second, ThreadPoolExecutor(4) as pool:
         clients = [first, second]
         files = [client.makefile() for client in clients]
         sending = [pool.submit(client.sendall, requests) for client in clients]
@@ -69,29 +50,24 @@ def check_shutdown_with_a_backlog(server):
             sent.result()
 
         signaled = time.monotonic()
-        server.send_signal(signal.SIGTERM)
+        server.begin_shutdown()
         for head, rest in zip(heads, rests):
             *replies, goodbye = (head + rest).splitlines()
             assert goodbye == "bye shutting down"
             tags, answers = zip(*(reply.split(" ", 1) for reply in replies))
             assert sorted(map(int, tags)) == list(range(count)), "a reply was lost or repeated"
-            assert set(answers) == {PLACE, REFUSAL}
-            print(f"{answers.count(PLACE)} of {count} were answered before the shutdown")
+            assert set(answers) == {STILL_PLACE, REFUSAL}
+            print(f"{answers.count(STILL_PLACE)} of {count} were answered before the shutdown")
         assert time.monotonic() - signaled >= 2, "questions were refused too soon"
-    assert server.wait(10) == 0, "the server didn't stop cleanly"
+    server.expect_clean_exit()
 
 
 def main():
-    write_log()
-    command = [PROGRAM, "serve", "--log", "day.log", "--listen", f"127.0.0.1:{PORT}"]
-    server = subprocess.Popen(command, stdout=subprocess.PIPE)
-    try:
-        assert server.stdout.readline().startswith(b"listening on"), "the server didn't start"
-        check_question_after_flood(lambda _: "12:00:00")
-        check_question_after_flood(lambda sent: f"12:00:00.{sent // 10:03}")
+    write_still_day()
+    with Server() as server:
+        check_question_after_flood(server, lambda _: "12:00:00")
+        check_question_after_flood(server, lambda sent: f"12:00:00.{sent // 10:03}")
         check_shutdown_with_a_backlog(server)
-    finally:
-        server.kill()
 
 
 main()

@@ -4,18 +4,14 @@
 Answers are compared with those that it gave while it was idle. Waits are counted in other clients'
 replies, so they don't depend on the machine's speed.
 """
-import os
 import random
 import resource
 import selectors
-import signal
-import socket
-import subprocess
 import time
 
-PROGRAM = os.environ["PROGRAM"]
-PORT = int(os.environ["PORT"])
-REFUSAL = "error the server is shutting down"
+from support.days import SHORT_DAY, pick_places, urgent
+from support.server import REFUSAL, Server, request_lines
+
 THREE_LOOKS = [f"levels {hour}:00 5" for hour in ["09:45", "12:00", "15:00"]]
 TEN_LOOKS = [f"levels {minute // 60:02}:{minute % 60:02}:00 5" for minute in range(580, 960, 40)]
 
@@ -25,16 +21,15 @@ selector = selectors.DefaultSelector()
 class Client:
     """A connection whose tags count its questions. It's only read during read_until."""
 
-    def __init__(self, questions=()):
-        self.socket = socket.create_connection(("127.0.0.1", PORT), timeout=120)
+    def __init__(self, server, questions=()):
+        self.socket = server.connect()
         self.asked, self.received, self.lines = [], bytearray(), 0
         selector.register(self.socket, selectors.EVENT_READ, self)
         self.ask(questions)
 
     def ask(self, questions):
-        lines = [f"{tag} {question}\n" for tag, question in enumerate(questions, len(self.asked))]
+        self.socket.sendall(request_lines(questions, len(self.asked)))
         self.asked += questions
-        self.socket.sendall("".join(lines).encode())
 
     def read(self):
         more = self.socket.recv(1 << 20)
@@ -77,43 +72,32 @@ def replies_to(clients):
     return sum(client.lines for client in clients)
 
 
-def make_places():
-    """Each is about an order that has just arrived, at some time in the whole day."""
-    with open("day.log") as log:
-        adds = [line.split() for line in log if " add " in line]
-    return [f"place {add[0]} {add[2]}" for add in random.Random(1).sample(adds, 1000)]
-
-
-def ask_idle_server(questions):
-    client = Client(questions)
+def ask_idle_server(server, questions):
+    client = Client(server, questions)
     read_until(client.is_answered)
     client.close()
     return dict(client.replies())
 
 
-def check_looks_behind_batches(places, looks, answers):
-    batches = [Client(places) for _ in range(40)]
+def check_looks_behind_batches(server, places, looks, answers):
+    batches = [Client(server, places) for _ in range(40)]
     read_until(lambda: replies_to(batches) >= 1000)
 
     before = replies_to(batches)
-    finish([Client([look]) for look in looks], answers)
+    finish([Client(server, [look]) for look in looks], answers)
     ahead = replies_to(batches) - before
     print(f"three quick questions waited for {ahead} places")
     assert ahead < 4000, "the batches held up a quick question"
 
-    finish([Client(TEN_LOOKS)], answers)
+    finish([Client(server, TEN_LOOKS)], answers)
     print(f"ten more were answered before place {replies_to(batches)}")
     assert replies_to(batches) < 10_000, "the batches held up ten quick questions"
     finish(batches, answers)
 
 
-def urgent(questions):
-    return [f"urgent {question}" for question in questions]
-
-
-def check_urgent_look_behind_batches(places, answers):
+def check_urgent_look_behind_batches(server, places, answers):
     """The last of twenty clients asks it, while its own batch is still waiting."""
-    batches = [Client(places[:500]) for _ in range(20)]
+    batches = [Client(server, places[:500]) for _ in range(20)]
     read_until(lambda: replies_to(batches) >= 500)
 
     before = replies_to(batches)
@@ -125,10 +109,10 @@ def check_urgent_look_behind_batches(places, answers):
     finish(batches, answers)
 
 
-def check_batch_behind_light_clients(places, answers):
+def check_batch_behind_light_clients(server, places, answers):
     """Twenty clients each ask another question as soon as their last is answered."""
     rng = random.Random(2)
-    light = [Client() for _ in range(20)]
+    light = [Client(server) for _ in range(20)]
 
     def keep_asking(until):
         for client in light:
@@ -138,23 +122,23 @@ def check_batch_behind_light_clients(places, answers):
         return until
 
     read_until(lambda: keep_asking(until=replies_to(light) >= 40))
-    batch = Client(places[:500])
+    batch = Client(server, places[:500])
     read_until(lambda: keep_asking(until=batch.is_answered()))
     print(f"a batch of 500 was answered before light question {replies_to(light)}")
     finish(light + [batch], answers)
 
 
-def check_looks_behind_a_crowd(crowd, answers):
+def check_looks_behind_a_crowd(server, crowd, answers):
     """The crowd has only just connected, so it mustn't hold newcomers up at the door either."""
-    finish([Client([look]) for look in THREE_LOOKS], answers)
+    finish([Client(server, [look]) for look in THREE_LOOKS], answers)
     print(f"behind a crowd, three quick questions waited for {replies_to(crowd)} places")
     assert replies_to(crowd) < 10_000, "the crowd held up a quick question"
 
 
 def check_crowded_shutdown(server, crowd, answers):
-    server.send_signal(signal.SIGTERM)
+    server.begin_shutdown()
     read_until(lambda: not selector.get_map())
-    assert server.wait(10) == 0, "the server didn't stop cleanly"
+    server.expect_clean_exit()
     for client in crowd:
         assert client.lines == 1001 and client.received.endswith(b"\nbye shutting down\n")
         assert all(reply in (answers[question], REFUSAL) for question, reply in client.replies())
@@ -163,26 +147,20 @@ def check_crowded_shutdown(server, crowd, answers):
 def main():
     _, most_files = resource.getrlimit(resource.RLIMIT_NOFILE)
     resource.setrlimit(resource.RLIMIT_NOFILE, (most_files, most_files))
-    day = ["--events", "500000", "--orders", "50000"]
-    subprocess.run([PROGRAM, "make-day", "--out", "day.log", *day], check=True)
-    places = make_places()
+    SHORT_DAY.write()
+    places = pick_places()
 
-    command = [PROGRAM, "serve", "--log", "day.log", "--listen", f"127.0.0.1:{PORT}"]
-    server = subprocess.Popen(command, stdout=subprocess.PIPE)
-    try:
-        assert server.stdout.readline().startswith(b"listening on"), "the server didn't start"
-        answers = ask_idle_server(places + THREE_LOOKS + TEN_LOOKS)
+    with Server() as server:
+        answers = ask_idle_server(server, places + THREE_LOOKS + TEN_LOOKS)
         answers |= dict(zip(urgent(answers), answers.values()))
-        check_batch_behind_light_clients(places, answers)
-        check_looks_behind_batches(places, THREE_LOOKS, answers)
+        check_batch_behind_light_clients(server, places, answers)
+        check_looks_behind_batches(server, places, THREE_LOOKS, answers)
         mixed_looks = THREE_LOOKS[:2] + urgent(THREE_LOOKS[2:])
-        check_looks_behind_batches(urgent(places), mixed_looks, answers)
-        check_urgent_look_behind_batches(places, answers)
-        crowd = [Client(places) for _ in range(1000)]
-        check_looks_behind_a_crowd(crowd, answers)
+        check_looks_behind_batches(server, urgent(places), mixed_looks, answers)
+        check_urgent_look_behind_batches(server, places, answers)
+        crowd = [Client(server, places) for _ in range(1000)]
+        check_looks_behind_a_crowd(server, crowd, answers)
         check_crowded_shutdown(server, crowd, answers)
-    finally:
-        server.kill()
 
 
 main()

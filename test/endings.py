@@ -3,17 +3,15 @@
 
 Only real sockets show this: if one is closed too soon, the client's next line resets it.
 """
-import os
 import random
-import signal
-import socket
 import subprocess
 import threading
 import time
 from concurrent.futures import ThreadPoolExecutor
 from dataclasses import dataclass
 
-PROGRAM = os.environ["PROGRAM"]
+from support.server import REFUSAL, Server
+
 BIDS, ASKS = range(10_199, 9_999, -1), range(10_200, 10_400)
 QUESTION = "r levels 15:00:00 1\n"
 
@@ -62,27 +60,22 @@ def check(case):
     last_line, reason = case.ending
     tags = [f"q{n}" for n in range(case.questions)]
     requests = "".join(f"{tag} levels 15:00:00 200\n" for tag in tags) + last_line
-    command = [PROGRAM, "serve", "--log", "day.log", "--listen", "127.0.0.1:0"]
-    server = subprocess.Popen(command, stdout=subprocess.PIPE, stderr=subprocess.DEVNULL)
-    try:
-        port = int(server.stdout.readline().split(b":")[-1])
-        with socket.create_connection(("127.0.0.1", port), timeout=30) as connection:
+    with Server(stderr=subprocess.DEVNULL) as server:
+        with server.connect(timeout=30) as connection:
             connection.sendall(requests.encode())
             if case.ending == SIGTERM:
-                threading.Timer(1, server.send_signal, [signal.SIGTERM]).start()
+                threading.Timer(1, server.begin_shutdown).start()
             *replies, goodbye = read_steadily(connection, case)
 
         assert goodbye == f"bye {reason}\n", "there was no goodbye"
         if case.ending == SIGTERM:
-            assert server.wait(10) == 0, "the server didn't stop cleanly"
-            extras = (f"r {answer(1)}", "r error the server is shutting down\n")
+            server.expect_clean_exit()
+            extras = (f"r {answer(1)}", f"r {REFUSAL}\n")
             sent = case.questions // case.sends_every * case.lines_sent
             assert len(replies) <= case.questions + sent, "a reply was repeated"
             replies = [reply for reply in replies if reply not in extras]
         told = answer(200)
         assert sorted(replies) == sorted(f"{tag} {told}" for tag in tags), "wrong replies"
-    finally:
-        server.kill()
 
 
 def draw_case(ending, rng):

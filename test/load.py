@@ -4,23 +4,31 @@
 Its answers are compared with a replay from the start of the day that's written here, and shares
 nothing with the server.
 """
-import os
 import random
-import signal
 import socket
-import subprocess
 import threading
 from concurrent.futures import ThreadPoolExecutor
 from time import sleep
+from typing import NamedTuple
 
-PROGRAM = os.environ["PROGRAM"]
-PORT = int(os.environ["PORT"])
+from support.days import make_day
+from support.server import Server, request_lines
+
 ANALYSTS = 8
 QUESTIONS_EACH = 500
 
 
+class Question(NamedTuple):
+    time: str
+    verb: str
+    number: int
+
+    def __str__(self):
+        return f"{self.verb} {self.time} {self.number}"
+
+
 def make_questions(events):
-    """Returns (time, verb, number) for each question. Times are those of events, give or take."""
+    """Their times are those of events, give or take."""
     rng = random.Random(1)
     questions = []
     for _ in range(ANALYSTS * QUESTIONS_EACH):
@@ -29,10 +37,10 @@ def make_questions(events):
         if rng.random() < 0.5:
             time = time[:8] + ".000000000"
         if rng.random() < 0.5:
-            questions.append((time, "levels", rng.choice([1, 5, 20, 10000])))
+            questions.append(Question(time, "levels", rng.choice([1, 5, 20, 10000])))
         else:
             recent = events[max(0, at - rng.randrange(5000))]
-            questions.append((time, "place", int(recent.split()[2])))
+            questions.append(Question(time, "place", int(recent.split()[2])))
     return questions
 
 
@@ -97,46 +105,33 @@ def replay(events, questions):
     return answers
 
 
-def connect():
-    return socket.create_connection(("127.0.0.1", PORT), timeout=120)
-
-
-def request_lines(questions):
-    return "".join(f"{n} {verb} {time} {k}\n" for n, (time, verb, k) in enumerate(questions)).encode()
-
-
-def exchange(requests):
+def exchange(server, requests):
     """Sends everything, closes the sending side, and returns every reply."""
-    with connect() as connection, ThreadPoolExecutor(1) as pool:
+    with server.connect() as connection, ThreadPoolExecutor(1) as pool:
         reading = pool.submit(connection.makefile().read)
         connection.sendall(requests)
         connection.shutdown(socket.SHUT_WR)
         return reading.result().splitlines()
 
 
-def expect_answers(questions, answers):
+def expect_answers(server, questions, answers):
     expected = [f"{tag} {answers[question]}" for tag, question in enumerate(questions)]
-    assert sorted(exchange(request_lines(questions))) == sorted(expected), "wrong answers"
+    assert sorted(exchange(server, request_lines(questions))) == sorted(expected), "wrong answers"
 
 
-def status():
-    words = exchange(b"s status\n")[0].split()[2:]
-    return dict(zip(words[::2], map(int, words[1::2])))
-
-
-def check_sharing(questions, answers):
+def check_sharing(server, questions, answers):
     # From its own checkpoint, each question would replay 25,000 events on average.
     shallow = [question for question in questions if question[1:] != ("levels", 10000)][:500]
-    expect_answers(shallow, answers)
-    replayed = status()["replayed"]
+    expect_answers(server, shallow, answers)
+    replayed = server.status()["replayed"]
     print(f"500 questions replayed {replayed} events")
     assert replayed < 500 * 25_000 // 4, "the questions didn't share their passes"
 
 
-def count_replayed(work):
-    before = status()["replayed"]
+def count_replayed(server, work):
+    before = server.status()["replayed"]
     work()
-    return status()["replayed"] - before
+    return server.status()["replayed"] - before
 
 
 def make_stream(questions):
@@ -144,13 +139,13 @@ def make_stream(questions):
     return random.Random(2).choices(cheap, k=20_000)
 
 
-def check_sharing_in_a_stream(questions, answers):
+def check_sharing_in_a_stream(server, questions, answers):
     """A client keeps 1,000 questions open, and asks another as each is answered."""
     stream = make_stream(questions)
     lines = request_lines(stream).splitlines(keepends=True)
 
     def ask():
-        with connect() as connection:
+        with server.connect() as connection:
             replies, unanswered = connection.makefile(), dict(enumerate(stream))
             connection.sendall(b"".join(lines[:1000]))
             for next_line in lines[1000:] + [b""] * 1000:
@@ -159,36 +154,37 @@ def check_sharing_in_a_stream(questions, answers):
                 connection.sendall(next_line)
 
     # In 20 batches they would replay the day 20 times, and one at a time, 500 times.
-    replayed = count_replayed(ask)
+    replayed = count_replayed(server, ask)
     print(f"a stream of {len(stream)} questions replayed {replayed} events")
     assert replayed < 30 * 1_000_000, "the stream didn't share its passes"
 
 
-def check_sharing_in_a_large_batch(questions, answers):
+def check_sharing_in_a_large_batch(server, questions, answers):
     """A client sends 20,000 questions at once, after another has finished with the spare room."""
     stream = make_stream(questions)
-    with connect() as earlier:
+    with server.connect() as earlier:
         earlier.sendall(request_lines(stream[:3000]))
         replies = earlier.makefile()
         assert all(replies.readline() for _ in range(3000))
-        replayed = count_replayed(lambda: expect_answers(stream, answers))
+        replayed = count_replayed(server, lambda: expect_answers(server, stream, answers))
 
     # Taken in 1,000 at a time, they would replay the day about 20 times.
     print(f"a batch of {len(stream)} questions replayed {replayed} events")
     assert replayed < 10 * 1_000_000, "the batch didn't share its passes"
 
 
-def check_large_batch_beside_a_slow_reader(questions, answers):
+def check_large_batch_beside_a_slow_reader(server, questions, answers):
     """The other client has sent 20,000 questions, and reads nothing until the batch is done."""
     deep = [question for question in questions if question[1:] == ("levels", 20)][:1] * 20_000
-    with connect() as slow, ThreadPoolExecutor(1) as pool:
+    with server.connect() as slow, ThreadPoolExecutor(1) as pool:
         pool.submit(slow.sendall, request_lines(deep))
         slow.recv(1, socket.MSG_PEEK)
         earlier = None
-        while earlier != (earlier := status()):
+        while earlier != (earlier := server.status()):
             sleep(0.5)
 
-        replayed = count_replayed(lambda: expect_answers(make_stream(questions), answers))
+        stream = make_stream(questions)
+        replayed = count_replayed(server, lambda: expect_answers(server, stream, answers))
         with slow.makefile() as replies:
             told = sorted(replies.readline() for _ in deep)
         assert told == sorted(f"{tag} {answers[asked]}\n" for tag, asked in enumerate(deep))
@@ -197,21 +193,21 @@ def check_large_batch_beside_a_slow_reader(questions, answers):
     assert replayed < 10 * 1_000_000, "a slow reader kept the batch from sharing its passes"
 
 
-def check_many_analysts(questions, answers):
-    with connect() as stalled, connect() as quitter, ThreadPoolExecutor(ANALYSTS) as pool:
+def check_many_analysts(server, questions, answers):
+    with server.connect() as stalled, server.connect() as quitter, ThreadPoolExecutor(ANALYSTS) as pool:
         stalled.sendall(b"q levels 15:00:00 10000\n" * 2000)
         quitter.sendall(request_lines(questions[:500]))
         quitter.close()
         shares = [questions[n::ANALYSTS] for n in range(ANALYSTS)]
-        list(pool.map(lambda share: expect_answers(share, answers), shares))
+        list(pool.map(lambda share: expect_answers(server, share, answers), shares))
 
 
-def check_late_question(questions, answers):
+def check_late_question(server, questions, answers):
     """A late question is answered while another client keeps the server full of early ones."""
     started, answered = threading.Event(), threading.Event()
 
     def flood():
-        with connect() as connection:
+        with server.connect() as connection:
             replies = connection.makefile()
             connection.sendall(b"q place 09:45:00 1\n" * 1000)
             while not answered.is_set():
@@ -223,33 +219,28 @@ def check_late_question(questions, answers):
         flooding = pool.submit(flood)
         try:
             assert started.wait(120)
-            expect_answers([max(questions)], answers)
+            expect_answers(server, [max(questions)], answers)
         finally:
             answered.set()
         flooding.result()
 
 
 def main():
-    subprocess.run([PROGRAM, "make-day", "--out", "day.log"], check=True)
+    make_day()
     with open("day.log") as log:
         events = log.readlines()
     questions = make_questions(events)
     answers = replay(events, questions)
 
-    command = [PROGRAM, "serve", "--log", "day.log", "--listen", f"127.0.0.1:{PORT}"]
-    server = subprocess.Popen(command, stdout=subprocess.PIPE)
-    try:
-        assert server.stdout.readline().startswith(b"listening on"), "the server didn't start"
-        check_sharing(questions, answers)
-        check_sharing_in_a_stream(questions, answers)
-        check_sharing_in_a_large_batch(questions, answers)
-        check_large_batch_beside_a_slow_reader(questions, answers)
-        check_many_analysts(questions, answers)
-        check_late_question(questions, answers)
-        server.send_signal(signal.SIGTERM)
-        assert server.wait(10) == 0, "the server didn't stop cleanly"
-    finally:
-        server.kill()
+    with Server() as server:
+        check_sharing(server, questions, answers)
+        check_sharing_in_a_stream(server, questions, answers)
+        check_sharing_in_a_large_batch(server, questions, answers)
+        check_large_batch_beside_a_slow_reader(server, questions, answers)
+        check_many_analysts(server, questions, answers)
+        check_late_question(server, questions, answers)
+        server.begin_shutdown()
+        server.expect_clean_exit()
 
 
 main()
