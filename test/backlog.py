@@ -2,11 +2,9 @@
 """Runs the built server on a book of 300,000 orders, where each place in line is slow to find."""
 import select
 import socket
-import time
-from concurrent.futures import ThreadPoolExecutor
 
 from support.days import STILL_PLACE, write_still_day
-from support.server import REFUSAL, Server
+from support.server import Server
 
 
 def check_question_after_flood(server, time_of):
@@ -36,38 +34,11 @@ def check_question_after_flood(server, time_of):
         assert len(replies.readlines()) == 200
 
 
-def check_shutdown_with_a_backlog(server):
-    """Two clients have sent far more than there's time for. Each question still gets one reply."""
-    count = 20_000
-    requests = "".join(f"{tag} place 12:00:00 1\n" for tag in range(count)).encode()
-    with server.connect() as first, server.connect() as second, ThreadPoolExecutor(4) as pool:
-        clients = [first, second]
-        files = [client.makefile() for client in clients]
-        sending = [pool.submit(client.sendall, requests) for client in clients]
-        heads = [file.readline() for file in files]
-        rests = pool.map(lambda file: file.read(), files)
-        for sent in sending:
-            sent.result()
-
-        signaled = time.monotonic()
-        server.begin_shutdown()
-        for head, rest in zip(heads, rests):
-            *replies, goodbye = (head + rest).splitlines()
-            assert goodbye == "bye shutting down"
-            tags, answers = zip(*(reply.split(" ", 1) for reply in replies))
-            assert sorted(map(int, tags)) == list(range(count)), "a reply was lost or repeated"
-            assert set(answers) == {STILL_PLACE, REFUSAL}
-            print(f"{answers.count(STILL_PLACE)} of {count} were answered before the shutdown")
-        assert time.monotonic() - signaled >= 2, "questions were refused too soon"
-    server.expect_clean_exit()
-
-
 def main():
     write_still_day()
     with Server() as server:
         check_question_after_flood(server, lambda _: "12:00:00")
         check_question_after_flood(server, lambda sent: f"12:00:00.{sent // 10:03}")
-        check_shutdown_with_a_backlog(server)
 
 
 main()

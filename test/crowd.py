@@ -5,78 +5,13 @@ Answers are compared with those that it gave while it was idle. Waits are counte
 replies, so they don't depend on the machine's speed.
 """
 import random
-import resource
-import selectors
-import time
 
+from support.crowd import Client, allow_many_files, ask_idle_server, finish, read_until, replies_to
 from support.days import SHORT_DAY, pick_places, urgent
-from support.server import REFUSAL, Server, request_lines
+from support.server import Server
 
 THREE_LOOKS = [f"levels {hour}:00 5" for hour in ["09:45", "12:00", "15:00"]]
 TEN_LOOKS = [f"levels {minute // 60:02}:{minute % 60:02}:00 5" for minute in range(580, 960, 40)]
-
-selector = selectors.DefaultSelector()
-
-
-class Client:
-    """A connection whose tags count its questions. It's only read during read_until."""
-
-    def __init__(self, server, questions=()):
-        self.socket = server.connect()
-        self.asked, self.received, self.lines = [], bytearray(), 0
-        selector.register(self.socket, selectors.EVENT_READ, self)
-        self.ask(questions)
-
-    def ask(self, questions):
-        self.socket.sendall(request_lines(questions, len(self.asked)))
-        self.asked += questions
-
-    def read(self):
-        more = self.socket.recv(1 << 20)
-        self.received += more
-        self.lines += more.count(b"\n")
-        if not more:
-            self.close()
-
-    def close(self):
-        selector.unregister(self.socket)
-        self.socket.close()
-
-    def is_answered(self):
-        return self.lines >= len(self.asked)
-
-    def replies(self):
-        """Returns each question with its reply, once they have all had exactly one."""
-        lines = [line.split(" ", 1) for line in self.received.decode().splitlines()]
-        told = {int(tag): reply for tag, reply in lines[: len(self.asked)]}
-        assert sorted(told) == list(range(len(self.asked))), "a reply was lost or repeated"
-        return [(question, told[tag]) for tag, question in enumerate(self.asked)]
-
-
-def read_until(is_done):
-    deadline = time.monotonic() + 240
-    while not is_done():
-        assert time.monotonic() < deadline, "the replies never came"
-        for key, _ in selector.select(1):
-            key.data.read()
-
-
-def finish(clients, answers):
-    read_until(lambda: all(client.is_answered() for client in clients))
-    for client in clients:
-        client.close()
-        assert all(reply == answers[question] for question, reply in client.replies())
-
-
-def replies_to(clients):
-    return sum(client.lines for client in clients)
-
-
-def ask_idle_server(server, questions):
-    client = Client(server, questions)
-    read_until(client.is_answered)
-    client.close()
-    return dict(client.replies())
 
 
 def check_looks_behind_batches(server, places, looks, answers):
@@ -135,18 +70,8 @@ def check_looks_behind_a_crowd(server, crowd, answers):
     assert replies_to(crowd) < 10_000, "the crowd held up a quick question"
 
 
-def check_crowded_shutdown(server, crowd, answers):
-    server.begin_shutdown()
-    read_until(lambda: not selector.get_map())
-    server.expect_clean_exit()
-    for client in crowd:
-        assert client.lines == 1001 and client.received.endswith(b"\nbye shutting down\n")
-        assert all(reply in (answers[question], REFUSAL) for question, reply in client.replies())
-
-
 def main():
-    _, most_files = resource.getrlimit(resource.RLIMIT_NOFILE)
-    resource.setrlimit(resource.RLIMIT_NOFILE, (most_files, most_files))
+    allow_many_files()
     SHORT_DAY.write()
     places = pick_places()
 
@@ -160,7 +85,6 @@ def main():
         check_urgent_look_behind_batches(server, places, answers)
         crowd = [Client(server, places) for _ in range(1000)]
         check_looks_behind_a_crowd(server, crowd, answers)
-        check_crowded_shutdown(server, crowd, answers)
 
 
 main()

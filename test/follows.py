@@ -4,7 +4,8 @@
 Waits are counted in other clients' replies, so they don't depend on the machine's speed.
 """
 from support.days import SHORT_DAY, pick_follows, urgent
-from support.server import REFUSAL, Server, receive, request_lines
+from support.server import Server, receive, request_lines
+from support.steady_reader import answer
 
 
 def check_sharing(server, follows):
@@ -46,14 +47,6 @@ def check_crowd(server, follows, answers):
     crowd = [server.send(follows) for _ in range(20)]
     assert server.ask(["levels 15:00:00 5"])[0].startswith("levels buy ")
     assert server.status()["answered"] - before < 500, "the follows held up a quick question"
-
-    server.begin_shutdown()
-    for replies in crowd:
-        with replies:
-            told = receive(replies, len(follows))
-            assert all(reply in (answer, REFUSAL) for reply, answer in zip(told, answers))
-            assert replies.read() == "bye shutting down\n"
-    server.expect_clean_exit()
 
 
 def main():

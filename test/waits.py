@@ -12,7 +12,7 @@ from concurrent.futures import ThreadPoolExecutor
 from contextlib import contextmanager
 
 from support.days import LARGE_DAY, follow_all_day, make_day
-from support.server import Server, request_lines
+from support.server import on_new_server, request_lines
 
 rng = random.Random(1)
 
@@ -127,11 +127,6 @@ def check_half_closed_batch_among_endless_ones(server):
             for other in select.select(others, [], [], 0.1)[0]:
                 other.sendall(b"".join(place() for _ in range(other.recv(1 << 16).count(b"\n"))))
         reading.result()
-
-
-def on_new_server(check, *arguments):
-    with Server() as server:
-        check(server, *arguments)
 
 
 def main():

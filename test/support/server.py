@@ -53,6 +53,11 @@ class Server:
         return dict(zip(words[::2], map(int, words[1::2])))
 
 
+def on_new_server(check, *arguments):
+    with Server() as server:
+        check(server, *arguments)
+
+
 def request_lines(questions, first_tag=0):
     """The tags count the questions."""
     return "".join(f"{tag} {asked}\n" for tag, asked in enumerate(questions, first_tag)).encode()
