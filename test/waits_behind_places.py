@@ -1,17 +1,71 @@
 #!/usr/bin/env python3
-"""Runs the built server with many connections at once, on a made-up day.
+"""Checks how long questions wait behind floods, batches and crowds of `place` questions.
 
-Answers are compared with those that it gave while it was idle. Waits are counted in other clients'
-replies, so they don't depend on the machine's speed.
+Waits are counted in other clients' replies, so they don't depend on the machine's speed.
 """
 import random
+import select
+import socket
+import threading
+from concurrent.futures import ThreadPoolExecutor
 
 from support.crowd import Client, allow_many_files, ask_idle_server, finish, read_until, replies_to
-from support.days import SHORT_DAY, pick_places, urgent
+from support.days import SHORT_DAY, STILL_PLACE, pick_places, urgent, write_still_day
+from support.replay import expect_answers, write_replayed_day
 from support.server import Server
 
 THREE_LOOKS = [f"levels {hour}:00 5" for hour in ["09:45", "12:00", "15:00"]]
 TEN_LOOKS = [f"levels {minute // 60:02}:{minute % 60:02}:00 5" for minute in range(580, 960, 40)]
+
+
+def check_question_after_flood(server, time_of):
+    """One client keeps 200 questions open, and another asks about a time just after theirs.
+
+    The delay is counted in the flood's replies, so it doesn't depend on the machine's speed.
+    """
+    with server.connect() as flooder, server.connect() as analyst:
+        replies, told = flooder.makefile(), analyst.makefile()
+        analyst.sendall(b"s status\n")
+        assert told.readline().startswith("s status"), "the analyst wasn't let in"
+
+        flooder.sendall(b"q place 12:00:00 1\n" * 200)
+        ahead = 0
+        while not select.select([analyst], [], [], 0)[0]:
+            flooder.sendall(f"q place {time_of(ahead)} 1\n".encode())
+            assert replies.readline() == f"q {STILL_PLACE}\n"
+            if ahead == 0:
+                analyst.sendall(b"late levels 12:00:01 1\n")
+            ahead += 1
+            assert ahead < 1500, "newer questions held up the late one"
+        assert told.readline() == "late levels buy 299:999001:1000 sell\n"
+        print(f"the late question waited for {ahead} others")
+
+        # The next check begins with an idle server.
+        flooder.shutdown(socket.SHUT_WR)
+        assert len(replies.readlines()) == 200
+
+
+def check_late_question(server, questions, answers):
+    """A late question is answered while another client keeps the server full of early ones."""
+    started, answered = threading.Event(), threading.Event()
+
+    def flood():
+        with server.connect() as connection:
+            replies = connection.makefile()
+            connection.sendall(b"q place 09:45:00 1\n" * 1000)
+            while not answered.is_set():
+                assert replies.readline() == "q absent\n"
+                connection.sendall(b"q place 09:45:00 1\n")
+                started.set()
+
+    with ThreadPoolExecutor(1) as pool:
+        flooding = pool.submit(flood)
+        try:
+            assert started.wait(120)
+            expect_answers(server, [max(questions)], answers)
+        finally:
+            answered.set()
+        flooding.result()
 
 
 def check_looks_behind_batches(server, places, looks, answers):
@@ -63,14 +117,26 @@ def check_batch_behind_light_clients(server, places, answers):
     finish(light + [batch], answers)
 
 
-def check_looks_behind_a_crowd(server, crowd, answers):
+def check_looks_behind_a_crowd(server, places, answers):
     """The crowd has only just connected, so it mustn't hold newcomers up at the door either."""
+    crowd = [Client(server, places) for _ in range(1000)]
     finish([Client(server, [look]) for look in THREE_LOOKS], answers)
     print(f"behind a crowd, three quick questions waited for {replies_to(crowd)} places")
     assert replies_to(crowd) < 10_000, "the crowd held up a quick question"
 
 
 def main():
+    write_still_day()
+    with Server() as server:
+        check_question_after_flood(server, lambda _: "12:00:00")
+        check_question_after_flood(server, lambda sent: f"12:00:00.{sent // 10:03}")
+
+    questions, answers = write_replayed_day()
+    with Server() as server:
+        check_late_question(server, questions, answers)
+        server.begin_shutdown()
+        server.expect_clean_exit()
+
     allow_many_files()
     SHORT_DAY.write()
     places = pick_places()
@@ -83,8 +149,7 @@ def main():
         mixed_looks = THREE_LOOKS[:2] + urgent(THREE_LOOKS[2:])
         check_looks_behind_batches(server, urgent(places), mixed_looks, answers)
         check_urgent_look_behind_batches(server, places, answers)
-        crowd = [Client(server, places) for _ in range(1000)]
-        check_looks_behind_a_crowd(server, crowd, answers)
+        check_looks_behind_a_crowd(server, places, answers)
 
 
 main()
