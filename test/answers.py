@@ -5,16 +5,16 @@ from concurrent.futures import ThreadPoolExecutor
 from support.days import SHORT_DAY, pick_follows, urgent
 from support.replay import ANALYSTS, expect_answers, write_replayed_day
 from support.server import Server, request_lines
-from support.steady_reader import answer
 
 
 def check_many_analysts(server, questions, answers):
-    with server.connect() as stalled, server.connect() as quitter, ThreadPoolExecutor(ANALYSTS) as pool:
+    with server.connect() as stalled, server.connect() as quitter:
         stalled.sendall(b"q levels 15:00:00 10000\n" * 2000)
         quitter.sendall(request_lines(questions[:500]))
         quitter.close()
         shares = [questions[n::ANALYSTS] for n in range(ANALYSTS)]
-        list(pool.map(lambda share: expect_answers(server, share, answers), shares))
+        with ThreadPoolExecutor(ANALYSTS) as pool:
+            list(pool.map(lambda share: expect_answers(server, share, answers), shares))
 
 
 def check_follows_however_asked(server, follows, answers):

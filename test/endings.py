@@ -5,7 +5,9 @@ from contextlib import ExitStack
 
 from support.days import write_empty_day
 from support.server import Server
-from support.steady_reader import BLANK_LINE, LONG_LINE, WRONG_VERB, Case, cases_for, check_steady_readers
+from support.steady_reader import (
+    BLANK_LINE, LONG_LINE, WRONG_VERB, Case, cases_for, check_steady_readers,
+)
 
 MOST_FILES = 64
 

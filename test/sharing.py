@@ -8,7 +8,6 @@ from concurrent.futures import ThreadPoolExecutor
 from support.days import SHORT_DAY, pick_follows
 from support.replay import expect_answers, write_replayed_day
 from support.server import Server, on_new_server, request_lines
-from support.steady_reader import answer
 
 
 def count_replayed(server, work):

@@ -4,9 +4,11 @@ import time
 from concurrent.futures import ThreadPoolExecutor
 
 from support.crowd import Client, allow_many_files, ask_idle_server, finish, read_until, selector
-from support.days import SHORT_DAY, STILL_PLACE, pick_follows, pick_places, write_empty_day, write_still_day
+from support.days import (
+    SHORT_DAY, STILL_PLACE, pick_follows, pick_places, write_empty_day, write_still_day,
+)
 from support.server import REFUSAL, Server, on_new_server, receive, request_lines
-from support.steady_reader import SIGTERM, answer, cases_for, check_steady_readers
+from support.steady_reader import SIGTERM, cases_for, check_steady_readers
 
 
 def keep_asking(server, in_flight, pause):

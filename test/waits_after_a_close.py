@@ -6,7 +6,9 @@ import time
 from concurrent.futures import ThreadPoolExecutor
 
 from support.days import LARGE_DAY, make_day
-from support.follows import connections, days_replayed, days_waited_for, draw_follows, expect_follows, rng
+from support.follows import (
+    connections, days_replayed, days_waited_for, draw_follows, expect_follows, rng,
+)
 from support.server import on_new_server, request_lines
 
 

@@ -3,7 +3,9 @@
 import time
 
 from support.days import LARGE_DAY, SHORT_DAY, pick_follows
-from support.follows import connections, days_replayed, days_waited_for, draw_follows, expect_follows
+from support.follows import (
+    connections, days_replayed, days_waited_for, draw_follows, expect_follows,
+)
 from support.server import Server, on_new_server, receive, request_lines
 
 
