@@ -21,7 +21,7 @@ pub type Positive = Int where it >= 1
 
 // A question, with the connection that it came from and that client's tag for it. A question that
 // was read later has a higher serial.
-pub data Ticket { client: Int, tag: Text, question: Question, serial: Int = 0 }
+pub data Ticket { client: Int, tag: Text, question: Question, serial: Int }
 pub data Reply { ticket: Ticket, answer: Answer }
 
 pub fn effort_of(ticket: Ticket, day: Day) -> Effort {
@@ -142,7 +142,7 @@ pub data Progress { replayed: Int = 0, work: Int = 0 }
 pub data Turn { replayed: Size, work: Int, reply: Reply? }
 
 // A new pass is at the start of the day, so any question can join it until its first turn.
-pub fn Pass.new(number: ProofOnly<Int>, seats: Size, kind: Kind = :quick) -> Pass {
+pub fn Pass.new(number: ProofOnly<Int>, seats: Size, kind: Kind) -> Pass {
   claim result.is_empty() and result.number == number
 
   Pass { number, kind, seats }
@@ -302,7 +302,7 @@ pub fn Pass.take_turns(
   day: Day,
   stride: Positive,
   edit replies: List<Reply>,
-  share: Int = 0,
+  share: Int,
 ) -> Progress {
   require not @is_empty()
   proved require @is_through(day)

@@ -3,7 +3,7 @@
 import ./book { Place }
 import ./day { Day }
 import ./event
-import ./follow { Count, Follow, Report, max_count }
+import ./follow { Count, Follow, Report, Skip, max_count }
 import ./grammar { asks }
 import ./instant
 import ./ladder { Level }
@@ -97,7 +97,7 @@ fn ask_to_follow(
   to = instant.parse(to_text) else return :mistake(time_advice)
   id = event.parse_id(id_text) else return :mistake(follow_advice)
   count = parse_count(count_text) else return :mistake(follow_advice)
-  skip = event.parse_id(skip_text) else return :mistake(follow_advice)
+  skip = parse_skip(skip_text) else return :mistake(follow_advice)
   if from > to {
     return :mistake("a follow's first time can't be after its second")
   }
@@ -106,6 +106,8 @@ fn ask_to_follow(
 }
 
 fn parse_count(text: Str) -> Count? { Count.of(try text.parse_digits(10)) }
+
+fn parse_skip(text: Str) -> Skip? { Skip.of(try text.parse_digits(10)) }
 
 pub fn status_line(tag: Str, day: Day, tally: Tally) -> Text {
   sizes = "events {day.events.size} checkpoints {day.checkpoints.size}"

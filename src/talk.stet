@@ -63,8 +63,9 @@ fn weight(asked: Question, largest: Extent) -> Int {
   }
 }
 
-// It's only asked once the ready replies have been sent, so the passes still owe all the open ones.
-fn Session.has_room(self) -> Bool {
+// Returns whether it may take in another question, and borrows the spare room if that needs it.
+// The ready replies have to be sent first, so that the passes still owe all the open ones.
+fn Session.reserve_room(self) -> Bool {
   @load < max_load
     and (@open < usual_share
       or Desk.borrow_spare_room(@client.id, @open + 1 - usual_share, @has_closed))
@@ -157,7 +158,7 @@ fn Session.serve_requests(edit self, edit connection: Connection, day: Day) {
     invariant @is_accounted_for()
 
     @send_ready_replies(edit connection)
-    while not @has_room() {
+    while not @reserve_room() {
       invariant @is_accounted_for()
 
       @send_next_replies(edit connection)

@@ -8,7 +8,7 @@ fn new_session(largest: Extent = Extent {}) -> Session { Session { client: Clien
 
 // Accepts questions until there's no room for more, and returns how many are then open.
 fn Session.fill(edit self, subject: Subject) -> Int {
-  while @has_room() { @accept("q", Question { time: 0, subject }) }
+  while @reserve_room() { @accept("q", Question { time: 0, subject }) }
   @open
 }
 
@@ -38,7 +38,7 @@ test "one connection at a time gets the spare room, until it leaves" {
     expect bob.fill(:place(1)) == 1000
 
     _ = new_session()  // Someone else comes and goes.
-    expect not bob.has_room() and ann.open == 10_000
+    expect not bob.reserve_room() and ann.open == 10_000
   }
 
   expect bob.fill(:place(1)) == 10_000
@@ -67,7 +67,7 @@ test "replies that others have yet to take cost a connection none of its room" (
   for size in sizes {
     var other = new_session()
     for _ in 0..size {
-      expect other.has_room()
+      expect other.reserve_room()
       other.accept("q", Question { time: 0, subject: :place(1) })
     }
 
