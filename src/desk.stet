@@ -35,7 +35,7 @@ pub port Desk {
   borrow_spare_room(client: Int, questions: Positive, has_closed: Bool) -> Bool
   tally() readonly -> Tally
   signal_time() readonly -> MonotonicTime?
-  is_closed() readonly -> Bool
+  is_taking_requests() readonly -> Bool
 
   // The passes' side
   has_notice() readonly -> Bool
@@ -43,7 +43,7 @@ pub port Desk {
   note_signal(time: MonotonicTime)
   run_out_of_time()
   is_out_of_time() readonly -> Bool
-  close()
+  stop_taking_requests()
   deliver(replies: [Reply], tally: Tally)
 }
 
@@ -199,7 +199,7 @@ pub State is Desk {
 
   fn signal_time(self) -> MonotonicTime? { @signaled_at }
 
-  fn is_closed(self) -> Bool { not @takes_requests }
+  fn is_taking_requests(self) -> Bool { @takes_requests }
 
   fn has_notice(self) -> Bool {
     claim result == (@notices.size > 0)
@@ -223,7 +223,7 @@ pub State is Desk {
     not @has_time
   }
 
-  fn close(edit self) {
+  fn stop_taking_requests(edit self) {
     @takes_requests = false
     for client, _ in @outboxes { reply_delivered.derive(client).wake_all() }
   }
@@ -258,7 +258,7 @@ pub unique type Client { pub readonly id: Int } cleanup Desk.leave(id)
 
 pub fn Client.new() -> Client { Client { id: Desk.join() } }
 
-// This is woken when the client gets a reply, and when the desk closes.
+// This is woken when the client gets a reply, and when a shutdown stops taking requests.
 pub fn Client.bell(self) -> tasks.Notify { reply_delivered.derive(@id) }
 
 pub fn Client.has_reply(self) -> Bool { Desk.has_reply(@id) }

@@ -24,7 +24,7 @@ claim never uses Desk.ask except [talk.handle_connection]
 
 // Nothing else can have questions refused, or left unread.
 claim never uses Desk.run_out_of_time except [runner.time_the_grace]
-claim never uses Desk.close except [runner.time_the_grace]
+claim never uses Desk.stop_taking_requests except [runner.time_the_grace]
 
 // Tells analysts which orders were waiting at any instant of a market's day.
 type Command =

@@ -19,12 +19,12 @@ pub fn run(day: Day) { tasks.all(() => run_passes(day), time_the_grace) }
 
 fn time_the_grace() {
   claim before Desk.run_out_of_time { Signal.wait_for_term returned :stop }
-  claim before Desk.close { Signal.wait_for_term returned :stop }
+  claim before Desk.stop_taking_requests { Signal.wait_for_term returned :stop }
 
   :stop = Signal.wait_for_term() else return
   Desk.note_signal(Clock.monotonic())
   if tasks.sleep(grace) is :woke { Desk.run_out_of_time() }
-  if tasks.sleep(reading_time - grace) is :woke { Desk.close() }
+  if tasks.sleep(reading_time - grace) is :woke { Desk.stop_taking_requests() }
 }
 
 // Connections get to run between rounds, so their questions can join the passes that are under way.

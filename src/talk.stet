@@ -101,8 +101,8 @@ pub fn handle_connection(edit connection: Connection, day: Day) {
 
   claim before Desk.next_reply(client) { last Desk.join returned id and client == id }
 
-  // It begins no read once a shutdown has closed the desk.
-  claim before Session.read_line_unless_reply { last Desk.is_closed returned false }
+  // It begins no read once a shutdown has stopped taking requests.
+  claim before Session.read_line_unless_reply { last Desk.is_taking_requests returned true }
 
   // Each line that's read is parsed, once.
   claim before protocol.parse(line) {
@@ -166,7 +166,7 @@ fn Session.serve_requests(edit self, edit connection: Connection, day: Day) {
 
     if @open == 0 { connection.mark_idle() }  // Otherwise a shutdown waits for the replies.
 
-    if Desk.is_closed() { fail EndReason.draining }
+    if not Desk.is_taking_requests() { fail EndReason.draining }
     line = @read_line_unless_reply(edit connection) else continue
     request = protocol.parse(line) else return
     match request.command {
@@ -202,15 +202,16 @@ fn Session.read_line_unless_reply(edit self, edit connection: Connection) -> Lis
   connection.read_line_or(protocol.max_line_size, @client.bell(), () => @client.has_reply())
 }
 
-// Waits until there's a whole line, or too much for one. read_line would go on waiting once the
-// desk had closed, and read_line_or would count the client's silence from its last request.
+// Waits until there's a whole line, or too much for one. read_line would go on waiting once a
+// shutdown had stopped taking requests, and read_line_or would count the client's silence from its
+// last request.
 fn Session.wait_for_line(self, edit connection: Connection) {
   longest = protocol.max_line_size + "\r".size
   while not connection.buffered().has('\n') and connection.buffered_size() <= longest {
     match connection.wait_for_more_input_or(
       @client.bell(),
       options.idle_timeout,
-      () => Desk.is_closed(),
+      () => not Desk.is_taking_requests(),
     ) {
       :input => {}
       :condition_met => fail EndReason.draining
