@@ -8,23 +8,23 @@ import tasks
 import server/listener
 import ./day { Spacing }
 import ./desk { Desk }
+import ./ending
 import ./event
-import ./goodbye
 import ./log_file
 import ./market { EventCount }
 import ./runner
 import ./talk
 
 // Only the two functions whose claims account for them move questions and replies.
-claim never uses Desk except [talk.handle_connection, goodbye.say, runner.run]
+claim never uses Desk except [talk.handle_connection, ending.say, runner.run]
 claim never uses Desk.take_notices except [runner.run_passes]
 claim never uses Desk.deliver except [runner.run_passes]
 claim never uses Desk.next_reply except [talk.handle_connection]
 claim never uses Desk.ask except [talk.handle_connection]
 
 // Nothing else can have questions refused, or left unread.
-claim never uses Desk.run_out_of_time except [runner.time_the_grace]
-claim never uses Desk.stop_taking_requests except [runner.time_the_grace]
+claim never uses Desk.run_out_of_time except [ending.time_shutdown]
+claim never uses Desk.stop_taking_requests except [ending.time_shutdown]
 
 // Tells analysts which orders were waiting at any instant of a market's day.
 type Command =
@@ -69,7 +69,7 @@ fn serve(log: Path, address: net.Address, spacing: Spacing) {
       talk.options,
       port => Console.line("listening on {address.line_with_port(port)}"),
       connection => talk.handle_connection(edit connection, day),
-      talk.send_goodbye,
+      ending.send_goodbye,
       background: () => runner.run(day),
     )
     if not has_listened { tasks.quit(1) }

@@ -1,31 +1,14 @@
 // The background task that runs the passes.
-import net { Signal }
 import tasks
 import ./day { Day }
 import ./desk { Desk, Notice }
 import ./dispatcher { Dispatcher }
+import ./ending
 import ./pass { Ticket, are_right, replies_to }
 import ./scheduler { Limits }
 
-// After SIGTERM, questions are answered for this long and then refused. The listener's
-// shutdown_timeout has to leave time to send the refusals.
-const grace = 2s
-
-// Requests are taken for this long, or a client that kept sending would never get its last replies.
-const reading_time = 10s
-
 // Runs until it's canceled.
-pub fn run(day: Day) { tasks.all(() => run_passes(day), time_the_grace) }
-
-fn time_the_grace() {
-  claim before Desk.run_out_of_time { Signal.wait_for_term returned :stop }
-  claim before Desk.stop_taking_requests { Signal.wait_for_term returned :stop }
-
-  :stop = Signal.wait_for_term() else return
-  Desk.note_signal(Clock.monotonic())
-  if tasks.sleep(grace) is :woke { Desk.run_out_of_time() }
-  if tasks.sleep(reading_time - grace) is :woke { Desk.stop_taking_requests() }
-}
+pub fn run(day: Day) { tasks.all(() => run_passes(day), ending.time_shutdown) }
 
 // Connections get to run between rounds, so their questions can join the passes that are under way.
 fn run_passes(day: Day) {

@@ -1,13 +1,12 @@
 // Handles one connection: it passes on questions as they arrive, and sends replies as they're
-// ready.
-import net
+// ready. ending.stet says how it ends.
 import tasks
 import server/listener { Connection, EndReason }
 import ./book { Extent }
 import ./day { Day }
 import ./desk { Client, Desk }
 import ./dispatcher { Queue }
-import ./goodbye
+import ./ending
 import ./pass { Reply, Ticket }
 import ./protocol
 import ./question { Question }
@@ -34,8 +33,8 @@ const light_share = 10
 pub const options: listener.Options = listener.Options {
   files_per_connection: 0,
   memory_per_connection: 4 << 20,
-  write_timeout: goodbye.longest_stall,
-  shutdown_timeout: goodbye.shutdown_time,
+  write_timeout: ending.longest_stall,
+  shutdown_timeout: ending.shutdown_time,
   queues_new_callers: false,  // Or a newcomer would wait for a round for each batch that's in line.
   limits: tasks.Limits { cpu: :per_slice(10s), memory: 16 << 20 },
 }
@@ -132,19 +131,22 @@ pub fn handle_connection(edit connection: Connection, day: Day) {
   // Unless the connection is broken off, it has sent as many replies as it read questions.
   claim fails :aborted or replies_sent() == questions_read().size
 
+  socket = connection.socket
   var session = Session { client: Client.new(), largest: day.largest }
   session.serve_requests(edit connection, day) catch reason {
     prove questions_posted() + questions_on(session.burst) == questions_read()
 
     // The client may still be reading, as one is that has only closed its sending side.
     if reason is :closed { session.note_close() }
-    if reason is not :aborted { session.finish(edit connection) }
+    if reason is not :aborted {
+      ending.send_last_replies(socket, () => session.send_all_replies(edit connection))
+    }
 
     fail reason
   }
 
-  session.finish(edit connection)
-  goodbye.say(connection.socket, "not a request")
+  ending.send_last_replies(socket, () => session.send_all_replies(edit connection))
+  ending.send_goodbye_for_non_request(socket)
 }
 
 // Returns at a line that isn't a request, since the client may be speaking some other protocol.
@@ -319,13 +321,7 @@ fn Session.send_next_replies(edit self, edit connection: Connection) {
   @send_ready_replies(edit connection)
 }
 
-// Sends the replies that are still owed, once no more requests will be taken.
-fn Session.finish(edit self, edit connection: Connection) {
-  socket = connection.socket
-  tasks.cancel_when(() => @send_all_replies(edit connection), () => goodbye.ignore_input(socket))
-}
-
-// If it can't, the connection is reset, since a goodbye would tell the client that it has them all.
+// If it can't, it fails with :aborted, so that the client gets no goodbye.
 fn Session.send_all_replies(edit self, edit connection: Connection) {
   claim if succeeds { replies_sent() == old @open } else { fails :aborted }
   claim before Connection.wait_for { questions_posted() == questions_on(old @burst) }
@@ -376,16 +372,3 @@ spec fn replies_collected() -> Int {
 }
 
 spec fn replies_sent() -> Int { send_replies.calls.sum(call => call.result else 0) }
-
-// The listener calls this whenever a connection ends, unless handle_connection returned normally.
-pub fn send_goodbye(socket: net.Conn, reason: EndReason) {
-  match reason {
-    // A full server only waits for a client whose replies are still on their way.
-    :full if Net.unacked_bytes(socket) == 0 => _ = Net.write(socket, "bye server full\n")
-    :full => goodbye.say(socket, "server full")
-    :draining => goodbye.say(socket, "shutting down")
-    :idle => goodbye.say(socket, "idle")
-    :too_long => goodbye.say(socket, "line too long")
-    :stopped(_) | :closed | :aborted => {}
-  }
-}

@@ -5,6 +5,7 @@ import server/listener
 import server/scenarios { write_bytes }
 import ../day
 import ../desk { Desk }
+import ../ending
 import ../runner
 import ../talk
 
@@ -85,7 +86,7 @@ fn serve_after(backlog: Duration, served: day.Day) -> u8 {
       talk.options,
       port => Console.line("listening on 127.0.0.1:{port}"),
       connection => talk.handle_connection(edit connection, served),
-      talk.send_goodbye,
+      ending.send_goodbye,
       background: () => if tasks.sleep(backlog) is :woke { runner.run(served) },
     )
   }
