@@ -107,22 +107,38 @@ fn discard_some(socket: net.Conn) -> Net.read {
 // Discards input until the client closes or stalls, or a shutdown need wait no longer.
 fn wait_for_client(socket: net.Conn) {
   start = Clock.monotonic()
-  var undelivered = Net.unacked_bytes(socket), progress_at = start
-  var active_at = start, silence = last_silence
+  var stall = Stall { since: start, undelivered: Net.unacked_bytes(socket) }
+  var silence = Silence { since: start, needed: last_silence }
   loop {
     input = tasks.limit_waits(last_silence, () => discard_some(socket))
     if input is :closed | :malformed or tasks.is_canceled() { return }
 
-    now = Clock.monotonic()
-    if input is :ok(_) { active_at = now }
-    before = replace(edit undelivered, Net.unacked_bytes(socket))
-    if undelivered < before { progress_at = now }
-    if now - progress_at >= longest_stall { return }
+    (now, undelivered) = (Clock.monotonic(), Net.unacked_bytes(socket))
+    stall.update(now, undelivered)
+    if stall.is_too_long(now) { return }
 
-    if undelivered > 0 and now - start >= last_silence {
-      (active_at, silence) = (now, last_silence_if_behind)
-    }
-
-    if listener.is_stopping() and now - active_at >= silence { return }
+    is_behind = undelivered > 0 and now - start >= last_silence
+    silence.update(now, is_behind, has_sent: input is :ok(_))
+    if listener.is_stopping() and silence.is_long_enough(now) { return }
   }
 }
+
+// The time in which a client's system has taken nothing.
+type Stall { since: MonotonicTime, undelivered: Int }
+
+fn Stall.update(edit self, now: MonotonicTime, undelivered: Int) {
+  if undelivered < @undelivered { @since = now }
+  @undelivered = undelivered
+}
+
+fn Stall.is_too_long(self, now: MonotonicTime) -> Bool { now - @since >= longest_stall }
+
+// The time in which a client has sent nothing, and hasn't been behind with its replies.
+type Silence { since: MonotonicTime, needed: Duration }
+
+fn Silence.update(edit self, now: MonotonicTime, is_behind: Bool, has_sent: Bool) {
+  if is_behind or has_sent { @since = now }
+  if is_behind { @needed = last_silence_if_behind }
+}
+
+fn Silence.is_long_enough(self, now: MonotonicTime) -> Bool { now - @since >= @needed }
