@@ -3,19 +3,14 @@
 must only panic explicitly  // A panic in the middle of a change would end the server.
 
 import tasks
-import ./dispatcher { Queue }
 import ./pass { Positive, Reply, Ticket }
+import ./queues { Move, Queue }
 import ./scheduler { Tally }
 
 pub const notice_posted = tasks.Notify.new()
 const reply_delivered = tasks.Notify.new()
 
-pub type Notice =
-  | asked(List<Ticket>, Queue)
-  | became_busy(client: Int)
-  | became_light(client: Int, ends_batch: Bool)
-  | closed_batch(client: Int)
-  | left(client: Int)
+pub type Notice = asked(List<Ticket>, Queue) | moved(client: Int, move: Move) | left(client: Int)
 
 pub port Desk {
   // A connection's side
@@ -23,9 +18,7 @@ pub port Desk {
   leave(client: Int)
   next_serial() -> Int
   ask(take tickets: List<Ticket>, queue: Queue)
-  become_busy(client: Int)
-  become_light(client: Int, ends_batch: Bool)
-  close_batch(client: Int)
+  move(client: Int, move: Move)
   has_reply(client: Int) readonly -> Bool
 
   next_reply(client: Int) -> Reply?
@@ -90,9 +83,7 @@ pub shared type State {
   claim every method except [run_out_of_time] { @has_time == old @has_time }
 
   // Notices and replies only come and go by these methods, whose own claims say how.
-  claim every method except [leave, ask, become_busy, become_light, close_batch, take_notices] {
-    @notices == old @notices
-  }
+  claim every method except [leave, ask, move, take_notices] { @notices == old @notices }
   claim every method except [join, leave, next_reply, deliver] {
     identical(@outboxes, old @outboxes)
   }
@@ -146,25 +137,11 @@ pub State is Desk {
     notice_posted.wake_all()
   }
 
-  fn become_busy(edit self, client: Int) {
-    claim @notices == old @notices + [:became_busy(client)]
+  fn move(edit self, client: Int, move: Move) {
+    claim @notices == old @notices + [:moved(client, move)]
 
-    @notices.push(:became_busy(client))
-    notice_posted.wake_all()
-  }
-
-  fn become_light(edit self, client: Int, ends_batch: Bool) {
-    claim @notices == old @notices + [:became_light(client, ends_batch)]
-
-    @notices.push(:became_light(client, ends_batch))
-    notice_posted.wake_all()
-  }
-
-  fn close_batch(edit self, client: Int) {
-    claim @notices == old @notices + [:closed_batch(client)]
-
-    @open_room.take_back(client)
-    @notices.push(:closed_batch(client))
+    if move is :to_closed { @open_room.take_back(client) }
+    @notices.push(:moved(client, move))
     notice_posted.wake_all()
   }
 

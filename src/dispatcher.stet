@@ -4,16 +4,8 @@
 // every round.
 import ./day { Day }
 import ./pass { Reply, Ticket, are_right, replies_to }
+import ./queues { Move, Queue, sources_of }
 import ./scheduler { Limits, Scheduler, Tally }
-
-// A connection asks for `light`, `batch` or `closed`, and its questions move when that changes.
-// They only move down this list, or a connection that kept changing could put one off for ever.
-pub type Queue =
-  | light
-  | head  // Questions that were light, until their connection asked more.
-  | batch
-  | closed  // Batches whose clients have closed their sending sides, and may have gone.
-  | tail    // What was left when a connection became light again.
 
 const queue_count = 9
 
@@ -46,7 +38,7 @@ pub type Dispatcher { pub readonly day: read Day, queues: [Scheduler; queue_coun
   claim every queue in @queues { identical(queue.day, @day) }
   claim every queue in @queues { queue.is_like(@queues[0]) }
   claim every method { identical(@day, old @day) }
-  claim every method except [demote, set_aside, promote, move] {
+  claim every method except [move, hand_over] {
     every at in 0..queue_count { has_kept_up(@queues[at], (old @queues)[at]) }
   }
 
@@ -116,42 +108,24 @@ pub fn Dispatcher.ask_all(edit self, tickets: [Ticket], queue: Queue) {
   @queues[index_of(queue, is_urgent: false)].ask_all(ordinary)
 }
 
-// Takes the questions of a client that's no longer light out of the light ones' way.
-pub fn Dispatcher.demote(edit self, client: Int) {
-  claim @has_only_moved(old self, client)
-
-  for is_urgent in [false, true] { @move(client, :light, :head, is_urgent) }
-}
-
-// Takes the batch of a client that has closed its sending side out of the open connections' way.
-pub fn Dispatcher.set_aside(edit self, client: Int) {
-  claim @has_only_moved(old self, client)
-
-  // If there aren't lanes for both, it's the head's few that begin again.
-  @move(client, :batch, :closed, is_urgent: false)
-  @move(client, :head, :closed, is_urgent: false)
-}
-
-// Takes the questions of a client that has become light out from behind the batches. The last few
-// of a batch stay on any pass that's running, or every batch would end with a replay of its own.
-pub fn Dispatcher.promote(edit self, client: Int, ends_batch: Bool) {
+pub fn Dispatcher.move(edit self, client: Int, move: Move) {
   claim @has_only_moved(old self, client)
 
   for is_urgent in [false, true] {
-    @move(client, :head, :tail, is_urgent, leaves_running: ends_batch)
-    @move(client, :batch, :tail, is_urgent, leaves_running: ends_batch)
+    for source in sources_of(move, is_urgent) {
+      @hand_over(client, source, move.target(), is_urgent, move.stays_if_running())
+    }
   }
-
-  @move(client, :closed, :tail, is_urgent: false, leaves_running: ends_batch)
 }
 
-fn Dispatcher.move(
+// The part of a move that's between two schedulers.
+fn Dispatcher.hand_over(
   edit self,
   client: Int,
   from: Queue,
   to: Queue,
   is_urgent: Bool,
-  leaves_running: Bool = false,
+  stays_if_running: Bool,
 ) {
   proved require Int(from) < Int(to)
   claim @has_only_moved(old self, client)
@@ -171,7 +145,7 @@ fn Dispatcher.move(
   }
 
   @queues.edit_two(index_of(from, is_urgent), index_of(to, is_urgent), (source, target) => {
-    source.hand_over(client, edit target, leaves_running)
+    source.hand_over(client, edit target, stays_if_running)
   })
 }
 

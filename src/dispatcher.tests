@@ -92,15 +92,15 @@ test "all the queues are counted, dropped and refused" {
 }
 
 test "a client that becomes light takes its questions along, but a batch's last few ride on" {
-  (ends_batch, moved) = each((false, "running waiting"), (true, "waiting"))
+  (stays_if_running, moved) = each((false, "running waiting"), (true, "waiting"))
   is_urgent = each(false, true)
   day = counting_day(10, 100)
   var dispatcher = Dispatcher.new(day, Limits { lanes: 1, seats: 2 })
   other = ticket_at(1, "other", client: 1)
   tickets = [other, ticket_at(9, "running"), other, ticket_at(9, "waiting")]
   dispatcher.ask_in(tickets, (:batch, is_urgent))
-  if each(false, true) { dispatcher.set_aside(0) }
-  dispatcher.promote(0, ends_batch)
+  if each(false, true) { dispatcher.move(0, :to_closed) }
+  dispatcher.move(0, :to_tail(stays_if_running))
   tails = dispatcher.queues[index_of(:tail, is_urgent)].refuse_all()
   expect tails.map(reply => reply.ticket.tag).sorted().join(" ") == moved
   expect dispatcher.refuse_all().size == 4 - moved.words().count()
@@ -176,13 +176,13 @@ test "a light connection's look isn't held to the pace of a pass that follows ha
 }
 
 test "a follow loses no ground, however often its connection stops being light and becomes so again" {
-  (rounds_apart, ends_batch) = (each(1, 7, 60), each(false, true))
+  (rounds_apart, stays_if_running) = (each(1, 7, 60), each(false, true))
   day = counting_day(1000, 100)
   var dispatcher = Dispatcher.new(day, Limits { stride: 10 }), rounds = 1
   dispatcher.ask_in([follow_ticket(0, 1000)], (:light, each(false, true)))
   while dispatcher.run_round().is_empty() {
-    if rounds % (2 * rounds_apart) == rounds_apart { dispatcher.demote(0) }
-    if rounds % (2 * rounds_apart) == 0 { dispatcher.promote(0, ends_batch) }
+    if rounds % (2 * rounds_apart) == rounds_apart { dispatcher.move(0, :to_head) }
+    if rounds % (2 * rounds_apart) == 0 { dispatcher.move(0, :to_tail(stays_if_running)) }
     rounds += 1
     expect rounds <= 1 + 1000 / 10
   }
@@ -193,7 +193,7 @@ test "a close moves a client's ordinary batch, and leaves the rest as it was" {
   day = counting_day(10, 100)
   var dispatcher = Dispatcher.new(day, Limits {})
   dispatcher.ask_in([ticket_at(9, "mine"), ticket_at(9, "other", client: 1)], choice)
-  dispatcher.set_aside(0)
+  dispatcher.move(0, :to_closed)
   left = dispatcher.queues[index_of(choice.0, choice.1)].refuse_all()
   expect left.map(reply => reply.ticket.tag).sorted().join(" ")
     == if choice is (:head | :batch, false) { "other" } else { "mine other" }
@@ -206,23 +206,14 @@ test "on a quiet server, a batch takes the same rounds and passes whenever its c
   for _ in 0..each(0, 3, 90, 150) { _ = open.run_round() }
 
   var closed = copy open
-  closed.set_aside(0)
+  closed.move(0, :to_closed)
   while not open.is_idle() { expect closed.run_round() == open.run_round() }
   expect closed.is_idle() and closed.tally() == open.tally()
 }
 
-// Moves a client's questions, from where it would have asked them.
-fn Dispatcher.move_to(edit self, queue: Queue, client: Int) {
-  match queue {
-    :head => @demote(client)
-    :closed => @set_aside(client)
-    :tail => @promote(client, ends_batch: false)
-    :light | :batch => panic("nothing moves there")
-  }
-}
-
 test "a question that moves only waits for running passes of the newer ones that moved first" {
-  (from, to): (Queue, Queue) = each((:light, :head), (:batch, :closed), (:batch, :tail))
+  (from, move): (Queue, Move) =
+    each((:light, :to_head), (:batch, :to_closed), (:batch, :to_tail(false)))
   mine = each(follow_ticket(0, 1000, "mine"), ticket_at(999, "mine"))
   newcomers = each(1, 20, 200)
   day = counting_day(1000, 500)
@@ -230,10 +221,10 @@ test "a question that moves only waits for running passes of the newer ones that
   dispatcher.ask_all([mine], from)
   for client in 1..=newcomers {
     dispatcher.ask_all(List.filled(10, Ticket { ..mine, client, tag: "", serial: client }), from)
-    dispatcher.move_to(to, client)
+    dispatcher.move(client, move)
   }
 
-  dispatcher.move_to(to, 0)
+  dispatcher.move(0, move)
   expect dispatcher.rounds_until("mine") <= 2 * (1000 / 50 + 17)
 }
 
@@ -247,7 +238,7 @@ test "batches that close in any order go on sharing passes" {
       List.filled(20, follow_ticket(0, 1000, client: client, serial: client)),
       :batch,
     )
-    dispatcher.set_aside(client)
+    dispatcher.move(client, :to_closed)
     for _ in 0..25 { _ = dispatcher.run_round() }
   }
 

@@ -89,9 +89,7 @@ fn take_in(edit dispatcher: Dispatcher, notices: [Notice]) {
 
     match notice {
       :asked(tickets, queue) => dispatcher.ask_all(tickets, queue)
-      :became_busy(client) => dispatcher.demote(client)
-      :became_light(client, ends_batch) => dispatcher.promote(client, ends_batch)
-      :closed_batch(client) => dispatcher.set_aside(client)
+      :moved(client, move) => dispatcher.move(client, move)
       :left(client) => gone.add(client)
     }
   }

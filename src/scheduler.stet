@@ -281,8 +281,8 @@ pub fn Scheduler.drop_clients(edit self, gone: Set<Int>) {
 }
 
 // Moves a client's questions to another queue, from the passes that wait for a lane, and unless
-// `leaves_running`, from those that are running too.
-pub fn Scheduler.hand_over(edit self, client: Int, edit other: Scheduler, leaves_running: Bool) {
+// `stays_if_running`, from those that are running too.
+pub fn Scheduler.hand_over(edit self, client: Int, edit other: Scheduler, stays_if_running: Bool) {
   proved require @is_like(other)
   claim @is_like(other)
 
@@ -295,7 +295,7 @@ pub fn Scheduler.hand_over(edit self, client: Int, edit other: Scheduler, leaves
   }
 
   (held_before, made_before) = (@passes.size, other.tally.passes)
-  restarting = @withdraw(client, edit other, leaves_running)
+  restarting = @withdraw(client, edit other, stays_if_running)
   other.ask_all_in_turn(restarting)
   @passes_moved += min(held_before - @passes.size, other.tally.passes - made_before)
 }
@@ -305,7 +305,7 @@ fn Scheduler.withdraw(
   edit self,
   client: Int,
   edit other: Scheduler,
-  leaves_running: Bool,
+  stays_if_running: Bool,
 ) -> List<Ticket> {
   proved require @is_like(other)
   claim @is_like(other)
@@ -336,7 +336,7 @@ fn Scheduler.withdraw(
     }
 
     is_running = @running.has(at)
-    if is_running and leaves_running { continue }
+    if is_running and stays_if_running { continue }
     has_carried_on = is_running and other.carry_on(@passes[at], client)
     tickets = @passes[at].withdraw(client)
     if not has_carried_on { restarting.append(tickets) }

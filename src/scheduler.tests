@@ -41,7 +41,7 @@ type Step =
   | follow(client: Few, when: Percent, length: Percent, id: FewIds)
   | round
   | leave(client: Few)
-  | move(client: Few, leaves_running: Bool)
+  | move(client: Few, stays_if_running: Bool)
 
 test "whatever the order of arrivals, turns, moves and departures, each question gets its replay's answer once" (
   drafts: List<Draft>,
@@ -79,7 +79,7 @@ test "whatever the order of arrivals, turns, moves and departures, each question
         other.drop_clients(Set<Int>.of([client]))
         unanswered.retain(ticket => ticket.client != client)
       }
-      :move(client, leaves_running) => scheduler.hand_over(client, edit other, leaves_running)
+      :move(client, stays_if_running) => scheduler.hand_over(client, edit other, stays_if_running)
       :round => for reply in scheduler.run_round() + other.run_round() {
         _ = unanswered.remove(unanswered.find(reply.ticket) else panic("it wasn't waiting"))
         expect_true_to_replay(day, reply)

@@ -5,11 +5,11 @@ import server/listener { Connection, EndReason }
 import ./book { Extent }
 import ./day { Day }
 import ./desk { Client, Desk }
-import ./dispatcher { Queue }
 import ./ending
 import ./pass { Reply, Ticket }
 import ./protocol
 import ./question { Question }
+import ./queues { Standing, light_share }
 
 // A connection isn't read while its unanswered questions weigh this much. That limits the memory
 // that a client can tie up by not reading its replies, and the work that it can put ahead of
@@ -27,9 +27,6 @@ const usual_share = 1000
 // millions of refusals would take most of its time.
 const weight_per_write = 1000
 
-// A connection with no more unanswered questions than this is light, and doesn't wait for batches.
-const light_share = 10
-
 pub const options: listener.Options = listener.Options {
   files_per_connection: 0,
   memory_per_connection: 4 << 20,
@@ -39,17 +36,13 @@ pub const options: listener.Options = listener.Options {
   limits: tasks.Limits { cpu: :per_slice(10s), memory: 16 << 20 },
 }
 
-// Whether a connection is light, and if not, whether it has sent a batch since it last was.
-type Standing = light | busy | sent_batch
-
 type Session {
   client: Client,
   largest: Extent,           // The most that the day's book ever holds.
   burst: List<Ticket> = [],  // Questions that have been read, but aren't at the desk yet.
   open: Size = 0,            // How many questions have been read and not replied to.
   load: Size = 0,            // What those weigh.
-  standing: Standing = :light,
-  has_closed: Bool = false,  // Whether the client is known to have closed its sending side.
+  standing: Standing = Standing.new(),
 }
   claim every ticket in @burst { ticket.client == @client.id }
 
@@ -67,7 +60,7 @@ fn weight(asked: Question, largest: Extent) -> Int {
 fn Session.reserve_room(self) -> Bool {
   @load < max_load
     and (@open < usual_share
-      or Desk.borrow_spare_room(@client.id, @open + 1 - usual_share, @has_closed))
+      or Desk.borrow_spare_room(@client.id, @open + 1 - usual_share, @standing.has_closed))
 }
 
 // Questions that are still unread count too, or a batch of the deepest would be light, five at a
@@ -233,32 +226,15 @@ fn Session.post_burst(edit self, unread: [u8]) {
   }
 
   // An open connection's questions never join the closed ones.
-  claim before Desk.ask(_, queue) { queue is not :closed or old @has_closed }
+  claim before Desk.ask(_, queue) { queue is not :closed or old @standing.has_closed }
 
-  @update_standing(unread)
-  queue: Queue = if @standing is :light { :light } else if @has_closed { :closed } else { :batch }
-  if not @burst.is_empty() { Desk.ask(replace(edit @burst, []), queue) }
-}
-
-fn Session.update_standing(edit self, unread: [u8]) {
-  if @is_light(unread) {
-    if @standing is not :light { Desk.become_light(@client.id, @standing is :sent_batch) }
-    @standing = :light
-    return
-  }
-
-  if @standing is :light {
-    Desk.become_busy(@client.id)
-    if @has_closed { Desk.close_batch(@client.id) }
-    @standing = :busy
-  }
-
-  if @burst.size > light_share { @standing = :sent_batch }
+  is_light = @is_light(unread)
+  for move in @standing.update(is_light, @burst.size) { Desk.move(@client.id, move) }
+  if not @burst.is_empty() { Desk.ask(replace(edit @burst, []), @standing.queue()) }
 }
 
 fn Session.note_close(edit self) {
-  if not @has_closed and @standing is not :light { Desk.close_batch(@client.id) }
-  @has_closed = true
+  if @standing.note_close() is some(move) { Desk.move(@client.id, move) }
 }
 
 fn Session.send_ready_replies(edit self, edit connection: Connection) {

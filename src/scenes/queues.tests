@@ -4,12 +4,12 @@ import tasks
 import server/scenarios { write_bytes }
 import ../book { Extent }
 import ../desk { Desk }
-import ../dispatcher { Queue }
 import ../follow { Follow }
 import ../instant
 import ../model
 import ../pass
 import ../question
+import ../queues { Queue }
 import ../scheduler { Limits }
 import ./helpers { EarlyTime, connect, send, with_backlog }
 
@@ -197,7 +197,8 @@ test "the last ten of a batch stay on its pass" {
   with_backlog(10s, model.counting_day(1000, 5000), () => {
     ask_about("ann", "q", List.filled_by(50, n => 20 * n))
     scenarios.wait(15s)
-    expect Desk.become_light.calls.map(call => call.args.ends_batch) == [true]
+    expect Desk.move.calls.map(call => call.args.move)
+      == [:to_head, :to_tail(stays_if_running: true)]
     expect send("ann", "s status\n").ends_with(" answered 50 passes 1 replayed 980\n")
   })
 }
