@@ -1,20 +1,19 @@
-// Keeps a queue of passes for each kind of connection, and the same again for urgent questions.
+// Holds the questions of all five queues. Each queue has a scheduler for its ordinary questions,
+// and all but the closed one have another for urgent ones.
 //
-// None can starve another or make it longer, because each has its own lanes, and they all run in
-// every round.
+// No scheduler can starve another, because each has its own lanes, and they all run in every round.
 import ./day { Day }
 import ./pass { Reply, Ticket, are_right, replies_to }
 import ./queues { Move, Queue, sources_of }
 import ./scheduler { Limits, Scheduler, Tally }
 
-const queue_count = 9
+const scheduler_count = 9
 
-type QueueIndex = Int where 0 <= it < queue_count
+type SchedulerIndex = Int where 0 <= it < scheduler_count
 
-// Urgent questions can't use the light queue, since a whole batch may be urgent. For the same
-// reason, a light connection's don't share a queue with the rest. A round's replies are in this
-// order.
-table index_of(queue: Queue, is_urgent: Bool) -> QueueIndex {
+// Urgent questions can't all count as light, since a whole batch may be urgent. A round's replies
+// are in this order.
+table index_of(queue: Queue, is_urgent: Bool) -> SchedulerIndex {
   :batch  | true  => 0
   :light  | true  => 1
   :head   | true  => 2
@@ -27,22 +26,23 @@ table index_of(queue: Queue, is_urgent: Bool) -> QueueIndex {
   :closed | true  => 0
 }
 
-// No two kinds of question share a queue, except that a close makes no difference to urgent ones.
+// No two kinds of question share a scheduler, except that a close makes no difference to urgent
+// ones.
 claim every one: (Queue, Bool), other: (Queue, Bool) {
   one == other
     or index_of(one.0, one.1) != index_of(other.0, other.1)
     or (one is (:batch | :closed, true) and other is (:batch | :closed, true))
 }
 
-pub type Dispatcher { pub readonly day: read Day, queues: [Scheduler; queue_count] }
-  claim every queue in @queues { identical(queue.day, @day) }
-  claim every queue in @queues { queue.is_like(@queues[0]) }
+pub type Dispatcher { pub readonly day: read Day, schedulers: [Scheduler; scheduler_count] }
+  claim every scheduler in @schedulers { identical(scheduler.day, @day) }
+  claim every scheduler in @schedulers { scheduler.is_like(@schedulers[0]) }
   claim every method { identical(@day, old @day) }
   claim every method except [move, hand_over] {
-    every at in 0..queue_count { has_kept_up(@queues[at], (old @queues)[at]) }
+    every at in 0..scheduler_count { has_kept_up(@schedulers[at], (old @schedulers)[at]) }
   }
 
-// Whether the passes that a queue had earlier need no more work than they did.
+// Whether the passes that a scheduler had earlier need no more work than they did.
 spec fn has_kept_up(now: Scheduler, earlier: Scheduler) -> Bool {
   now.tally.passes >= earlier.tally.passes and every last: Int {
     if last <= earlier.tally.passes { now.work_to_finish(last) <= earlier.work_to_finish(last) }
@@ -59,29 +59,29 @@ spec fn has_gained(now: Scheduler, earlier: Scheduler) -> Bool {
 pub spec fn Dispatcher.owes(self, ticket: Ticket) -> Int {
   claim result >= 0
 
-  @queues.sum(queue => queue.owes(ticket))
+  @schedulers.sum(scheduler => scheduler.owes(ticket))
 }
 
 pub fn Dispatcher.new(day: Day, limits: Limits) -> Dispatcher {
   claim identical(result.day, day) and result.is_idle()
 
   shielded = Scheduler.new(day, Limits { ..limits, shields_from_follows: true })
-  var queues = [Scheduler.new(day, limits); queue_count]
+  var schedulers = [Scheduler.new(day, limits); scheduler_count]
   for is_urgent in [false, true] {
-    queues[index_of(:light, is_urgent)] = shielded
-    queues[index_of(:tail, is_urgent)] = shielded
+    schedulers[index_of(:light, is_urgent)] = shielded
+    schedulers[index_of(:tail, is_urgent)] = shielded
   }
 
-  Dispatcher { day, queues }
+  Dispatcher { day, schedulers }
 }
 
-pub fn Dispatcher.is_idle(self) -> Bool { @queues.all(queue => queue.is_idle()) }
+pub fn Dispatcher.is_idle(self) -> Bool { @schedulers.all(scheduler => scheduler.is_idle()) }
 
 pub fn Dispatcher.tally(self) -> Tally {
   Tally {
-    passes: @queues.sum(queue => queue.tally.passes - queue.passes_moved),
-    answered: @queues.sum(queue => queue.tally.answered),
-    replayed: @queues.sum(queue => queue.tally.replayed),
+    passes: @schedulers.sum(scheduler => scheduler.tally.passes - scheduler.passes_moved),
+    answered: @schedulers.sum(scheduler => scheduler.tally.answered),
+    replayed: @schedulers.sum(scheduler => scheduler.tally.replayed),
   }
 }
 
@@ -90,22 +90,22 @@ pub fn Dispatcher.ask_all(edit self, tickets: [Ticket], queue: Queue) {
     @owes(ticket) == (old self).owes(ticket) + tickets.count_of(ticket)
   }
 
-  // Each joins its own queue, even if urgent and ordinary ones come together.
+  // Each joins its own scheduler, even if urgent and ordinary ones come together.
   claim every ticket: Ticket {
     own = index_of(queue, ticket.question.is_urgent)
-    @queues[own].owes(ticket) == (old @queues)[own].owes(ticket) + tickets.count_of(ticket)
+    @schedulers[own].owes(ticket) == (old @schedulers)[own].owes(ticket) + tickets.count_of(ticket)
   }
 
-  // However many questions join their own queues, the others are just as they were.
-  claim every at in 0..queue_count {
-    identical(@queues[at], (old @queues)[at])
+  // However many questions join their own schedulers, the others are just as they were.
+  claim every at in 0..scheduler_count {
+    identical(@schedulers[at], (old @schedulers)[at])
       or any ticket in tickets { at == index_of(queue, ticket.question.is_urgent) }
   }
 
   urgent = tickets.filter(ticket => ticket.question.is_urgent)
   ordinary = tickets.filter(ticket => not ticket.question.is_urgent)
-  @queues[index_of(queue, is_urgent: true)].ask_all(urgent)
-  @queues[index_of(queue, is_urgent: false)].ask_all(ordinary)
+  @schedulers[index_of(queue, is_urgent: true)].ask_all(urgent)
+  @schedulers[index_of(queue, is_urgent: false)].ask_all(ordinary)
 }
 
 pub fn Dispatcher.move(edit self, client: Int, move: Move) {
@@ -133,29 +133,31 @@ fn Dispatcher.hand_over(
   // Nobody else's question moves, none ever moves back, and urgent ones stay apart from the rest.
   claim every ticket: Ticket {
     (source, target) = (index_of(from, is_urgent), index_of(to, is_urgent))
-    moved = (old @queues)[source].owes(ticket) - @queues[source].owes(ticket)
+    moved = (old @schedulers)[source].owes(ticket) - @schedulers[source].owes(ticket)
     moved >= 0
       and (ticket.client == client or moved == 0)
-      and @queues[target].owes(ticket) == (old @queues)[target].owes(ticket) + moved
+      and @schedulers[target].owes(ticket) == (old @schedulers)[target].owes(ticket) + moved
   }
 
-  // Only the queue that they join can be put off, and Scheduler.ask_in_turn says how.
-  claim every at in 0..queue_count {
-    at == index_of(to, is_urgent) or has_kept_up(@queues[at], (old @queues)[at])
+  // Only the scheduler that they join can be put off, and Scheduler.ask_in_turn says how.
+  claim every at in 0..scheduler_count {
+    at == index_of(to, is_urgent) or has_kept_up(@schedulers[at], (old @schedulers)[at])
   }
 
-  @queues.edit_two(index_of(from, is_urgent), index_of(to, is_urgent), (source, target) => {
+  @schedulers.edit_two(index_of(from, is_urgent), index_of(to, is_urgent), (source, target) => {
     source.hand_over(client, edit target, stays_if_running)
   })
 }
 
 // Whether no question is lost, and everyone else's are in the queues that they were.
 spec fn Dispatcher.has_only_moved(self, earlier: Dispatcher, client: Int) -> Bool {
-  every ticket: Ticket { @owes(ticket) == earlier.owes(ticket) } and every at in 0..queue_count {
-    every ticket: Ticket {
-      ticket.client == client or @queues[at].owes(ticket) == earlier.queues[at].owes(ticket)
+  every ticket: Ticket { @owes(ticket) == earlier.owes(ticket) }
+    and every at in 0..scheduler_count {
+      every ticket: Ticket {
+        ticket.client == client
+          or @schedulers[at].owes(ticket) == earlier.schedulers[at].owes(ticket)
+      }
     }
-  }
 }
 
 // Forgets the questions of clients that have gone.
@@ -164,14 +166,14 @@ pub fn Dispatcher.drop_clients(edit self, gone: Set<Int>) {
     @owes(ticket) == if gone.has(ticket.client) { 0 } else { (old self).owes(ticket) }
   }
 
-  for edit queue in @queues { queue.drop_clients(gone) }
+  for edit scheduler in @schedulers { scheduler.drop_clients(gone) }
 }
 
-// Runs a round of each queue, and then more of those that did less work, until they've caught up.
-// On a large book, a round of answers is far slower than a round of replay.
+// Runs a round of each scheduler, and then more of those that did less work, until they've caught
+// up. On a large book, a round of answers is far slower than a round of replay.
 pub fn Dispatcher.run_round(edit self) -> List<Reply> {
-  // Every question comes closer to its answer, whatever the other queues hold.
-  claim every at in 0..queue_count { has_gained(@queues[at], (old @queues)[at]) }
+  // Every question comes closer to its answer, whatever the other schedulers hold.
+  claim every at in 0..scheduler_count { has_gained(@schedulers[at], (old @schedulers)[at]) }
 
   claim every ticket: Ticket {
     @owes(ticket) == (old self).owes(ticket) - replies_to(ticket, result)
@@ -179,45 +181,47 @@ pub fn Dispatcher.run_round(edit self) -> List<Reply> {
 
   claim are_right(result, @day)
 
-  var replies = List<Reply>(), work = [0; queue_count], most = 0
-  for at in 0..queue_count {
+  var replies = List<Reply>(), work = [0; scheduler_count], most = 0
+  for at in 0..scheduler_count {
     invariant @follows_from(old self, replies, at)
 
-    work[at] = run_and_measure(edit @queues[at], edit replies)
+    work[at] = run_and_measure(edit @schedulers[at], edit replies)
     most = max(most, work[at])
   }
 
-  for at in 0..queue_count {
-    invariant @follows_from(old self, replies, queue_count)
+  for at in 0..scheduler_count {
+    invariant @follows_from(old self, replies, scheduler_count)
 
-    catch_up(edit @queues[at], most - work[at], edit replies)
+    catch_up(edit @schedulers[at], most - work[at], edit replies)
   }
 
   replies
 }
 
-// Whether it's as it should be partway through a round, once `done` of the queues have run.
+// Whether it's as it should be partway through a round, once `done` of the schedulers have run.
 spec fn Dispatcher.follows_from(self, earlier: Dispatcher, replies: [Reply], done: Int) -> Bool {
   are_right(replies, @day)
-    and every at in 0..queue_count {
-      has_kept_up(@queues[at], earlier.queues[at])
-        and (at >= done or has_gained(@queues[at], earlier.queues[at]))
+    and every at in 0..scheduler_count {
+      has_kept_up(@schedulers[at], earlier.schedulers[at])
+        and (at >= done or has_gained(@schedulers[at], earlier.schedulers[at]))
     }
     and every ticket: Ticket {
       @owes(ticket) == earlier.owes(ticket) - replies_to(ticket, replies)
     }
 }
 
-fn catch_up(edit queue: Scheduler, work: Int, edit replies: List<Reply>) {
+fn catch_up(edit scheduler: Scheduler, work: Int, edit replies: List<Reply>) {
   var done = 0
-  while done < work and not queue.is_idle() { done += run_and_measure(edit queue, edit replies) }
+  while done < work and not scheduler.is_idle() {
+    done += run_and_measure(edit scheduler, edit replies)
+  }
 }
 
-// Runs one round of a queue, and returns its work as a number of events.
-fn run_and_measure(edit queue: Scheduler, edit replies: List<Reply>) -> Int {
-  work_before = queue.work_done
-  replies.append(queue.run_round())
-  queue.work_done - work_before
+// Runs one round of a scheduler, and returns its work as a number of events.
+fn run_and_measure(edit scheduler: Scheduler, edit replies: List<Reply>) -> Int {
+  work_before = scheduler.work_done
+  replies.append(scheduler.run_round())
+  scheduler.work_done - work_before
 }
 
 // Gives up on every question that's waiting, and returns a refusal for each.
@@ -227,12 +231,12 @@ pub fn Dispatcher.refuse_all(edit self) -> List<Reply> {
   claim every reply in result { reply.answer is :refused }
 
   var refusals = List<Reply>()
-  for at in 0..queue_count {
+  for at in 0..scheduler_count {
     invariant every ticket: Ticket {
       @owes(ticket) == (old self).owes(ticket) - replies_to(ticket, refusals)
     }
 
-    refusals.append(@queues[at].refuse_all())
+    refusals.append(@schedulers[at].refuse_all())
   }
 
   refusals

@@ -2,7 +2,7 @@ import ./model { counting_day, deepening_day }
 import ./question { Question, max_depth }
 import ./tickets { follow_ticket, ticket_at }
 
-// One of the queues, as its kind and whether it's the urgent one.
+// One of the schedulers, as its queue and whether it's the urgent one.
 type Choice = (Queue, Bool)
 
 const choices: List<Choice> = [
@@ -31,7 +31,7 @@ fn Dispatcher.rounds_until(edit self, tag: Str) -> Int {
   rounds
 }
 
-test "a question takes no more rounds than it would alone, whatever the other queues' backlogs" {
+test "a question takes no more rounds than it would alone, whatever the other schedulers' backlogs" {
   own = each(choices)
   day = counting_day(1000, 5000)
   (time, backlog) = (each(1, 500, 1000), each(0, 10, 1000))
@@ -46,7 +46,7 @@ test "a question takes no more rounds than it would alone, whatever the other qu
   expect dispatcher.rounds_until("look") <= time.ceil_div(10)
 }
 
-test "a queue does as much work as another's round of slow answers, and no more" {
+test "a scheduler does as much work as another's round of slow answers, and no more" {
   answering = each(choices)
   replaying = each(choices.filter(choice => choice != answering))
   day = deepening_day(max_depth, 50_000)
@@ -58,7 +58,7 @@ test "a queue does as much work as another's round of slow answers, and no more"
   expect dispatcher.run_round().size == 1 and dispatcher.tally().replayed == 2600
 }
 
-test "a batch is answered while the other queues' questions arrive faster than they can be" {
+test "a batch is answered while the other schedulers' questions arrive faster than they can be" {
   own: Queue = each(:batch, :closed)
   day = counting_day(1000, 5000)
   var dispatcher = Dispatcher.new(day, Limits { seats: 20, stride: 10 })
@@ -84,11 +84,12 @@ test "all the queues are counted, dropped and refused" {
     dispatcher.ask_in([ticket_at(1, "early"), ticket_at(9, "{at}"), leaving], choice)
   }
 
-  expect dispatcher.run_round().size == queue_count
-  expect dispatcher.tally().passes == queue_count and dispatcher.tally().answered == queue_count
+  expect dispatcher.run_round().size == scheduler_count
+  expect dispatcher.tally().passes == scheduler_count
+    and dispatcher.tally().answered == scheduler_count
   dispatcher.drop_clients(Set.of([1]))
   expect dispatcher.refuse_all().map(reply => reply.ticket.tag)
-    == List.filled_by(queue_count, at => "{at}")
+    == List.filled_by(scheduler_count, at => "{at}")
 }
 
 test "a client that becomes light takes its questions along, but a batch's last few ride on" {
@@ -101,7 +102,7 @@ test "a client that becomes light takes its questions along, but a batch's last 
   dispatcher.ask_in(tickets, (:batch, is_urgent))
   if each(false, true) { dispatcher.move(0, :to_closed) }
   dispatcher.move(0, :to_tail(stays_if_running))
-  tails = dispatcher.queues[index_of(:tail, is_urgent)].refuse_all()
+  tails = dispatcher.schedulers[index_of(:tail, is_urgent)].refuse_all()
   expect tails.map(reply => reply.ticket.tag).sorted().join(" ") == moved
   expect dispatcher.refuse_all().size == 4 - moved.words().count()
 }
@@ -194,7 +195,7 @@ test "a close moves a client's ordinary batch, and leaves the rest as it was" {
   var dispatcher = Dispatcher.new(day, Limits {})
   dispatcher.ask_in([ticket_at(9, "mine"), ticket_at(9, "other", client: 1)], choice)
   dispatcher.move(0, :to_closed)
-  left = dispatcher.queues[index_of(choice.0, choice.1)].refuse_all()
+  left = dispatcher.schedulers[index_of(choice.0, choice.1)].refuse_all()
   expect left.map(reply => reply.ticket.tag).sorted().join(" ")
     == if choice is (:head | :batch, false) { "other" } else { "mine other" }
 }

@@ -2,7 +2,7 @@
 //
 // Nothing starves, because a question never moves to another of these passes, a pass does a limited
 // amount of work whoever joins it, and the oldest pass is always running. Only an older question,
-// which has moved from another queue, can put a pass ahead of one that's waiting.
+// which has moved from another scheduler, can put a pass ahead of one that's waiting.
 part proofs/scheduler
 
 import ./day { Day }
@@ -35,8 +35,9 @@ pub type Scheduler {
   passes: List<Pass> = [],   // Oldest first.
   running: List<Size> = [],  // Where those with a lane are. In a backlog, that's slow to work out.
   pub readonly tally: Tally = Tally {},
-  pub readonly passes_moved: Int = 0,  // How many have left, and are in another queue's tally too.
-  pub readonly work_done: Int = 0,     // As the number of events that would take as long to replay.
+  // How many have left, and are in another scheduler's tally too.
+  pub readonly passes_moved: Int = 0,
+  pub readonly work_done: Int = 0,  // As the number of events that would take as long to replay.
 }
   claim every pass in @passes { pass.is_through(@day) and not pass.is_empty() }
   claim every i in 0..@passes.size, j in i..@passes.size { @passes[i].number <= @passes[j].number }
@@ -280,7 +281,7 @@ pub fn Scheduler.drop_clients(edit self, gone: Set<Int>) {
   @running = assign_lanes(@passes, @limits.lanes)
 }
 
-// Moves a client's questions to another queue, from the passes that wait for a lane, and unless
+// Moves a client's questions to another scheduler, from the passes that wait for a lane, and unless
 // `stays_if_running`, from those that are running too.
 pub fn Scheduler.hand_over(edit self, client: Int, edit other: Scheduler, stays_if_running: Bool) {
   proved require @is_like(other)
@@ -300,7 +301,7 @@ pub fn Scheduler.hand_over(edit self, client: Int, edit other: Scheduler, stays_
   @passes_moved += min(held_before - @passes.size, other.tally.passes - made_before)
 }
 
-// Takes those questions off, and returns any that the other queue can't carry on with.
+// Takes those questions off, and returns any that the other scheduler can't carry on with.
 fn Scheduler.withdraw(
   edit self,
   client: Int,
@@ -347,8 +348,8 @@ fn Scheduler.withdraw(
   restarting
 }
 
-// Takes a client's questions on from where another queue's pass has brought them. It returns false
-// if no lane is free, since a pass that waited for one would hold a book meanwhile.
+// Takes a client's questions on from where another scheduler's pass has brought them. It returns
+// false if no lane is free, since a pass that waited for one would hold a book meanwhile.
 fn Scheduler.carry_on(edit self, from: Pass, client: Int) -> Bool {
   proved require from.is_through(@day)
     and from.work_left(@day, @limits.stride) <= most_work(@day, @limits)
@@ -391,8 +392,8 @@ fn Scheduler.ask_all_in_turn(edit self, tickets: [Ticket]) {
   }
 }
 
-// Gives a question from another queue a place ahead of the passes that are waiting with only newer
-// ones. At the back, it could be behind any number of those.
+// Gives a question from another scheduler a place ahead of the passes that are waiting with only
+// newer ones. At the back, it could be behind any number of those.
 fn Scheduler.ask_in_turn(edit self, take ticket: Ticket) {
   claim every other: Ticket {
     @owes(other) == (old self).owes(other) + Int(other == old ticket)
