@@ -65,8 +65,8 @@ pub spec fn Dispatcher.owes(self, ticket: Ticket) -> Int {
 pub fn Dispatcher.new(day: Day, limits: Limits) -> Dispatcher {
   claim identical(result.day, day) and result.is_idle()
 
-  shielded = Scheduler.new(day, Limits { ..limits, shields_from_follows: true })
-  var schedulers = [Scheduler.new(day, limits); scheduler_count]
+  shielded = Scheduler.new(day, limits, :shielded)
+  var schedulers = [Scheduler.new(day, limits, :sharing); scheduler_count]
   for is_urgent in [false, true] {
     schedulers[index_of(:light, is_urgent)] = shielded
     schedulers[index_of(:tail, is_urgent)] = shielded

@@ -46,7 +46,8 @@ pub fn Trip.kind(self) -> Kind {
   if stretch.first == stretch.last { :short_follow } else { :long_follow }
 }
 
-pub fn trip_for(ticket: Ticket, day: Day) -> Trip {
+// Unless it `separates_short_follows`, one of those is a quick trip.
+pub fn trip_for(ticket: Ticket, day: Day, separates_short_follows: Bool) -> Trip {
   claim day.is_position_at(result.stop, ticket.question.time)
   claim result.effort == effort_of(ticket, day)
 
@@ -54,6 +55,7 @@ pub fn trip_for(ticket: Ticket, day: Day) -> Trip {
   :follow(asked) = ticket.question.subject else return trip
   end = day.position_at(asked.to)
   (first, last) = (day.checkpoint_for(trip.stop).position, day.checkpoint_for(end).position)
+  if first == last and not separates_short_follows { return trip }
   Trip { ..trip, stretch: Stretch { client: ticket.client, first, last, end } }
 }
 

@@ -60,7 +60,7 @@ test "a slow question takes a seat for each unit of its effort, as soon as it jo
   day = deepening_day(500, 1000)
   var pass = quick_pass(seats: 9)
   slow = ticket_at(1, subject: :levels(500))
-  pass.board(slow, trip_for(slow, day))
+  pass.board(slow, trip_for(slow, day, separates_short_follows: false))
   expect pass.can_take(1, 4) and not pass.can_take(1, 5)
   expect pass.take_turn(day, 10).reply is not none and pass.seats == 4
 }
@@ -78,7 +78,10 @@ test "a stride's worth of work is many quick answers, or one slow one" {
   day = deepening_day(2000, 5000)
   var pass = quick_pass(seats: 10_000), replies = List<Reply>()
   ticket = ticket_at(1, subject: :levels(depth))
-  for _ in 0..20 { pass.board(ticket, trip_for(ticket, day)) }
+  for _ in 0..20 {
+    pass.board(ticket, trip_for(ticket, day, separates_short_follows: false))
+  }
+
   expect pass.take_turns(day, stride, edit replies, share: 0).replayed == 1
   expect replies.size == answered
 }

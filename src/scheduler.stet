@@ -15,9 +15,6 @@ pub data Limits {
   lanes: Positive = 4,  // How many passes run at once. Each of those holds a copy of a book.
   seats: Positive = least_seats,  // The most effort that a pass's questions add up to.
   stride: Positive = 4096,  // How many events a pass replays in a turn.
-
-  // Keeps questions from waiting for other clients' slower kinds, at the cost of sharing less.
-  shields_from_follows: Bool = false,
 }
 
 // A full pass does at least as much work in its answers as in its replay. With fewer seats, a long
@@ -26,12 +23,23 @@ pub fn Limits.for_events(count: Size) -> Limits {
   Limits { seats: max(least_seats, count / pass.events_per_effort) }
 }
 
+// A shielded scheduler keeps questions from waiting for other clients' follows, and so shares less.
+// - separates_short_follows: they get passes of their own kind, and don't count as quick questions.
+// - joins_others_follows: a question may ride on a slower pass that has none of its own client's.
+// - evens_out_work: in a round, each pass does as much work as the slowest one's stride.
+pub table Policy | separates_short_follows: Bool | joins_others_follows: Bool
+    | evens_out_work: Bool {
+  sharing  | false | true  | false
+  shielded | true  | false | true
+}
+
 // Counts of the work done so far.
 pub data Tally { passes: Int = 0, answered: Int = 0, replayed: Int = 0 }
 
 pub type Scheduler {
   pub readonly day: read Day,
   limits: Limits,
+  policy: Policy,
   passes: List<Pass> = [],   // Oldest first.
   running: List<Size> = [],  // Where those with a lane are. In a backlog, that's slow to work out.
   pub readonly tally: Tally = Tally {},
@@ -46,7 +54,9 @@ pub type Scheduler {
   claim every pass in @passes {
     pass.work_left(@day, @limits.stride) <= most_work(@day, @limits)
   }
-  claim every method { identical(@day, old @day) and @limits == old @limits }
+  claim every method {
+    identical(@day, old @day) and @limits == old @limits and @policy == old @policy
+  }
 
   // Nothing else puts off the passes that are already there, including a method that's added later.
   claim every method except [ask_in_turn, ask_all_in_turn] {
@@ -100,10 +110,10 @@ pub spec fn Scheduler.is_like(self, other: Scheduler) -> Bool {
     and @limits.stride == other.limits.stride
 }
 
-pub fn Scheduler.new(day: Day, limits: Limits) -> Scheduler {
+pub fn Scheduler.new(day: Day, limits: Limits, policy: Policy) -> Scheduler {
   claim identical(result.day, day) and result.is_idle()
 
-  Scheduler { day, limits }
+  Scheduler { day, limits, policy }
 }
 
 pub fn Scheduler.is_idle(self) -> Bool { @passes.is_empty() }
@@ -180,11 +190,8 @@ fn Scheduler.kind_of(self, ticket: Ticket) -> Kind {
   if ticket.question.subject is :follow(_) { @trip_for(ticket).kind() } else { :quick }
 }
 
-// Unless questions are shielded from it, a short follow counts as a quick question.
 fn Scheduler.trip_for(self, ticket: Ticket) -> Trip {
-  var trip = pass.trip_for(ticket, @day)
-  if trip.kind() is :short_follow and not @limits.shields_from_follows { trip.stretch = none }
-  trip
+  pass.trip_for(ticket, @day, @policy.separates_short_follows)
 }
 
 // Returns none if the question should have a new pass. It prefers a pass whose work it can share,
@@ -194,7 +201,7 @@ fn Scheduler.pass_to_join(self, client: Int, trip: Trip) -> Size? {
   claim if result is some(at) { not trip.kind().is_slower_than(@passes[at].kind) }
 
   // A shielded question only joins a slower kind of pass along with its own client's follow.
-  claim if result is some(at) and @limits.shields_from_follows {
+  claim if result is some(at) and @policy is :shielded {
     @passes[at].kind == trip.kind() or @passes[at].has_own_follow(@day, client, trip.stop)
   }
 
@@ -212,7 +219,7 @@ fn Scheduler.pass_to_join(self, client: Int, trip: Trip) -> Size? {
 fn Scheduler.can_share(self, pass: Pass, client: Int, trip: Trip) -> Bool {
   suits = if pass.kind.is_slower_than(trip.kind()) {
     has_reached_checkpoint = pass.position() >= @day.checkpoint_for(trip.stop).position
-    (has_reached_checkpoint and not @limits.shields_from_follows)
+    (has_reached_checkpoint and @policy.joins_others_follows)
       or pass.has_own_follow(@day, client, trip.stop)
   } else {
     pass.kind == trip.kind()
@@ -457,7 +464,7 @@ pub fn Scheduler.run_round(edit self) -> List<Reply> {
 
   // A stride with many followers is slow, and the other passes would only move at its pace.
   slowest = @running.map(at => @passes[at].work_to_replay(@limits.stride)).max() else 0
-  share = if @limits.shields_from_follows { slowest } else { 0 }
+  share = if @policy.evens_out_work { slowest } else { 0 }
 
   var replies = List<Reply>()
   for lane, at in @running {

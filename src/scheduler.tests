@@ -49,14 +49,14 @@ test "whatever the order of arrivals, turns, moves and departures, each question
   lanes: Few,
   seats: FewEvents,
   stride: Few,
-  shields: (Bool, Bool),
+  policies: (Policy, Policy),
   steps: List<Step>,
 ) {
   // A follow takes 17 seats, so it needs the larger passes to share one.
   (day, scale) = each((day_of(drafts, spacing), 1), (model.busy_day_of(drafts, spacing), 30))
   limits = Limits { lanes, seats: seats * scale, stride }
-  var scheduler = Scheduler.new(day, Limits { ..limits, shields_from_follows: shields.0 })
-  var other = Scheduler.new(day, Limits { ..limits, shields_from_follows: shields.1 })
+  var scheduler = Scheduler.new(day, limits, policies.0)
+  var other = Scheduler.new(day, limits, policies.1)
   var unanswered = List<Ticket>()
   for number, step in steps + List.filled(steps.size * (drafts.size + 2), Step.round) {
     match step {
@@ -95,7 +95,7 @@ test "whatever the order of arrivals, turns, moves and departures, each question
 
 test "hundreds of questions in any order replay no event twice" {
   day = counting_day(1000, 100)
-  var scheduler = Scheduler.new(day, Limits { stride: 7 })
+  var scheduler = Scheduler.new(day, Limits { stride: 7 }, :sharing)
   for n in 0..500 { scheduler.ask(ticket_at(n * 617 % 1000)) }
   expect scheduler.finish().size == 500
   expect scheduler.tally.passes == 4 and scheduler.tally.replayed < 1000
@@ -103,7 +103,7 @@ test "hundreds of questions in any order replay no event twice" {
 
 test "a question joins a pass that hasn't reached its time, and gets a new one if it has" {
   day = counting_day(100, 1000)
-  var scheduler = Scheduler.new(day, Limits { stride: 10 })
+  var scheduler = Scheduler.new(day, Limits { stride: 10 }, :sharing)
   scheduler.ask(ticket_at(90, "first"))
   for _ in 0..5 { expect scheduler.run_round().is_empty() }
 
@@ -118,7 +118,7 @@ test "a question joins a pass that hasn't reached its time, and gets a new one i
 
 test "passes that wait for a lane run in the order that they were made" {
   day = counting_day(100, 1000)
-  var scheduler = Scheduler.new(day, Limits { lanes: 1, seats: 1, stride: 10 })
+  var scheduler = Scheduler.new(day, Limits { lanes: 1, seats: 1, stride: 10 }, :sharing)
   for tag in ["a", "b", "c"] {
     scheduler.ask(ticket_at(if tag == "c" { 1 } else { 90 }, tag))
   }
@@ -133,7 +133,7 @@ test "a late question is answered while newer ones arrive faster than they can b
   day = counting_day(1000, each(100, 5000))
   limits = Limits { lanes: each(1, 3), seats: 20, stride: 10 }
   flood = each(Flood.all)
-  var scheduler = Scheduler.new(day, limits), rounds = 0
+  var scheduler = Scheduler.new(day, limits, :sharing), rounds = 0
   scheduler.ask(ticket_at(990, "late"))
   while not scheduler.run_round().any(reply => reply.ticket.tag == "late") {
     rounds += 1
@@ -153,7 +153,7 @@ test "a late question is answered while newer ones arrive faster than they can b
 test "few slow questions can cut in ahead of one that's just after them" {
   day = deepening_day(max_depth, 50_000)
   creep = each(0, 1)  // How far the flood moves on in each round.
-  var scheduler = Scheduler.new(day, Limits {}), rounds = 0
+  var scheduler = Scheduler.new(day, Limits {}, :sharing), rounds = 0
   scheduler.ask(slow_ticket_at(500))
   scheduler.ask(ticket_at(990, "late"))
   while not scheduler.run_round().any(reply => reply.ticket.tag == "late") {
@@ -165,7 +165,7 @@ test "few slow questions can cut in ahead of one that's just after them" {
 
 test "few slow questions can cut in ahead of a late one, even if they all arrive at once" {
   day = deepening_day(max_depth, 50_000)
-  var scheduler = Scheduler.new(day, Limits {})
+  var scheduler = Scheduler.new(day, Limits {}, :sharing)
   scheduler.ask(ticket_at(990, "late"))
   scheduler.ask_all(List.filled(1000, slow_ticket_at(5)))
   ahead = scheduler.finish().find_where(reply => reply.ticket.tag == "late") else panic("no reply")
@@ -174,7 +174,7 @@ test "few slow questions can cut in ahead of a late one, even if they all arrive
 
 test "a question that's too slow for any pass's seats gets a pass to itself" {
   day = deepening_day(500, 1000)
-  var scheduler = Scheduler.new(day, Limits { seats: 4 })
+  var scheduler = Scheduler.new(day, Limits { seats: 4 }, :sharing)
   scheduler.ask_all([slow_ticket_at(5), slow_ticket_at(5)])
   expect scheduler.finish().size == 2 and scheduler.tally.passes == 2
 }
@@ -186,7 +186,7 @@ test "a pass through a long day has more seats" {
 
 test "questions in a follow's span share its pass, even if they come just before it" {
   day = counting_day(1000, 100)
-  var scheduler = Scheduler.new(day, Limits {})
+  var scheduler = Scheduler.new(day, Limits {}, :sharing)
   scheduler.ask_all([
     ticket_at(450),
     follow_ticket(350, 850),
@@ -199,7 +199,7 @@ test "questions in a follow's span share its pass, even if they come just before
 
 test "other clients' long follows cost a quick question no rounds, whenever they come" {
   day = counting_day(1000, 100)
-  var scheduler = Scheduler.new(day, Limits { stride: 10 }), rounds = 0
+  var scheduler = Scheduler.new(day, Limits { stride: 10 }, :sharing), rounds = 0
   for _ in 0..each(0, 1, 20) {
     scheduler.ask(follow_ticket(0, 1000))
     for _ in 0..3 { _ = scheduler.run_round() }
@@ -217,7 +217,7 @@ test "other clients' long follows cost a quick question no rounds, whenever they
 
 test "another client's question shares a follow's pass once that has reached its checkpoint" {
   day = counting_day(1000, 100)
-  var scheduler = Scheduler.new(day, Limits { stride: 10 })
+  var scheduler = Scheduler.new(day, Limits { stride: 10 }, :sharing)
   scheduler.ask(follow_ticket(0, 1000))
   while scheduler.tally.replayed < 200 { _ = scheduler.run_round() }
   scheduler.ask(ticket_at(250, client: 1))
@@ -226,7 +226,7 @@ test "another client's question shares a follow's pass once that has reached its
 
 test "follows that miss the running passes gather on one that waits" {
   day = counting_day(1000, 100)
-  var scheduler = Scheduler.new(day, Limits { stride: 1 })
+  var scheduler = Scheduler.new(day, Limits { stride: 1 }, :sharing)
   for _ in 0..400 {
     scheduler.ask(follow_ticket(0, 1000))
     for _ in 0..2 { expect scheduler.run_round().is_empty() }
@@ -239,7 +239,7 @@ test "a follow is answered while newer questions arrive faster than they can be"
   day = counting_day(1000, each(100, 5000))
   limits = Limits { lanes: each(1, 4), seats: 60, stride: 10 }
   (flood_time, is_follow) = (each(0, 500, 1000), each(false, true))
-  var scheduler = Scheduler.new(day, limits), rounds = 0
+  var scheduler = Scheduler.new(day, limits, :sharing), rounds = 0
   scheduler.ask(follow_ticket(10, 1000, "mine"))
   while not scheduler.run_round().any(reply => reply.ticket.tag == "mine") {
     rounds += 1
