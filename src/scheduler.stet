@@ -6,6 +6,7 @@
 part proofs/scheduler
 
 import ./day { Day }
+import ./lineup { Lineup }
 import ./pass { Kind, Pass, Positive, Reply, Ticket, Trip, are_right, replies_to }
 import ./question
 
@@ -40,18 +41,18 @@ pub type Scheduler {
   pub readonly day: read Day,
   limits: Limits,
   policy: Policy,
-  passes: List<Pass> = [],   // Oldest first.
-  running: List<Size> = [],  // Where those with a lane are. In a backlog, that's slow to work out.
+  lineup: Lineup,
   pub readonly tally: Tally = Tally {},
   // How many have left, and are in another scheduler's tally too.
   pub readonly passes_moved: Int = 0,
   pub readonly work_done: Int = 0,  // As the number of events that would take as long to replay.
 }
-  claim every pass in @passes { pass.is_through(@day) and not pass.is_empty() }
-  claim every i in 0..@passes.size, j in i..@passes.size { @passes[i].number <= @passes[j].number }
-  claim (@passes.is_empty() or @running.first() == 0) and every at in @running { at < @passes.size }
-  claim every pass in @passes { pass.number <= @tally.passes }
-  claim every pass in @passes {
+  claim every pass in @lineup.passes { pass.is_through(@day) and not pass.is_empty() }
+  claim every i in 0..@lineup.passes.size, j in i..@lineup.passes.size {
+    @lineup.passes[i].number <= @lineup.passes[j].number
+  }
+  claim every pass in @lineup.passes { pass.number <= @tally.passes }
+  claim every pass in @lineup.passes {
     pass.work_left(@day, @limits.stride) <= most_work(@day, @limits)
   }
   claim every method {
@@ -76,7 +77,7 @@ pub spec fn unanswered(passes: [Pass], ticket: Ticket) -> Int {
   passes.sum(pass => pass.carries(ticket))
 }
 
-pub spec fn Scheduler.owes(self, ticket: Ticket) -> Int { unanswered(@passes, ticket) }
+pub spec fn Scheduler.owes(self, ticket: Ticket) -> Int { unanswered(@lineup.passes, ticket) }
 
 // The same, but only on passes that are newer than number `last`.
 spec fn unanswered_after(passes: [Pass], last: Int, ticket: Ticket) -> Int {
@@ -85,13 +86,17 @@ spec fn unanswered_after(passes: [Pass], last: Int, ticket: Ticket) -> Int {
 
 // The most work, and so the most rounds, that it can take to finish every pass up to number `last`.
 pub spec fn Scheduler.work_to_finish(self, last: Int) -> Int {
-  @passes.sum(pass => if pass.number <= last { pass.work_left(@day, @limits.stride) } else { 0 })
+  @lineup.passes.sum(pass => if pass.number <= last {
+    pass.work_left(@day, @limits.stride)
+  } else {
+    0
+  })
 }
 
 // Whether the passes up to number `last` have been made, each with a question as old as `serial`.
 spec fn Scheduler.predates(self, last: Int, serial: Int) -> Bool {
   last <= @tally.passes
-    and every pass in @passes { pass.number > last or pass.oldest_serial <= serial }
+    and every pass in @lineup.passes { pass.number > last or pass.oldest_serial <= serial }
 }
 
 // Whether all such passes need no more work than they did.
@@ -113,37 +118,43 @@ pub spec fn Scheduler.is_like(self, other: Scheduler) -> Bool {
 pub fn Scheduler.new(day: Day, limits: Limits, policy: Policy) -> Scheduler {
   claim identical(result.day, day) and result.is_idle()
 
-  Scheduler { day, limits, policy }
+  Scheduler { day, limits, policy, lineup: Lineup.new(limits.lanes) }
 }
 
-pub fn Scheduler.is_idle(self) -> Bool { @passes.is_empty() }
+pub fn Scheduler.is_idle(self) -> Bool { @lineup.passes.is_empty() }
 
 pub fn Scheduler.ask(edit self, take ticket: Ticket) {
   // A new question doesn't move anyone to a newer pass.
   claim every last: Int, other: Ticket {
-    unanswered_after(@passes, last, other)
-      <= unanswered_after(old @passes, last, other) + Int(other == old ticket)
+    unanswered_after(@lineup.passes, last, other)
+      <= unanswered_after(old @lineup.passes, last, other) + Int(other == old ticket)
   }
 
   // It's now waiting, and so is every question that was.
   claim every other: Ticket {
-    unanswered(@passes, other) == unanswered(old @passes, other) + Int(other == old ticket)
+    unanswered(@lineup.passes, other)
+      == unanswered(old @lineup.passes, other) + Int(other == old ticket)
   }
 
   trip = @trip_for(ticket)
-  if @pass_to_join(ticket.client, trip) is some(at) { return @passes[at].board(ticket, trip) }
+  if @pass_to_join(ticket.client, trip) is some(at) {
+    return @lineup.pass_at(at).board(ticket, trip)
+  }
 
   @tally.passes += 1
-  var fresh = Pass.new(proof_only(@tally.passes), max(@limits.seats, trip.effort), trip.kind())
+  @lineup.push(@new_pass(proof_only(@tally.passes), ticket, trip))
+}
+
+fn Scheduler.new_pass(self, number: ProofOnly<Int>, take ticket: Ticket, trip: Trip) -> Pass {
+  var fresh = Pass.new(number, max(@limits.seats, trip.effort), trip.kind())
   fresh.board(ticket, trip)
-  @passes.push(fresh)
-  @running = assign_lanes(@passes, @limits.lanes)
+  fresh
 }
 
 pub fn Scheduler.ask_all(edit self, tickets: [Ticket]) {
   claim every last: Int, ticket: Ticket {
-    unanswered_after(@passes, last, ticket)
-      <= unanswered_after(old @passes, last, ticket) + tickets.count_of(ticket)
+    unanswered_after(@lineup.passes, last, ticket)
+      <= unanswered_after(old @lineup.passes, last, ticket) + tickets.count_of(ticket)
   }
 
   claim every ticket: Ticket {
@@ -155,8 +166,8 @@ pub fn Scheduler.ask_all(edit self, tickets: [Ticket]) {
   ordered = @in_boarding_order(tickets)
   for at, next in ordered {
     invariant every last: Int, ticket: Ticket {
-      unanswered_after(@passes, last, ticket)
-        <= unanswered_after(old @passes, last, ticket) + ordered[..at].count_of(ticket)
+      unanswered_after(@lineup.passes, last, ticket)
+        <= unanswered_after(old @lineup.passes, last, ticket) + ordered[..at].count_of(ticket)
     }
 
     invariant every ticket: Ticket {
@@ -198,22 +209,29 @@ fn Scheduler.trip_for(self, ticket: Ticket) -> Trip {
 // then a new one that can start at once, and then any of its own kind that hasn't gone by.
 fn Scheduler.pass_to_join(self, client: Int, trip: Trip) -> Size? {
   // A follow never slows down a pass that was made for a quicker kind.
-  claim if result is some(at) { not trip.kind().is_slower_than(@passes[at].kind) }
+  claim if result is some(at) { not trip.kind().is_slower_than(@lineup.passes[at].kind) }
 
   // A shielded question only joins a slower kind of pass along with its own client's follow.
   claim if result is some(at) and @policy is :shielded {
-    @passes[at].kind == trip.kind() or @passes[at].has_own_follow(@day, client, trip.stop)
+    @lineup.passes[at].kind == trip.kind()
+      or @lineup.passes[at].has_own_follow(@day, client, trip.stop)
   }
 
   // It looks among the running passes, and then at the newest of its kind. A backlog can have
   // thousands between those, but each was too full for the question that the next was made for.
-  if @running.first_where(at => @can_share(@passes[at], client, trip)) is some(at) { return at }
-  newest = @passes.find_last_where(pass => pass.kind == trip.kind())
-  if newest is some(at) and @can_share(@passes[at], client, trip) { return at }
+  if @lineup.running.first_where(at => @can_share(@lineup.passes[at], client, trip)) is some(at) {
+    return at
+  }
 
-  if has_lane(@passes, @running, @limits.lanes, trip.kind()) { return none }
-  if @running.first_where(at => is_open_to(@passes[at], trip)) is some(at) { return at }
-  if is_open_to(@passes[try newest], trip) { newest } else { none }
+  newest = @lineup.passes.find_last_where(pass => pass.kind == trip.kind())
+  if newest is some(at) and @can_share(@lineup.passes[at], client, trip) { return at }
+
+  if @lineup.has_lane_for(trip.kind()) { return none }
+  if @lineup.running.first_where(at => is_open_to(@lineup.passes[at], trip)) is some(at) {
+    return at
+  }
+
+  if is_open_to(@lineup.passes[try newest], trip) { newest } else { none }
 }
 
 fn Scheduler.can_share(self, pass: Pass, client: Int, trip: Trip) -> Bool {
@@ -232,60 +250,37 @@ fn is_open_to(pass: Pass, trip: Trip) -> Bool {
   pass.kind == trip.kind() and pass.can_take(trip.stop, trip.effort)
 }
 
-// Returns where the passes that have a lane are. A pass keeps its lane until it's finished.
-fn assign_lanes(passes: [Pass], lanes: Positive) -> List<Size> {
-  claim passes.is_empty() or result.first() == 0
-  claim result.size <= lanes and every at in result { at < passes.size }
-
-  var running = List<Size>()
-  for at, pass in passes {
-    if running.size == lanes { break }
-    if has_lane(passes, running, lanes, pass.kind) { running.push(at) }
-  }
-
-  running
-}
-
-// Follows' passes may only have three quarters of the lanes, and long ones half, or a quicker
-// question would wait for one to end.
-fn has_lane(passes: [Pass], running: [Size], lanes: Positive, kind: Kind) -> Bool {
-  follows = running.count(at => passes[at].kind is not :quick)
-  long = running.count(at => passes[at].kind is :long_follow)
-  running.size < lanes
-    and (kind is :quick or 4 * follows < 3 * lanes)
-    and (kind is not :long_follow or 2 * long < lanes)
-}
-
 // Forgets the questions of clients that have gone.
 pub fn Scheduler.drop_clients(edit self, gone: Set<Int>) {
   claim every last: Int { @work_to_finish(last) <= (old self).work_to_finish(last) }
   claim every last: Int, ticket: Ticket {
-    unanswered_after(@passes, last, ticket) <= unanswered_after(old @passes, last, ticket)
+    unanswered_after(@lineup.passes, last, ticket)
+      <= unanswered_after(old @lineup.passes, last, ticket)
   }
 
   // Nobody else's question is lost.
   claim every ticket: Ticket {
-    unanswered(@passes, ticket)
-      == if gone.has(ticket.client) { 0 } else { unanswered(old @passes, ticket) }
+    unanswered(@lineup.passes, ticket)
+      == if gone.has(ticket.client) { 0 } else { unanswered(old @lineup.passes, ticket) }
   }
 
-  for at in 0..@passes.size {
-    invariant have_lost_no_ground(@passes, old @passes, @day, @limits.stride)
+  for at in 0..@lineup.passes.size {
+    invariant have_lost_no_ground(@lineup.passes, old @lineup.passes, @day, @limits.stride)
     invariant every ticket: Ticket {
-      gone.has(ticket.client) or unanswered(@passes, ticket) == unanswered(old @passes, ticket)
+      gone.has(ticket.client)
+        or unanswered(@lineup.passes, ticket) == unanswered(old @lineup.passes, ticket)
     }
 
     invariant every ticket: Ticket {
       if gone.has(ticket.client) {
-        every i in 0..at { @passes[i].carries(ticket) == 0 }
+        every i in 0..at { @lineup.passes[i].carries(ticket) == 0 }
       }
     }
 
-    @passes[at].drop_clients(gone)
+    @lineup.pass_at(at).drop_clients(gone)
   }
 
-  @passes.retain(pass => not pass.is_empty())
-  @running = assign_lanes(@passes, @limits.lanes)
+  @lineup.remove_empty_passes()
 }
 
 // Moves a client's questions to another scheduler, from the passes that wait for a lane, and unless
@@ -302,10 +297,10 @@ pub fn Scheduler.hand_over(edit self, client: Int, edit other: Scheduler, stays_
       and other.owes(ticket) == (old other).owes(ticket) + moved
   }
 
-  (held_before, made_before) = (@passes.size, other.tally.passes)
+  (held_before, made_before) = (@lineup.passes.size, other.tally.passes)
   restarting = @withdraw(client, edit other, stays_if_running)
   other.ask_all_in_turn(restarting)
-  @passes_moved += min(held_before - @passes.size, other.tally.passes - made_before)
+  @passes_moved += min(held_before - @lineup.passes.size, other.tally.passes - made_before)
 }
 
 // Takes those questions off, and returns any that the other scheduler can't carry on with.
@@ -318,7 +313,8 @@ fn Scheduler.withdraw(
   proved require @is_like(other)
   claim @is_like(other)
   claim every last: Int, ticket: Ticket {
-    unanswered_after(@passes, last, ticket) <= unanswered_after(old @passes, last, ticket)
+    unanswered_after(@lineup.passes, last, ticket)
+      <= unanswered_after(old @lineup.passes, last, ticket)
   }
 
   claim every ticket: Ticket {
@@ -332,26 +328,26 @@ fn Scheduler.withdraw(
   }
 
   var restarting = List<Ticket>()
-  for at in 0..@passes.size {
-    invariant have_lost_no_ground(@passes, old @passes, @day, @limits.stride)
+  for at in 0..@lineup.passes.size {
+    invariant have_lost_no_ground(@lineup.passes, old @lineup.passes, @day, @limits.stride)
     invariant every ticket: Ticket {
-      unanswered(@passes, ticket) + other.owes(ticket) + restarting.count_of(ticket)
-        == unanswered(old @passes, ticket) + (old other).owes(ticket)
+      unanswered(@lineup.passes, ticket) + other.owes(ticket) + restarting.count_of(ticket)
+        == unanswered(old @lineup.passes, ticket) + (old other).owes(ticket)
     }
 
     invariant every ticket: Ticket {
-      ticket.client == client or unanswered(@passes, ticket) == unanswered(old @passes, ticket)
+      ticket.client == client
+        or unanswered(@lineup.passes, ticket) == unanswered(old @lineup.passes, ticket)
     }
 
-    is_running = @running.has(at)
+    is_running = @lineup.running.has(at)
     if is_running and stays_if_running { continue }
-    has_carried_on = is_running and other.carry_on(@passes[at], client)
-    tickets = @passes[at].withdraw(client)
+    has_carried_on = is_running and other.carry_on(@lineup.passes[at], client)
+    tickets = @lineup.pass_at(at).withdraw(client)
     if not has_carried_on { restarting.append(tickets) }
   }
 
-  @passes.retain(pass => not pass.is_empty())
-  @running = assign_lanes(@passes, @limits.lanes)
+  @lineup.remove_empty_passes()
   restarting
 }
 
@@ -368,11 +364,10 @@ fn Scheduler.carry_on(edit self, from: Pass, client: Int) -> Bool {
 
   kinds = from.tickets_of(client).map(ticket => @kind_of(ticket))
   slowest = kinds.max_by(kind => Int(kind)) else return false
-  if not has_lane(@passes, @running, @limits.lanes, slowest) { return false }
+  if not @lineup.has_lane_for(slowest) { return false }
 
   @tally.passes += 1
-  @passes.push(from.part_for(client, proof_only(@tally.passes), slowest))
-  @running = assign_lanes(@passes, @limits.lanes)
+  @lineup.push(from.part_for(client, proof_only(@tally.passes), slowest))
   true
 }
 
@@ -407,8 +402,8 @@ fn Scheduler.ask_in_turn(edit self, take ticket: Ticket) {
   }
 
   claim every last: Int, other: Ticket {
-    unanswered_after(@passes, last, other)
-      <= unanswered_after(old @passes, last, other) + Int(other == old ticket)
+    unanswered_after(@lineup.passes, last, other)
+      <= unanswered_after(old @lineup.passes, last, other) + Int(other == old ticket)
   }
 
   // It can't put off the passes that were there before it was asked.
@@ -418,25 +413,25 @@ fn Scheduler.ask_in_turn(edit self, take ticket: Ticket) {
 
   trip = @trip_for(ticket)
   newer = @first_to_overtake(ticket.serial, trip.kind()) else return @ask(ticket)
-  previous = @passes[..newer].find_last_where(pass => pass.kind == trip.kind()) else newer
-  if (@running + [previous, newer]).first_where(at => is_open_to(@passes[at], trip)) is some(at) {
-    return @passes[at].board(ticket, trip)
+  previous = @lineup.passes[..newer].find_last_where(pass => pass.kind == trip.kind()) else newer
+  if (@lineup.running + [previous, newer]).first_where(at => is_open_to(@lineup.passes[at], trip))
+      is some(at) {
+    return @lineup.pass_at(at).board(ticket, trip)
   }
 
   @tally.passes += 1
-  var fresh = Pass.new(@passes[newer].number, max(@limits.seats, trip.effort), trip.kind())
-  fresh.board(ticket, trip)
-  @passes.insert(newer, fresh)
-  @running = assign_lanes(@passes, @limits.lanes)
+  @lineup.insert(newer, @new_pass(@lineup.passes[newer].number, ticket, trip))
 }
 
 fn Scheduler.first_to_overtake(self, serial: Int, kind: Kind) -> Size? {
-  claim if result is some(at) { @passes[at].oldest_serial > serial and not @running.has(at) }
+  claim if result is some(at) {
+    @lineup.passes[at].oldest_serial > serial and not @lineup.running.has(at)
+  }
 
   var first: Size? = none
-  for at, pass in reverse @passes {
+  for at, pass in reverse @lineup.passes {
     if pass.kind != kind { continue }
-    if pass.oldest_serial <= serial or @running.has(at) { break }
+    if pass.oldest_serial <= serial or @lineup.running.has(at) { break }
     first = at
   }
 
@@ -452,32 +447,36 @@ pub fn Scheduler.run_round(edit self) -> List<Reply> {
   }
 
   claim every last: Int, ticket: Ticket {
-    unanswered_after(@passes, last, ticket) <= unanswered_after(old @passes, last, ticket)
+    unanswered_after(@lineup.passes, last, ticket)
+      <= unanswered_after(old @lineup.passes, last, ticket)
   }
 
   // A question stops waiting just when it's answered.
   claim every ticket: Ticket {
-    unanswered(@passes, ticket) == unanswered(old @passes, ticket) - replies_to(ticket, result)
+    unanswered(@lineup.passes, ticket)
+      == unanswered(old @lineup.passes, ticket) - replies_to(ticket, result)
   }
 
   claim are_right(result, @day)
 
   // A stride with many followers is slow, and the other passes would only move at its pace.
-  slowest = @running.map(at => @passes[at].work_to_replay(@limits.stride)).max() else 0
+  slowest =
+    @lineup.running.map(at => @lineup.passes[at].work_to_replay(@limits.stride)).max() else 0
   share = if @policy.evens_out_work { slowest } else { 0 }
 
   var replies = List<Reply>()
-  for lane, at in @running {
-    invariant have_lost_no_ground(@passes, old @passes, @day, @limits.stride)
+  for lane, at in @lineup.running {
+    invariant have_lost_no_ground(@lineup.passes, old @lineup.passes, @day, @limits.stride)
     invariant lane == 0
-      or @passes[0].work_left(@day, @limits.stride)
-        < (old @passes)[0].work_left(@day, @limits.stride)
+      or @lineup.passes[0].work_left(@day, @limits.stride)
+        < (old @lineup.passes)[0].work_left(@day, @limits.stride)
     invariant are_right(replies, @day)
     invariant every ticket: Ticket {
-      unanswered(@passes, ticket) == unanswered(old @passes, ticket) - replies_to(ticket, replies)
+      unanswered(@lineup.passes, ticket)
+        == unanswered(old @lineup.passes, ticket) - replies_to(ticket, replies)
     }
 
-    done = @passes[at].take_turns(@day, @limits.stride, edit replies, share)
+    done = @lineup.pass_at(at).take_turns(@day, @limits.stride, edit replies, share)
     @tally.replayed += done.replayed
     @work_done += done.work
   }
@@ -487,8 +486,7 @@ pub fn Scheduler.run_round(edit self) -> List<Reply> {
     @work_to_finish(last) <= max((old self).work_to_finish(last) - 1, 0)
   }
 
-  @passes.retain(pass => not pass.is_empty())
-  @running = assign_lanes(@passes, @limits.lanes)
+  @lineup.remove_empty_passes()
   @tally.answered += replies.size
   replies
 }
@@ -497,16 +495,15 @@ pub fn Scheduler.run_round(edit self) -> List<Reply> {
 pub fn Scheduler.refuse_all(edit self) -> List<Reply> {
   claim @is_idle()
   claim every ticket: Ticket {
-    replies_to(ticket, result) == unanswered(old @passes, ticket)
+    replies_to(ticket, result) == unanswered(old @lineup.passes, ticket)
   }
 
   claim every reply in result { reply.answer is :refused }
 
   var refusals = List<Reply>()
-  for pass in @passes { refusals.append(pass.refusals()) }
+  for pass in @lineup.passes { refusals.append(pass.refusals()) }
 
-  @passes.clear()
-  @running.clear()
+  @lineup = Lineup.new(@limits.lanes)
   refusals
 }
 
@@ -516,9 +513,10 @@ pub fn Scheduler.refuse_all(edit self) -> List<Reply> {
 // The last claim says that the question is no longer waiting once it reaches 0.
 pub proof fn nothing_starves(scheduler: Scheduler, last: Int, ticket: Ticket) {
   claim scheduler.work_to_finish(last)
-    <= scheduler.passes.size * most_work(scheduler.day, scheduler.limits)
-  claim unanswered_after(scheduler.passes, scheduler.tally.passes, ticket) == 0
+    <= scheduler.lineup.passes.size * most_work(scheduler.day, scheduler.limits)
+  claim unanswered_after(scheduler.lineup.passes, scheduler.tally.passes, ticket) == 0
   claim if scheduler.work_to_finish(last) == 0 {
-    unanswered(scheduler.passes, ticket) == unanswered_after(scheduler.passes, last, ticket)
+    unanswered(scheduler.lineup.passes, ticket)
+      == unanswered_after(scheduler.lineup.passes, last, ticket)
   }
 }

@@ -1,4 +1,5 @@
 import ./follow { Follow }
+import ./lineup { expect_books_only_in_lanes }
 import ./model { Draft, FewEvents, FewIds, counting_day, day_of, deepening_day }
 import ./question { Subject, max_depth }
 import ./tickets { follow_ticket, ticket_at }
@@ -25,11 +26,6 @@ fn expect_true_to_replay(day: Day, reply: Reply) {
     (:follow(span), answer) => expect answer is :follow(report)
       and model.story_in(report.value) == model.follow(day.events, reply.ticket.question.time, span)
   }
-}
-
-fn Scheduler.expect_books_only_in_lanes(self) {
-  expect @running == assign_lanes(@passes, @limits.lanes)
-  for at, pass in @passes { expect @running.has(at) or pass.position() == 0 }
 }
 
 type Few = Int where 1 <= it <= 3
@@ -86,8 +82,8 @@ test "whatever the order of arrivals, turns, moves and departures, each question
       }
     }
 
-    scheduler.expect_books_only_in_lanes()
-    other.expect_books_only_in_lanes()
+    expect_books_only_in_lanes(scheduler.lineup)
+    expect_books_only_in_lanes(other.lineup)
   }
 
   expect unanswered.is_empty() and scheduler.is_idle() and other.is_idle()
