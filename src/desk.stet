@@ -62,7 +62,7 @@ fn SpareRoom.take_back(edit self, client: Int) {
   if @loan?.client == client { @loan = none }
 }
 
-// The queues are bounded by what talk.stet lets each connection have unanswered.
+// The notices and outboxes are bounded by what talk.stet lets each connection have unanswered.
 pub shared type State {
   last_client: Int = 0,
   last_serial: Int = 0,

@@ -76,7 +76,9 @@ data Rider { ticket: Ticket, stop: Size }
 data Follower { ticket: Ticket, span: Follow, start: Size, stop: Size, report: Report }
 
 pub type Pass {
-  pub readonly number: ProofOnly<Int>,  // Passes are numbered in the order that they're made.
+  // Numbers never fall along a lineup. A pass that joins at the back gets a new one, and a pass
+  // that's put ahead of another shares that one's.
+  pub readonly number: ProofOnly<Int>,
   pub readonly kind: Kind,
   pub readonly oldest_serial: Int = Int.max_value(),  // Of the questions that have ever boarded.
 
