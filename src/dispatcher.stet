@@ -111,8 +111,16 @@ pub fn Dispatcher.ask_all(edit self, tickets: [Ticket], queue: Queue) {
 pub fn Dispatcher.move(edit self, client: Int, move: Move) {
   claim @has_only_moved(old self, client)
 
+  // Newer questions can't put off the passes that were there before they were asked, and no pass is
+  // put off outside the queue that they join.
+  claim @has_moved_fairly(old self, move.target())
+
   for is_urgent in [false, true] {
+    invariant @has_moved_fairly(old self, move.target())
+
     for source in sources_of(move, is_urgent) {
+      invariant @has_moved_fairly(old self, move.target())
+
       @hand_over(client, source, move.target(), is_urgent, move.stays_if_running())
     }
   }
@@ -139,9 +147,9 @@ fn Dispatcher.hand_over(
       and @schedulers[target].owes(ticket) == (old @schedulers)[target].owes(ticket) + moved
   }
 
-  // Only the scheduler that they join can be put off, and Scheduler.ask_in_turn says how.
+  // Only the scheduler that they join can be put off, and then only by older questions.
   claim every at in 0..scheduler_count {
-    at == index_of(to, is_urgent) or has_kept_up(@schedulers[at], (old @schedulers)[at])
+    is_fair(@schedulers[at], (old @schedulers)[at], is_joined: at == index_of(to, is_urgent))
   }
 
   @schedulers.edit_two(index_of(from, is_urgent), index_of(to, is_urgent), (source, target) => {
@@ -158,6 +166,17 @@ spec fn Dispatcher.has_only_moved(self, earlier: Dispatcher, client: Int) -> Boo
           or @schedulers[at].owes(ticket) == earlier.schedulers[at].owes(ticket)
       }
     }
+}
+
+spec fn Dispatcher.has_moved_fairly(self, earlier: Dispatcher, to: Queue) -> Bool {
+  every at in 0..scheduler_count {
+    is_joined = at == index_of(to, is_urgent: false) or at == index_of(to, is_urgent: true)
+    is_fair(@schedulers[at], earlier.schedulers[at], is_joined)
+  }
+}
+
+spec fn is_fair(now: Scheduler, earlier: Scheduler, is_joined: Bool) -> Bool {
+  if is_joined { now.has_admitted_in_turn(earlier) } else { has_kept_up(now, earlier) }
 }
 
 // Forgets the questions of clients that have gone.

@@ -15,9 +15,24 @@ pub fn Scheduler.hand_over(edit self, client: Int, edit other: Scheduler, stays_
       and other.owes(ticket) == (old other).owes(ticket) + moved
   }
 
+  // Newer questions can't put off the passes that were there before they were asked.
+  claim other.has_admitted_in_turn(old other)
+
   (held_before, made_before) = (@lineup.passes.size, other.tally.passes)
   restarting = @withdraw(client, edit other, stays_if_running)
+  spec halfway = other
   other.ask_all_in_turn(restarting)
+  prove every ticket in restarting { restarting.count_of(ticket) > 0 }
+  prove every ticket in restarting { other.owes(ticket) > (old other).owes(ticket) }
+  prove every serial: Int {
+    if other.has_admitted_no_older(old other, serial) {
+      every ticket in restarting { serial <= ticket.serial }
+    }
+  }
+
+  prove every serial: Int {
+    if other.has_admitted_no_older(old other, serial) { other.has_kept_older(halfway, serial) }
+  }
 
   // For `status`, a pass that was emptied here and made again there is the same pass. One that was
   // only emptied still counts, and so does one that was only made, so just the pairs are taken off.
@@ -48,8 +63,12 @@ fn Scheduler.withdraw(
     ticket.client == client or @owes(ticket) == (old self).owes(ticket)
   }
 
+  claim every ticket: Ticket { other.owes(ticket) >= (old other).owes(ticket) }
+  claim every serial: Int { other.has_kept_older(old other, serial) }
+
   var restarting = List<Ticket>()
   for at in 0..@lineup.passes.size {
+    invariant every serial: Int { other.has_kept_older(old other, serial) }
     invariant have_lost_no_ground(@lineup.passes, old @lineup.passes, @day, @limits.stride)
     invariant every ticket: Ticket {
       unanswered(@lineup.passes, ticket) + other.owes(ticket) + restarting.count_of(ticket)
@@ -82,6 +101,8 @@ fn Scheduler.carry_on(edit self, from: Pass, client: Int) -> Bool {
       == (old self).owes(ticket)
         + if result and ticket.client == client { from.carries(ticket) } else { 0 }
   }
+
+  claim every serial: Int { @has_kept_older(old self, serial) }
 
   kinds = from.tickets_of(client).map(ticket => @kind_of(ticket))
   slowest = kinds.max_by(kind => Int(kind)) else return false
@@ -171,5 +192,20 @@ spec fn Scheduler.has_kept_older(self, earlier: Scheduler, serial: Int) -> Bool 
     if earlier.predates(last, serial) {
       @predates(last, serial) and @work_to_finish(last) <= earlier.work_to_finish(last)
     }
+  }
+}
+
+// Whether questions have only joined, and have put off none of the passes that were there before
+// they were asked.
+pub spec fn Scheduler.has_admitted_in_turn(self, earlier: Scheduler) -> Bool {
+  every ticket: Ticket { @owes(ticket) >= earlier.owes(ticket) } and every serial: Int {
+    if @has_admitted_no_older(earlier, serial) { @has_kept_older(earlier, serial) }
+  }
+}
+
+// Whether no question that's older than `serial` has joined.
+spec fn Scheduler.has_admitted_no_older(self, earlier: Scheduler, serial: Int) -> Bool {
+  every ticket: Ticket {
+    ticket.serial >= serial or @owes(ticket) <= earlier.owes(ticket)
   }
 }
