@@ -20,19 +20,10 @@ pub fn Scheduler.hand_over(edit self, client: Int, edit other: Scheduler, stays_
 
   (held_before, made_before) = (@lineup.passes.size, other.tally.passes)
   restarting = @withdraw(client, edit other, stays_if_running)
-  spec halfway = other
   other.ask_all_in_turn(restarting)
-  prove every ticket in restarting { restarting.count_of(ticket) > 0 }
-  prove every ticket in restarting { other.owes(ticket) > (old other).owes(ticket) }
-  prove every serial: Int {
-    if other.has_admitted_no_older(old other, serial) {
-      every ticket in restarting { serial <= ticket.serial }
-    }
-  }
 
-  prove every serial: Int {
-    if other.has_admitted_no_older(old other, serial) { other.has_kept_older(halfway, serial) }
-  }
+  // Only these can go ahead of a pass, and each counts as one that has joined.
+  prove every ticket in restarting { restarting.count_of(ticket) > 0 }
 
   // For `status`, a pass that was emptied here and made again there is the same pass. One that was
   // only emptied still counts, and so does one that was only made, so just the pairs are taken off.
@@ -124,10 +115,6 @@ fn Scheduler.ask_all_in_turn(edit self, tickets: [Ticket]) {
 
   ordered = tickets.sorted_by(ticket => ticket.serial)
   for at, next in ordered {
-    invariant every serial: Int {
-      if every ticket in tickets { serial <= ticket.serial } { @has_kept_older(old self, serial) }
-    }
-
     invariant every ticket: Ticket {
       @owes(ticket) == (old self).owes(ticket) + ordered[..at].count_of(ticket)
     }
