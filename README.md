@@ -5,10 +5,26 @@ happened to an order between two instants. Send it hundreds of questions at once
 forward passes through the day's events.
 
 ## Running it
-Build it with `stet build`, make up a day, and serve it:
+Build the program, make up a day's log, and serve it:
 
+    stet build
     tmp/main make-day --out day.log
     tmp/main serve --log day.log --listen 127.0.0.1:7000
+
+Once it prints `listening on 127.0.0.1:7000`, open bash in another terminal. This asks for the two best
+prices on each side at 15:00, and for the place in line of order 39000 just after 10:00:
+
+    exec 3<>/dev/tcp/127.0.0.1/7000
+    printf 'a levels 15:00:00 2\nb place 10:00:00.5 39000\n' >&3
+    head -2 <&3
+
+That prints:
+
+    b place buy price 9985 quantity 40 orders-ahead 77 quantity-ahead 22960
+    a levels buy 10155:850:3 10154:1640:8 sell 10156:3900:13 10157:36380:142
+
+The later examples use the same connection, so run the `exec` again if you've been silent for a minute.
+Ctrl-C stops the server.
 
 `make-day` also takes `--events` (1,000,000), `--orders` (roughly how many wait at once, 20,000) and
 `--seed` (1). `serve` also takes `--checkpoint-every` (50,000 events). There's no sign-in, so listen
@@ -16,16 +32,7 @@ only where every caller may see the log.
 
 ## Asking
 A request is a line that begins with a tag of your choosing, and its reply begins with the same tag.
-Replies come as their instants are reached, which may not be the order that you asked in. In bash:
-
-    exec 3<>/dev/tcp/127.0.0.1/7000
-    printf 'a levels 15:00:00 2\nb place 10:00:00.5 39000\n' >&3
-    head -2 <&3
-
-For the day above, that prints:
-
-    b place buy price 9985 quantity 40 orders-ahead 77 quantity-ahead 22960
-    a levels buy 10155:850:3 10154:1640:8 sell 10156:3900:13 10157:36380:142
+Replies come as their instants are reached, which may not be the order that you asked in.
 
 A connection with at most ten questions unanswered is *light*, and doesn't wait for others' batches,
 however those are sent. If it has no follow of its own, it doesn't wait for others' follows either.
@@ -39,8 +46,8 @@ however those are sent. If it has no follow of its own, it doesn't wait for othe
 | `TAG status` | `TAG status events N checkpoints N answered N passes N replayed N`, counted since startup |
 
 A time is `HH:MM:SS`, with up to nine decimal places. A wrong argument gets `TAG error ADVICE`, and
-so does a question that a shutdown has no time for. When the server ends a connection, its last line is
-`bye REASON`, unless it had to break it off. NOTES.md has the limits.
+the connection carries on. A question that a shutdown has no time for gets an error too. When the server
+ends a connection, its last line is `bye REASON`, unless it had to break it off. NOTES.md has the limits.
 
 ## Closing your sending side
 You may close your sending side once you've asked, and go on reading. The server can't tell that from a
@@ -118,120 +125,149 @@ comment needs no ending, so a cut inside a comment isn't noticed either. A CR al
 so any events after it on that line are skipped with it.
 
 ## How it works
-The log is replayed once at startup, to check it and to save checkpoints of the book (src/day.stet).
-A pass is a book that only moves forward, and skips to a checkpoint when no question needs the events
-before it (src/pass.stet). A question joins a pass that hasn't gone by its time, or else gets a new
-one. In each round, the four oldest passes do about the same work. Each has a fixed number of seats,
-which are never freed, so newer questions can't keep it going. A question takes more of them if it's
-slow to answer (src/scheduler.stet). There are nine such queues of passes: for light connections,
-open connections' batches and closed ones', for the *heads* of batches, which were asked while their
-connections were still light, for the *tails* that are left as they become light again, and four for
-urgent questions. A round gives about the same work to each that has any (src/dispatcher.stet). So at
+The log is replayed once at startup, to check it and to keep *checkpoints* of the book in memory
+(src/day.stet). A *pass* is a book that only moves forward, and skips to a checkpoint when no question
+needs the events before it (src/pass.stet). Each pass has a fixed number of *seats*, which are never
+freed, so newer questions can't keep it going. A question takes more of them if it's slow to answer.
+
+A *scheduler* puts each question on a pass that hasn't gone by its time, or else on a new one
+(src/scheduler.stet). It has four *lanes*, in which its oldest passes run (src/lineup.stet). In each
+*round*, those do about the same work.
+
+Questions wait in five *queues*, and move between them as their connections change (src/queues.stet):
+
+| Queue | What it holds |
+|-|-|
+| Light | The questions of light connections |
+| Head | The first few of a batch, which were asked while its connection was still light |
+| Batch | The batches of open connections |
+| Closed | The batches of clients that have closed their sending sides |
+| Tail | What was left when a connection became light again |
+
+Each queue has a scheduler for its ordinary questions, and all but the closed one have another for urgent
+ones. A round gives about the same work to each of those nine that has any (src/dispatcher.stet). So at
 most 36 passes hold a book at once.
 
 A follow rides to FROM, and is then shown each event until TO (src/follow.stet), so its pass can't
 skip. One that goes by a checkpoint is *long*. Long follows only join passes that were made for one,
-and those get at most two of a queue's four lanes, so newer passes may run while they wait. Other
-questions share such a pass if it carries their own connection's, or has reached their checkpoint.
-Light questions and tails only do the first, and keep off others' short follows in the same way.
+and those get at most two of the four lanes, so newer passes may run while they wait. Other questions
+share such a pass if it carries their own connection's, or has reached their checkpoint. Light
+questions and tails are *shielded*: they only do the first, and keep off others' short follows too.
 
 Connections (src/talk.stet) and the task that runs the passes (src/runner.stet) meet at src/desk.stet.
-A connection that's ending stays open until its client has taken its replies (src/goodbye.stet).
+src/ending.stet says how a connection ends, and times a shutdown.
 
-It uses one core, and holds the day in memory. On the development machine, a day of ten million
-events took 2 to 4 s and 640 MB to load. One question then took under 10 ms, 500 took 0.6 s, and
-10,000 on one connection took 1 s. On a day of five million events with 500,000 orders waiting, 1,000
-places in line took 3 s, and a late question just before 12,000 of them took 9 s. Behind 40,000, a
-light connection's question took under half a second. A shutdown with a million waiting took 2.3 s.
-A follow through all of that day took 1 s, and 500 took 5 s, or 26 s with a COUNT of 1,000. Behind
-10,000 of them, a light connection's `levels` took 0.1 s. An urgent `levels` took 0.2 s, behind its own
-connection's 500 follows or twenty connections' 10,000 places. Twenty follows took 2 s behind 20,000
-whose clients had closed. When a thousand connections closed at once with a million questions, moving
-those held up a light one for up to 2 s.
+## Speed
+The server uses one core, and holds the day in memory. These times are from the development machine.
+A day of ten million events took 2 to 4 s and 640 MB to load.
+
+| On that day | Time |
+|-|-|
+| One question | Under 10 ms |
+| 500 questions | 0.6 s |
+| 10,000 questions on one connection | 1 s |
+
+| On a day of five million events, with 500,000 orders waiting | Time |
+|-|-|
+| 1,000 places in line | 3 s |
+| A late question, just before 12,000 places | 9 s |
+| A light connection's question, behind 40,000 places | Under 0.5 s |
+| A follow through the whole day | 1 s |
+| 500 such follows | 5 to 10 s |
+| 500 such follows, with a COUNT of 1,000 | 26 s |
+| A light connection's `levels`, behind 10,000 follows | 0.1 s |
+| An urgent `levels`, behind its own 500 follows or twenty connections' 10,000 places | 0.2 s |
+| Twenty follows, behind 20,000 whose clients had closed | 2 s |
+| A light connection's question, as a thousand others close with a million waiting | Up to 2 s |
+| A shutdown, with a million questions waiting | 2.3 s |
 
 ## What's proved
-src/replay.stet defines a replay from the start of the day, src/story.stet a follow's steps and totals,
-and src/grammar.stet what a line says. The proofs are against those.
+`stet prove` checks these for every input. They cover the code when it runs to its end: overflow, indexes
+and the like are checked at run time. What counts as right is defined apart from the server's code, in
+src/replay.stet for a replay, src/story.stet for a follow and src/grammar.stet for a line.
 
 **The log**
-- The day that's served has all of the log's events, as written and in order, and no others, and
-  each of their lines has its ending. That assumes that the file doesn't change while it's read.
-- Its events are possible and in order of time, and the server doesn't listen until it has them all.
-- A day accepts an event just when it's in order and possible, and a refused one changes nothing.
+- The day that's served has all of the log's events, as written and in order, and no others. Each of
+  their lines has its ending. That assumes that the file doesn't change while it's read.
+- An event is accepted just when it's possible and in order of time, and a refused one changes nothing.
+  The server doesn't listen until it has accepted them all.
 
 **Answers**
-- Every answer is what a replay gives, whichever pass or checkpoint it came from. A question is only
-  refused after a signal to stop.
+- Every answer is what a replay from the start of the day gives, whichever pass or checkpoint it came
+  from, and whether or not it's urgent. A question is only refused after a signal to stop.
 - That includes a follow's two places, its totals and just the steps that it asked for. At each instant
   of the span, `place` agrees with the latest step so far, listed or not, or else with the place at FROM.
-- That holds for urgent questions too, and the word makes no difference to which answer is right.
 - An order that's new, grows or changes price is behind all the others in its line. Otherwise nobody
   overtakes it.
 
-**From a question to its reply.** Each of these is proved by itself. No one claim joins them up.
-The *desk* is where connections leave their questions and collect their replies.
-- A connection takes each line that it reads just as written. It hands the desk each question once,
-  under its own id, before it waits for another line or a reply (src/talk.stet).
-- A question is taken as urgent just when its line's second word is `urgent` (src/protocol.stet).
-- A connection only begins to read a request if the desk says that it's open. That a shutdown closes
-  the desk is only tested.
-- The desk passes on every question in order. It hands each reply out once, to the client that asked
-  and no other, and never uses an id twice (src/desk.stet).
-- The passes' task replies to no question twice, and doesn't sleep while it owes a reply to a client
-  that's still there (src/runner.stet).
-- A connection sends each reply that it collects once, with its question's tag. Unless it's broken
-  off, it ends having sent as many of those as it read questions (src/talk.stet). That they arrive
-  is only tested.
+**From your question to its reply.** Each stage is proved by itself, and no one proof joins them up.
+- Each line that the server reads is taken just as you wrote it. A question is urgent just when its
+  line's second word is `urgent`.
+- Each question is passed on once and in order, before your connection waits for another line or a reply.
+- No question is answered twice, and the server doesn't rest while it owes an answer to a client that's
+  still there.
+- Your answer goes to your connection and no other, and is sent once, with your tag. Unless your
+  connection is broken off, it ends having sent as many answers as it read questions.
+- Once a shutdown has told the connections to stop taking requests, none begins to read another.
 
-**Waiting.** These are about queues and work. That any answer comes quickly, even an urgent or a light
-connection's, is only tested.
-- Newer questions can't starve yours. When it joins a queue, the passes there have a limited amount of
-  work left. New questions can't raise it, each round lowers it, and yours has left those passes by
-  the time that it's 0. That it's never taken off and put at the back of the same queue is only tested.
-- Finding a seat for a question from another queue can only raise that work if it was asked before yours
-  joined. That the rest of a move doesn't raise it, that questions are numbered in the order that they're
-  read, and that yours goes ahead of newer ones when it moves, are only tested.
+**Waiting.** These are about work, as the server estimates it, and not about time.
+- Newer questions can't starve yours. When it joins a scheduler, the passes there have a limited amount of
+  work left. New questions can't raise it, each round lowers it, and yours has left those passes by the
+  time that it's 0.
+- Nor can a move from other queues raise that work, unless it brings a question that was asked before
+  yours joined.
+- A move takes only one connection's questions, loses none and takes none back up the list of queues.
+  Their own limit starts again where they arrive.
 - A pass's work is at most one for every 4,096 events in the day, plus its seats (or the slowest
-  question's, if those are more). No limit is proved on how many passes are ahead of yours.
-- That work is the scheduler's own estimate, and not a time. It leaves out copying checkpoints, taking
-  in questions, moves and departures, showing each event to the follows that have seats, and what newer
-  passes and the other queues do in the same rounds.
-- Until a shutdown's time is up, a round runs between one batch of new questions and the next.
-- New questions that join one queue leave the others just as they were, and every round lowers the work
-  in all.
-- An urgent question never joins the same queue as an ordinary one, even when it moves.
-- A connection's new questions only join the light queues if at most ten that it has read are
-  unanswered. They always do then, unless it has more input in hand.
-- Moving a connection's questions to another queue moves nobody else's, loses none and moves none back.
-  Their bound starts again there. That they move at the right moments is only tested.
-- A new follow that's taken as long gets a new pass, or one that was made for a long follow. In a queue
-  that shields questions from follows, a new one only joins a slower kind of pass if that has a follow
-  of its own connection's on record. That the light queues and the tails' do so, and that the record is
-  right, is only tested.
+  question's, if those are more).
+- Until a shutdown's time is up, a round runs between one lot of new questions and the next. Those that
+  join one scheduler leave the others just as they were.
+- An urgent question never shares a scheduler with an ordinary one, even when it moves.
+- Your new questions only join the light queue if at most ten of those that have been read from you are
+  unanswered. They always do then, unless more of your input has arrived.
+- A new follow that's taken as long gets a new pass, or one that was made for a long follow. A new question
+  that's shielded only joins a slower kind of pass if that has a follow of its own connection's on record.
 
-These cover calls that return. Overflow, indexes and the like are checked at run time.
+No limit is proved on how many passes are ahead of yours. A batch can wait for all the older batches in
+its queue, and a long follow for all the older long follows. The estimate of work also leaves out copying
+checkpoints, taking in questions, moves and departures, showing each event to the follows on a pass, and
+what newer passes and other schedulers do in the same rounds.
 
 ## What's only tested
-- That a good log is accepted as a whole, and the message for a bad one.
-- The text of a reply after its tag, and the replies to `status` and to mistakes.
-- That a waiting task is woken, that a connection goes on reading, and that it isn't broken off or
-  called idle without cause.
-- How long a question waits. test/backlog.py counts the replies that get ahead of one that's just
-  after a flood, and test/crowd.py those ahead of light ones, and of a batch among light ones. A batch
-  behind many clients' older batches can still wait for all of them, and a long follow for all the
-  older ones in its queue. That long follows leave lanes free is only tested too. test/crowd.py and
-  test/follows.py also count the replies that get ahead of an urgent question. test/waits.py counts the
-  work that's done during a wait behind streamed batches, closed ones and light connections' follows.
-- That the queues get about the same work, how unread questions count toward the ten, which questions
-  move when a connection becomes light, and which follows are taken as long.
-- That slow, rude and departed clients don't hold up the rest, and how much is taken in from each.
-- That a slow reader gets its last replies and its goodbye (test/endings.py), and that an ending
-  connection is closed in the end. The goodbye of a full server isn't tested.
-- The timing of a shutdown, its goodbyes, and that it goes on reading for up to 10 s. test/crowd.py
-  shuts down with a million waiting, and test/shutdown.py with clients that keep sending.
-- That passes really share work, in a batch or a stream, that checkpoints take little memory, and
-  that made-up days are plausible.
+**The log and the replies**
+- A good log is accepted as a whole, and a server that can't start gives its reason and exit code.
+- Replies have the right text after their tags, and so do those to `status` and to mistakes.
+- Checkpoints take little memory, and made-up days are plausible.
 
-src/main.tests compares three clients' generated requests with a plain model, and test/load.py compares
-the built server's answers with its own replay of a million events. test/follows.py checks 500 follows
-against `place`, and against the replies that some get alone.
+**Waiting**
+- Answers come quickly, above all to urgent questions and light connections. Questions really share
+  passes, schedulers get about the same work, and long follows leave lanes free.
+- Unread questions count toward a light connection's ten, and the right questions move at the right moments.
+- Questions count as older in the order that they're read. Yours goes ahead of newer ones when it moves,
+  and is never taken off and put at the back of the same queue.
+- The right follows are taken as long, light questions and tails are the ones that are shielded, and a
+  pass's record of its follows is right.
+- Slow, rude and departed clients don't hold up the rest, and only so much is taken in from each.
+
+**Connections and shutdowns**
+- The server wakes for each question and reply, goes on reading, and doesn't break a connection off or
+  call it idle without cause.
+- What's sent arrives, so a slow reader gets its last replies and its `bye`. A connection that's ending
+  is closed in the end, and a newcomer to a full server is told so.
+- A shutdown keeps to its times, stops taking requests after 10 s, and says `bye`.
+
+One case is neither proved nor tested: a full server that turns a client out waits for the replies that
+are on their way to it.
+
+`stet test` runs the real program on a simulated network, with a file for each subject in src/scenes/.
+Some of those tests compare generated requests with a plain model. `stet test --scripts` also runs the
+built server at full size:
+
+| Script in test/ | What it checks |
+|-|-|
+| answers.py | Answers equal its own replay of a million events, and follows agree with `place` |
+| sharing.py | Batches, streams and follows share their passes |
+| waits_behind_places.py, waits_behind_follows.py | Few answers, or little work, get ahead of a late, light or urgent question |
+| waits_after_a_close.py | Closed batches hold nobody up, and are still answered |
+| endings.py | Slow readers get all their replies after a bad line, and a full server says so |
+| shutdowns.py | A shutdown loses no reply, whether clients are sending, reading slowly or waiting |

@@ -5,8 +5,7 @@
 //    goodbye would tell the client that it has them all.
 // 2. It says why it's ending, unless the client has closed (send_goodbye).
 // 3. It stays open until the client has taken all that (wait_for_client). A write only reaches the
-//    system's buffer, and if the socket were closed too soon, the client's next line would reset
-//    it.
+//    system's buffer, and if the socket closed too soon, the client's next line would reset it.
 import net { Signal }
 import tasks
 import server/listener { EndReason }
@@ -19,8 +18,8 @@ const grace = 2s
 // Requests are taken for this long, or a client that kept sending would never get its last replies.
 const reading_time = 10s
 
-// The server has exited by this time. The listener cuts off any replies that are still unsent 600
-// ms before it, and goodbyes get 200 ms more than those.
+// The server has exited by this time. The listener cuts off any replies that are still unsent
+// 600 ms before it, and goodbyes get 200 ms more than those.
 pub const shutdown_time = 20s
 const goodbye_time = shutdown_time - 400ms
 
