@@ -268,6 +268,6 @@ built server at full size:
 | answers.py | Answers equal its own replay of a million events, and follows agree with `place` |
 | sharing.py | Batches, streams and follows share their passes |
 | waits_behind_places.py, waits_behind_follows.py | Few answers, or little work, get ahead of a late, light or urgent question |
-| waits_after_a_close.py | Closed batches hold nobody up, and are still answered |
+| waits_after_a_close.py | Closed batches don't hold up open ones, and are still answered |
 | endings.py | Slow readers get all their replies after a bad line, and a full server says so |
 | shutdowns.py | A shutdown loses no reply, whether clients are sending, reading slowly or waiting |

@@ -49,7 +49,7 @@ def check_sending_clients():
 def check_backlog(server):
     """Two clients have sent far more than there's time for. Each question still gets one reply."""
     count = 20_000
-    requests = "".join(f"{tag} place 12:00:00 1\n" for tag in range(count)).encode()
+    requests = request_lines(["place 12:00:00 1"] * count)
     with server.connect() as first, server.connect() as second, ThreadPoolExecutor(4) as pool:
         clients = [first, second]
         files = [client.makefile() for client in clients]

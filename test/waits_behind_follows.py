@@ -63,6 +63,8 @@ def check_look_behind_a_crowd(server, follows):
     crowd = [server.send(follows) for _ in range(20)]
     assert server.ask(["levels 15:00:00 5"])[0].startswith("levels buy ")
     assert server.status()["answered"] - before < 500, "the follows held up a quick question"
+    for replies in crowd:
+        replies.close()
 
 
 def main():
